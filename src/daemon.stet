@@ -1,0 +1,72 @@
+// Opens the store, listens on the socket, and answers each connection's requests.
+import error
+import io
+import net
+import tasks
+import server/listener
+import server/rules
+import server/saved_state
+import server/saved_state_disk
+import ./protocol { Refusal }
+import ./state { database }
+
+const options: listener.Options = listener.Options {
+  idle_timeout: forever,  // A script may keep its connection for hours between messages.
+  shutdown_timeout: 4s,
+  files_per_connection: 0,
+}
+
+pub fn run(folder: Path, socket: Path) {
+  io.make_private_folders(folder)
+
+  // The store is opened first, since its lock keeps a second daemon away from the socket.
+  with saved_state.Store = saved_state_disk.open_in(database, "{folder}/data") {
+    database.upkeep().run(() => {
+      has_listened = listener.serve(
+        net.socket_at(socket),
+        0,
+        options,
+        _ => Console.line("ready"),
+        connection => handle_connection(edit connection),
+        send_goodbye,
+      )
+      if not has_listened { tasks.quit(1) }
+    })
+  }
+}
+
+fn handle_connection(edit connection: listener.Connection) fails listener.EndReason {
+  answer_requests(edit connection) catch e {
+    match e {
+      Refusal(refusal) => connection.send(refusal.line())
+      error.Error(failure) => connection.send(refusal_for(failure).line())
+      listener.EndReason(reason) => fail reason
+    }
+  }
+}
+
+fn refusal_for(failure: error.Error) -> Refusal {
+  if failure.status == 507 and failure.had_no_effect() { return :full }
+  Log.line("can't use the store: {failure}")
+  :unavailable
+}
+
+fn send_goodbye(socket: net.Conn, reason: listener.EndReason) {
+  match reason {
+    :full => _ = Net.write(socket, Refusal.busy.line())
+    :too_long => _ = Net.write(socket, Refusal.too_large.line())
+    :draining | :idle | :stopped(_) | :closed | :aborted => {}
+  }
+}
+
+fn answer_requests(edit connection: listener.Connection) {
+  loop {
+    connection.mark_idle()
+    match protocol.parse_request(connection.read_until('\n', protocol.max_line_size)) {
+      :publish(message) => {
+        id = database.change(rules.no_caller(), (state, _) => state.publish(message))
+        connection.send("OK {id}\n")
+      }
+    }
+  }
+}

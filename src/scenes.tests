@@ -1,0 +1,34 @@
+// Helpers for tests that run the real program on a simulated machine.
+import net
+import tasks
+import server/scenarios { start }
+import ./main
+
+pub fn with_daemon(scene: fn()) {
+  scenarios.run(main.main, autostart: false, settings: ["BUS_DIR=bus"], () => {
+    start(["serve"])
+    scene()
+  })
+}
+
+pub fn connect() -> net.Conn { net.connect_at("bus/socket") }
+
+// Returns what arrives until the daemon has been quiet for a second. "<closed>" marks the end.
+pub fn receive(connection: net.Conn) -> Text {
+  var received = List<u8>()
+  loop {
+    match tasks.limit_waits(1s, () => Net.read(connection, edit received, 1 << 20)) {
+      :ok(_) => {}
+      :timed_out | :canceled => return received.utf8_lossy()
+      :closed | :malformed => return "{received.utf8_lossy()}<closed>"
+    }
+  }
+}
+
+pub fn send(connection: net.Conn, text: Str) -> Text {
+  _ = Net.write(connection, text)
+  receive(connection)
+}
+
+// Sends text on a connection of its own.
+pub fn ask(text: Str) -> Text { send(connect(), text) }
