@@ -1,16 +1,36 @@
 // What the daemon saves, and the rules that every change has to follow.
+//
+// A message is stored once. Each subscription has a queue, with an entry for every message that it
+// has yet to acknowledge, and a message is deleted along with its last entry.
+part publishing, listening
+
 import server/saved_state
 import server/store
+import ./subscriptions { Name, Subscription }
 import ./topics { Topic }
 
 // Messages are numbered from 1, in publication order.
 pub type MessageId = Int
+pub type QueueId = Int
 
 pub data Message { topic: Topic, body: List<u8> }
 
+// `backlog` counts the queue's entries.
+pub data Queue { subscription: Subscription, backlog: Size = 0 }
+
+data Entry { topic: Topic }
+data EntryIndexes { by_queue: store.Index<(QueueId, MessageId)> }
+
+EntryIndexes is store.Indexes<(MessageId, QueueId), Entry> {
+  fn add_keys(edit self, key: (MessageId, QueueId), _entry: Entry) { @by_queue.add((key.1, key.0)) }
+}
+
 pub type State {
   pub readonly last_id: MessageId = 0,
-  messages: store.Table<MessageId, Message, store.OnDisk> = store.Table(),
+  last_queue_id: QueueId = 0,
+  pub readonly messages: store.Table<MessageId, Message, store.OnDisk> = store.Table(),
+  pub readonly queues: store.Table<QueueId, Queue> = store.Table(),
+  entries: store.Table<(MessageId, QueueId), Entry, store.OnDisk, EntryIndexes> = store.Table(),
 }
 
 pub State is store.Tables
@@ -23,8 +43,4 @@ pub State is saved_state.Stored {
   }
 }
 
-pub fn State.publish(edit self, message: Message) -> MessageId {
-  @last_id += 1
-  @messages.insert(@last_id, message)
-  @last_id
-}
+fn State.queue(self, id: QueueId) -> Queue { @queues.get(id) else panic("the queue exists") }

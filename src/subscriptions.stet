@@ -1,0 +1,26 @@
+// What a listener asks for when it subscribes.
+must only panic explicitly
+
+import ./topics { Pattern }
+
+pub type Name = Text
+  where 1 <= it.size <= 255 and it.bytes.all(byte => byte > ' ' and byte != 127),
+    "has to be up to 255 bytes, with no spaces"
+
+pub type Patterns = List<Pattern> where 1 <= it.size <= 256, "needs from 1 to 256 patterns"
+
+// Whose subscription it is.
+pub type Owner = listener(Name)
+
+pub data Subscription { owner: Owner, patterns: Patterns }
+
+pub fn Subscription.name(self) -> Name? {
+  match @owner {
+    :listener(name) => name
+  }
+}
+
+// Takes a topic's words. The answer is one yes or no, so overlapping patterns can't make a copy.
+pub fn Subscription.wants(self, topic: [Text]) -> Bool {
+  @patterns.any(pattern => topics.matches(topics.words_of(pattern), topic))
+}
