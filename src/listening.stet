@@ -1,13 +1,28 @@
 // What listeners do to the state.
 part of state
 
-// A name that's already known keeps its backlog, and its new patterns apply from now on.
-pub fn State.subscribe(edit self, subscription: Subscription) -> QueueId {
-  if subscription.name() is some(name) and @queue_named(name) is some(id) {
-    @queues.put(id, Queue { ..@queue(id), subscription })
-    return id
-  }
+// A listener's connection to its queue.
+pub data Seat { queue_id: QueueId, member_id: MemberId }
 
+// What a listener has said since its last report: which messages it's done with, and how many more
+// it wants.
+pub data Progress { acknowledged: List<MessageId> = [], credit: Size = 0 }
+
+pub data NameInUse {}
+
+// A name that's already known keeps its backlog, and its new patterns apply from now on.
+pub fn State.subscribe(edit self, member_id: MemberId, subscription: Subscription) -> Seat {
+  queue_id = @queue_for(subscription)
+  if @teams.has(queue_id) { fail NameInUse {} }
+  @queues.put(queue_id, Queue { ..@queue(queue_id), subscription })
+  var team = Team()
+  team.join(member_id)
+  @teams.put(queue_id, team)
+  Seat { queue_id, member_id }
+}
+
+fn State.queue_for(edit self, subscription: Subscription) -> QueueId {
+  if subscription.name() is some(name) and @queue_named(name) is some(id) { return id }
   @last_queue_id += 1
   @queues.insert(@last_queue_id, Queue { subscription })
   @last_queue_id
@@ -15,4 +30,57 @@ pub fn State.subscribe(edit self, subscription: Subscription) -> QueueId {
 
 fn State.queue_named(self, name: Name) -> QueueId? {
   @queues.all().keys().first_where(id => @queue(id).subscription.name() == name)
+}
+
+// The messages that a listener has been handed and hasn't acknowledged, in that order.
+pub fn State.held_by(self, seat: Seat) -> List<MessageId>? {
+  team = try @teams.get(seat.queue_id)
+  (try team.member(seat.member_id)).held
+}
+
+pub fn State.record(edit self, seat: Seat, progress: Progress) {
+  var team = @teams.get(seat.queue_id) else return
+  for id in progress.acknowledged {
+    if team.release(seat.member_id, id) { @dequeue(seat.queue_id, id) }
+  }
+
+  team.add_credit(seat.member_id, progress.credit)
+  @teams.put(seat.queue_id, team)
+  @hand_out(seat.queue_id)
+}
+
+// What the listener hasn't acknowledged stays in its queue.
+pub fn State.leave(edit self, member_id: MemberId) {
+  for (queue_id, team) in @teams.all().to_list() {
+    if team.member(member_id) is not none { @remove_member(Seat { queue_id, member_id }) }
+  }
+}
+
+fn State.remove_member(edit self, seat: Seat) {
+  var team = @teams.get(seat.queue_id) else return
+  team.leave(seat.member_id)
+  if team.members.is_empty() {
+    @teams.remove(seat.queue_id)
+  } else {
+    @teams.put(seat.queue_id, team)
+  }
+}
+
+// Hands a queue's waiting messages to the members that have asked for more, oldest first.
+fn State.hand_out(edit self, queue_id: QueueId) {
+  var team = @teams.get(queue_id) else return
+  backlog = @queue(queue_id).backlog
+  for member in copy team.members {
+    var room = min(member.room(), backlog - team.held_count())
+    if room <= 0 { continue }
+    for row in @entries
+        .all_by(it => it.by_queue)
+        .under(queue_id)
+        .after((queue_id, member.position)) {
+      if team.offer(member.id, row.key().0) { room -= 1 }
+      if room == 0 { break }
+    }
+  }
+
+  @teams.put(queue_id, team)
 }

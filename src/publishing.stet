@@ -18,4 +18,5 @@ fn State.queues_that_want(self, topic: Topic) -> List<QueueId> {
 fn State.enqueue(edit self, queue_id: QueueId, id: MessageId, entry: Entry) {
   @entries.insert((id, queue_id), entry)
   _ = @queues.update(queue_id, queue => { queue.backlog += 1 })
+  @hand_out(queue_id)
 }

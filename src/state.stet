@@ -7,6 +7,7 @@ part publishing, listening
 import server/saved_state
 import server/store
 import ./subscriptions { Name, Subscription }
+import ./teams { MemberId, Team }
 import ./topics { Topic }
 
 // Messages are numbered from 1, in publication order.
@@ -31,6 +32,10 @@ pub type State {
   pub readonly messages: store.Table<MessageId, Message, store.OnDisk> = store.Table(),
   pub readonly queues: store.Table<QueueId, Queue> = store.Table(),
   entries: store.Table<(MessageId, QueueId), Entry, store.OnDisk, EntryIndexes> = store.Table(),
+
+  // A queue has a team while anyone is connected to it. Teams aren't saved, so a restart frees
+  // whatever was handed out and not acknowledged.
+  pub readonly teams: store.Table<QueueId, Team, store.Unsaved> = store.Table(),
 }
 
 pub State is store.Tables
@@ -40,7 +45,21 @@ pub const database = saved_state.Database<State>.new()
 pub State is saved_state.Stored {
   fn rules(before: State, after: State, edit tx: saved_state.Tx) {
     tx.guard_rule("a message's number is never used again", after.last_id >= before.last_id)
+
+    only_unwanted_are_deleted = after.messages.all_changes(before.messages, (id, was, _) => {
+      was is none or after.entries.count_under(id) == 0
+    })
+
+    tx.guard_rule("a message is only deleted once no queue has it", only_unwanted_are_deleted)
   }
 }
 
 fn State.queue(self, id: QueueId) -> Queue { @queues.get(id) else panic("the queue exists") }
+
+// This is the only place where an entry or a message is deleted.
+fn State.dequeue(edit self, queue_id: QueueId, id: MessageId) {
+  if not @entries.has((id, queue_id)) { panic("the queue has the message") }
+  @entries.remove((id, queue_id))
+  _ = @queues.update(queue_id, queue => { queue.backlog -= 1 })
+  if @entries.count_under(id) == 0 { @messages.remove(id) }
+}

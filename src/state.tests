@@ -6,28 +6,70 @@ fn named(name: Name, patterns: List<Pattern>) -> Subscription {
 
 fn State.post(edit self, topic: Topic) { _ = @publish(Message { topic, body: [] }) }
 
-fn State.waiting(self, queue_id: QueueId) -> List<MessageId> {
-  @entries.all_by(it => it.by_queue).under(queue_id).map(row => row.key().0)
+fn State.waiting(self, seat: Seat) -> List<MessageId> {
+  @entries.all_by(it => it.by_queue).under(seat.queue_id).map(row => row.key().0)
 }
+
+fn State.stored(self) -> List<MessageId> { @messages.all().keys() }
 
 test "a message is stored once, and queued once for each listener that wants it" {
   var state = State {}
-  ann = state.subscribe(named("ann", ["build.*", "**.done"]))
-  bo = state.subscribe(named("bo", ["*.done"]))
+  ann = state.subscribe(1, named("ann", ["build.*", "**.done"]))
+  bo = state.subscribe(2, named("bo", ["*.done"]))
   state.post("build.done")
   state.post("edit.saved")
   state.post("build.started")
 
   expect state.waiting(ann) == [1, 3] and state.waiting(bo) == [1]
-  expect state.messages.all().keys() == [1, 3]
+  expect state.stored() == [1, 3]
 }
 
 test "new patterns leave a listener's backlog alone" {
   var state = State {}
-  ann = state.subscribe(named("ann", ["a"]))
+  _ = state.subscribe(1, named("ann", ["a"]))
   state.post("a")
-  expect state.subscribe(named("ann", ["b"])) == ann
+  state.leave(1)
+  ann = state.subscribe(2, named("ann", ["b"]))
   state.post("a")
   state.post("b")
   expect state.waiting(ann) == [1, 3]
+}
+
+test "a message is deleted at its last acknowledgment" {
+  var state = State {}
+  ann = state.subscribe(1, named("ann", ["a"]))
+  bo = state.subscribe(2, named("bo", ["a"]))
+  state.post("a")
+  state.record(ann, Progress { credit: 1 })
+  state.record(ann, Progress { acknowledged: [1, 1] })
+  state.record(bo, Progress { acknowledged: [1], credit: 1 })  // Bo hadn't been handed it yet.
+  expect state.stored() == [1]
+
+  state.record(bo, Progress { acknowledged: [1] })
+  expect state.stored() == []
+}
+
+test "a listener is handed as many as it asked for, up to the most that it may hold" {
+  var state = State {}
+  ann = state.subscribe(1, named("ann", ["a"]))
+  state.record(ann, Progress { credit: 2 })
+  for _ in 0..300 { state.post("a") }
+  expect state.held_by(ann) == [1, 2]
+
+  state.record(ann, Progress { acknowledged: [1], credit: 1000 })
+  expect state.held_by(ann) == List.filled_by(256, i => i + 2)
+}
+
+test "a name has one connection at a time, and the next gets what wasn't acknowledged" {
+  var state = State {}
+  first = state.subscribe(1, named("ann", ["a"]))
+  state.record(first, Progress { credit: 3 })
+  for _ in 0..4 { state.post("a") }
+  state.record(first, Progress { acknowledged: [2] })
+  expect state.subscribe(2, named("ann", ["a"])) fails NameInUse {}
+
+  state.leave(1)
+  second = state.subscribe(3, named("ann", ["a"]))
+  state.record(second, Progress { credit: 9 })
+  expect state.held_by(second) == [1, 3, 4]
 }

@@ -1,0 +1,75 @@
+// The listeners that are connected to one queue, and the messages that each has been handed.
+must only panic explicitly
+
+import ./state { MessageId }
+
+// The most messages that one listener can have been handed and not yet acknowledged.
+pub const max_held = 256
+
+// Each connection has its own.
+pub type MemberId = Int
+
+// - `credit`: how many more messages it has asked for.
+// - `position`: it's only offered messages that come after this one.
+// - `held`: what it has been handed and hasn't acknowledged, in that order.
+// - `history`: all that it has ever been handed, in that order.
+pub type Member {
+  pub readonly id: MemberId,
+  pub readonly credit: Size = 0,
+  pub readonly position: MessageId = 0,
+  pub readonly held: List<MessageId> = [],
+  pub readonly history: ProofOnly<List<MessageId>> = proof_only([]),
+}
+  // **Order.** A listener is handed messages in publication order, and none of them twice.
+  claim every i in 1..@history.size { @history[i - 1] < @history[i] }
+  claim every id in @history { id <= @position }
+
+pub fn Member.room(self) -> Int { min(@credit, max_held - @held.size) }
+
+fn Member.receive(edit self, id: MessageId) {
+  proved require id > @position and @credit > 0
+  claim @held == old @held + [id] and @history == old @history + [id]
+
+  @credit -= 1
+  @position = id
+  @held.push(id)
+  @history = proof_only(@history + [id])
+}
+
+pub type Team { pub readonly members: List<Member> = [] }
+
+pub fn Team.new() -> Team { Team {} }
+
+pub fn Team.member(self, id: MemberId) -> read Member? { @members.first_where(it => it.id == id) }
+
+fn Team.place_of(self, id: MemberId) -> Size? { @members.find_where(it => it.id == id) }
+
+pub fn Team.holds(self, id: MessageId) -> Bool { @members.any(member => member.held.has(id)) }
+
+pub fn Team.held_count(self) -> Int { @members.sum(member => member.held.size) }
+
+pub fn Team.join(edit self, id: MemberId) { @members.push(Member { id }) }
+
+pub fn Team.leave(edit self, id: MemberId) { @members.retain(member => member.id != id) }
+
+// Credit beyond the largest Size could never be used up, so it's the same as that much.
+pub fn Team.add_credit(edit self, member_id: MemberId, count: Size) {
+  place = @place_of(member_id) else return
+  @members[place].credit += min(count, Size.max_items() - @members[place].credit)
+}
+
+// Hands a message to a member, if it has room and that breaks no rule. Returns whether it did.
+pub fn Team.offer(edit self, member_id: MemberId, id: MessageId) -> Bool {
+  place = @place_of(member_id) else return false
+  if @members[place].room() <= 0 or id <= @members[place].position or @holds(id) { return false }
+  @members[place].receive(id)
+  true
+}
+
+// Takes a message back from a member that has acknowledged it. Returns whether the member had it.
+pub fn Team.release(edit self, member_id: MemberId, id: MessageId) -> Bool {
+  place = @place_of(member_id) else return false
+  if not @members[place].held.has(id) { return false }
+  @members[place].held.retain(held => held != id)
+  true
+}
