@@ -7,6 +7,7 @@ import server/listener
 import server/rules
 import server/saved_state
 import server/saved_state_disk
+import ./delivery
 import ./protocol { Refusal }
 import ./state { database }
 
@@ -66,6 +67,10 @@ fn answer_requests(edit connection: listener.Connection) {
       :publish(message) => {
         id = database.change(rules.no_caller(), (state, _) => state.publish(message))
         connection.send("OK {id}\n")
+      }
+      :subscribe(subscription) => {
+        delivery.serve(edit connection, subscription)
+        return connection.send("OK\n")
       }
     }
   }

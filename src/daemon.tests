@@ -1,6 +1,6 @@
 // These tests speak the protocol to the real daemon, on a simulated machine.
-import server/scenarios { power_loss, run_command, start }
-import ./scenes { ask, with_daemon }
+import server/scenarios { power_loss, run_command, start, wait }
+import ./scenes { ask, receive, send, subscribe, with_daemon }
 
 with scenarios
 
@@ -25,5 +25,62 @@ test "a second daemon leaves the first alone" {
   with_daemon(() => {
     expect run_command("serve").exit_code == 3
     expect ask("PUB a\n") == "OK 1\n"
+  })
+}
+
+test "a listener gets one copy of each message that it wants, byte for byte" {
+  with_daemon(() => {
+    ann = subscribe("name=ann match=build.* match=**.done")
+    expect send(ann, "MORE 10\n") == ""
+    _ = ask("PUB build.done  in 3 s\r\nPUB edit.saved\nPUB test.done\n")
+    expect receive(ann) == "MSG 1 build.done  in 3 s\r\nMSG 3 test.done \n"
+  })
+}
+
+test "a named listener resumes where it left off" {
+  with_daemon(() => {
+    first = subscribe("name=ann match=a")
+    _ = ask("PUB a one\nPUB a two\n")
+    expect send(first, "MORE 2\n") == "MSG 1 a one\nMSG 2 a two\n"
+    expect ask("SUB name=ann match=a\n") == "{Refusal.in_use.line()}<closed>"
+    expect send(first, "ACK 1\n") == ""
+
+    match each("bye", "close", "power cut") {
+      "bye" => expect send(first, "BYE\n") == "OK\n<closed>"
+      "close" => Net.close(first)
+      else => {
+        power_loss()
+        start([])
+      }
+    }
+
+    _ = ask("PUB a three\n")
+    expect send(subscribe("name=ann match=a"), "MORE 9\n") == "MSG 2 a two\nMSG 3 a three\n"
+  })
+}
+
+test "a listener can't acknowledge what it wasn't sent, but its earlier lines count" {
+  with_daemon(() => {
+    ann = subscribe("name=ann match=a")
+    _ = ask("PUB a\nPUB a\n")
+    expect send(ann, "MORE 1\n") == "MSG 1 a \n"
+    expect send(ann, "ACK 1\nACK 2\n") == "{Refusal.not_sent.line()}<closed>"
+    expect send(subscribe("name=ann match=a"), "MORE 9\n") == "MSG 2 a \n"
+  })
+}
+
+test "a listener that stops reading holds up nobody, and misses nothing" {
+  with_daemon(() => {
+    body = "x".repeat(100_000)
+    asleep = subscribe("name=asleep match=a")
+    awake = subscribe("name=awake match=a")
+    _ = send(asleep, "MORE 9\n")
+    _ = send(awake, "MORE 9\n")
+    expect ask("PUB a {body}\n".repeat(3)) == "OK 1\nOK 2\nOK 3\n"
+
+    all_three = "MSG 1 a {body}\nMSG 2 a {body}\nMSG 3 a {body}\n"
+    expect receive(awake) == all_three
+    wait(2h, jumps: 4)
+    expect receive(asleep) == all_three
   })
 }

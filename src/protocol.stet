@@ -1,18 +1,26 @@
 // The lines that clients and the daemon exchange. README.md describes them.
 must only panic explicitly
 
-import ./state { Message }
-import ./topics { Topic }
+import ./state { Message, MessageId }
+import ./subscriptions { Name, Owner, Patterns, Subscription }
+import ./topics { Pattern, Topic }
 
 pub const max_body_size = 1 << 20
 pub const max_line_size = max_body_size + 2 * topics.max_topic_size
 
-pub type Request = publish(Message)
+pub type Request = publish(Message) | subscribe(Subscription)
+
+// What a listener may say once it has subscribed.
+pub type Feedback = more(Credit) | acknowledge(MessageId) | bye
+pub type Credit = Int where 1 <= it <= 1_000_000_000
 
 // The daemon closes the connection after a refusal, so nothing that was sent behind it is run.
 pub table Refusal | explanation: Str {
   bad_request     | "that isn't a valid request here"
   bad_topic       | "a topic is up to 1024 bytes of words with dots between them, and no spaces or stars"
+  bad_pattern     | "a subscription has 1 to 256 patterns, which are words, * or ** with dots between them"
+  in_use          | "another listener is connected under that name"
+  not_sent        | "that message isn't waiting for this connection's acknowledgment"
   too_large       | "a message can be 1 MiB at most"
   full            | "storage is full, so the request was refused"
   busy            | "the daemon has too many connections"
@@ -25,6 +33,7 @@ pub fn parse_request(line: [u8]) -> Request fails Refusal {
   (verb, rest) = line.cut(' ')
   match (verb.utf8_lossy(), rest) {
     ("PUB", some(arguments)) => :publish(parse_message(arguments))
+    ("SUB", some(arguments)) => :subscribe(parse_subscription(arguments))
     else => fail Refusal.bad_request
   }
 }
@@ -35,4 +44,35 @@ fn parse_message(arguments: [u8]) -> Message fails Refusal {
   body = rest else []
   if body.size > max_body_size { fail Refusal.too_large }
   Message { topic, body }
+}
+
+fn parse_subscription(arguments: [u8]) -> Subscription fails Refusal {
+  var owner: Owner? = none, patterns = List<Pattern>()
+  for word in (arguments.utf8() else fail Refusal.bad_request).words() {
+    match word.cut('=') {
+      ("match", some(text)) => patterns.push(Pattern.of(text) else fail Refusal.bad_pattern)
+      ("name", some(text)) if owner is none => owner = :listener(parse_name(text))
+      else => fail Refusal.bad_request
+    }
+  }
+
+  Subscription {
+    owner: owner else fail Refusal.bad_request,
+    patterns: Patterns.of(patterns) else fail Refusal.bad_pattern,
+  }
+}
+
+fn parse_name(text: Str) -> Name fails Refusal { Name.of(text) else fail Refusal.bad_request }
+
+pub fn parse_feedback(line: [u8]) -> Feedback? {
+  match (try line.utf8()).cut(' ') {
+    ("MORE", some(count)) => :more(try Credit.of(try count.parse_digits(10)))
+    ("ACK", some(id)) => :acknowledge(try id.parse_digits(10))
+    ("BYE", none) => :bye
+    else => none
+  }
+}
+
+pub fn message_line(id: MessageId, message: Message) -> List<u8> {
+  concat(["MSG {id} {message.topic} ", message.body, "\n"])
 }

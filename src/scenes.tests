@@ -32,3 +32,10 @@ pub fn send(connection: net.Conn, text: Str) -> Text {
 
 // Sends text on a connection of its own.
 pub fn ask(text: Str) -> Text { send(connect(), text) }
+
+// Connects a listener, which hasn't asked for any messages yet.
+pub fn subscribe(arguments: Str) -> net.Conn {
+  connection = connect()
+  expect send(connection, "SUB {arguments}\n") == "OK\n"
+  connection
+}

@@ -1,0 +1,127 @@
+// Serves one listener: sends what it's handed, and saves its acknowledgments.
+import backoff
+import server/listener
+import server/rules
+import server/store
+import ./protocol { Refusal }
+import ./state { database, MessageId, Progress, Seat, State }
+import ./subscriptions { Subscription }
+import ./teams { MemberId }
+
+// Messages are read from the disk and sent in batches of about this many bytes.
+const batch_size = 64 << 10
+
+pub shared port MemberIds = Counter { next }
+pub type Counter { last: MemberId = 0 }
+
+fn Counter.next(edit self) -> MemberId {
+  @last += 1
+  @last
+}
+
+default MemberIds = Counter {}
+
+// However the connection ends, even in a panic, the listener leaves its team.
+unique type Membership { id: MemberId } cleanup leave(id)
+
+fn leave(id: MemberId) {
+  backoff.retry_any_failure(() => database.change(rules.no_caller(), (state, tx) => {
+    tx.allow_when_full()
+    state.leave(id)
+  })) catch e {
+    Log.line("can't release a listener that has left: {e}")
+  }
+}
+
+// Returns once the listener has said BYE, and all that it acknowledged is saved.
+pub fn serve(edit connection: listener.Connection, subscription: Subscription) {
+  membership = Membership { id: MemberIds.next() }
+  member_id = membership.id
+  seat = database.change(rules.no_caller(), (state, tx) => {
+    tx.allow_when_full()  // A listener has to be able to connect, in order to make room.
+    state.subscribe(member_id, subscription) catch _ { fail Refusal.in_use }
+  })
+
+  connection.write_timeout = forever  // A listener may stop reading for as long as it likes.
+  connection.send("OK\n")
+
+  var unacknowledged = Set<MessageId>()
+  loop {
+    send_messages(edit connection, seat, edit unacknowledged)
+    news = database.watch(state => has_news(state, seat, unacknowledged))
+    connection.mark_idle()
+    line =
+      connection.read_line_or(protocol.max_line_size, news.key, () => news.is_due()) else continue
+    if save_progress(edit connection, line, seat, edit unacknowledged) is :leaving { return }
+  }
+}
+
+fn has_news(state: State, seat: Seat, sent: Set<MessageId>) -> Bool {
+  held = state.held_by(seat) else return true
+  held.any(id => not sent.has(id))
+}
+
+data Batch { ids: List<MessageId> = [], lines: List<u8> = [] }
+
+fn next_batch(state: State, seat: Seat, sent: Set<MessageId>) -> Batch {
+  held = state.held_by(seat) else panic("a member stays until it leaves")
+  var batch = Batch {}
+  for id in held {
+    if batch.lines.size >= batch_size { break }
+    if sent.has(id) { continue }
+    message = state.messages.get(id) else panic("a message is stored until it's acknowledged")
+    batch.ids.push(id)
+    batch.lines.append(protocol.message_line(id, message))
+  }
+
+  batch
+}
+
+fn send_messages(edit connection: listener.Connection, seat: Seat, edit sent: Set<MessageId>) {
+  batch = store.read_state(database.state(), state => next_batch(state, seat, sent))
+  sent.extend(batch.ids)
+
+  // A listener that acknowledges each message as it reads it could otherwise block us both.
+  connection.send_while_reading(batch.lines, protocol.max_line_size)
+}
+
+type Intent = staying | leaving | refused(Refusal)
+
+// Saves what `first_line` says, along with the other lines that have arrived, in one change.
+fn save_progress(
+  edit connection: listener.Connection,
+  first_line: [u8],
+  seat: Seat,
+  edit unacknowledged: Set<MessageId>,
+) -> Intent {
+  var progress = Progress {}
+  var intent = note_line(first_line, edit progress, edit unacknowledged)
+  while intent is :staying and connection.buffered().has('\n') {
+    line = connection.read_line(protocol.max_line_size)
+    intent = note_line(line, edit progress, edit unacknowledged)
+  }
+
+  // Messages that were handed to a listener on its way out would only have to be taken back.
+  if intent is not :staying { progress.credit = 0 }
+  database.change(rules.no_caller(), (state, tx) => {
+    tx.allow_when_full()
+    state.record(seat, progress)
+  })
+
+  if intent is :refused(refusal) { fail refusal }
+  intent
+}
+
+fn note_line(line: [u8], edit progress: Progress, edit unacknowledged: Set<MessageId>) -> Intent {
+  feedback = protocol.parse_feedback(line) else return :refused(:bad_request)
+  match feedback {
+    :more(count) => progress.credit += count
+    :acknowledge(id) => {
+      if not unacknowledged.swap_remove(id) { return :refused(:not_sent) }
+      progress.acknowledged.push(id)
+    }
+    :bye => return :leaving
+  }
+
+  :staying
+}
