@@ -17,7 +17,7 @@ const options: listener.Options = listener.Options {
   files_per_connection: 0,
 }
 
-pub fn run(folder: Path, socket: Path) {
+pub fn run(folder: Path, socket: Path, capacity: Size) {
   io.make_private_folders(folder)
 
   // The store is opened first, since its lock keeps a second daemon away from the socket.
@@ -28,7 +28,7 @@ pub fn run(folder: Path, socket: Path) {
         0,
         options,
         _ => Console.line("ready"),
-        connection => handle_connection(edit connection),
+        connection => handle_connection(edit connection, capacity),
         send_goodbye,
       )
       if not has_listened { tasks.quit(1) }
@@ -36,8 +36,9 @@ pub fn run(folder: Path, socket: Path) {
   }
 }
 
-fn handle_connection(edit connection: listener.Connection) fails listener.EndReason {
-  answer_requests(edit connection) catch e {
+fn handle_connection(edit connection: listener.Connection, capacity: Size)
+    fails listener.EndReason {
+  answer_requests(edit connection, capacity) catch e {
     match e {
       Refusal(refusal) => connection.send(refusal.line())
       error.Error(failure) => connection.send(refusal_for(failure).line())
@@ -60,12 +61,13 @@ fn send_goodbye(socket: net.Conn, reason: listener.EndReason) {
   }
 }
 
-fn answer_requests(edit connection: listener.Connection) {
+fn answer_requests(edit connection: listener.Connection, capacity: Size) {
   loop {
     connection.mark_idle()
     match protocol.parse_request(connection.read_until('\n', protocol.max_line_size)) {
       :publish(message) => {
-        id = database.change(rules.no_caller(), (state, _) => state.publish(message))
+        id = database.change(rules.no_caller(), (state, _) => state.publish(message, capacity))
+          else fail Refusal.full
         connection.send("OK {id}\n")
       }
       :subscribe(subscription) => {

@@ -1,5 +1,5 @@
 // These tests speak the protocol to the real daemon, on a simulated machine.
-import server/scenarios { power_loss, run_command, start, wait }
+import server/scenarios { power_loss, run_command, set_disk_fault, start, wait }
 import ./scenes { ask, receive, send, subscribe, with_daemon }
 
 with scenarios
@@ -82,5 +82,36 @@ test "a listener that stops reading holds up nobody, and misses nothing" {
     expect receive(awake) == all_three
     wait(2h, jumps: 4)
     expect receive(asleep) == all_three
+  })
+}
+
+test "publishers are refused while storage is full, until a listener catches up" {
+  with_daemon(() => {
+    start(["serve", "--max-storage", "1K"])
+    ann = subscribe("name=ann match=a")
+    large = "PUB a {"x".repeat(800)}\n"
+    expect ask(large) == "OK 1\n"
+    expect ask("{large}PUB a small\n")
+      == "ERR full storage is full, so the request was refused\n<closed>"
+    expect ask("PUB unwanted {"x".repeat(800)}\n") == "OK 2\n"
+
+    expect send(ann, "MORE 9\n").lines().size == 1
+    _ = send(ann, "ACK 1\n")
+    expect ask(large) == "OK 3\n"
+  })
+}
+
+test "publishers get the same refusal when the disk itself is full" {
+  with_daemon(() => {
+    ann = subscribe("name=ann match=a")
+    expect ask("PUB a one\n") == "OK 1\n"
+    set_disk_fault(:full)
+    expect ask("PUB a two\n") == "{Refusal.full.line()}<closed>"
+    expect send(ann, "MORE 9\n") == "MSG 1 a one\n"
+
+    set_disk_fault(:ok)
+    wait(1m)
+    expect ask("PUB a three\n") == "OK 2\n"
+    expect receive(ann) == "MSG 2 a three\n"
   })
 }

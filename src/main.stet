@@ -4,13 +4,35 @@ import settings
 import system
 import ./daemon
 
+const default_max_storage = 1 << 30
+
 // A publish and subscribe bus for the scripts on this machine.
 data Options { command: Command }
 
 type Command =
-  | serve  // run the daemon
+  | serve(Serve)  // run the daemon
+
+data Serve {
+  max_storage: ByteCount?,  // refuse messages once those that are stored take this much (1G)
+}
+
+// A size such as 64M.
+data ByteCount { bytes: Size }
+
+ByteCount is Shown {
+  fn text(self) -> Text { "{@bytes}" }
+}
+
+ByteCount is FromText {
+  misfit = "has to be a size, such as 64M"
+
+  fn read(text: Str) -> ByteCount? {
+    ByteCount { bytes: try Size.of(try settings.SizeBase.binary.parse_size(text)) }
+  }
+}
 
 Options is cli.Cli { command as "COMMAND" }
+Serve is cli.Cli { max_storage as "--max-storage SIZE" }
 
 // The folder that holds the bus's socket and its messages.
 fn bus_folder() -> Path {
@@ -26,6 +48,6 @@ fn main() {
   folder = bus_folder()
   socket: Path = "{folder}/socket"
   match options.command {
-    :serve => daemon.run(folder, socket)
+    :serve(serve) => daemon.run(folder, socket, serve.max_storage?.bytes else default_max_storage)
   }
 }

@@ -1,12 +1,19 @@
 // Puts a new message in the queues that want it.
 part of state
 
-// A message that nobody wants gets a number, and isn't stored.
-pub fn State.publish(edit self, message: Message) -> MessageId {
+// Returns the message's number, or none if there's no room for it. A message that nobody wants
+// isn't stored, so it needs none.
+pub fn State.publish(edit self, message: Message, capacity: Size) -> MessageId? {
   takers = @queues_that_want(message.topic)
+  entry = Entry { topic: message.topic, cost: message.cost() }
+  if not takers.is_empty() {
+    if @used_bytes + entry.cost > capacity { return none }
+    @messages.insert(@last_id + 1, message)
+    @used_bytes += entry.cost
+  }
+
   @last_id += 1
-  if not takers.is_empty() { @messages.insert(@last_id, message) }
-  for queue_id in takers { @enqueue(queue_id, @last_id, Entry { topic: message.topic }) }
+  for queue_id in takers { @enqueue(queue_id, @last_id, entry) }
   @last_id
 }
 
@@ -17,6 +24,10 @@ fn State.queues_that_want(self, topic: Topic) -> List<QueueId> {
 
 fn State.enqueue(edit self, queue_id: QueueId, id: MessageId, entry: Entry) {
   @entries.insert((id, queue_id), entry)
-  _ = @queues.update(queue_id, queue => { queue.backlog += 1 })
+  _ = @queues.update(queue_id, queue => {
+    queue.backlog += 1
+    queue.bytes += entry.cost
+  })
+
   @hand_out(queue_id)
 }

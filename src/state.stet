@@ -16,10 +16,15 @@ pub type QueueId = Int
 
 pub data Message { topic: Topic, body: List<u8> }
 
-// `backlog` counts the queue's entries.
-pub data Queue { subscription: Subscription, backlog: Size = 0 }
+// How much of the storage a message takes. The extra is for the store's own records, so that empty
+// messages can fill it too.
+pub fn Message.cost(self) -> Size { @topic.size + @body.size + 100 }
 
-data Entry { topic: Topic }
+// `backlog` counts the queue's entries, and `bytes` adds up their costs.
+pub data Queue { subscription: Subscription, backlog: Size = 0, bytes: Size = 0 }
+
+// An entry repeats what's needed to remove its message, which may be large, without reading it.
+data Entry { topic: Topic, cost: Size }
 data EntryIndexes { by_queue: store.Index<(QueueId, MessageId)> }
 
 EntryIndexes is store.Indexes<(MessageId, QueueId), Entry> {
@@ -28,6 +33,7 @@ EntryIndexes is store.Indexes<(MessageId, QueueId), Entry> {
 
 pub type State {
   pub readonly last_id: MessageId = 0,
+  pub readonly used_bytes: Size = 0,
   last_queue_id: QueueId = 0,
   pub readonly messages: store.Table<MessageId, Message, store.OnDisk> = store.Table(),
   pub readonly queues: store.Table<QueueId, Queue> = store.Table(),
@@ -58,8 +64,15 @@ fn State.queue(self, id: QueueId) -> Queue { @queues.get(id) else panic("the que
 
 // This is the only place where an entry or a message is deleted.
 fn State.dequeue(edit self, queue_id: QueueId, id: MessageId) {
-  if not @entries.has((id, queue_id)) { panic("the queue has the message") }
+  entry = @entries.get((id, queue_id)) else panic("the queue has the message")
   @entries.remove((id, queue_id))
-  _ = @queues.update(queue_id, queue => { queue.backlog -= 1 })
-  if @entries.count_under(id) == 0 { @messages.remove(id) }
+  _ = @queues.update(queue_id, queue => {
+    queue.backlog -= 1
+    queue.bytes -= entry.cost
+  })
+
+  if @entries.count_under(id) == 0 {
+    @messages.remove(id)
+    @used_bytes -= entry.cost
+  }
 }

@@ -4,7 +4,9 @@ fn named(name: Name, patterns: List<Pattern>) -> Subscription {
   Subscription { owner: :listener(name), patterns }
 }
 
-fn State.post(edit self, topic: Topic) { _ = @publish(Message { topic, body: [] }) }
+fn State.post(edit self, topic: Topic) {
+  expect @publish(Message { topic, body: [] }, 1 << 30) is not none
+}
 
 fn State.waiting(self, seat: Seat) -> List<MessageId> {
   @entries.all_by(it => it.by_queue).under(seat.queue_id).map(row => row.key().0)
@@ -72,4 +74,15 @@ test "a name has one connection at a time, and the next gets what wasn't acknowl
   second = state.subscribe(3, named("ann", ["a"]))
   state.record(second, Progress { credit: 9 })
   expect state.held_by(second) == [1, 3, 4]
+}
+
+test "a message that fits exactly is accepted, and takes its room only once" {
+  var state = State {}
+  ann = state.subscribe(1, named("ann", ["a"]))
+  _ = state.subscribe(2, named("bo", ["a"]))
+  message = Message { topic: "a", body: "hello".bytes }
+  expect state.publish(message, 105) is none
+  expect state.last_id == 0 and state.stored() == [] and state.waiting(ann) == []
+  expect state.publish(message, 106) == 1
+  expect state.used_bytes == 106
 }
