@@ -9,7 +9,10 @@ import server/saved_state
 import server/saved_state_disk
 import ./delivery
 import ./protocol { Refusal }
-import ./state { database }
+import ./state { database, Message }
+
+// Other clients wait while a batch is saved, so it's kept to about this many entries.
+const max_batch_entries = 2000
 
 const options: listener.Options = listener.Options {
   idle_timeout: forever,  // A script may keep its connection for hours between messages.
@@ -66,9 +69,8 @@ fn answer_requests(edit connection: listener.Connection, capacity: Size) {
     connection.mark_idle()
     match protocol.parse_request(connection.read_until('\n', protocol.max_line_size)) {
       :publish(message) => {
-        id = database.change(rules.no_caller(), (state, _) => state.publish(message, capacity))
-          else fail Refusal.full
-        connection.send("OK {id}\n")
+        batch = take_batch(edit connection, message)
+        publish(edit connection, batch, capacity)
       }
       :subscribe(subscription) => {
         delivery.serve(edit connection, subscription)
@@ -76,4 +78,28 @@ fn answer_requests(edit connection: listener.Connection, capacity: Size) {
       }
     }
   }
+}
+
+// Returns `first` with the messages that have already arrived behind it, so they can share a sync.
+fn take_batch(edit connection: listener.Connection, first: Message) -> List<Message> {
+  max_size = max_batch_entries / (database.state().queues.size() + 1)
+  var batch: List<Message> = [first]
+  while batch.size < max_size {
+    (line, some(_)) = connection.buffered().cut('\n') else break
+
+    // Any other line is left for its turn, even a bad one.
+    request = protocol.parse_request(line) catch _ { break }
+    :publish(message) = request else break
+    batch.push(message)
+    connection.skip(line.size + 1)
+  }
+
+  batch
+}
+
+// The replies are only sent once the messages are on the disk.
+fn publish(edit connection: listener.Connection, batch: [Message], capacity: Size) {
+  ids = database.change(rules.no_caller(), (state, _) => state.publish_all(batch, capacity))
+  connection.send_while_reading(ids.map(id => "OK {id}\n").join(""), protocol.max_line_size)
+  if ids.size < batch.size { fail Refusal.full }
 }

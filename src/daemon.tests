@@ -115,3 +115,19 @@ test "publishers get the same refusal when the disk itself is full" {
     expect receive(ann) == "MSG 2 a three\n"
   })
 }
+
+test "messages that arrive together are accepted up to the first that doesn't fit" {
+  with_daemon(() => {
+    start(["serve", "--max-storage", "250"])
+    ann = subscribe("name=ann match=a")
+    expect ask("PUB a 1\nPUB b\nPUB a {"x".repeat(99)}\nPUB a 2\n")
+      == "OK 1\nOK 2\n{Refusal.full.line()}<closed>"
+    expect send(ann, "MORE 9\n") == "MSG 1 a 1\n"
+  })
+}
+
+test "a connection may publish and then subscribe" {
+  with_daemon(() => {
+    expect ask("PUB a\nPUB a\nSUB name=ann match=a\nBYE\n") == "OK 1\nOK 2\nOK\nOK\n<closed>"
+  })
+}

@@ -1,6 +1,13 @@
 // Puts a new message in the queues that want it.
 part of state
 
+// Stops at the first message that there's no room for, so that a publisher's messages have no gap.
+pub fn State.publish_all(edit self, messages: [Message], capacity: Size) -> List<MessageId> {
+  var ids = List<MessageId>()
+  for message in messages { ids.push(@publish(message, capacity) else break) }
+  ids
+}
+
 // Returns the message's number, or none if there's no room for it. A message that nobody wants
 // isn't stored, so it needs none.
 pub fn State.publish(edit self, message: Message, capacity: Size) -> MessageId? {
