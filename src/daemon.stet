@@ -9,7 +9,9 @@ import server/saved_state
 import server/saved_state_disk
 import ./delivery
 import ./protocol { Refusal }
-import ./state { database, Message }
+import ./state { database, Message, NameError }
+import ./subscriptions { Name }
+import ./sweeper
 
 // Other clients wait while a batch is saved, so it's kept to about this many entries.
 const max_batch_entries = 2000
@@ -33,6 +35,7 @@ pub fn run(folder: Path, socket: Path, capacity: Size) {
         _ => Console.line("ready"),
         connection => handle_connection(edit connection, capacity),
         send_goodbye,
+        background: sweeper.run,
       )
       if not has_listened { tasks.quit(1) }
     })
@@ -44,6 +47,8 @@ fn handle_connection(edit connection: listener.Connection, capacity: Size)
   answer_requests(edit connection, capacity) catch e {
     match e {
       Refusal(refusal) => connection.send(refusal.line())
+      NameError(:in_use) => connection.send(Refusal.in_use.line())
+      NameError(:unknown) => connection.send(Refusal.unknown_name.line())
       error.Error(failure) => connection.send(refusal_for(failure).line())
       listener.EndReason(reason) => fail reason
     }
@@ -76,6 +81,10 @@ fn answer_requests(edit connection: listener.Connection, capacity: Size) {
         delivery.serve(edit connection, subscription)
         return connection.send("OK\n")
       }
+      :forget(name) => {
+        forget(name)
+        connection.send("OK\n")
+      }
     }
   }
 }
@@ -102,4 +111,14 @@ fn publish(edit connection: listener.Connection, batch: [Message], capacity: Siz
   ids = database.change(rules.no_caller(), (state, _) => state.publish_all(batch, capacity))
   connection.send_while_reading(ids.map(id => "OK {id}\n").join(""), protocol.max_line_size)
   if ids.size < batch.size { fail Refusal.full }
+}
+
+// Returns once the room that the name's backlog took is free.
+fn forget(name: Name) {
+  queue_id = database.change(rules.no_caller(), (state, tx) => {
+    tx.allow_when_full()
+    state.forget(name)
+  })
+
+  sweeper.sweep(queue_id)
 }

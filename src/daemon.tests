@@ -1,5 +1,5 @@
 // These tests speak the protocol to the real daemon, on a simulated machine.
-import server/scenarios { power_loss, run_command, set_disk_fault, start, wait }
+import server/scenarios { kill, power_loss, run_command, set_disk_fault, start, wait }
 import ./scenes { ask, receive, send, subscribe, with_daemon }
 
 with scenarios
@@ -129,5 +129,40 @@ test "messages that arrive together are accepted up to the first that doesn't fi
 test "a connection may publish and then subscribe" {
   with_daemon(() => {
     expect ask("PUB a\nPUB a\nSUB name=ann match=a\nBYE\n") == "OK 1\nOK 2\nOK\nOK\n<closed>"
+  })
+}
+
+test "an unnamed listener gets what's published while it's connected, and leaves nothing behind" {
+  with_daemon(() => {
+    start(["serve", "--max-storage", "250"])
+    _ = ask("PUB a early\n")
+    guest = subscribe("match=a")
+    expect ask("PUB a\nPUB a\nPUB a\n") == "OK 2\nOK 3\n{Refusal.full.line()}<closed>"
+    expect send(guest, "MORE 1\n") == "MSG 2 a \n"
+
+    if each(true, false) {
+      Net.close(guest)
+    } else {
+      kill()
+      start([])
+    }
+
+    _ = subscribe("name=ann match=a")
+    expect ask("PUB a\nPUB a\n") == "OK 4\nOK 5\n"
+  })
+}
+
+test "forgetting a name frees its backlog" {
+  with_daemon(() => {
+    start(["serve", "--max-storage", "150"])
+    ann = subscribe("name=ann match=a")
+    _ = subscribe("name=bo match=b")
+    expect ask("PUB a\n") == "OK 1\n"
+    expect ask("FORGET ann\n") == "{Refusal.in_use.line()}<closed>"
+    expect ask("FORGET cy\n") == "{Refusal.unknown_name.line()}<closed>"
+
+    _ = send(ann, "BYE\n")
+    expect ask("FORGET ann\nPUB a\nPUB b\n") == "OK\nOK 2\nOK 3\n"
+    expect send(subscribe("name=ann match=a"), "MORE 9\n") == ""
   })
 }

@@ -39,7 +39,7 @@ pub fn serve(edit connection: listener.Connection, subscription: Subscription) {
   member_id = membership.id
   seat = database.change(rules.no_caller(), (state, tx) => {
     tx.allow_when_full()  // A listener has to be able to connect, in order to make room.
-    state.subscribe(member_id, subscription) catch _ { fail Refusal.in_use }
+    state.subscribe(member_id, subscription)
   })
 
   connection.write_timeout = forever  // A listener may stop reading for as long as it likes.

@@ -8,12 +8,12 @@ pub data Seat { queue_id: QueueId, member_id: MemberId }
 // it wants.
 pub data Progress { acknowledged: List<MessageId> = [], credit: Size = 0 }
 
-pub data NameInUse {}
+pub type NameError = in_use | unknown
 
 // A name that's already known keeps its backlog, and its new patterns apply from now on.
 pub fn State.subscribe(edit self, member_id: MemberId, subscription: Subscription) -> Seat {
   queue_id = @queue_for(subscription)
-  if @teams.has(queue_id) { fail NameInUse {} }
+  if @teams.has(queue_id) { fail NameError.in_use }
   @queues.put(queue_id, Queue { ..@queue(queue_id), subscription })
   var team = Team()
   team.join(member_id)

@@ -8,7 +8,7 @@ import ./topics { Pattern, Topic }
 pub const max_body_size = 1 << 20
 pub const max_line_size = max_body_size + 2 * topics.max_topic_size
 
-pub type Request = publish(Message) | subscribe(Subscription)
+pub type Request = publish(Message) | subscribe(Subscription) | forget(Name)
 
 // What a listener may say once it has subscribed.
 pub type Feedback = more(Credit) | acknowledge(MessageId) | bye
@@ -20,6 +20,7 @@ pub table Refusal | explanation: Str {
   bad_topic       | "a topic is up to 1024 bytes of words with dots between them, and no spaces or stars"
   bad_pattern     | "a subscription has 1 to 256 patterns, which are words, * or ** with dots between them"
   in_use          | "another listener is connected under that name"
+  unknown_name    | "no listener has that name"
   not_sent        | "that message isn't waiting for this connection's acknowledgment"
   too_large       | "a message can be 1 MiB at most"
   full            | "storage is full, so the request was refused"
@@ -34,6 +35,7 @@ pub fn parse_request(line: [u8]) -> Request fails Refusal {
   match (verb.utf8_lossy(), rest) {
     ("PUB", some(arguments)) => :publish(parse_message(arguments))
     ("SUB", some(arguments)) => :subscribe(parse_subscription(arguments))
+    ("FORGET", some(name)) => :forget(parse_name(name.utf8() else fail Refusal.bad_request))
     else => fail Refusal.bad_request
   }
 }
@@ -47,19 +49,16 @@ fn parse_message(arguments: [u8]) -> Message fails Refusal {
 }
 
 fn parse_subscription(arguments: [u8]) -> Subscription fails Refusal {
-  var owner: Owner? = none, patterns = List<Pattern>()
+  var owner = Owner.unnamed, patterns = List<Pattern>()
   for word in (arguments.utf8() else fail Refusal.bad_request).words() {
     match word.cut('=') {
       ("match", some(text)) => patterns.push(Pattern.of(text) else fail Refusal.bad_pattern)
-      ("name", some(text)) if owner is none => owner = :listener(parse_name(text))
+      ("name", some(text)) if owner is :unnamed => owner = :listener(parse_name(text))
       else => fail Refusal.bad_request
     }
   }
 
-  Subscription {
-    owner: owner else fail Refusal.bad_request,
-    patterns: Patterns.of(patterns) else fail Refusal.bad_pattern,
-  }
+  Subscription { owner, patterns: Patterns.of(patterns) else fail Refusal.bad_pattern }
 }
 
 fn parse_name(text: Str) -> Name fails Refusal { Name.of(text) else fail Refusal.bad_request }

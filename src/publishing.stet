@@ -26,7 +26,7 @@ pub fn State.publish(edit self, message: Message, capacity: Size) -> MessageId? 
 
 fn State.queues_that_want(self, topic: Topic) -> List<QueueId> {
   words = topics.words_of(topic)
-  @queues.all().keys().filter(id => @queue(id).subscription.wants(words))
+  @queues.all().keys().filter(id => @queue(id).subscription.wants(words) and not @is_abandoned(id))
 }
 
 fn State.enqueue(edit self, queue_id: QueueId, id: MessageId, entry: Entry) {

@@ -68,7 +68,7 @@ test "a name has one connection at a time, and the next gets what wasn't acknowl
   state.record(first, Progress { credit: 3 })
   for _ in 0..4 { state.post("a") }
   state.record(first, Progress { acknowledged: [2] })
-  expect state.subscribe(2, named("ann", ["a"])) fails NameInUse {}
+  expect state.subscribe(2, named("ann", ["a"])) fails :in_use
 
   state.leave(1)
   second = state.subscribe(3, named("ann", ["a"]))
@@ -85,4 +85,22 @@ test "a message that fits exactly is accepted, and takes its room only once" {
   expect state.last_id == 0 and state.stored() == [] and state.waiting(ann) == []
   expect state.publish(message, 106) == 1
   expect state.used_bytes == 106
+}
+
+test "a sweep takes only an abandoned queue's messages, and only those that nobody else wants" {
+  var state = State {}
+  ann = state.subscribe(1, named("ann", ["a"]))
+  guest = state.subscribe(2, Subscription { owner: :unnamed, patterns: ["*"] })
+  for topic in ["a", "b", "b"] { state.post(topic) }
+  state.leave(1)
+  state.sweep(ann.queue_id, 9)
+  state.sweep(guest.queue_id, 9)
+  expect state.stored() == [1, 2, 3] and state.first_abandoned() is none
+
+  state.leave(2)
+  state.post("b")
+  state.sweep(guest.queue_id, 2)
+  expect state.stored() == [1, 3] and state.first_abandoned() == guest.queue_id
+  state.sweep(guest.queue_id, 2)
+  expect state.stored() == [1] and state.first_abandoned() is none
 }

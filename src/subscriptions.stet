@@ -9,13 +9,14 @@ pub type Name = Text
 
 pub type Patterns = List<Pattern> where 1 <= it.size <= 256, "needs from 1 to 256 patterns"
 
-// Whose subscription it is.
-pub type Owner = listener(Name)
+// Whose subscription it is. One that has a name is durable, and outlasts its connections.
+pub type Owner = unnamed | listener(Name)
 
 pub data Subscription { owner: Owner, patterns: Patterns }
 
 pub fn Subscription.name(self) -> Name? {
   match @owner {
+    :unnamed => none
     :listener(name) => name
   }
 }

@@ -1,0 +1,30 @@
+// Clears away the queues that nobody will come back for. A queue can be too long to delete in one
+// change, so it's first abandoned, and then swept in batches.
+part of state
+
+// That's true of an unnamed listener's queue once it has left, and so after any restart.
+fn State.is_abandoned(self, queue_id: QueueId) -> Bool {
+  @queue(queue_id).subscription.owner is :unnamed and not @teams.has(queue_id)
+}
+
+pub fn State.first_abandoned(self) -> QueueId? {
+  @queues.all().keys().first_where(id => @is_abandoned(id))
+}
+
+// Ends a durable subscription by taking its name away.
+pub fn State.forget(edit self, name: Name) -> QueueId {
+  queue_id = @queue_named(name) else fail NameError.unknown
+  if @teams.has(queue_id) { fail NameError.in_use }
+  _ = @queues.update(queue_id, queue => { queue.subscription.owner = :unnamed })
+  queue_id
+}
+
+// Removes up to `count` entries of an abandoned queue, and the queue itself once it's empty.
+pub fn State.sweep(edit self, queue_id: QueueId, count: Size) {
+  if not @queues.has(queue_id) or not @is_abandoned(queue_id) { return }
+  for (id, _) in @entries.all_by(it => it.by_queue).under(queue_id).limit(count).keys() {
+    @dequeue(queue_id, id)
+  }
+
+  if @queue(queue_id).backlog == 0 { @queues.remove(queue_id) }
+}

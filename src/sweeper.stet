@@ -1,0 +1,33 @@
+// Frees the storage that abandoned queues hold.
+import tasks
+import server/rules
+import ./state { database, QueueId }
+
+const entries_per_change = 1000
+
+// Returns once the queue is gone.
+pub fn sweep(queue_id: QueueId) {
+  while database.state().queues.has(queue_id) {
+    database.change(rules.no_caller(), (state, tx) => {
+      tx.allow_when_full()
+      state.sweep(queue_id, entries_per_change)
+    })
+  }
+}
+
+// Sweeps each queue that's abandoned, until the task is canceled.
+pub fn run() {
+  while not tasks.is_canceled() {
+    sweep_next() catch e {
+      if tasks.is_canceled() { return }
+      Log.line("can't delete a departed listener's messages yet: {e}")
+      _ = tasks.sleep(5s)
+    }
+  }
+}
+
+fn sweep_next() {
+  if database.state().first_abandoned() is some(queue_id) { return sweep(queue_id) }
+  news = database.watch(state => state.first_abandoned() is not none)
+  _ = news.key.wait_until(forever, () => news.is_due())
+}
