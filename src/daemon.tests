@@ -166,3 +166,26 @@ test "forgetting a name frees its backlog" {
     expect send(subscribe("name=ann match=a"), "MORE 9\n") == ""
   })
 }
+
+test "a listener that keeps only the newest skips messages only while it's behind" {
+  with_daemon(() => {
+    latest = subscribe("match=* slow=latest")
+    keep = subscribe("match=*")
+    _ = send(latest, "MORE 2\n")
+    _ = ask("PUB a 1\nPUB a 2\nPUB a 3\nPUB b 4\nPUB a 5\n")
+    expect receive(latest) == "MSG 1 a 1\nMSG 2 a 2\n"
+    expect send(latest, "ACK 1\nACK 2\nMORE 9\n") == "MSG 4 b 4\nMSG 5 a 5\n"
+    expect send(keep, "MORE 9\n").lines().size == 5
+  })
+}
+
+test "a named listener that keeps only the newest takes little room while it's away" {
+  with_daemon(() => {
+    start(["serve", "--max-storage", "250"])
+    _ = send(subscribe("name=ann match=* slow=latest"), "BYE\n")
+    expect ask("PUB a old\n".repeat(20)).ends_with("OK 20\n")
+    start([])
+    expect ask("PUB a new\n") == "OK 21\n"
+    expect send(subscribe("name=ann match=* slow=latest"), "MORE 9\n") == "MSG 21 a new\n"
+  })
+}

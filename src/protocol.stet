@@ -2,7 +2,7 @@
 must only panic explicitly
 
 import ./state { Message, MessageId }
-import ./subscriptions { Name, Owner, Patterns, Subscription }
+import ./subscriptions { Name, Owner, Patterns, Policy, Subscription }
 import ./topics { Pattern, Topic }
 
 pub const max_body_size = 1 << 20
@@ -49,16 +49,17 @@ fn parse_message(arguments: [u8]) -> Message fails Refusal {
 }
 
 fn parse_subscription(arguments: [u8]) -> Subscription fails Refusal {
-  var owner = Owner.unnamed, patterns = List<Pattern>()
+  var owner = Owner.unnamed, policy = Policy.keep, patterns = List<Pattern>()
   for word in (arguments.utf8() else fail Refusal.bad_request).words() {
     match word.cut('=') {
       ("match", some(text)) => patterns.push(Pattern.of(text) else fail Refusal.bad_pattern)
       ("name", some(text)) if owner is :unnamed => owner = :listener(parse_name(text))
+      ("slow", some(text)) => policy = Policy.from_name(text) else fail Refusal.bad_request
       else => fail Refusal.bad_request
     }
   }
 
-  Subscription { owner, patterns: Patterns.of(patterns) else fail Refusal.bad_pattern }
+  Subscription { owner, patterns: Patterns.of(patterns) else fail Refusal.bad_pattern, policy }
 }
 
 fn parse_name(text: Str) -> Name fails Refusal { Name.of(text) else fail Refusal.bad_request }

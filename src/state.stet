@@ -24,7 +24,8 @@ pub fn Message.cost(self) -> Size { @topic.size + @body.size + 100 }
 pub data Queue { subscription: Subscription, backlog: Size = 0, bytes: Size = 0 }
 
 // An entry repeats what's needed to remove its message, which may be large, without reading it.
-data Entry { topic: Topic, cost: Size }
+// It has a topic only if it's listed in `State.newest`, or once was.
+data Entry { cost: Size, topic: Topic? }
 data EntryIndexes { by_queue: store.Index<(QueueId, MessageId)> }
 
 EntryIndexes is store.Indexes<(MessageId, QueueId), Entry> {
@@ -38,6 +39,9 @@ pub type State {
   pub readonly messages: store.Table<MessageId, Message, store.OnDisk> = store.Table(),
   pub readonly queues: store.Table<QueueId, Queue> = store.Table(),
   entries: store.Table<(MessageId, QueueId), Entry, store.OnDisk, EntryIndexes> = store.Table(),
+
+  // The last entry of each topic, in the queues that keep only the newest.
+  newest: store.Table<(QueueId, Topic), MessageId, store.OnDisk> = store.Table(),
 
   // A queue has a team while anyone is connected to it. Teams aren't saved, so a restart frees
   // whatever was handed out and not acknowledged.
@@ -66,6 +70,10 @@ fn State.queue(self, id: QueueId) -> Queue { @queues.get(id) else panic("the que
 fn State.dequeue(edit self, queue_id: QueueId, id: MessageId) {
   entry = @entries.get((id, queue_id)) else panic("the queue has the message")
   @entries.remove((id, queue_id))
+  if entry.topic is some(topic) and @newest.get((queue_id, topic)) == id {
+    @newest.remove((queue_id, topic))
+  }
+
   _ = @queues.update(queue_id, queue => {
     queue.backlog -= 1
     queue.bytes -= entry.cost

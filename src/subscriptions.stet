@@ -12,7 +12,12 @@ pub type Patterns = List<Pattern> where 1 <= it.size <= 256, "needs from 1 to 25
 // Whose subscription it is. One that has a name is durable, and outlasts its connections.
 pub type Owner = unnamed | listener(Name)
 
-pub data Subscription { owner: Owner, patterns: Patterns }
+// What happens when a listener falls behind.
+pub type Policy =
+  | keep    // keep every message on disk
+  | latest  // keep only the newest message of each topic
+
+pub data Subscription { owner: Owner, patterns: Patterns, policy: Policy = :keep }
 
 pub fn Subscription.name(self) -> Name? {
   match @owner {
