@@ -189,3 +189,48 @@ test "a named listener that keeps only the newest takes little room while it's a
     expect send(subscribe("name=ann match=* slow=latest"), "MORE 9\n") == "MSG 21 a new\n"
   })
 }
+
+test "only the listener that chose it is disconnected, once it's over its limit" {
+  with_daemon(() => {
+    strict = subscribe("match=a slow=disconnect limit=2")
+    patient = subscribe("match=a limit=2")
+    _ = send(strict, "MORE 1\n")
+    _ = ask("PUB a\nPUB a\nPUB b\n")
+    expect send(strict, "") == "MSG 1 a \n"
+    _ = send(strict, "ACK 1\n")
+    _ = ask("PUB a\n")
+    expect receive(strict) == ""
+
+    expect ask("PUB a\n") == "OK 5\n"
+    expect receive(strict) == "{Refusal.too_slow.line()}<closed>"
+    expect send(patient, "MORE 9\n").lines().size == 4
+  })
+}
+
+test "a named listener that's disconnected loses nothing, and may come back to catch up" {
+  with_daemon(() => {
+    first = subscribe("name=ann match=a slow=disconnect limit=1")
+    _ = ask("PUB a\nPUB a\nPUB a\n")
+    expect receive(first) == "{Refusal.too_slow.line()}<closed>"
+
+    second = subscribe("name=ann match=a slow=disconnect limit=1")
+    _ = ask("PUB a\n")
+    expect send(second, "MORE 9\n") == "MSG 1 a \nMSG 2 a \nMSG 3 a \nMSG 4 a \n"
+
+    // It's now measured from an empty queue.
+    _ = send(second, "ACK 1\nACK 2\nACK 3\nACK 4\n")
+    _ = ask("PUB a\nPUB a\n")
+    expect receive(second) == "{Refusal.too_slow.line()}<closed>"
+  })
+}
+
+test "a stuck listener that chose to be disconnected can't fill the storage" {
+  with_daemon(() => {
+    start(["serve", "--max-storage", "1M"])
+    stuck = subscribe("match=a slow=disconnect")
+    _ = send(stuck, "MORE 99\n")
+    for id in 1..=12 { expect ask("PUB a {"x".repeat(100_000)}\n") == "OK {id}\n" }
+    wait(2m)
+    expect receive(stuck).ends_with("<closed>")
+  })
+}

@@ -42,7 +42,8 @@ pub fn serve(edit connection: listener.Connection, subscription: Subscription) {
     state.subscribe(member_id, subscription)
   })
 
-  connection.write_timeout = forever  // A listener may stop reading for as long as it likes.
+  // Any other listener may stop reading for as long as it likes.
+  connection.write_timeout = if subscription.policy is :disconnect { 60s } else { forever }
   connection.send("OK\n")
 
   var unacknowledged = Set<MessageId>()
@@ -64,7 +65,7 @@ fn has_news(state: State, seat: Seat, sent: Set<MessageId>) -> Bool {
 data Batch { ids: List<MessageId> = [], lines: List<u8> = [] }
 
 fn next_batch(state: State, seat: Seat, sent: Set<MessageId>) -> Batch {
-  held = state.held_by(seat) else panic("a member stays until it leaves")
+  held = state.held_by(seat) else fail Refusal.too_slow
   var batch = Batch {}
   for id in held {
     if batch.lines.size >= batch_size { break }

@@ -16,7 +16,7 @@ pub fn State.subscribe(edit self, member_id: MemberId, subscription: Subscriptio
   if @teams.has(queue_id) { fail NameError.in_use }
   @queues.put(queue_id, Queue { ..@queue(queue_id), subscription })
   var team = Team()
-  team.join(member_id)
+  team.join(member_id, @queue(queue_id).backlog)
   @teams.put(queue_id, team)
   Seat { queue_id, member_id }
 }
@@ -32,7 +32,8 @@ fn State.queue_named(self, name: Name) -> QueueId? {
   @queues.all().keys().first_where(id => @queue(id).subscription.name() == name)
 }
 
-// The messages that a listener has been handed and hasn't acknowledged, in that order.
+// The messages that a listener has been handed and hasn't acknowledged, in that order. It's none
+// if the listener has been disconnected.
 pub fn State.held_by(self, seat: Seat) -> List<MessageId>? {
   team = try @teams.get(seat.queue_id)
   (try team.member(seat.member_id)).held
@@ -44,6 +45,7 @@ pub fn State.record(edit self, seat: Seat, progress: Progress) {
     if team.release(seat.member_id, id) { @dequeue(seat.queue_id, id) }
   }
 
+  team.note_backlog(@queue(seat.queue_id).backlog)
   team.add_credit(seat.member_id, progress.credit)
   @teams.put(seat.queue_id, team)
   @hand_out(seat.queue_id)

@@ -2,7 +2,7 @@
 must only panic explicitly
 
 import ./state { Message, MessageId }
-import ./subscriptions { Name, Owner, Patterns, Policy, Subscription }
+import ./subscriptions { Limit, Name, Owner, Patterns, Policy, Subscription }
 import ./topics { Pattern, Topic }
 
 pub const max_body_size = 1 << 20
@@ -22,6 +22,7 @@ pub table Refusal | explanation: Str {
   in_use          | "another listener is connected under that name"
   unknown_name    | "no listener has that name"
   not_sent        | "that message isn't waiting for this connection's acknowledgment"
+  too_slow        | "this listener fell too far behind, and was disconnected"
   too_large       | "a message can be 1 MiB at most"
   full            | "storage is full, so the request was refused"
   busy            | "the daemon has too many connections"
@@ -50,17 +51,26 @@ fn parse_message(arguments: [u8]) -> Message fails Refusal {
 
 fn parse_subscription(arguments: [u8]) -> Subscription fails Refusal {
   var owner = Owner.unnamed, policy = Policy.keep, patterns = List<Pattern>()
+  var limit: Limit = subscriptions.default_limit
   for word in (arguments.utf8() else fail Refusal.bad_request).words() {
     match word.cut('=') {
       ("match", some(text)) => patterns.push(Pattern.of(text) else fail Refusal.bad_pattern)
       ("name", some(text)) if owner is :unnamed => owner = :listener(parse_name(text))
       ("slow", some(text)) => policy = Policy.from_name(text) else fail Refusal.bad_request
+      ("limit", some(text)) => limit = parse_limit(text) else fail Refusal.bad_request
       else => fail Refusal.bad_request
     }
   }
 
-  Subscription { owner, patterns: Patterns.of(patterns) else fail Refusal.bad_pattern, policy }
+  Subscription {
+    owner,
+    patterns: Patterns.of(patterns) else fail Refusal.bad_pattern,
+    policy,
+    limit,
+  }
 }
+
+fn parse_limit(text: Str) -> Limit? { Limit.of(try text.parse_digits(10)) }
 
 fn parse_name(text: Str) -> Name fails Refusal { Name.of(text) else fail Refusal.bad_request }
 

@@ -20,7 +20,12 @@ pub fn State.publish(edit self, message: Message, capacity: Size) -> MessageId? 
   }
 
   @last_id += 1
-  for queue_id in takers { @enqueue(queue_id, @last_id, message.topic, cost) }
+  for queue_id in takers {
+    @enqueue(queue_id, @last_id, message.topic, cost)
+    @disconnect_laggards(queue_id, capacity)
+    @hand_out(queue_id)
+  }
+
   @last_id
 }
 
@@ -38,7 +43,6 @@ fn State.enqueue(edit self, queue_id: QueueId, id: MessageId, topic: Topic, cost
   })
 
   if replaces_older { @replace_older(queue_id, id, topic) }
-  @hand_out(queue_id)
 }
 
 // A message that a listener has been handed stays, so one that keeps up gets them all.
@@ -52,4 +56,20 @@ fn State.replace_older(edit self, queue_id: QueueId, id: MessageId, topic: Topic
 
 fn State.is_held(self, queue_id: QueueId, id: MessageId) -> Bool {
   @teams.get(queue_id) is some(team) and team.holds(id)
+}
+
+fn State.disconnect_laggards(edit self, queue_id: QueueId, capacity: Size) {
+  queue = @queue(queue_id)
+  if queue.subscription.policy is not :disconnect { return }
+  team = @teams.get(queue_id) else return
+  limit = if queue.is_crowding_others(capacity) { 0 } else { queue.subscription.limit }
+  for member_id in team.laggards(queue.backlog, limit) {
+    @remove_member(Seat { queue_id, member_id })
+  }
+}
+
+// Large messages could fill the storage well before a listener reached its limit. Disconnecting
+// only frees any if it has no name.
+fn Queue.is_crowding_others(self, capacity: Size) -> Bool {
+  @subscription.owner is :unnamed and @backlog > 1 and @bytes > capacity / 4
 }

@@ -14,10 +14,20 @@ pub type Owner = unnamed | listener(Name)
 
 // What happens when a listener falls behind.
 pub type Policy =
-  | keep    // keep every message on disk
-  | latest  // keep only the newest message of each topic
+  | keep        // keep every message on disk
+  | latest      // keep only the newest message of each topic
+  | disconnect  // be disconnected
 
-pub data Subscription { owner: Owner, patterns: Patterns, policy: Policy = :keep }
+// How many messages a listener may fall behind by, before it's disconnected.
+pub type Limit = Int where 1 <= it, "has to be at least 1"
+pub const default_limit = 1000
+
+pub data Subscription {
+  owner: Owner,
+  patterns: Patterns,
+  policy: Policy = :keep,
+  limit: Limit = default_limit,
+}
 
 pub fn Subscription.name(self) -> Name? {
   match @owner {

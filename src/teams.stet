@@ -12,12 +12,14 @@ pub type MemberId = Int
 // - `credit`: how many more messages it has asked for.
 // - `position`: it's only offered messages that come after this one.
 // - `held`: what it has been handed and hasn't acknowledged, in that order.
+// - `least_backlog`: the shortest that its queue has been since it joined.
 // - `history`: all that it has ever been handed, in that order.
 pub type Member {
   pub readonly id: MemberId,
   pub readonly credit: Size = 0,
   pub readonly position: MessageId = 0,
   pub readonly held: List<MessageId> = [],
+  pub readonly least_backlog: Size,
   pub readonly history: ProofOnly<List<MessageId>> = proof_only([]),
 }
   // **Order.** A listener is handed messages in publication order, and none of them twice.
@@ -48,7 +50,9 @@ pub fn Team.holds(self, id: MessageId) -> Bool { @members.any(member => member.h
 
 pub fn Team.held_count(self) -> Int { @members.sum(member => member.held.size) }
 
-pub fn Team.join(edit self, id: MemberId) { @members.push(Member { id }) }
+pub fn Team.join(edit self, id: MemberId, backlog: Size) {
+  @members.push(Member { id, least_backlog: backlog })
+}
 
 pub fn Team.leave(edit self, id: MemberId) { @members.retain(member => member.id != id) }
 
@@ -72,4 +76,14 @@ pub fn Team.release(edit self, member_id: MemberId, id: MessageId) -> Bool {
   if not @members[place].held.has(id) { return false }
   @members[place].held.retain(held => held != id)
   true
+}
+
+pub fn Team.note_backlog(edit self, backlog: Size) {
+  for edit member in @members { member.least_backlog = min(member.least_backlog, backlog) }
+}
+
+// Returns the members that have lost more than `limit` messages of ground. A backlog that was there
+// when one joined doesn't count, or it could never come back to work through it.
+pub fn Team.laggards(self, backlog: Size, limit: Int) -> List<MemberId> {
+  @members.filter(member => backlog - member.least_backlog > limit).map(member => member.id)
 }
