@@ -48,6 +48,7 @@ fn handle_connection(edit connection: listener.Connection, capacity: Size)
     match e {
       Refusal(refusal) => connection.send(refusal.line())
       NameError(:in_use) => connection.send(Refusal.in_use.line())
+      NameError(:mismatch) => connection.send(Refusal.mismatch.line())
       NameError(:unknown) => connection.send(Refusal.unknown_name.line())
       error.Error(failure) => connection.send(refusal_for(failure).line())
       listener.EndReason(reason) => fail reason
@@ -77,8 +78,8 @@ fn answer_requests(edit connection: listener.Connection, capacity: Size) {
         batch = take_batch(edit connection, message)
         publish(edit connection, batch, capacity)
       }
-      :subscribe(subscription) => {
-        delivery.serve(edit connection, subscription)
+      :subscribe(subscription, adopts) => {
+        delivery.serve(edit connection, subscription, adopts)
         return connection.send("OK\n")
       }
       :forget(name) => {

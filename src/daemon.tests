@@ -234,3 +234,45 @@ test "a stuck listener that chose to be disconnected can't fill the storage" {
     expect receive(stuck).ends_with("<closed>")
   })
 }
+
+fn worker(options: Str = "") -> net.Conn {
+  subscribe("group=workers match=job.* match=job.a {options}")
+}
+
+test "a group's members take turns, and other listeners still get everything" {
+  with_daemon(() => {
+    (ann, bo, other) = (worker(), worker(), subscribe("group=others match=job.*"))
+    _ = send(ann, "MORE 9\n")
+    _ = send(bo, "MORE 9\n")
+    _ = ask("PUB job.a\n".repeat(4))
+    expect receive(ann) == "MSG 1 job.a \nMSG 3 job.a \n"
+    expect receive(bo) == "MSG 2 job.a \nMSG 4 job.a \n"
+    expect send(other, "MORE 9\n").lines().size == 4
+    expect send(bo, "ACK 1\n") == "{Refusal.not_sent.line()}<closed>"
+  })
+}
+
+test "a departed member's message goes to one who can take it in order, or who adopts" {
+  adopts = each(true, false)
+  with_daemon(() => {
+    (ann, bo) = (worker(), worker(if adopts { "adopt" } else { "" }))
+    _ = ask("PUB job.a\nPUB job.b\n")
+    expect send(ann, "MORE 1\n") == "MSG 1 job.a \n"
+    expect send(bo, "MORE 9\n") == "MSG 2 job.b \n"
+
+    Net.close(ann)
+    expect receive(bo) == if adopts { "MSG 1 job.a \n" } else { "" }
+    expect send(worker(), "MORE 9\n") == if adopts { "" } else { "MSG 1 job.a \n" }
+  })
+}
+
+test "a newcomer can't change what a connected group wants" {
+  with_daemon(() => {
+    _ann = worker()
+    mismatch = "{Refusal.mismatch.line()}<closed>"
+    expect ask("SUB group=workers match=job.*\n") == mismatch
+    expect ask("SUB group=workers match=job.* match=job.a slow=latest\n") == mismatch
+    expect ask("SUB name=workers match=job.* match=job.a\n") == "{Refusal.in_use.line()}<closed>"
+    expect ask("SUB group=workers match=job.a match=job.*\n") == "OK\n"
+  })
+}

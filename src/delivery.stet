@@ -34,12 +34,12 @@ fn leave(id: MemberId) {
 }
 
 // Returns once the listener has said BYE, and all that it acknowledged is saved.
-pub fn serve(edit connection: listener.Connection, subscription: Subscription) {
+pub fn serve(edit connection: listener.Connection, subscription: Subscription, adopts: Bool) {
   membership = Membership { id: MemberIds.next() }
   member_id = membership.id
   seat = database.change(rules.no_caller(), (state, tx) => {
     tx.allow_when_full()  // A listener has to be able to connect, in order to make room.
-    state.subscribe(member_id, subscription)
+    state.subscribe(member_id, subscription, adopts)
   })
 
   // Any other listener may stop reading for as long as it likes.

@@ -8,17 +8,32 @@ pub data Seat { queue_id: QueueId, member_id: MemberId }
 // it wants.
 pub data Progress { acknowledged: List<MessageId> = [], credit: Size = 0 }
 
-pub type NameError = in_use | unknown
+pub type NameError = in_use | mismatch | unknown
 
 // A name that's already known keeps its backlog, and its new patterns apply from now on.
-pub fn State.subscribe(edit self, member_id: MemberId, subscription: Subscription) -> Seat {
+pub fn State.subscribe(
+  edit self,
+  member_id: MemberId,
+  subscription: Subscription,
+  adopts: Bool = false,
+) -> Seat {
   queue_id = @queue_for(subscription)
-  if @teams.has(queue_id) { fail NameError.in_use }
-  @queues.put(queue_id, Queue { ..@queue(queue_id), subscription })
-  var team = Team()
-  team.join(member_id, @queue(queue_id).backlog)
+  queue = @queue(queue_id)
+  if @teams.has(queue_id) {
+    check_may_join(queue.subscription, subscription)
+  } else {
+    @queues.put(queue_id, Queue { ..queue, subscription })
+  }
+
+  var team = @teams.get(queue_id) else Team()
+  team.join(member_id, adopts, queue.backlog)
   @teams.put(queue_id, team)
   Seat { queue_id, member_id }
+}
+
+fn check_may_join(connected: Subscription, newcomer: Subscription) {
+  if connected.owner is not :group(_) or newcomer.owner is not :group(_) { fail NameError.in_use }
+  if not newcomer.is_like(connected) { fail NameError.mismatch }
 }
 
 fn State.queue_for(edit self, subscription: Subscription) -> QueueId {
@@ -65,6 +80,7 @@ fn State.remove_member(edit self, seat: Seat) {
     @teams.remove(seat.queue_id)
   } else {
     @teams.put(seat.queue_id, team)
+    @hand_out(seat.queue_id)
   }
 }
 

@@ -8,7 +8,7 @@ import ./topics { Pattern, Topic }
 pub const max_body_size = 1 << 20
 pub const max_line_size = max_body_size + 2 * topics.max_topic_size
 
-pub type Request = publish(Message) | subscribe(Subscription) | forget(Name)
+pub type Request = publish(Message) | subscribe(Subscription, adopts: Bool) | forget(Name)
 
 // What a listener may say once it has subscribed.
 pub type Feedback = more(Credit) | acknowledge(MessageId) | bye
@@ -20,6 +20,7 @@ pub table Refusal | explanation: Str {
   bad_topic       | "a topic is up to 1024 bytes of words with dots between them, and no spaces or stars"
   bad_pattern     | "a subscription has 1 to 256 patterns, which are words, * or ** with dots between them"
   in_use          | "another listener is connected under that name"
+  mismatch        | "the group's connected members have other patterns, or another policy or limit"
   unknown_name    | "no listener has that name"
   not_sent        | "that message isn't waiting for this connection's acknowledgment"
   too_slow        | "this listener fell too far behind, and was disconnected"
@@ -35,7 +36,7 @@ pub fn parse_request(line: [u8]) -> Request fails Refusal {
   (verb, rest) = line.cut(' ')
   match (verb.utf8_lossy(), rest) {
     ("PUB", some(arguments)) => :publish(parse_message(arguments))
-    ("SUB", some(arguments)) => :subscribe(parse_subscription(arguments))
+    ("SUB", some(arguments)) => parse_subscribe(arguments)
     ("FORGET", some(name)) => :forget(parse_name(name.utf8() else fail Refusal.bad_request))
     else => fail Refusal.bad_request
   }
@@ -49,25 +50,29 @@ fn parse_message(arguments: [u8]) -> Message fails Refusal {
   Message { topic, body }
 }
 
-fn parse_subscription(arguments: [u8]) -> Subscription fails Refusal {
+fn parse_subscribe(arguments: [u8]) -> Request fails Refusal {
   var owner = Owner.unnamed, policy = Policy.keep, patterns = List<Pattern>()
-  var limit: Limit = subscriptions.default_limit
+  var limit: Limit = subscriptions.default_limit, adopts = false
   for word in (arguments.utf8() else fail Refusal.bad_request).words() {
     match word.cut('=') {
       ("match", some(text)) => patterns.push(Pattern.of(text) else fail Refusal.bad_pattern)
       ("name", some(text)) if owner is :unnamed => owner = :listener(parse_name(text))
+      ("group", some(text)) if owner is :unnamed => owner = :group(parse_name(text))
+      ("adopt", none) => adopts = true
       ("slow", some(text)) => policy = Policy.from_name(text) else fail Refusal.bad_request
       ("limit", some(text)) => limit = parse_limit(text) else fail Refusal.bad_request
       else => fail Refusal.bad_request
     }
   }
 
-  Subscription {
+  subscription = Subscription {
     owner,
     patterns: Patterns.of(patterns) else fail Refusal.bad_pattern,
     policy,
     limit,
   }
+
+  :subscribe(subscription, adopts)
 }
 
 fn parse_limit(text: Str) -> Limit? { Limit.of(try text.parse_digits(10)) }

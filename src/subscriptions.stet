@@ -10,7 +10,7 @@ pub type Name = Text
 pub type Patterns = List<Pattern> where 1 <= it.size <= 256, "needs from 1 to 256 patterns"
 
 // Whose subscription it is. One that has a name is durable, and outlasts its connections.
-pub type Owner = unnamed | listener(Name)
+pub type Owner = unnamed | listener(Name) | group(Name)
 
 // What happens when a listener falls behind.
 pub type Policy =
@@ -32,11 +32,16 @@ pub data Subscription {
 pub fn Subscription.name(self) -> Name? {
   match @owner {
     :unnamed => none
-    :listener(name) => name
+    :listener(name) | :group(name) => name
   }
 }
 
 // Takes a topic's words. The answer is one yes or no, so overlapping patterns can't make a copy.
 pub fn Subscription.wants(self, topic: [Text]) -> Bool {
   @patterns.any(pattern => topics.matches(topics.words_of(pattern), topic))
+}
+
+// A group has one queue, so its members have to agree on what goes in it.
+pub fn Subscription.is_like(self, other: Subscription) -> Bool {
+  Set.of(@patterns) == Set.of(other.patterns) and @policy == other.policy and @limit == other.limit
 }

@@ -9,6 +9,7 @@ pub const max_held = 256
 // Each connection has its own.
 pub type MemberId = Int
 
+// - `adopts`: it takes over what other members leave behind, even if that's out of order.
 // - `credit`: how many more messages it has asked for.
 // - `position`: it's only offered messages that come after this one.
 // - `held`: what it has been handed and hasn't acknowledged, in that order.
@@ -16,6 +17,7 @@ pub type MemberId = Int
 // - `history`: all that it has ever been handed, in that order.
 pub type Member {
   pub readonly id: MemberId,
+  pub readonly adopts: Bool,
   pub readonly credit: Size = 0,
   pub readonly position: MessageId = 0,
   pub readonly held: List<MessageId> = [],
@@ -23,8 +25,8 @@ pub type Member {
   pub readonly history: ProofOnly<List<MessageId>> = proof_only([]),
 }
   // **Order.** A listener is handed messages in publication order, and none of them twice.
-  claim every i in 1..@history.size { @history[i - 1] < @history[i] }
-  claim every id in @history { id <= @position }
+  claim @adopts or every i in 1..@history.size { @history[i - 1] < @history[i] }
+  claim @adopts or every id in @history { id <= @position }
 
 pub fn Member.room(self) -> Int { min(@credit, max_held - @held.size) }
 
@@ -38,6 +40,7 @@ fn Member.receive(edit self, id: MessageId) {
   @history = proof_only(@history + [id])
 }
 
+// The member that has waited longest for a message comes first.
 pub type Team { pub readonly members: List<Member> = [] }
 
 pub fn Team.new() -> Team { Team {} }
@@ -50,11 +53,18 @@ pub fn Team.holds(self, id: MessageId) -> Bool { @members.any(member => member.h
 
 pub fn Team.held_count(self) -> Int { @members.sum(member => member.held.size) }
 
-pub fn Team.join(edit self, id: MemberId, backlog: Size) {
-  @members.push(Member { id, least_backlog: backlog })
+pub fn Team.join(edit self, id: MemberId, adopts: Bool, backlog: Size) {
+  @members.push(Member { id, adopts, least_backlog: backlog })
 }
 
-pub fn Team.leave(edit self, id: MemberId) { @members.retain(member => member.id != id) }
+// What the member held is free again, for those who haven't passed it and those who adopt.
+pub fn Team.leave(edit self, id: MemberId) {
+  leaver = @members.remove(@place_of(id) else return)
+  oldest = leaver.held.min() else return
+  for edit member in @members {
+    if member.adopts { member.position = min(member.position, oldest - 1) }
+  }
+}
 
 // Credit beyond the largest Size could never be used up, so it's the same as that much.
 pub fn Team.add_credit(edit self, member_id: MemberId, count: Size) {
@@ -66,7 +76,9 @@ pub fn Team.add_credit(edit self, member_id: MemberId, count: Size) {
 pub fn Team.offer(edit self, member_id: MemberId, id: MessageId) -> Bool {
   place = @place_of(member_id) else return false
   if @members[place].room() <= 0 or id <= @members[place].position or @holds(id) { return false }
-  @members[place].receive(id)
+  var member = @members.remove(place)
+  member.receive(id)
+  @members.push(member)
   true
 }
 
