@@ -82,6 +82,7 @@ fn answer_requests(edit connection: listener.Connection, capacity: Size) {
         delivery.serve(edit connection, subscription, adopts)
         return connection.send("OK\n")
       }
+      :status => connection.send("{protocol.status_lines(database.state(), capacity)}OK\n")
       :forget(name) => {
         forget(name)
         connection.send("OK\n")

@@ -276,3 +276,19 @@ test "a newcomer can't change what a connected group wants" {
     expect ask("SUB group=workers match=job.a match=job.*\n") == "OK\n"
   })
 }
+
+test "the status shows who is holding the storage" {
+  with_daemon(() => {
+    _ = send(subscribe("name=ann match=a match=b.*"), "BYE\n")
+    _bo = subscribe("group=bo match=a slow=disconnect limit=5")
+    _guest = subscribe("match=c slow=latest")
+    _ = ask("PUB a hello\nPUB b.c\n")
+    expect ask("STATUS\n").lines() == [
+      "STORAGE used=209 max=1073741824 last_id=2",
+      "QUEUE connected=0 backlog=2 bytes=209 name=ann slow=keep match=a match=b.*",
+      "QUEUE connected=1 backlog=1 bytes=106 group=bo slow=disconnect limit=5 match=a",
+      "QUEUE connected=1 backlog=0 bytes=0 slow=latest match=c",
+      "OK",
+    ]
+  })
+}

@@ -1,14 +1,14 @@
 // The lines that clients and the daemon exchange. README.md describes them.
 must only panic explicitly
 
-import ./state { Message, MessageId }
+import ./state { Message, MessageId, State }
 import ./subscriptions { Limit, Name, Owner, Patterns, Policy, Subscription }
 import ./topics { Pattern, Topic }
 
 pub const max_body_size = 1 << 20
 pub const max_line_size = max_body_size + 2 * topics.max_topic_size
 
-pub type Request = publish(Message) | subscribe(Subscription, adopts: Bool) | forget(Name)
+pub type Request = publish(Message) | subscribe(Subscription, adopts: Bool) | forget(Name) | status
 
 // What a listener may say once it has subscribed.
 pub type Feedback = more(Credit) | acknowledge(MessageId) | bye
@@ -38,6 +38,7 @@ pub fn parse_request(line: [u8]) -> Request fails Refusal {
     ("PUB", some(arguments)) => :publish(parse_message(arguments))
     ("SUB", some(arguments)) => parse_subscribe(arguments)
     ("FORGET", some(name)) => :forget(parse_name(name.utf8() else fail Refusal.bad_request))
+    ("STATUS", none) => :status
     else => fail Refusal.bad_request
   }
 }
@@ -90,4 +91,30 @@ pub fn parse_feedback(line: [u8]) -> Feedback? {
 
 pub fn message_line(id: MessageId, message: Message) -> List<u8> {
   concat(["MSG {id} {message.topic} ", message.body, "\n"])
+}
+
+// The subscription as SUB takes it.
+pub fn subscription_words(subscription: Subscription) -> Text {
+  var words = List<Text>()
+  match subscription.owner {
+    :unnamed => {}
+    :listener(name) => words.push("name={name}")
+    :group(name) => words.push("group={name}")
+  }
+
+  words.push("slow={subscription.policy.name}")
+  if subscription.policy is :disconnect { words.push("limit={subscription.limit}") }
+  for pattern in subscription.patterns { words.push("match={pattern}") }
+  words.join(" ")
+}
+
+pub fn status_lines(state: State, capacity: Size) -> Text {
+  var lines = "STORAGE used={state.used_bytes} max={capacity} last_id={state.last_id}\n"
+  for (queue_id, queue) in state.queues.all().to_list() {
+    connected = state.teams.get(queue_id)?.members.size else 0
+    lines.add("QUEUE connected={connected} backlog={queue.backlog} bytes={queue.bytes} ")
+    lines.add("{subscription_words(queue.subscription)}\n")
+  }
+
+  lines
 }

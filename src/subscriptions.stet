@@ -43,5 +43,7 @@ pub fn Subscription.wants(self, topic: [Text]) -> Bool {
 
 // A group has one queue, so its members have to agree on what goes in it.
 pub fn Subscription.is_like(self, other: Subscription) -> Bool {
-  Set.of(@patterns) == Set.of(other.patterns) and @policy == other.policy and @limit == other.limit
+  Set.of(@patterns) == Set.of(other.patterns)
+    and @policy == other.policy
+    and (@policy is not :disconnect or @limit == other.limit)
 }
