@@ -5,3 +5,4 @@ limits src/main.stet
   may listen on $BUS_DIR, $HOME/.local/state/bus, $XDG_STATE_HOME/bus
   may read $BACKUP_SENT
   may edit $BUS_DIR, $HOME/.local/state/bus, $XDG_STATE_HOME/bus
+  may connect to $BUS_DIR, $HOME/.local/state/bus, $XDG_STATE_HOME/bus

@@ -1,8 +1,15 @@
 // The command line. README.md describes it.
 import cli
+import error
+import io
 import settings
 import system
+import ./client
 import ./daemon
+import ./link { Link, Lost, NotRunning }
+import ./protocol { Refusal }
+import ./subscriptions { Name }
+import ./topics { Topic }
 
 const default_max_storage = 1 << 30
 
@@ -11,6 +18,15 @@ data Options { command: Command }
 
 type Command =
   | serve(Serve)  // run the daemon
+  | publish(topic: Topic, message: Body?, Publish)  // publish a message
+  | status  // show the storage in use, and each listener's backlog
+  | forget(name: Name)  // end a named listener or a group, and drop its backlog
+
+type Body = Text where not it.has('\n'), "has to be one line"
+
+data Publish {
+  lines: Bool,  // publish each line of standard input as a message
+}
 
 data Serve {
   max_storage: ByteCount?,  // refuse messages once those that are stored take this much (1G)
@@ -42,12 +58,62 @@ fn bus_folder() -> Path {
     else fail settings.invalid("BUS_DIR", "it has to be set if HOME isn't")
 }
 
-fn main() {
+fn main() -> u8 {
   system.private_file_modes()  // This keeps other users away from the socket and the messages.
-  options = cli.read<Options>("bus")
+  options = cli.read<Options>("bus") catch e { return cli.report(e) }
   folder = bus_folder()
   socket: Path = "{folder}/socket"
-  match options.command {
+  run(options.command, folder, socket) catch e {
+    return match e {
+      Refusal(refusal) =>
+        io.report(exit_code_for(refusal), "bus: {system.unquoted_line(refusal.explanation)}")
+      NotRunning(failure) =>
+        io.report(1, "bus: can't reach the daemon, which `bus serve` starts: {failure.cause}")
+      Lost(_) => io.report(1, "bus: the connection to the daemon was lost")
+      io.Error(failure) => if failure.reason is :closed {
+        141
+      } else {
+        io.report(1, "bus: {failure}")
+      }
+      cli.Error(mistake) => cli.report(mistake)
+      error.Error(failure) => fail failure
+    }
+  }
+
+  0
+}
+
+// The server library has the codes up to 4.
+fn exit_code_for(refusal: Refusal) -> u8 {
+  match refusal {
+    :full => 5
+    :too_slow => 6
+    else => 1
+  }
+}
+
+fn run(command: Command, folder: Path, socket: Path) {
+  match command {
     :serve(serve) => daemon.run(folder, socket, serve.max_storage?.bytes else default_max_storage)
+    :publish(topic, message, publish) => {
+      if publish.lines and message is not none {
+        fail cli.invalid("bus", "--lines takes its messages from standard input")
+      }
+
+      var link = Link.open(socket)
+      if publish.lines {
+        client.publish_lines(edit link, topic)
+      } else {
+        client.publish(edit link, topic, system.raw_name_bytes(message else ""))
+      }
+    }
+    :status => {
+      var link = Link.open(socket)
+      client.print_status(edit link)
+    }
+    :forget(name) => {
+      var link = Link.open(socket)
+      client.forget(edit link, name)
+    }
   }
 }

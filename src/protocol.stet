@@ -32,6 +32,17 @@ pub table Refusal | explanation: Str {
 
 pub fn Refusal.line(self) -> Text { "ERR {@name} {@explanation}\n" }
 
+pub fn parse_refusal(line: [u8]) -> Refusal? {
+  (name, _) = (try line.strip_prefix("ERR ")).cut(' ')
+  Refusal.from_name(name.utf8_lossy()) else :bad_request
+}
+
+pub fn publish_line(topic: Topic, body: [u8]) -> List<u8> {
+  require not body.has('\n')  // What followed it would be taken for another request.
+
+  concat(["PUB {topic} ", body, "\n"])
+}
+
 pub fn parse_request(line: [u8]) -> Request fails Refusal {
   (verb, rest) = line.cut(' ')
   match (verb.utf8_lossy(), rest) {

@@ -1,0 +1,52 @@
+// A client's connection to the daemon.
+import error
+import net
+import ./protocol { Refusal }
+
+// The daemon has stopped, or has closed the connection without saying why.
+pub data Lost {}
+
+pub data NotRunning { cause: error.Error }
+
+pub type Link { socket: net.Conn, lines: Deque<List<u8>> = Deque(), partial: List<u8> = [] }
+
+pub fn Link.open(socket: Path) -> Link {
+  Link { socket: net.connect_at(socket) catch cause { fail NotRunning { cause } } }
+}
+
+pub fn Link.send(self, bytes: [u8]) {
+  // If the daemon has closed the connection, the next read says why.
+  @socket.add(bytes) catch e {
+    if e.cause is not :gone { fail Lost {} }
+  }
+}
+
+// Waits for the next line, and fails if that's a refusal.
+pub fn Link.next_line(edit self) -> List<u8> {
+  loop {
+    if @lines.pop_front() is some(line) {
+      if protocol.parse_refusal(line) is some(refusal) { fail refusal }
+      return line
+    }
+
+    @receive()
+  }
+}
+
+fn Link.receive(edit self) {
+  chunk = (@socket.next() catch _ { fail Lost {} }) else fail Lost {}
+  for index, piece in chunk.split('\n') {
+    if index > 0 { @lines.push_back(replace(edit @partial, [])) }
+    @partial.extend(piece)
+  }
+}
+
+// Returns the lines that come before the next OK.
+pub fn Link.until_ok(edit self) -> List<List<u8>> {
+  var lines = List<List<u8>>()
+  loop {
+    line = @next_line()
+    if line.starts_with("OK") { return lines }
+    lines.push(line)
+  }
+}
