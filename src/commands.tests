@@ -1,8 +1,8 @@
 // These tests run the real commands against the real daemon, on a simulated machine.
 import server/scenarios {
-  becomes_true, CommandResult, run_command, send_sigterm, start, start_command,
+  HostProcess, becomes_true, CommandResult, run_command, send_sigterm, start, start_command, wait,
 }
-import ./scenes { receive, send, subscribe, with_daemon }
+import ./scenes { ask, receive, send, subscribe, with_daemon }
 
 with scenarios
 
@@ -53,7 +53,16 @@ test "a publisher is told that storage is full, and how far it got" {
 test "a mistake in the command line exits with 2" {
   with_daemon(() => {
     expect run_command(
-      each("publish a.*", "publish a b --lines", "serve --max-storage lots")
+      each(
+        "publish a.*",
+        "publish a b --lines",
+        "serve --max-storage lots",
+        "listen",
+        "listen a*",
+        "listen a --name x --group y",
+        "listen a --limit 5",
+        "listen a --adopt",
+      )
     ).exit_code == 2
   })
 }
@@ -63,5 +72,81 @@ test "a command says when the daemon isn't running" {
     send_sigterm()
     result = run_command("publish a")
     expect result.exit_code == 1 and result.stderr.contains("bus serve")
+  })
+}
+
+fn start_listener(arguments: Str) -> HostProcess {
+  listener = start_command("listen -v {arguments}")
+  expect becomes_true(1s, () => listener.stderr() == "bus: listening\n")
+  listener
+}
+
+test "listen takes as many as it's told to, and the next run goes on from there" {
+  with_daemon(() => {
+    expect run_command("listen a b --name ann -n 0") == CommandResult {}
+    _ = ask("PUB a one\nPUB c\nPUB b\nPUB a three\n")
+    expect run_command("listen a b --name ann -n 2") == CommandResult { stdout: "1 a one\n3 b \n" }
+    expect run_command("listen a b --name ann -n 1") == CommandResult { stdout: "4 a three\n" }
+    expect run_command("status").stdout.starts_with("STORAGE used=0 ")
+  })
+}
+
+test "a listener that's stopped by a signal repeats nothing" {
+  with_daemon(() => {
+    listener = start_listener("a --name ann")
+    _ = ask("PUB a\n".repeat(600))
+    listener.signal(each(:int, :term))
+    expect listener.wait_for_exit(1s) is not none
+    expect listener.stdout() == List.filled_by(600, i => "{i + 1} a \n").join("")
+
+    _ = ask("PUB a next\n")
+    expect run_command("listen a --name ann -n 1").stdout == "601 a next\n"
+  })
+}
+
+test "a message that couldn't be printed isn't acknowledged" {
+  with_daemon(() => {
+    listener = start_listener("a --name ann")
+    listener.close_output()
+    _ = ask("PUB a one\n")
+    expect listener.wait_for_exit(1s) == 141
+    expect run_command("listen a --name ann -n 1").stdout == "1 a one\n"
+  })
+}
+
+test "a message that the script didn't confirm comes again" {
+  with_daemon(() => {
+    listener = start_listener("a --group workers --confirm")
+    _ = ask("PUB a one\nPUB a two\nPUB a three\n")
+    listener.type_text("\n")
+    wait(1s)
+    expect listener.stdout() == "1 a one\n2 a two\n"
+
+    if each(true, false) { listener.close_input() } else { listener.signal(:kill) }
+    expect listener.wait_for_exit(1s) is not none
+    expect run_command("listen a --group workers -n 2").stdout == "2 a two\n3 a three\n"
+  })
+}
+
+test "a listener says why it was disconnected" {
+  with_daemon(() => {
+    slow = start_listener("a --slow disconnect --limit 2 --confirm")
+    for _ in 0..3 { _ = ask("PUB a\n") }
+    slow.type_text("\n")
+    expect slow.wait_for_exit(1s) == 6 and slow.stderr().contains("too far behind")
+  })
+}
+
+test "the daemon doesn't wait for its listeners when it stops, and they notice" {
+  with_daemon(() => {
+    // This reaches every process, so the test starts a daemon that it can single out.
+    send_sigterm()
+    daemon = start_command("serve")
+    expect becomes_true(1s, () => daemon.stdout() == "ready\n")
+    listener = start_listener("a")
+
+    daemon.signal(:term)
+    expect daemon.wait_for_exit(1s) == 0
+    expect listener.wait_for_exit(1s) == 1 and listener.stderr().contains("was lost")
   })
 }

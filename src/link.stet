@@ -33,6 +33,9 @@ pub fn Link.next_line(edit self) -> List<u8> {
   }
 }
 
+// Whether the next line has arrived, and is a message.
+pub fn Link.has_message(self) -> Bool { @lines.first() is some(line) and line.starts_with("MSG ") }
+
 fn Link.receive(edit self) {
   chunk = (@socket.next() catch _ { fail Lost {} }) else fail Lost {}
   for index, piece in chunk.split('\n') {

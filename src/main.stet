@@ -6,9 +6,11 @@ import settings
 import system
 import ./client
 import ./daemon
+import ./follower { Pace }
 import ./link { Link, Lost, NotRunning }
 import ./protocol { Refusal }
-import ./subscriptions { Name }
+import ./subscriptions { Limit, Name, Owner, Patterns, Policy, Subscription }
+import ./teams
 import ./topics { Topic }
 
 const default_max_storage = 1 << 30
@@ -19,6 +21,7 @@ data Options { command: Command }
 type Command =
   | serve(Serve)  // run the daemon
   | publish(topic: Topic, message: Body?, Publish)  // publish a message
+  | listen(patterns: Patterns, Listen)  // print the messages that match any of the patterns
   | status  // show the storage in use, and each listener's backlog
   | forget(name: Name)  // end a named listener or a group, and drop its backlog
 
@@ -27,6 +30,23 @@ type Body = Text where not it.has('\n'), "has to be one line"
 data Publish {
   lines: Bool,  // publish each line of standard input as a message
 }
+
+data Listen {
+  name: Name?,           // keep messages while away, and resume after the last one acknowledged
+  group: Name?,          // the same, but divide the messages with the group's other members
+  slow: Policy = :keep,  // what happens if this listener falls behind
+  limit: Limit?,         // with --slow disconnect, how many messages behind is too many (1000)
+  adopt: Bool,           // take over a departed member's messages, even out of order
+  count: Size?,          // exit after this many messages
+  confirm: Bool,         // acknowledge each message only after reading a line of standard input
+  prefetch: Prefetch?,   // how many messages to ask for at a time
+  verbose: Bool,         // say on standard error when the subscription has begun
+}
+  where name is none or group is none, "give --name or --group, but not both",
+    limit is none or slow is :disconnect, "--limit needs --slow disconnect",
+    not adopt or group is not none, "--adopt needs --group"
+
+type Prefetch = Int where 1 <= it <= teams.max_held
 
 data Serve {
   max_storage: ByteCount?,  // refuse messages once those that are stored take this much (1G)
@@ -48,6 +68,15 @@ ByteCount is FromText {
 }
 
 Options is cli.Cli { command as "COMMAND" }
+
+Listen is cli.Cli {
+  name as "--name NAME",
+  group as "--group NAME",
+  slow as "--slow",
+  count as "-n --count N",
+  verbose as "-v --verbose"
+}
+
 Serve is cli.Cli { max_storage as "--max-storage SIZE" }
 
 // The folder that holds the bus's socket and its messages.
@@ -107,6 +136,12 @@ fn run(command: Command, folder: Path, socket: Path) {
         client.publish(edit link, topic, system.raw_name_bytes(message else ""))
       }
     }
+    :listen(patterns, listen) => {
+      var link = Link.open(socket)
+      follower.subscribe(edit link, listen.subscription(patterns), listen.adopt)
+      if listen.verbose { Log.line("bus: listening") }
+      follower.follow(edit link, listen.pace())
+    }
     :status => {
       var link = Link.open(socket)
       client.print_status(edit link)
@@ -116,4 +151,21 @@ fn run(command: Command, folder: Path, socket: Path) {
       client.forget(edit link, name)
     }
   }
+}
+
+fn Listen.subscription(self, patterns: Patterns) -> Subscription {
+  owner: Owner = match (@name, @group) {
+    (some(name), _) => :listener(name)
+    (none, some(name)) => :group(name)
+    (none, none) => :unnamed
+  }
+
+  Subscription { owner, patterns, policy: @slow, limit: @limit else subscriptions.default_limit }
+}
+
+fn Listen.pace(self) -> Pace {
+  // A message that's fetched early can't go to another member, or be replaced by a newer one.
+  takes_one_by_one = @group is not none or @slow is :latest or @confirm
+  prefetch = @prefetch else if takes_one_by_one { 1 } else { teams.max_held }
+  Pace { count: @count, prefetch, confirms: @confirm }
 }

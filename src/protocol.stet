@@ -104,6 +104,12 @@ pub fn message_line(id: MessageId, message: Message) -> List<u8> {
   concat(["MSG {id} {message.topic} ", message.body, "\n"])
 }
 
+// Returns the message's number, and all that follows the MSG.
+pub fn parse_message_line(line: [u8]) -> (MessageId, [u8])? {
+  rest = try line.strip_prefix("MSG ")
+  (try rest.cut(' ').0.parse_digits(10), rest)
+}
+
 // The subscription as SUB takes it.
 pub fn subscription_words(subscription: Subscription) -> Text {
   var words = List<Text>()

@@ -1,0 +1,75 @@
+// The listen command, which prints messages and then acknowledges them.
+import io
+import sockets
+import tasks
+import ./link { Link, Lost }
+import ./protocol
+import ./state { MessageId }
+import ./subscriptions { Subscription }
+
+// - `count`: how many messages to take before leaving.
+// - `prefetch`: how many to ask for at a time.
+// - `confirms`: whether to wait for a line of standard input before each acknowledgment.
+pub data Pace { count: Size?, prefetch: Size, confirms: Bool }
+
+pub fn subscribe(edit link: Link, subscription: Subscription, adopts: Bool) {
+  link.send("SUB {protocol.subscription_words(subscription)}{if adopts { " adopt" } else { "" }}\n")
+  _ = link.until_ok()
+}
+
+// Unless the connection fails, this waits for its acknowledgments to be saved before it ends, even
+// at a signal. So the next run under the same name repeats nothing.
+pub fn follow(edit link: Link, pace: Pace) {
+  (_, received) = sockets.until_signal([:int, :term, :hup], 10s, () => {
+    print_messages(edit link, pace) catch e {
+      if not tasks.is_canceled() {
+        if e is io.Error(_) { say_bye(edit link) }
+        fail e
+      }
+    }
+
+    say_bye(edit link)
+  })
+
+  if received is some(signal) { Signals.exit_with_signal(signal) }
+}
+
+fn say_bye(edit link: Link) {
+  tasks.uncanceled(forever, () => {
+    link.send("BYE\n")
+    _ = link.until_ok()
+  })
+}
+
+fn print_messages(edit link: Link, pace: Pace) {
+  var done = 0, requested = 0, acknowledgments = ""
+  loop {
+    // A group member that asked for more than it will take would be keeping them from the others.
+    wanted = min(done + pace.prefetch, pace.count else Int.max_value())
+    more = if wanted > requested { "MORE {wanted - requested}\n" } else { "" }
+    tasks.uncanceled(forever, () => link.send(acknowledgments + more))
+    requested = wanted
+    if done == wanted { return }
+
+    batch = receive_batch(edit link, if pace.confirms { 1 } else { pace.prefetch })
+    io.write_stdout(batch.output)
+    if pace.confirms and io.read_stdin_line(protocol.max_line_size) is none { return }
+    acknowledgments = batch.ids.map(id => "ACK {id}\n").join("")
+    done += batch.ids.size
+  }
+}
+
+data Batch { ids: List<MessageId> = [], output: List<u8> = [] }
+
+// Waits for a message, and takes any others that have arrived with it.
+fn receive_batch(edit link: Link, max_size: Size) -> Batch {
+  var batch = Batch {}
+  loop {
+    line = link.next_line()
+    (id, shown) = protocol.parse_message_line(line) else fail Lost {}
+    batch.ids.push(id)
+    batch.output.extend(shown)
+    batch.output.push('\n')
+    if batch.ids.size >= max_size or not link.has_message() { return batch }
+  }
+}
