@@ -1,4 +1,5 @@
 // These tests run the real commands against the real daemon, on a simulated machine.
+import sockets
 import server/scenarios {
   HostProcess, becomes_true, CommandResult, run_command, send_sigterm, start, start_command, wait,
 }
@@ -148,5 +149,19 @@ test "the daemon doesn't wait for its listeners when it stops, and they notice" 
     daemon.signal(:term)
     expect daemon.wait_for_exit(1s) == 0
     expect listener.wait_for_exit(1s) == 1 and listener.stderr().contains("was lost")
+  })
+}
+
+test "neither end talks to another user" {
+  with_daemon(() => {
+    stranger = sockets.Credentials { process: 7, user: 4321, group: 4321 }
+    Sockets.peer_credentials.answer_next(:known(stranger))
+    expect ask("PUB a\n") == "ERR denied the bus belongs to another user\n<closed>"
+
+    Sockets.peer_credentials.answer_next(:known(stranger))
+    Sockets.peer_credentials.answer_next(:known(stranger))
+    expect run_command("publish a")
+      == CommandResult { exit_code: 1, stderr: "bus: the bus belongs to another user\n" }
+    expect run_command("status").stdout.ends_with("last_id=0\n")
   })
 }

@@ -8,6 +8,7 @@ import server/rules
 import server/saved_state
 import server/saved_state_disk
 import ./delivery
+import ./peers
 import ./protocol { Refusal }
 import ./state { database, Message, NameError }
 import ./subscriptions { Name }
@@ -71,6 +72,7 @@ fn send_goodbye(socket: net.Conn, reason: listener.EndReason) {
 }
 
 fn answer_requests(edit connection: listener.Connection, capacity: Size) {
+  if not peers.is_own_user(connection.socket) { fail Refusal.denied }
   loop {
     connection.mark_idle()
     match protocol.parse_request(connection.read_until('\n', protocol.max_line_size)) {

@@ -1,6 +1,7 @@
 // A client's connection to the daemon.
 import error
 import net
+import ./peers
 import ./protocol { Refusal }
 
 // The daemon has stopped, or has closed the connection without saying why.
@@ -10,8 +11,10 @@ pub data NotRunning { cause: error.Error }
 
 pub type Link { socket: net.Conn, lines: Deque<List<u8>> = Deque(), partial: List<u8> = [] }
 
-pub fn Link.open(socket: Path) -> Link {
-  Link { socket: net.connect_at(socket) catch cause { fail NotRunning { cause } } }
+pub fn Link.open(path: Path) -> Link {
+  socket = net.connect_at(path) catch cause { fail NotRunning { cause } }
+  if not peers.is_own_user(socket) { fail Refusal.denied }
+  Link { socket }
 }
 
 pub fn Link.send(self, bytes: [u8]) {

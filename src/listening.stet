@@ -69,7 +69,9 @@ pub fn State.record(edit self, seat: Seat, progress: Progress) {
 // What the listener hasn't acknowledged stays in its queue.
 pub fn State.leave(edit self, member_id: MemberId) {
   for (queue_id, team) in @teams.all().to_list() {
-    if team.member(member_id) is not none { @remove_member(Seat { queue_id, member_id }) }
+    if team.member(member_id) is none { continue }
+    @remove_member(Seat { queue_id, member_id })
+    @hand_out(queue_id)
   }
 }
 
@@ -80,7 +82,6 @@ fn State.remove_member(edit self, seat: Seat) {
     @teams.remove(seat.queue_id)
   } else {
     @teams.put(seat.queue_id, team)
-    @hand_out(seat.queue_id)
   }
 }
 

@@ -88,7 +88,7 @@ fn bus_folder() -> Path {
 }
 
 fn main() -> u8 {
-  system.private_file_modes()  // This keeps other users away from the socket and the messages.
+  system.private_file_modes()  // This keeps other users away from the stored messages.
   options = cli.read<Options>("bus") catch e { return cli.report(e) }
   folder = bus_folder()
   socket: Path = "{folder}/socket"

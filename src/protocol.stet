@@ -26,6 +26,7 @@ pub table Refusal | explanation: Str {
   too_slow        | "this listener fell too far behind, and was disconnected"
   too_large       | "a message can be 1 MiB at most"
   full            | "storage is full, so the request was refused"
+  denied          | "the bus belongs to another user"
   busy            | "the daemon has too many connections"
   unavailable     | "the daemon can't use its storage, so the request may or may not have been saved"
 }

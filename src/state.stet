@@ -64,6 +64,8 @@ pub State is saved_state.Stored {
   }
 }
 
+pub fn State.new() -> State { State {} }
+
 fn State.queue(self, id: QueueId) -> Queue { @queues.get(id) else panic("the queue exists") }
 
 // This is the only place where an entry or a message is deleted.

@@ -104,3 +104,21 @@ test "a sweep takes only an abandoned queue's messages, and only those that nobo
   state.sweep(guest.queue_id, 2)
   expect state.stored() == [1] and state.first_abandoned() is none
 }
+
+// Handing out between the two would give Cy message 3 too soon, and an older one would be out of
+// order.
+test "members that are disconnected together leave their messages to the others in order" {
+  var state = State {}
+  group = Subscription { owner: :group("g"), patterns: ["a"], policy: :disconnect, limit: 2 }
+  (ann, bo) = (state.subscribe(1, group), state.subscribe(2, group))
+  state.post("a")
+  state.post("a")
+  state.record(bo, Progress { credit: 1 })
+  state.record(ann, Progress { credit: 1 })
+  cy = state.subscribe(3, group)
+  state.record(cy, Progress { credit: 9 })
+
+  state.post("a")
+  expect state.held_by(ann) is none and state.held_by(bo) is none
+  expect state.held_by(cy) == [1, 2, 3]
+}

@@ -1,0 +1,214 @@
+// Compares the state with a plain model of README.md's rules, in which every subscriber keeps its
+// own list and nothing is shared. The model calls none of the real code.
+import random
+import server/saved_state
+import ./state { Message, Progress, Seat, State }
+import ./subscriptions { Owner, Policy, Subscription }
+import ./topics { Pattern, Topic }
+
+const capacity = 1000
+const limit = 2
+
+table Subject | topic: Topic | padding: Size {
+  a           | "a"          | 0
+  a_b         | "a.b"        | 0
+  b           | "b"          | 60
+}
+
+table Interest | patterns: [Pattern] | subjects: [Subject] {
+  everything   | ["**", "a.*", "*"]  | [:a, :a_b, :b]
+  under_a      | ["a.**"]            | [:a, :a_b]
+  single_word  | ["*"]               | [:a, :b]
+}
+
+table Who | owner: Owner {
+  guest   | :unnamed
+  ann     | :listener("ann")
+  workers | :group("workers")
+}
+
+data Copy { id: Int, subject: Subject, is_replaceable: Bool }
+
+data Connection {
+  seat: Seat,
+  adopts: Bool,
+  least_backlog: Int,
+  credit: Int = 0,
+  held: List<Int> = [],
+  last_received: Int = 0,
+}
+
+data Inbox {
+  who: Who,
+  interest: Interest,
+  policy: Policy,
+  copies: List<Copy> = [],
+  connections: List<Connection> = [],
+}
+
+fn size_of(subject: Subject) -> Int { subject.topic.size + subject.padding + 100 }
+
+fn Inbox.is_out(self, id: Int) -> Bool { @connections.any(it => it.held.has(id)) }
+
+// Each connection in turn takes all that it may, and then goes to the back of the line.
+fn Inbox.deliver(edit self) {
+  for seat in @connections.map(it => it.seat) {
+    for item in copy @copies {
+      place = @connections.find_where(it => it.seat == seat) else panic("it's connected")
+      var taker = copy @connections[place]
+      is_in_order = item.id > taker.last_received
+      if taker.credit == 0 or @is_out(item.id) or not (is_in_order or taker.adopts) { continue }
+      taker.credit -= 1
+      taker.held.push(item.id)
+      taker.last_received = item.id
+      _ = @connections.remove(place)
+      @connections.push(taker)
+    }
+  }
+}
+
+fn Inbox.add(edit self, id: Int, subject: Subject) {
+  if @policy is :latest
+      and @copies.find_last_where(it => it.subject == subject and it.is_replaceable)
+        is some(place) {
+    if @is_out(@copies[place].id) {
+      @copies[place].is_replaceable = false
+    } else {
+      _ = @copies.remove(place)
+    }
+  }
+
+  @copies.push(Copy { id, subject, is_replaceable: @policy is :latest })
+  if @policy is :disconnect {
+    backlog = @copies.size
+    is_hog =
+      @who is :guest and backlog > 1 and @copies.sum(it => size_of(it.subject)) > capacity / 4
+    @connections.retain(it => backlog - it.least_backlog <= limit and not is_hog)
+  }
+}
+
+type Trial {
+  state: State = State.new(),
+  inboxes: List<Inbox> = [],
+  last_id: Int = 0,
+  last_member_id: Int = 0,
+}
+
+fn Trial.stored(self) -> Map<Int, Int> {
+  Map.of(@inboxes.flat_map(inbox => inbox.copies), it => (it.id, size_of(it.subject)))
+}
+
+fn Trial.publish(edit self, subject: Subject) {
+  message = Message { topic: subject.topic, body: List.filled(subject.padding, u8('x')) }
+  result = @state.publish(message, capacity)
+  is_wanted = @inboxes.any(inbox => inbox.interest.subjects.has(subject))
+  if is_wanted and @stored().values().sum() + size_of(subject) > capacity {
+    expect result is none
+    return
+  }
+
+  @last_id += 1
+  expect result == @last_id
+  for edit inbox in @inboxes {
+    if inbox.interest.subjects.has(subject) { inbox.add(@last_id, subject) }
+  }
+}
+
+fn Trial.connect(edit self, who: Who, interest: Interest, policy: Policy, adopts: Bool) {
+  @last_member_id += 1
+  if who is :guest or not @inboxes.any(it => it.who == who) {
+    @inboxes.push(Inbox { who, interest, policy })
+  }
+
+  edit inbox = @inboxes.last_where(it => it.who == who) else panic("it was just added")
+  is_allowed = inbox.connections.is_empty()
+    or (who is :workers and inbox.interest == interest and inbox.policy == policy)
+
+  subscription = Subscription { owner: who.owner, patterns: copy interest.patterns, policy, limit }
+  seat = @state.subscribe(@last_member_id, subscription, adopts) catch _ {
+    expect not is_allowed
+    return
+  }
+
+  expect is_allowed
+  inbox.interest = interest
+  inbox.policy = policy
+  inbox.connections.push(Connection { seat, adopts, least_backlog: inbox.copies.size })
+}
+
+// Acknowledges one of the messages that the connection holds, if any, and asks for more.
+fn Trial.report(edit self, seat: Seat, choice: Size, credit: Size) {
+  edit inbox = @inboxes.first_where(it => it.connections.any(each => each.seat == seat)) else return
+  edit connection = inbox.connections.first_where(it => it.seat == seat) else return
+  var progress = Progress { credit }
+  connection.credit += credit
+  if choice < connection.held.size { progress.acknowledged.push(connection.held.remove(choice)) }
+  inbox.copies.retain(it => not progress.acknowledged.has(it.id))
+  for edit each in inbox.connections {
+    each.least_backlog = min(each.least_backlog, inbox.copies.size)
+  }
+
+  @state.record(seat, progress)
+}
+
+fn Trial.leave(edit self, seat: Seat) {
+  @state.leave(seat.member_id)
+  for edit inbox in @inboxes { inbox.connections.retain(it => it.seat != seat) }
+}
+
+fn Trial.forget(edit self, who: Who) {
+  is_allowed = who is not :guest and @inboxes.any(it => it.who == who and it.connections.is_empty())
+  _ = @state.forget(who.name) catch _ {
+    expect not is_allowed
+    return
+  }
+
+  expect is_allowed
+  @inboxes.retain(it => it.who != who)
+}
+
+fn Trial.step(edit self, edit dice: random.Rng) {
+  seats = @inboxes.flat_map(inbox => inbox.connections.map(it => it.seat))
+  who = Who.all[dice.below(3)]
+  match (dice.below(20), dice.choice(seats)) {
+    (0..=6, _) => @publish(Subject.all[dice.below(3)])
+    (7..=13, some(seat)) => @report(seat, dice.below(2), dice.below(3))
+    (14..=15, some(seat)) => @leave(seat)
+    (16, _) => @forget(who)
+    (17, _) if @inboxes.first_where(it => it.who is :workers) is some(group) => {
+      @connect(:workers, group.interest, group.policy, dice.below(2) == 0)
+    }
+    else => @connect(who, Interest.all[dice.below(3)], Policy.all[dice.below(3)], false)
+  }
+
+  while @state.first_abandoned() is some(queue_id) { @state.sweep(queue_id, 2) }
+  @inboxes.retain(it => it.who is not :guest or not it.connections.is_empty())
+  for edit inbox in @inboxes { inbox.deliver() }
+}
+
+fn Trial.compare(self) {
+  stored = @stored()
+  expect @state.messages.all().keys() == stored.keys().sorted()
+  expect @state.used_bytes == stored.values().sum()
+  expect @state.queues.all().values().map(it => it.backlog) == @inboxes.map(it => it.copies.size)
+  expect @state.teams.all().values().sum(it => it.members.size)
+    == @inboxes.sum(it => it.connections.size)
+  for inbox in @inboxes {
+    for connection in inbox.connections {
+      expect @state.held_by(connection.seat) == connection.held
+    }
+  }
+}
+
+test "the state agrees with a plain model, and keeps its own rules" (seed: u32) {
+  var dice = random.new(seed), trial = Trial {}
+  for _ in 0..200 {
+    before = copy trial.state
+    trial.step(edit dice)
+    trial.compare()
+
+    var tx = saved_state.fake_tx("", Moment.epoch())
+    saved_state.run_rules(before, trial.state, edit tx)
+    expect tx.broken_rule is none
+  }
+}
