@@ -72,7 +72,7 @@ Options is cli.Cli { command as "COMMAND" }
 Listen is cli.Cli {
   name as "--name NAME",
   group as "--group NAME",
-  slow as "--slow",
+  slow as "--slow POLICY",
   count as "-n --count N",
   verbose as "-v --verbose"
 }
