@@ -22,9 +22,7 @@ pub fn State.forget(edit self, name: Name) -> QueueId {
 // Removes up to `count` entries of an abandoned queue, and the queue itself once it's empty.
 pub fn State.sweep(edit self, queue_id: QueueId, count: Size) {
   if not @queues.has(queue_id) or not @is_abandoned(queue_id) { return }
-  for (id, _) in @entries.all_by(it => it.by_queue).under(queue_id).limit(count).keys() {
-    @dequeue(queue_id, id)
-  }
+  for (_, id) in @entries.all().under(queue_id).limit(count).keys() { @dequeue(queue_id, id) }
 
   if @queue(queue_id).backlog == 0 { @queues.remove(queue_id) }
 }

@@ -15,7 +15,7 @@ import ./subscriptions { Name }
 import ./sweeper
 
 // Other clients wait while a batch is saved, so it's kept to about this many entries.
-const max_batch_entries = 2000
+const max_batch_entries = 10_000
 
 const options: listener.Options = listener.Options {
   idle_timeout: forever,  // A script may keep its connection for hours between messages.

@@ -38,9 +38,10 @@ fn check_may_join(connected: Subscription, newcomer: Subscription) {
 
 fn State.queue_for(edit self, subscription: Subscription) -> QueueId {
   if subscription.name() is some(name) and @queue_named(name) is some(id) { return id }
-  @last_queue_id += 1
-  @queues.insert(@last_queue_id, Queue { subscription })
-  @last_queue_id
+  queue_id = @totals().last_queue_id + 1
+  @set_totals(Totals { ..@totals(), last_queue_id: queue_id })
+  @queues.insert(queue_id, Queue { subscription })
+  queue_id
 }
 
 fn State.queue_named(self, name: Name) -> QueueId? {
@@ -92,11 +93,8 @@ fn State.hand_out(edit self, queue_id: QueueId) {
   for member in copy team.members {
     var room = min(member.room(), backlog - team.held_count())
     if room <= 0 { continue }
-    for row in @entries
-        .all_by(it => it.by_queue)
-        .under(queue_id)
-        .after((queue_id, member.position)) {
-      if team.offer(member.id, row.key().0) { room -= 1 }
+    for row in @entries.all().under(queue_id).after((queue_id, member.position)) {
+      if team.offer(member.id, row.key().1) { room -= 1 }
       if room == 0 { break }
     }
   }

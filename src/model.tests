@@ -189,7 +189,7 @@ fn Trial.step(edit self, edit dice: random.Rng) {
 fn Trial.compare(self) {
   stored = @stored()
   expect @state.messages.all().keys() == stored.keys().sorted()
-  expect @state.used_bytes == stored.values().sum()
+  expect @state.totals().used_bytes == stored.values().sum()
   expect @state.queues.all().values().map(it => it.backlog) == @inboxes.map(it => it.copies.size)
   expect @state.teams.all().values().sum(it => it.members.size)
     == @inboxes.sum(it => it.connections.size)

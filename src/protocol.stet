@@ -127,7 +127,8 @@ pub fn subscription_words(subscription: Subscription) -> Text {
 }
 
 pub fn status_lines(state: State, capacity: Size) -> Text {
-  var lines = "STORAGE used={state.used_bytes} max={capacity} last_id={state.last_id}\n"
+  totals = state.totals()
+  var lines = "STORAGE used={totals.used_bytes} max={capacity} last_id={totals.last_id}\n"
   for (queue_id, queue) in state.queues.all().to_list() {
     connected = state.teams.get(queue_id)?.members.size else 0
     lines.add("QUEUE connected={connected} backlog={queue.backlog} bytes={queue.bytes} ")

@@ -13,20 +13,23 @@ pub fn State.publish_all(edit self, messages: [Message], capacity: Size) -> List
 pub fn State.publish(edit self, message: Message, capacity: Size) -> MessageId? {
   takers = @queues_that_want(message.topic)
   cost = message.cost()
+  var totals = @totals()
+  id = totals.last_id + 1
   if not takers.is_empty() {
-    if @used_bytes + cost > capacity { return none }
-    @messages.insert(@last_id + 1, message)
-    @used_bytes += cost
+    if totals.used_bytes + cost > capacity { return none }
+    @messages.insert(id, message)
+    totals.used_bytes += cost
   }
 
-  @last_id += 1
+  totals.last_id = id
+  @set_totals(totals)
   for queue_id in takers {
-    @enqueue(queue_id, @last_id, message.topic, cost)
+    @enqueue(queue_id, id, message.topic, cost)
     @disconnect_laggards(queue_id, capacity)
     @hand_out(queue_id)
   }
 
-  @last_id
+  id
 }
 
 fn State.queues_that_want(self, topic: Topic) -> List<QueueId> {
@@ -36,7 +39,9 @@ fn State.queues_that_want(self, topic: Topic) -> List<QueueId> {
 
 fn State.enqueue(edit self, queue_id: QueueId, id: MessageId, topic: Topic, cost: Size) {
   replaces_older = @queue(queue_id).subscription.policy is :latest
-  @entries.insert((id, queue_id), Entry { cost, topic: if replaces_older { topic } else { none } })
+  entry = Entry { message_id: id, cost, topic: if replaces_older { topic } else { none } }
+  @entries.insert((queue_id, id), entry)
+  @entry_counts.put(id, (@entry_counts.get(id) else 0) + 1)
   _ = @queues.update(queue_id, queue => {
     queue.backlog += 1
     queue.bytes += cost

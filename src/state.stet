@@ -25,20 +25,19 @@ pub data Queue { subscription: Subscription, backlog: Size = 0, bytes: Size = 0 
 
 // An entry repeats what's needed to remove its message, which may be large, without reading it.
 // It has a topic only if it's listed in `State.newest`, or once was.
-data Entry { cost: Size, topic: Topic? }
-data EntryIndexes { by_queue: store.Index<(QueueId, MessageId)> }
+data Entry { message_id: MessageId, cost: Size, topic: Topic? }
 
-EntryIndexes is store.Indexes<(MessageId, QueueId), Entry> {
-  fn add_keys(edit self, key: (MessageId, QueueId), _entry: Entry) { @by_queue.add((key.1, key.0)) }
-}
+pub data Totals { last_id: MessageId = 0, last_queue_id: QueueId = 0, used_bytes: Size = 0 }
 
 pub type State {
-  pub readonly last_id: MessageId = 0,
-  pub readonly used_bytes: Size = 0,
-  last_queue_id: QueueId = 0,
+  // This has one row. A change to a field that isn't a table would wake every listener.
+  totals_row: store.Table<Int, Totals> = store.Table(),
   pub readonly messages: store.Table<MessageId, Message, store.OnDisk> = store.Table(),
   pub readonly queues: store.Table<QueueId, Queue> = store.Table(),
-  entries: store.Table<(MessageId, QueueId), Entry, store.OnDisk, EntryIndexes> = store.Table(),
+  entries: store.Table<(QueueId, MessageId), Entry, store.OnDisk> = store.Table(),
+
+  // How many entries each stored message has.
+  entry_counts: store.Table<MessageId, Size, store.OnDisk> = store.Table(),
 
   // The last entry of each topic, in the queues that keep only the newest.
   newest: store.Table<(QueueId, Topic), MessageId, store.OnDisk> = store.Table(),
@@ -54,10 +53,21 @@ pub const database = saved_state.Database<State>.new()
 
 pub State is saved_state.Stored {
   fn rules(before: State, after: State, edit tx: saved_state.Tx) {
-    tx.guard_rule("a message's number is never used again", after.last_id >= before.last_id)
+    ids_advance = after.totals().last_id >= before.totals().last_id
+    tx.guard_rule("a message's number is never used again", ids_advance)
+
+    counts_add_up = after.entries.totals_match(
+      before.entries,
+      key: entry => entry.message_id,
+      amount: _ => 1,
+      totals: after.entry_counts,
+      totals_before: before.entry_counts,
+      total: count => count,
+    )
+    tx.guard_rule("each message's entries are counted", counts_add_up)
 
     only_unwanted_are_deleted = after.messages.all_changes(before.messages, (id, was, _) => {
-      was is none or after.entries.count_under(id) == 0
+      was is none or not after.entry_counts.has(id)
     })
 
     tx.guard_rule("a message is only deleted once no queue has it", only_unwanted_are_deleted)
@@ -66,12 +76,16 @@ pub State is saved_state.Stored {
 
 pub fn State.new() -> State { State {} }
 
+pub fn State.totals(self) -> Totals { @totals_row.get(0) else Totals {} }
+
+fn State.set_totals(edit self, totals: Totals) { @totals_row.put(0, totals) }
+
 fn State.queue(self, id: QueueId) -> Queue { @queues.get(id) else panic("the queue exists") }
 
 // This is the only place where an entry or a message is deleted.
 fn State.dequeue(edit self, queue_id: QueueId, id: MessageId) {
-  entry = @entries.get((id, queue_id)) else panic("the queue has the message")
-  @entries.remove((id, queue_id))
+  entry = @entries.get((queue_id, id)) else panic("the queue has the message")
+  @entries.remove((queue_id, id))
   if entry.topic is some(topic) and @newest.get((queue_id, topic)) == id {
     @newest.remove((queue_id, topic))
   }
@@ -81,8 +95,10 @@ fn State.dequeue(edit self, queue_id: QueueId, id: MessageId) {
     queue.bytes -= entry.cost
   })
 
-  if @entries.count_under(id) == 0 {
-    @messages.remove(id)
-    @used_bytes -= entry.cost
-  }
+  count = @entry_counts.get(id) else panic("the entry was counted")
+  if count > 1 { return @entry_counts.put(id, count - 1) }
+  @entry_counts.remove(id)
+  @messages.remove(id)
+  totals = @totals()
+  @set_totals(Totals { ..totals, used_bytes: totals.used_bytes - entry.cost })
 }

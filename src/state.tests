@@ -9,7 +9,7 @@ fn State.post(edit self, topic: Topic) {
 }
 
 fn State.waiting(self, seat: Seat) -> List<MessageId> {
-  @entries.all_by(it => it.by_queue).under(seat.queue_id).map(row => row.key().0)
+  @entries.all().under(seat.queue_id).map(row => row.key().1)
 }
 
 fn State.stored(self) -> List<MessageId> { @messages.all().keys() }
@@ -82,9 +82,9 @@ test "a message that fits exactly is accepted, and takes its room only once" {
   _ = state.subscribe(2, named("bo", ["a"]))
   message = Message { topic: "a", body: "hello".bytes }
   expect state.publish(message, 105) is none
-  expect state.last_id == 0 and state.stored() == [] and state.waiting(ann) == []
+  expect state.totals().last_id == 0 and state.stored() == [] and state.waiting(ann) == []
   expect state.publish(message, 106) == 1
-  expect state.used_bytes == 106
+  expect state.totals().used_bytes == 106
 }
 
 test "a sweep takes only an abandoned queue's messages, and only those that nobody else wants" {

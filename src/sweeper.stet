@@ -30,4 +30,7 @@ fn sweep_next() {
   if database.state().first_abandoned() is some(queue_id) { return sweep(queue_id) }
   news = database.watch(state => state.first_abandoned() is not none)
   _ = news.key.wait_until(forever, () => news.is_due())
+
+  // Any change to a queue ends that wait, and looking at every queue each time would be costly.
+  _ = tasks.sleep(50ms)
 }
