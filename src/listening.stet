@@ -56,6 +56,12 @@ pub fn State.held_by(self, seat: Seat) -> List<MessageId>? {
 }
 
 pub fn State.record(edit self, seat: Seat, progress: Progress) {
+  // A listener's report removes nothing but what it acknowledges, from its own queue.
+  claim every key: (QueueId, MessageId) {
+    identical(@entries.row(key), (old @entries).row(key))
+      or (key.0 == seat.queue_id and progress.acknowledged.has(key.1))
+  }
+
   var team = @teams.get(seat.queue_id) else return
   for id in progress.acknowledged {
     if team.release(seat.member_id, id) { @dequeue(seat.queue_id, id) }
@@ -69,6 +75,8 @@ pub fn State.record(edit self, seat: Seat, progress: Progress) {
 
 // What the listener hasn't acknowledged stays in its queue.
 pub fn State.leave(edit self, member_id: MemberId) {
+  claim identical(self, State { ..old self, teams: @teams })
+
   for (queue_id, team) in @teams.all().to_list() {
     if team.member(member_id) is none { continue }
     @remove_member(Seat { queue_id, member_id })
@@ -88,10 +96,12 @@ fn State.remove_member(edit self, seat: Seat) {
 
 // Hands a queue's waiting messages to the members that have asked for more, oldest first.
 fn State.hand_out(edit self, queue_id: QueueId) {
+  claim identical(self, State { ..old self, teams: @teams })
+
   var team = @teams.get(queue_id) else return
   backlog = @queue(queue_id).backlog
   for member in copy team.members {
-    var room = min(member.room(), backlog - team.held_count())
+    var room = min(i128(member.room()), backlog - team.held_count())
     if room <= 0 { continue }
     for row in @entries.all().under(queue_id).after((queue_id, member.position)) {
       if team.offer(member.id, row.key().1) { room -= 1 }

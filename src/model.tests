@@ -167,7 +167,14 @@ fn Trial.forget(edit self, who: Who) {
   @inboxes.retain(it => it.who != who)
 }
 
+fn expect_rules_kept(before: State, after: State) {
+  var tx = saved_state.fake_tx("", Moment.epoch())
+  saved_state.run_rules(before, after, edit tx)
+  expect tx.broken_rule is none
+}
+
 fn Trial.step(edit self, edit dice: random.Rng) {
+  before = copy @state
   seats = @inboxes.flat_map(inbox => inbox.connections.map(it => it.seat))
   who = Who.all[dice.below(3)]
   match (dice.below(20), dice.choice(seats)) {
@@ -181,7 +188,13 @@ fn Trial.step(edit self, edit dice: random.Rng) {
     else => @connect(who, Interest.all[dice.below(3)], Policy.all[dice.below(3)], false)
   }
 
-  while @state.first_abandoned() is some(queue_id) { @state.sweep(queue_id, 2) }
+  expect_rules_kept(before, @state)
+  while @state.first_abandoned() is some(queue_id) {
+    unswept = copy @state
+    @state.sweep(queue_id, 2)
+    expect_rules_kept(unswept, @state)
+  }
+
   @inboxes.retain(it => it.who is not :guest or not it.connections.is_empty())
   for edit inbox in @inboxes { inbox.deliver() }
 }
@@ -203,12 +216,7 @@ fn Trial.compare(self) {
 test "the state agrees with a plain model, and keeps its own rules" (seed: u32) {
   var dice = random.new(seed), trial = Trial {}
   for _ in 0..200 {
-    before = copy trial.state
     trial.step(edit dice)
     trial.compare()
-
-    var tx = saved_state.fake_tx("", Moment.epoch())
-    saved_state.run_rules(before, trial.state, edit tx)
-    expect tx.broken_rule is none
   }
 }

@@ -11,6 +11,29 @@ pub fn State.publish_all(edit self, messages: [Message], capacity: Size) -> List
 // Returns the message's number, or none if there's no room for it. A message that nobody wants
 // isn't stored, so it needs none.
 pub fn State.publish(edit self, message: Message, capacity: Size) -> MessageId? {
+  spec is_wanted = any queue_id: QueueId { (old self).takes(queue_id, message.topic) }
+  spec fits = (old self).totals().used_bytes + message.cost() <= capacity
+
+  // **Full storage.** A message is refused just when it has to be stored and doesn't fit, and then
+  // nothing changes.
+  claim (result is none) == (is_wanted and not fits)
+  claim if result is none { identical(self, old self) }
+
+  // **Delivery.** An accepted message has the next number, and is in just the queues that want it.
+  claim if result is some(id) {
+    id == (old self).totals().last_id + 1 and @totals().last_id == id
+  }
+
+  claim if result is some(id) {
+    every queue_id: QueueId {
+      if (old self).takes(queue_id, message.topic) {
+        @entries.row((queue_id, id)) is not none and @messages.row(id) == message
+      } else {
+        identical(@entries.row((queue_id, id)), (old @entries).row((queue_id, id)))
+      }
+    }
+  }
+
   takers = @queues_that_want(message.topic)
   cost = message.cost()
   var totals = @totals()
@@ -23,7 +46,16 @@ pub fn State.publish(edit self, message: Message, capacity: Size) -> MessageId? 
 
   totals.last_id = id
   @set_totals(totals)
-  for queue_id in takers {
+  for at, queue_id in takers {
+    invariant @totals().last_id == id and (takers.is_empty() or @messages.row(id) == message)
+    invariant every each: QueueId {
+      if takers[..at].has(each) {
+        @entries.row((each, id)) is not none
+      } else {
+        identical(@entries.row((each, id)), (old @entries).row((each, id)))
+      }
+    }
+
     @enqueue(queue_id, id, message.topic, cost)
     @disconnect_laggards(queue_id, capacity)
     @hand_out(queue_id)
@@ -32,12 +64,44 @@ pub fn State.publish(edit self, message: Message, capacity: Size) -> MessageId? 
   id
 }
 
+// Whether a queue has a listener or a name, and a pattern that matches the topic.
+spec fn State.takes(self, queue_id: QueueId, topic: Topic) -> Bool {
+  @queues.row(queue_id) is some(queue)
+    and (queue.subscription.owner is not :unnamed or @teams.row(queue_id) is not none)
+    and queue.subscription.wants(topics.words_of(topic))
+}
+
 fn State.queues_that_want(self, topic: Topic) -> List<QueueId> {
+  claim every queue_id: QueueId { result.has(queue_id) == @takes(queue_id, topic) }
+
   words = topics.words_of(topic)
-  @queues.all().keys().filter(id => @queue(id).subscription.wants(words) and not @is_abandoned(id))
+  var takers = List<QueueId>()
+  ids = @queues.all().keys()
+  for at, id in ids {
+    invariant every queue_id: QueueId {
+      takers.has(queue_id) == (ids[..at].has(queue_id) and @takes(queue_id, topic))
+    }
+
+    if @queue(id).subscription.wants(words) and not @is_abandoned(id) { takers.push(id) }
+  }
+
+  takers
 }
 
 fn State.enqueue(edit self, queue_id: QueueId, id: MessageId, topic: Topic, cost: Size) {
+  claim @entries.row((queue_id, id)) is not none
+  claim identical(@messages.row(id), (old @messages).row(id))
+  claim @totals().last_id == (old self).totals().last_id
+
+  // The only entry that can be lost is an older one in this queue, if it keeps just the newest.
+  claim every key: (QueueId, MessageId) {
+    identical(@entries.row(key), (old @entries).row(key))
+      or key == (queue_id, id)
+      or (key.0 == queue_id
+        and key.1 < id
+        and (old self).queue(queue_id).subscription.policy is :latest)
+  }
+
   replaces_older = @queue(queue_id).subscription.policy is :latest
   entry = Entry { message_id: id, cost, topic: if replaces_older { topic } else { none } }
   @entries.insert((queue_id, id), entry)
@@ -53,6 +117,7 @@ fn State.enqueue(edit self, queue_id: QueueId, id: MessageId, topic: Topic, cost
 // A message that a listener has been handed stays, so one that keeps up gets them all.
 fn State.replace_older(edit self, queue_id: QueueId, id: MessageId, topic: Topic) {
   if @newest.get((queue_id, topic)) is some(older) and not @is_held(queue_id, older) {
+    if older >= id { panic("messages are queued in order") }
     @dequeue(queue_id, older)
   }
 
@@ -64,6 +129,8 @@ fn State.is_held(self, queue_id: QueueId, id: MessageId) -> Bool {
 }
 
 fn State.disconnect_laggards(edit self, queue_id: QueueId, capacity: Size) {
+  claim identical(self, State { ..old self, teams: @teams })
+
   queue = @queue(queue_id)
   if queue.subscription.policy is not :disconnect { return }
   team = @teams.get(queue_id) else return

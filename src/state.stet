@@ -27,6 +27,8 @@ pub data Queue { subscription: Subscription, backlog: Size = 0, bytes: Size = 0 
 // It has a topic only if it's listed in `State.newest`, or once was.
 data Entry { message_id: MessageId, cost: Size, topic: Topic? }
 
+type EntryCount = Int where it >= 1
+
 pub data Totals { last_id: MessageId = 0, last_queue_id: QueueId = 0, used_bytes: Size = 0 }
 
 pub type State {
@@ -37,7 +39,7 @@ pub type State {
   entries: store.Table<(QueueId, MessageId), Entry, store.OnDisk> = store.Table(),
 
   // How many entries each stored message has.
-  entry_counts: store.Table<MessageId, Size, store.OnDisk> = store.Table(),
+  entry_counts: store.Table<MessageId, EntryCount, store.OnDisk> = store.Table(),
 
   // The last entry of each topic, in the queues that keep only the newest.
   newest: store.Table<(QueueId, Topic), MessageId, store.OnDisk> = store.Table(),
@@ -53,8 +55,23 @@ pub const database = saved_state.Database<State>.new()
 
 pub State is saved_state.Stored {
   fn rules(before: State, after: State, edit tx: saved_state.Tx) {
-    ids_advance = after.totals().last_id >= before.totals().last_id
-    tx.guard_rule("a message's number is never used again", ids_advance)
+    kept_ids = tx.keeps_rule(
+      "a message's number is never used again",
+      after.totals().last_id >= before.totals().last_id,
+    )
+    proved require kept_ids
+
+    only_settled_are_removed = after.entries.all_changes(before.entries, (key, was, _) => {
+      was is not some(entry)
+        or before.is_held(key.0, key.1)
+        or before.is_abandoned(key.0)
+        or after.has_replaced(key, entry)
+    })
+
+    tx.guard_rule(
+      "a listener only loses a message that it was handed, or has a newer one for",
+      only_settled_are_removed,
+    )
 
     counts_add_up = after.entries.totals_match(
       before.entries,
@@ -64,14 +81,21 @@ pub State is saved_state.Stored {
       totals_before: before.entry_counts,
       total: count => count,
     )
-    tx.guard_rule("each message's entries are counted", counts_add_up)
+    kept_counts = tx.keeps_rule("each message's entries are counted", counts_add_up)
+    proved require kept_counts
 
-    only_unwanted_are_deleted = after.messages.all_changes(before.messages, (id, was, _) => {
-      was is none or not after.entry_counts.has(id)
+    only_unwanted_are_deleted = after.messages.all_changes(before.messages, (id, _, now) => {
+      now is not none or not after.entry_counts.has(id)
     })
 
-    tx.guard_rule("a message is only deleted once no queue has it", only_unwanted_are_deleted)
+    kept_messages =
+      tx.keeps_rule("a message is only deleted once no queue has it", only_unwanted_are_deleted)
+    proved require kept_messages
   }
+}
+
+fn State.has_replaced(self, key: (QueueId, MessageId), entry: Entry) -> Bool {
+  entry.topic is some(topic) and @newest.get((key.0, topic)) is some(newer) and newer > key.1
 }
 
 pub fn State.new() -> State { State {} }
@@ -84,7 +108,11 @@ fn State.queue(self, id: QueueId) -> Queue { @queues.get(id) else panic("the que
 
 // This is the only place where an entry or a message is deleted.
 fn State.dequeue(edit self, queue_id: QueueId, id: MessageId) {
+  claim @entries.row((queue_id, id)) is none
+    and @entries.differs_only_at(old @entries, (queue_id, id))
+
   entry = @entries.get((queue_id, id)) else panic("the queue has the message")
+  if entry.message_id != id { panic("an entry is filed under its message") }
   @entries.remove((queue_id, id))
   if entry.topic is some(topic) and @newest.get((queue_id, topic)) == id {
     @newest.remove((queue_id, topic))

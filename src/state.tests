@@ -122,3 +122,24 @@ test "members that are disconnected together leave their messages to the others 
   expect state.held_by(ann) is none and state.held_by(bo) is none
   expect state.held_by(cy) == [1, 2, 3]
 }
+
+// Makes an edit that the real code never would, while Ann is away with one message waiting.
+fn is_allowed(make_edit: fn(edit State, QueueId)) -> Bool {
+  var before = State {}
+  ann = before.subscribe(1, named("ann", ["a"])) catch _ { panic("the name is free") }
+  before.post("a")
+  before.leave(1)
+
+  var after = copy before, tx = saved_state.fake_tx("", Moment.epoch())
+  make_edit(edit after, ann.queue_id)
+  saved_state.run_rules(before, after, edit tx)
+  tx.broken_rule is none
+}
+
+test "the store's rules refuse a change that would lose a message" {
+  expect is_allowed((state, _) => state.post("a"))
+  expect not is_allowed((state, ann) => state.dequeue(ann, 1))
+  expect not is_allowed((state, _) => state.messages.remove(1))
+  expect not is_allowed((state, _) => state.entry_counts.remove(1))
+  expect not is_allowed((state, _) => state.set_totals(Totals {}))
+}

@@ -27,6 +27,8 @@ pub type Member {
   // **Order.** A listener is handed messages in publication order, and none of them twice.
   claim @adopts or every i in 1..@history.size { @history[i - 1] < @history[i] }
   claim @adopts or every id in @history { id <= @position }
+  claim @adopts or every i in 1..@held.size { @held[i - 1] < @held[i] }
+  claim @adopts or every id in @held { id <= @position }
 
 pub fn Member.room(self) -> Int { min(@credit, max_held - @held.size) }
 
@@ -42,6 +44,12 @@ fn Member.receive(edit self, id: MessageId) {
 
 // The member that has waited longest for a message comes first.
 pub type Team { pub readonly members: List<Member> = [] }
+  // **Division.** No two members hold the same message.
+  claim every i in 0..@members.size {
+    every j in 0..@members.size {
+      i == j or every id in @members[i].held { not @members[j].held.has(id) }
+    }
+  }
 
 pub fn Team.new() -> Team { Team {} }
 
@@ -51,7 +59,7 @@ fn Team.place_of(self, id: MemberId) -> Size? { @members.find_where(it => it.id 
 
 pub fn Team.holds(self, id: MessageId) -> Bool { @members.any(member => member.held.has(id)) }
 
-pub fn Team.held_count(self) -> Int { @members.sum(member => member.held.size) }
+pub fn Team.held_count(self) -> i128 { @members.sum(member => i128(member.held.size)) }
 
 pub fn Team.join(edit self, id: MemberId, adopts: Bool, backlog: Size) {
   @members.push(Member { id, adopts, least_backlog: backlog })
@@ -61,6 +69,7 @@ pub fn Team.join(edit self, id: MemberId, adopts: Bool, backlog: Size) {
 pub fn Team.leave(edit self, id: MemberId) {
   leaver = @members.remove(@place_of(id) else return)
   oldest = leaver.held.min() else return
+  if oldest < 1 { panic("messages are numbered from 1") }
   for edit member in @members {
     if member.adopts { member.position = min(member.position, oldest - 1) }
   }
@@ -74,6 +83,15 @@ pub fn Team.add_credit(edit self, member_id: MemberId, count: Size) {
 
 // Hands a message to a member, if it has room and that breaks no rule. Returns whether it did.
 pub fn Team.offer(edit self, member_id: MemberId, id: MessageId) -> Bool {
+  claim result
+    == ((old self).member(member_id) is some(member)
+      and member.room() > 0
+      and id > member.position
+      and not (old self).holds(id))
+  claim if result {
+    @members.last() is some(member) and member.id == member_id and member.held.last() == id
+  }
+
   place = @place_of(member_id) else return false
   if @members[place].room() <= 0 or id <= @members[place].position or @holds(id) { return false }
   var member = @members.remove(place)
@@ -84,6 +102,11 @@ pub fn Team.offer(edit self, member_id: MemberId, id: MessageId) -> Bool {
 
 // Takes a message back from a member that has acknowledged it. Returns whether the member had it.
 pub fn Team.release(edit self, member_id: MemberId, id: MessageId) -> Bool {
+  claim result == ((old self).member(member_id) is some(member) and member.held.has(id))
+  claim every other: MessageId {
+    @holds(other) == ((old self).holds(other) and not (result and other == id))
+  }
+
   place = @place_of(member_id) else return false
   if not @members[place].held.has(id) { return false }
   @members[place].held.retain(held => held != id)
