@@ -8,6 +8,7 @@ import server/rules
 import server/saved_state
 import server/saved_state_disk
 import ./delivery
+import ./membership
 import ./peers
 import ./protocol { Refusal }
 import ./state { database, Message, NameError }
@@ -36,7 +37,7 @@ pub fn run(folder: Path, socket: Path, capacity: Size) {
         _ => Console.line("ready"),
         connection => handle_connection(edit connection, capacity),
         send_goodbye,
-        background: sweeper.run,
+        background: () => { _ = tasks.all(sweeper.run, membership.release_stragglers) },
       )
       if not has_listened { tasks.quit(1) }
     })

@@ -1,42 +1,19 @@
 // Serves one listener: sends what it's handed, and saves its acknowledgments.
-import backoff
 import server/listener
 import server/rules
 import server/store
+import ./membership { Membership }
 import ./protocol { Refusal }
 import ./state { database, MessageId, Progress, Seat, State }
 import ./subscriptions { Subscription }
-import ./teams { MemberId }
 
 // Messages are read from the disk and sent in batches of about this many bytes.
 const batch_size = 64 << 10
 
-pub shared port MemberIds = Counter { next }
-pub type Counter { last: MemberId = 0 }
-
-fn Counter.next(edit self) -> MemberId {
-  @last += 1
-  @last
-}
-
-default MemberIds = Counter {}
-
-// However the connection ends, even in a panic, the listener leaves its team.
-unique type Membership { id: MemberId } cleanup leave(id)
-
-fn leave(id: MemberId) {
-  backoff.retry_any_failure(() => database.change(rules.no_caller(), (state, tx) => {
-    tx.allow_when_full()
-    state.leave(id)
-  })) catch e {
-    Log.line("can't release a listener that has left: {e}")
-  }
-}
-
 // Returns once the listener has said BYE, and all that it acknowledged is saved.
 pub fn serve(edit connection: listener.Connection, subscription: Subscription, adopts: Bool) {
-  membership = Membership { id: MemberIds.next() }
-  member_id = membership.id
+  member = Membership()
+  member_id = member.id
   seat = database.change(rules.no_caller(), (state, tx) => {
     tx.allow_when_full()  // A listener has to be able to connect, in order to make room.
     state.subscribe(member_id, subscription, adopts)

@@ -2,7 +2,7 @@
 // power cut, a full disk or a failed sync, at each write in turn.
 import net
 import tasks
-import server/scenarios { power_loss, start, wait }
+import server/scenarios { DiskFault, power_loss, set_disk_fault, start, wait }
 import ./scenes { ask, connect, send, subscribe, with_daemon }
 
 with scenarios
@@ -130,5 +130,25 @@ test "of those who race for a name or for the last room, one wins" {
 
     expect names.sorted()[0].starts_with("ERR in_use") and names.has("OK\n")
     expect rooms.sorted()[0].starts_with("ERR full") and rooms.has("OK 1\n")
+  })
+}
+
+test "a listener that leaves during a long disk failure can come back, and one that stays carries on" {
+  with_daemon(() => {
+    ann = subscribe("name=ann match=a")
+    guest = subscribe("match=b")
+    _ = send(guest, "MORE 1\n")
+    _ = ask("PUB a one\n")
+    _ = send(ann, "MORE 1\n")
+    set_disk_fault(each(DiskFault.full, :error))
+    expect send(ann, "ACK 1\nBYE\n").starts_with("ERR ")
+    expect ask("PUB a two\n").starts_with("ERR ")
+    wait(15m, jumps: 30)
+
+    set_disk_fault(:ok)
+    wait(2m)
+    expect ask("SUB name=ann match=a\n") == "OK\n"
+    expect ask("PUB b\n") == "OK 2\n"
+    expect send(guest, "") == "MSG 2 b \n"
   })
 }

@@ -18,7 +18,7 @@ pub fn subscribe(edit link: Link, subscription: Subscription, adopts: Bool) {
 }
 
 // Unless the connection fails, this waits for its acknowledgments to be saved before it ends, even
-// at a signal. So the next run under the same name repeats nothing.
+// at a signal. So the next run under the same name doesn't repeat them.
 pub fn follow(edit link: Link, pace: Pace) {
   (_, received) = sockets.until_signal([:int, :term, :hup], 10s, () => {
     print_messages(edit link, pace) catch e {
