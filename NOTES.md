@@ -5,23 +5,50 @@
 1. **A group member leaves without acknowledging a message. Who gets it?** The other members may
    have received later ones, and the spec promises publication order. So order wins: the message
    stays stored until a member that hasn't passed it can take it, such as the one that restarts. A
-   member that would rather have it at once, out of order, can ask for that.
+   member that would rather have it at once, out of order, can ask for that, by `--adopt`.
 2. **What does "be disconnected" mean for a named listener or a group?** The spec also says that a
    message is only deleted once its durable listeners have acknowledged it. So the connection is
    cut, and the messages are kept for the next one.
 3. **Does a durable listener that keeps only the newest message still "want" an older one?** No:
    an older message that's waiting for it may be deleted without its acknowledgment.
+4. **Can the members of a group choose differently about falling behind?** No: they share one queue,
+   so the choice is the group's, and its whole backlog is what counts against each member's limit.
 
 ## Rules that must always hold
 
 1. **Nothing that I was promised is lost.** Once a publisher is told that its message is accepted,
    it's kept for every durable listener that wants it until that listener acknowledges it, even
    through a crash or a power cut.
-2. **I get my messages in the order that they were published.**
+2. **I get my messages in the order that they were published,** unless I ask to adopt.
 3. **I get each message once, and only if I asked for it,** however many of my patterns match it. It
-   only comes again if I left without acknowledging it.
+   only comes again if my connection ended before my acknowledgment was saved.
 4. **No two members of my group have the same message at once.**
 5. **When storage is full I'm told so,** and my message goes to nobody. Nothing is deleted to make
    room, and room comes back as listeners catch up.
 6. **Falling behind has the effect that I chose,** whatever other listeners chose. If I keep only
    the newest message of each topic, I never miss the newest.
+
+## Other rules
+
+- A message is any bytes but LF. A CR is kept as part of it.
+- A topic or a pattern can be 1,024 bytes, a name 255, and a subscription can have 256 patterns.
+  Upper and lower case differ.
+- A subscription gets nothing that was published before it began. A message that nobody wants gets a
+  number but isn't stored, so `--max-storage` doesn't refuse it.
+- After a lost connection or `ERR unavailable`, a message may or may not have been published.
+- `publish --lines` stops at the first refusal, and says how many lines were published.
+- Named listeners and groups share one set of names. A named listener has one connection at a time,
+  and a name can't be forgotten while anyone is connected under it.
+- Connecting under a name that nobody is using replaces its patterns and its policy for later
+  messages, and keeps its backlog. A group member is refused if it differs from those connected.
+- Of a group's members that have asked for a message, the one that has waited longest gets it.
+- `listen` asks for 256 messages at a time, or for one with `--group`, `--slow latest` or `--confirm`.
+- With `latest`, a message isn't replaced while a listener holds it, so if that listener leaves, it
+  may come again before the newest. A new message needs room before the older one is dropped.
+- With `disconnect`, being behind is measured from the shortest that the backlog has been since the
+  listener connected, so it can come back to a long one. It's also disconnected if it leaves its
+  socket full for a minute, or if it has no name and a backlog of several messages takes over a
+  quarter of the storage.
+- Unnamed listeners' backlogs count against the storage too, until just after they leave.
+- `listen` doesn't reconnect. It exits with 141 if its output is closed, and with `--confirm` it exits
+  with 0 at the end of its input, leaving the last message unacknowledged.

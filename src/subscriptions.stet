@@ -38,6 +38,8 @@ pub fn Subscription.name(self) -> Name? {
 
 // Takes a topic's words. The answer is one yes or no, so overlapping patterns can't make a copy.
 pub fn Subscription.wants(self, topic: [Text]) -> Bool {
+  claim result == any pattern in @patterns { topics.matches(topics.words_of(pattern), topic) }
+
   @patterns.any(pattern => topics.matches(topics.words_of(pattern), topic))
 }
 
