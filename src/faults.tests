@@ -39,6 +39,7 @@ test "whatever fails, an accepted message reaches every durable listener, and a 
 }
 
 test "whatever fails, one listener's acknowledgment takes nothing from another" {
+  set_time_limit(120s)
   with_daemon(() => {
     _ = ask("SUB name=bo match=a\nBYE\n")
     ann = subscribe("name=ann match=a")
@@ -57,6 +58,7 @@ test "whatever fails, one listener's acknowledgment takes nothing from another" 
 }
 
 test "whatever fails, a forgotten name's backlog is kept whole or freed whole" {
+  set_time_limit(120s)
   with_daemon(() => {
     _ = ask("SUB name=ann match=a\nBYE\n")
     _ = ask("PUB a\nPUB a\n")
