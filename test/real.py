@@ -4,7 +4,8 @@ import contextlib
 import os
 import subprocess
 import tempfile
-from subprocess import PIPE
+import time
+from subprocess import DEVNULL, PIPE
 
 PROGRAM = os.environ["PROGRAM"]
 MAX_BODY = 1 << 20
@@ -28,8 +29,8 @@ def serve(*options):
     return daemon
 
 
-def listen(*arguments):
-    listener = start("listen", "-v", *arguments, stdout=PIPE, stderr=PIPE)
+def listen(*arguments, stdin=None, stdout=PIPE):
+    listener = start("listen", "-v", *arguments, stdin=stdin, stdout=stdout, stderr=PIPE)
     assert listener.stderr.readline() == b"bus: listening\n"
     return listener
 
@@ -44,6 +45,31 @@ def bodies(output):
 
 def used_bytes():
     return int(run("status").split()[1].removeprefix(b"used="))
+
+
+def queues():
+    return run("status").decode().splitlines()[1:]
+
+
+def within_a_second(condition):
+    deadline = time.monotonic() + 1
+    while not condition():
+        if time.monotonic() > deadline:
+            return False
+        time.sleep(0.01)
+    return True
+
+
+def quiet_exit_code(listener):
+    code = listener.wait(1)
+    assert listener.stderr.read() == b""
+    return code
+
+
+def pipe_into_head(listener):
+    started.append(subprocess.Popen(["head", "-n", "1"], stdin=listener.stdout, stdout=PIPE))
+    listener.stdout.close()
+    return started[-1]
 
 
 @contextlib.contextmanager
@@ -125,11 +151,95 @@ def stuck_listeners_each_get_what_they_chose():
     assert seen == sorted(set(seen)) and len(seen) < count / 2
 
 
+def a_pipeline_ends_with_its_reader():
+    serve()
+    listener = listen("w")
+    head = pipe_into_head(listener)
+    run("publish", "w", "done")
+    assert head.stdout.read() == b"1 w done\n"
+    assert quiet_exit_code(listener) == 141
+    assert queues() == []
+
+
+def a_name_comes_free_on_a_quiet_topic():
+    serve()
+    listener = listen("w", "--name", "ann")
+    listener.stdout.close()
+    assert quiet_exit_code(listener) == 141
+    run("publish", "w", "one")
+    assert run("listen", "w", "--name", "ann", "-n", "1") == b"1 w one\n"
+
+
+def a_killed_script_gives_up_its_name():
+    serve()
+    source = """
+        coproc "$PROGRAM" listen w --name ann --confirm -v
+        while read -r line <&"${COPROC[0]}"; do echo done >&"${COPROC[1]}"; echo "$line"; done
+    """
+    script = subprocess.Popen(["bash", "-c", source], stdout=PIPE, stderr=PIPE)
+    started.append(script)
+    assert script.stderr.readline() == b"bus: listening\n"
+    run("publish", "w", "one")
+    assert script.stdout.readline() == b"1 w one\n"
+    script.kill()
+    assert within_a_second(lambda: queues()[0].startswith("QUEUE connected=0 backlog=0 "))
+    run("forget", "ann")
+
+
+def a_last_confirmation_counts():
+    serve()
+    run("listen", "w", "--name", "ann", "-n", "0")
+    for first in range(1, 60, 2):
+        run("publish", "w", "--lines", input=b"one\ntwo\n")
+        listener = listen("w", "--name", "ann", "--confirm", stdin=PIPE)
+        subprocess.run(["bash", "-c", "read -r; echo"], stdin=listener.stdout, stdout=listener.stdin)
+        listener.stdout.close()
+        listener.stdin.close()
+        assert quiet_exit_code(listener) in (0, 141)  # It's 0 if the second was printed in time.
+        assert run("listen", "w", "--name", "ann", "-n", "1") == b"%d w two\n" % (first + 1)
+
+
+def a_group_carries_on_without_a_member():
+    serve()
+    first, second = listen("w", "--group", "g"), listen("w", "--group", "g")
+    first.stdout.close()
+    assert within_a_second(lambda: queues()[0].startswith("QUEUE connected=1 "))
+    run("publish", "w", "one")
+    run("publish", "w", "two")
+    assert [second.stdout.readline() for _ in range(2)] == [b"1 w one\n", b"2 w two\n"]
+
+
+def taking_every_message_is_a_success():
+    serve()
+    for _ in range(30):
+        listener = listen("w", "-n", "1")
+        pipe_into_head(listener)
+        run("publish", "w", "done")
+        assert quiet_exit_code(listener) == 0
+
+
+def a_slow_reader_has_not_gone():
+    serve()
+    ann = listen("w", "--name", "ann")
+    listen("w", "--name", "bo", stdin=DEVNULL, stdout=DEVNULL)
+    time.sleep(3)
+    assert [queue.split()[1] for queue in queues()] == ["connected=1"] * 2
+    run("publish", "w", "one")
+    assert ann.stdout.readline() == b"1 w one\n"
+
+
 for check in [
     a_long_backlog_outlasts_a_kill,
     the_largest_messages_fill_the_storage,
     many_listeners_share_the_bus,
     stuck_listeners_each_get_what_they_chose,
+    a_pipeline_ends_with_its_reader,
+    a_name_comes_free_on_a_quiet_topic,
+    a_killed_script_gives_up_its_name,
+    a_last_confirmation_counts,
+    a_group_carries_on_without_a_member,
+    taking_every_message_is_a_success,
+    a_slow_reader_has_not_gone,
 ]:
     with new_bus():
         check()
