@@ -2,9 +2,15 @@
 """Runs the built program, for what a simulation can't show: real sockets, signals and sizes."""
 import contextlib
 import os
+import pty
+import random
+import select
+import signal
+import socket
 import subprocess
 import tempfile
 import time
+from dataclasses import dataclass
 from subprocess import DEVNULL, PIPE
 
 PROGRAM = os.environ["PROGRAM"]
@@ -228,6 +234,117 @@ def a_slow_reader_has_not_gone():
     assert ann.stdout.readline() == b"1 w one\n"
 
 
+@dataclass
+class Script:
+    """What a script asks of its listener, and how it ends."""
+
+    owner: list  # its --name or --group, if it has one
+    policy: str
+    has_socket: bool  # whether it reads a socket, as Node's scripts do, and not a pipe
+    confirms: bool
+    finished: int  # how many messages it's done with
+    holds_one: bool  # whether it has read one more, without confirming it
+    count: int | None  # its -n
+    closes: list  # which of the listener's streams it closes, in order
+    is_sudden: bool  # whether its last confirmation and its end reach the listener all at once
+
+    def expected_code(self):
+        took_all = self.count == self.finished
+        return 0 if took_all or (self.holds_one and "input" in self.closes) else 141
+
+
+def draw_script(rng):
+    confirms = rng.random() < 0.7
+    finished = rng.randrange(3)
+    holds_one = confirms and rng.random() < 0.4
+    return Script(
+        owner=rng.choice([[], ["--name", "ann"], ["--group", "ann"]]),
+        policy=rng.choice(["keep", "latest", "disconnect"]),
+        has_socket=rng.random() < 0.3,
+        confirms=confirms,
+        finished=finished,
+        holds_one=holds_one,
+        count=rng.choice([None, None, finished + holds_one, finished + holds_one + 1]),
+        closes=rng.choice([["output"], ["output", "input"], ["input", "output"]]),
+        is_sudden=rng.random() < 0.5,
+    )
+
+
+def check_departure(script):
+    subscription = ["w.*", "--slow", script.policy, *script.owner]
+    options = ["--confirm"] * script.confirms
+    options += [] if script.count is None else ["-n", str(script.count)]
+    reading, writing = [s.detach() for s in socket.socketpair()] if script.has_socket else os.pipe()
+    listener = listen(*subscription, *options, stdin=PIPE, stdout=writing)
+    os.close(writing)
+    streams = {"input": listener.stdin, "output": open(reading, "rb")}
+
+    messages = numbered(script.finished + script.holds_one).split()
+    for index, message in enumerate(messages):
+        run("publish", b"w." + message, message)
+        assert bodies(streams["output"].readline()) == [message]
+        if script.is_sudden and message == messages[-1]:
+            listener.send_signal(signal.SIGSTOP)
+        if script.confirms and index < script.finished:
+            os.write(listener.stdin.fileno(), b"done\n")
+
+    for name in script.closes:
+        streams[name].close()
+    listener.send_signal(signal.SIGCONT)
+    assert quiet_exit_code(listener) == script.expected_code()
+
+    if script.owner:
+        owed = messages[script.finished :] + [b"next"]
+        run("publish", "w.next", "next")
+        assert bodies(run("listen", *subscription, "-n", str(len(owed)))) == owed
+        run("forget", "ann")
+    assert within_a_second(lambda: queues() == [])
+
+
+def however_a_script_ends_it_can_resume():
+    serve()
+    rng = random.Random(1)
+    for _ in range(200):
+        script = draw_script(rng)
+        try:
+            check_departure(script)
+        except Exception as failure:
+            raise AssertionError(script) from failure
+
+
+def a_backlog_does_not_delay_leaving():
+    serve()
+    count = 300  # This is more than a listener holds at once.
+    run("listen", "w", "--name", "ann", "-n", "0")
+    run("publish", "w", "--lines", input=(b"x" * MAX_BODY + b"\n") * count)
+    listener = listen("w", "--name", "ann")
+    assert select.select([listener.stdout], [], [], 60)[0]
+    time.sleep(0.5)  # It's now stuck in its first print, which is more than a pipe holds.
+    listener.stdout.close()
+    assert quiet_exit_code(listener) == 141
+    assert queues()[0].startswith(f"QUEUE connected=0 backlog={count} ")
+
+
+def other_outputs_are_not_taken_for_closed():
+    serve()
+    file = tempfile.TemporaryFile()
+    screen, terminal = pty.openpty()
+    journal, unix = socket.socketpair()
+    with socket.create_server(("127.0.0.1", 0)) as server:
+        tcp = socket.create_connection(server.getsockname())
+        netcat, _ = server.accept()
+
+    journal.shutdown(socket.SHUT_WR)  # These two readers have nothing to send.
+    listeners = [listen("w", "-n", "1", stdout=output) for output in [file, terminal, unix, tcp]]
+    netcat.shutdown(socket.SHUT_WR)
+    time.sleep(1)
+
+    run("publish", "w", "one")
+    assert [quiet_exit_code(listener) for listener in listeners] == [0] * 4
+    assert os.pread(file.fileno(), 99, 0) == journal.recv(99) == netcat.recv(99) == b"1 w one\n"
+    assert os.read(screen, 99).rstrip() == b"1 w one"
+
+
 for check in [
     a_long_backlog_outlasts_a_kill,
     the_largest_messages_fill_the_storage,
@@ -240,6 +357,9 @@ for check in [
     a_group_carries_on_without_a_member,
     taking_every_message_is_a_success,
     a_slow_reader_has_not_gone,
+    however_a_script_ends_it_can_resume,
+    a_backlog_does_not_delay_leaving,
+    other_outputs_are_not_taken_for_closed,
 ]:
     with new_bus():
         check()
