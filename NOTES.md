@@ -27,6 +27,9 @@
    room, and room comes back as listeners catch up.
 6. **Falling behind has the effect that I chose,** whatever other listeners chose. If I keep only
    the newest message of each topic, I never miss the newest.
+7. **When my script has gone, its name is free within a second,** so that it can resume.
+8. **Leaving that way loses nothing that wasn't acknowledged, and repeats nothing that was
+   confirmed.**
 
 ## Other rules
 
@@ -50,5 +53,11 @@
   socket full for a minute, or if it has no name and a backlog of several messages takes over a
   quarter of the storage.
 - Unnamed listeners' backlogs count against the storage too, until just after they leave.
-- `listen` doesn't reconnect. It exits with 141 if its output is closed, and with `--confirm` it exits
-  with 0 at the end of its input, leaving the last message unacknowledged.
+- `listen` doesn't reconnect. It exits with 0 once it has taken all its `-n` messages, or if its input
+  ends while it waits for a confirmation, leaving that message unacknowledged. That's so even if its
+  reader has gone too. Once the reader has, a confirmation or the end of the input gets 250 ms to come.
+- `listen` waits for the daemon to save its acknowledgments before it exits, however long that takes.
+  If they can't be saved, as when it has already been disconnected, it reports that in place of 141.
+- A socket whose reader has stopped sending looks closed. So if `listen` prints to TCP, or to a Unix
+  socket that's already in that state (as under systemd or ksh), only a failed print shows that the
+  reader has gone. On any other Unix socket, a reader that shuts down its sending side has gone.

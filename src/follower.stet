@@ -3,9 +3,14 @@ import io
 import sockets
 import tasks
 import ./link { Link, Lost }
+import ./output { Output, ReaderGone }
 import ./protocol
 import ./state { MessageId }
 import ./subscriptions { Subscription }
+
+// A script's streams close one at a time as it ends. So once it has stopped reading, its
+// confirmation or the end of its input gets this long to arrive.
+const confirmation_grace = 250ms
 
 // - `count`: how many messages to take before leaving.
 // - `prefetch`: how many to ask for at a time.
@@ -23,7 +28,7 @@ pub fn follow(edit link: Link, pace: Pace) {
   (_, received) = sockets.until_signal([:int, :term, :hup], 10s, () => {
     print_messages(edit link, pace) catch e {
       if not tasks.is_canceled() {
-        if e is io.Error(_) { say_bye(edit link) }
+        if e is io.Error(_) | ReaderGone(_) { say_bye(edit link) }
         fail e
       }
     }
@@ -42,6 +47,7 @@ fn say_bye(edit link: Link) {
 }
 
 fn print_messages(edit link: Link, pace: Pace) {
+  output = Output.open()
   var done = 0, requested = 0, acknowledgments = ""
   loop {
     // A group member that asked for more than it will take would be keeping them from the others.
@@ -51,18 +57,22 @@ fn print_messages(edit link: Link, pace: Pace) {
     requested = wanted
     if done == wanted { return }
 
-    batch = receive_batch(edit link, if pace.confirms { 1 } else { pace.prefetch })
+    output.while_open(() => link.wait_for_line())
+    batch = take_batch(edit link, if pace.confirms { 1 } else { pace.prefetch })
     io.write_stdout(batch.output)
-    if pace.confirms and io.read_stdin_line(protocol.max_line_size) is none { return }
+    if pace.confirms and not output.while_open(confirmation_grace, read_confirmation) { return }
     acknowledgments = batch.ids.map(id => "ACK {id}\n").join("")
     done += batch.ids.size
   }
 }
 
+// Returns false if the input has ended.
+fn read_confirmation() -> Bool { io.read_stdin_line(protocol.max_line_size) is not none }
+
 data Batch { ids: List<MessageId> = [], output: List<u8> = [] }
 
-// Waits for a message, and takes any others that have arrived with it.
-fn receive_batch(edit link: Link, max_size: Size) -> Batch {
+// Takes the next message, and any others that have arrived with it.
+fn take_batch(edit link: Link, max_size: Size) -> Batch {
   var batch = Batch {}
   loop {
     line = link.next_line()

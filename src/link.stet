@@ -36,6 +36,10 @@ pub fn Link.next_line(edit self) -> List<u8> {
   }
 }
 
+pub fn Link.wait_for_line(edit self) {
+  while @lines.is_empty() { @receive() }
+}
+
 // Whether the next line has arrived, and is a message.
 pub fn Link.has_message(self) -> Bool { @lines.first() is some(line) and line.starts_with("MSG ") }
 

@@ -8,6 +8,7 @@ import ./client
 import ./daemon
 import ./follower { Pace }
 import ./link { Link, Lost, NotRunning }
+import ./output { ReaderGone }
 import ./protocol { Refusal }
 import ./subscriptions { Limit, Name, Owner, Patterns, Policy, Subscription }
 import ./teams
@@ -99,6 +100,7 @@ fn main() -> u8 {
       NotRunning(failure) =>
         io.report(1, "bus: can't reach the daemon, which `bus serve` starts: {failure.cause}")
       Lost(_) => io.report(1, "bus: the connection to the daemon was lost")
+      ReaderGone(_) => 141
       io.Error(failure) => if failure.reason is :closed {
         141
       } else {
