@@ -52,7 +52,8 @@
   listener connected, so it can come back to a long one. It's also disconnected if it leaves its
   socket full for a minute, or if it has no name and a backlog of several messages takes over a
   quarter of the storage.
-- Unnamed listeners' backlogs count against the storage too, until just after they leave.
+- Unnamed listeners' backlogs count against the storage too, until just after they leave. `status`
+  leaves out a departed one that has no backlog.
 - `listen` doesn't reconnect. It exits with 0 once it has taken all its `-n` messages, or if its input
   ends while it waits for a confirmation, leaving that message unacknowledged. That's so even if its
   reader has gone too. Once the reader has, a confirmation or the end of the input gets 250 ms to come.

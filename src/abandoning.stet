@@ -3,7 +3,7 @@
 part of state
 
 // That's true of an unnamed listener's queue once it has left, and so after any restart.
-fn State.is_abandoned(self, queue_id: QueueId) -> Bool {
+pub fn State.is_abandoned(self, queue_id: QueueId) -> Bool {
   @queue(queue_id).subscription.owner is :unnamed and not @teams.has(queue_id)
 }
 

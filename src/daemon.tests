@@ -292,3 +292,17 @@ test "the status shows who is holding the storage" {
     ]
   })
 }
+
+test "the status only shows a departed listener's queue while it holds storage" {
+  with_daemon(() => {
+    has_backlog = each(false, true)
+    guest = subscribe("match=a")
+    if has_backlog { _ = ask("PUB a\n") }
+
+    // This asks as soon as the listener is told that it has left, before the sweeper has run.
+    _ = Net.write(guest, "BYE\n")
+    _ = Net.wait_for_close(guest)
+    expect ask("STATUS\n").contains("QUEUE") == has_backlog
+    expect not ask("STATUS\n").contains("QUEUE")  // This is a second later.
+  })
+}

@@ -130,6 +130,9 @@ pub fn status_lines(state: State, capacity: Size) -> Text {
   totals = state.totals()
   var lines = "STORAGE used={totals.used_bytes} max={capacity} last_id={totals.last_id}\n"
   for (queue_id, queue) in state.queues.all().to_list() {
+    // The sweeper is about to remove it, and it's in nobody's way.
+    if queue.backlog == 0 and state.is_abandoned(queue_id) { continue }
+
     connected = state.teams.get(queue_id)?.members.size else 0
     lines.add("QUEUE connected={connected} backlog={queue.backlog} bytes={queue.bytes} ")
     lines.add("{subscription_words(queue.subscription)}\n")
