@@ -2,17 +2,7 @@
 
 ## Open questions
 
-1. **A group member leaves without acknowledging a message. Who gets it?** The other members may
-   have received later ones, and the spec promises publication order. So order wins: the message
-   stays stored until a member that hasn't passed it can take it, such as the one that restarts. A
-   member that would rather have it at once, out of order, can ask for that, by `--adopt`.
-2. **What does "be disconnected" mean for a named listener or a group?** The spec also says that a
-   message is only deleted once its durable listeners have acknowledged it. So the connection is
-   cut, and the messages are kept for the next one.
-3. **Does a durable listener that keeps only the newest message still "want" an older one?** No:
-   an older message that's waiting for it may be deleted without its acknowledgment.
-4. **Can the members of a group choose differently about falling behind?** No: they share one queue,
-   so the choice is the group's, and its whole backlog is what counts against each member's limit.
+None.
 
 ## Rules that must always hold
 
@@ -45,9 +35,18 @@
 - Connecting under a name that nobody is using replaces its patterns and its policy for later
   messages, and keeps its backlog. A group member is refused if it differs from those connected.
 - Of a group's members that have asked for a message, the one that has waited longest gets it.
+- If a group member leaves without acknowledging a message, publication order wins: the message stays
+  stored until a member that hasn't passed it can take it, such as the one that restarts. A member
+  that would rather have it at once, out of order, can ask for that, by `--adopt`.
+- A group's members share one queue, so the choice about falling behind is the group's, and its whole
+  backlog is what counts against each member's limit.
 - `listen` asks for 256 messages at a time, or for one with `--group`, `--slow latest` or `--confirm`.
+- With `latest`, an older message that's waiting may be deleted without its acknowledgment, even for a
+  durable listener.
 - With `latest`, a message isn't replaced while a listener holds it, so if that listener leaves, it
   may come again before the newest. A new message needs room before the older one is dropped.
+- With `disconnect`, a named listener's or a group member's connection is cut, and its messages are
+  kept for the next one.
 - With `disconnect`, being behind is measured from the shortest that the backlog has been since the
   listener connected, so it can come back to a long one. It's also disconnected if it leaves its
   socket full for a minute, or if it has no name and a backlog of several messages takes over a
