@@ -312,6 +312,18 @@ def however_a_script_ends_it_can_resume():
             raise AssertionError(script) from failure
 
 
+def a_script_may_go_before_it_has_subscribed():
+    daemon = serve()
+    daemon.send_signal(signal.SIGSTOP)
+    reading, writing = socket.socketpair()
+    listener = start("listen", "w", "--name", "ann", stdout=writing, stderr=PIPE)
+    time.sleep(1)  # It's now waiting for the daemon's answer.
+    reading.close()
+    daemon.send_signal(signal.SIGCONT)
+    assert quiet_exit_code(listener) == 141
+    run("forget", "ann")
+
+
 def a_backlog_does_not_delay_leaving():
     serve()
     count = 300  # This is more than a listener holds at once.
@@ -358,6 +370,7 @@ for check in [
     taking_every_message_is_a_success,
     a_slow_reader_has_not_gone,
     however_a_script_ends_it_can_resume,
+    a_script_may_go_before_it_has_subscribed,
     a_backlog_does_not_delay_leaving,
     other_outputs_are_not_taken_for_closed,
 ]:
