@@ -59,5 +59,5 @@ None.
 - `listen` waits for the daemon to save its acknowledgments before it exits, however long that takes.
   If they can't be saved, as when it has already been disconnected, it reports that in place of 141.
 - A socket whose reader has stopped sending looks closed. So if `listen` prints to TCP, or to a Unix
-  socket that's already in that state (as under systemd or ksh), only a failed print shows that the
-  reader has gone. On any other Unix socket, a reader that shuts down its sending side has gone.
+  socket that looks closed when it starts (as under systemd or ksh), only a failed print shows that
+  the reader has gone. On any other Unix socket, a reader that shuts down its sending side has gone.

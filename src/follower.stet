@@ -24,9 +24,9 @@ pub fn subscribe(edit link: Link, subscription: Subscription, adopts: Bool) {
 
 // Unless the connection fails, this waits for its acknowledgments to be saved before it ends, even
 // at a signal. So the next run under the same name doesn't repeat them.
-pub fn follow(edit link: Link, pace: Pace) {
+pub fn follow(edit link: Link, output: Output, pace: Pace) {
   (_, received) = sockets.until_signal([:int, :term, :hup], 10s, () => {
-    print_messages(edit link, pace) catch e {
+    print_messages(edit link, output, pace) catch e {
       if not tasks.is_canceled() {
         if e is io.Error(_) | ReaderGone(_) { say_bye(edit link) }
         fail e
@@ -46,8 +46,7 @@ fn say_bye(edit link: Link) {
   })
 }
 
-fn print_messages(edit link: Link, pace: Pace) {
-  output = Output.open()
+fn print_messages(edit link: Link, output: Output, pace: Pace) {
   var done = 0, requested = 0, acknowledgments = ""
   loop {
     // A group member that asked for more than it will take would be keeping them from the others.

@@ -8,7 +8,7 @@ import ./client
 import ./daemon
 import ./follower { Pace }
 import ./link { Link, Lost, NotRunning }
-import ./output { ReaderGone }
+import ./output { Output, ReaderGone }
 import ./protocol { Refusal }
 import ./subscriptions { Limit, Name, Owner, Patterns, Policy, Subscription }
 import ./teams
@@ -139,10 +139,11 @@ fn run(command: Command, folder: Path, socket: Path) {
       }
     }
     :listen(patterns, listen) => {
+      output = Output.open()
       var link = Link.open(socket)
       follower.subscribe(edit link, listen.subscription(patterns), listen.adopt)
       if listen.verbose { Log.line("bus: listening") }
-      follower.follow(edit link, listen.pace())
+      follower.follow(edit link, output, listen.pace())
     }
     :status => {
       var link = Link.open(socket)

@@ -11,7 +11,8 @@ pub data ReaderGone {}
 // `stream` is none if only a failed print can tell.
 pub type Output { stream: net.ConnId? }
 
-// Call this once, since it keeps a file descriptor.
+// Call this once, since it keeps a file descriptor, and before any wait, since it can't watch a
+// socket that has closed already.
 pub fn Output.open() -> Output {
   // A terminal that hangs up sends a signal.
   if Terminal.is_terminal(:output) { return Output { stream: none } }
