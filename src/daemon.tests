@@ -1,6 +1,7 @@
 // These tests speak the protocol to the real daemon, on a simulated machine.
 import server/scenarios { kill, power_loss, run_command, set_disk_fault, start, wait }
 import ./scenes { ask, receive, send, subscribe, with_daemon }
+import ./subscriptions { Owner }
 
 with scenarios
 
@@ -304,5 +305,33 @@ test "the status only shows a departed listener's queue while it holds storage" 
     _ = Net.wait_for_close(guest)
     expect ask("STATUS\n").contains("QUEUE") == has_backlog
     expect not ask("STATUS\n").contains("QUEUE")  // This is a second later.
+  })
+}
+
+// The status leaves out a departed listener's empty queue, so this kills the daemon and reads its
+// store. Restarting it wouldn't do, since it sweeps as it starts.
+fn owners_left_on_disk() -> List<Owner> {
+  kill()
+  with saved_state.Store = saved_state_disk.open_in(database, "bus/data") {
+    database.state().queues.all().values().map(queue => queue.subscription.owner)
+  }
+}
+
+test "the running daemon sweeps each departed listener's empty queue, and no other" {
+  with_daemon(() => {
+    _ = send(subscribe("name=ann match=a"), "BYE\n")
+    _staying = subscribe("match=a")
+    says_bye = each(true, false)
+    for _ in 0..2 {
+      guests = [subscribe("match=a"), subscribe("match=a")]
+      for guest in take guests {
+        if says_bye { _ = Net.write(guest, "BYE\n") }
+        Net.close(guest)
+      }
+
+      wait(1s)
+    }
+
+    expect owners_left_on_disk() == [:listener("ann"), :unnamed]
   })
 }
