@@ -1,6 +1,7 @@
 // Each `simulate` here runs many times, with another order of tasks or another failure: a crash, a
 // power cut, a full disk or a failed sync, at each write in turn.
 import net
+import sim
 import tasks
 import server/scenarios { DiskFault, power_loss, set_disk_fault, start, wait }
 import ./scenes { ask, connect, send, subscribe, with_daemon }
@@ -85,29 +86,51 @@ fn exchange(connection: net.Conn, text: Str, count: Int = 1) -> Text {
   received.utf8_lossy()
 }
 
-// Takes one message at a time until no more come, and returns their numbers.
+// A scene only gets some dozens of orders, but it gets that many for each choice here. Short delays
+// make tasks meet inside one sync, and long ones let them overtake each other.
+fn in_many_orders<T, E>(race: fn() -> T fails E) -> T {
+  if each<Duration?>(none, 0ms, 1ms, 2ms, 5ms, 20ms, 100ms, 1s) is some(delay) {
+    sim.set_max_delay(delay)
+  }
+
+  simulate(only: [], race)
+}
+
+// Takes one message at a time until one says "stop", and returns the others' numbers. Waiting for
+// silence instead would make each run too long to try many orders.
 fn work(connection: net.Conn) -> List<Int> {
   var ids = List<Int>(), reply = exchange(connection, "MORE 1\n")
-  while ids_after("MSG ", reply) is [id] {
+  loop {
+    [id] = ids_after("MSG ", reply) else panic("one message comes at a time")
+    if reply.ends_with(" stop\n") {
+      expect exchange(connection, "ACK {id}\nBYE\n") == "OK\n"
+      return ids
+    }
+
     ids.push(id)
     reply = exchange(connection, "ACK {id}\nMORE 1\n")
   }
-
-  ids
 }
 
 test "when publishers and listeners act at once, each gets its share in order" {
+  set_time_limit(120s)
   with_daemon(() => {
-    listeners = [subscribe("match=*"), subscribe("group=g match=*"), subscribe("group=g match=*")]
-    (accepted, received) = simulate(
-      only: [],
+    member = "group=g match=*"
+    listeners = [subscribe("match=a match=b match=a.*"), subscribe(member), subscribe(member)]
+    (accepted, received) = in_many_orders(
       () => tasks.all(
-        () => tasks.map(
-          ["a", "b"],
-          topic => ids_after("OK ", exchange(connect(), "PUB {topic}\nPUB {topic}\n", 2)),
-        ),
+        () => {
+          ids = tasks.map(
+            ["a", "b"],
+            topic => ids_after("OK ", exchange(connect(), "PUB {topic}\nPUB {topic}\n", 2)),
+          )
+
+          // The unnamed listener wants just the first of these, and the group the other two.
+          _ = exchange(connect(), "PUB a.z stop\nPUB z stop\nPUB z stop\n", 3)
+          ids
+        },
         () => tasks.map_index(3, i => work(listeners[i])),
-      ),
+      )
     )
 
     expect (accepted + received).all(ids => ids.is_sorted())
@@ -119,19 +142,64 @@ test "when publishers and listeners act at once, each gets its share in order" {
 }
 
 test "of those who race for a name or for the last room, one wins" {
+  set_time_limit(120s)
   with_daemon(() => {
     start(["serve", "--max-storage", "150"])
     rivals = [connect(), connect()]
-    (names, rooms) = simulate(
-      only: [],
+    (names, rooms) = in_many_orders(
       () => (
         tasks.map_index(2, i => exchange(rivals[i], "SUB name=ann match=a\n")),
         tasks.map_index(2, _ => exchange(connect(), "PUB a\n")),
-      ),
+      )
     )
 
     expect names.sorted()[0].starts_with("ERR in_use") and names.has("OK\n")
     expect rooms.sorted()[0].starts_with("ERR full") and rooms.has("OK 1\n")
+  })
+}
+
+test "a name that's forgotten as it reconnects has its whole backlog or none" {
+  set_time_limit(120s)
+  with_daemon(() => {
+    _ = ask("SUB name=ann match=a\nBYE\n")
+    _ = ask("PUB a\nPUB a\n")
+    ann = connect()
+    (forgotten, subscribed) = in_many_orders(
+      () => tasks.all(
+        () => exchange(connect(), "FORGET ann\n"),
+        () => exchange(ann, "SUB name=ann match=a\n"),
+      )
+    )
+
+    expect subscribed == "OK\n" and (forgotten == "OK\n" or forgotten.starts_with("ERR in_use"))
+    expect send(ann, "MORE 9\n") == if forgotten == "OK\n" { "" } else { "MSG 1 a \nMSG 2 a \n" }
+  })
+}
+
+test "a listener that asks while its message is being replaced still gets the newest" {
+  set_time_limit(120s)
+  with_daemon(() => {
+    ann = subscribe("name=ann match=a slow=latest")
+    _ = ask("PUB a old\n")
+    (first, _) = in_many_orders(
+      () => tasks.all(() => exchange(ann, "MORE 1\n"), () => exchange(connect(), "PUB a new\n"))
+    )
+
+    expect first + send(ann, "MORE 9\n") is "MSG 2 a new\n" | "MSG 1 a old\nMSG 2 a new\n"
+  })
+}
+
+test "a message that's published as a group's member goes reaches the other" {
+  set_time_limit(120s)
+  with_daemon(() => {
+    (ann, bo) = (subscribe("group=g match=a"), subscribe("group=g match=a"))
+    _ = send(ann, "MORE 1\n")
+    _ = send(bo, "MORE 1\n")
+    _ = in_many_orders(
+      () => tasks.all(() => exchange(ann, "BYE\n"), () => exchange(connect(), "PUB a\n"))
+    )
+
+    expect send(bo, "") == "MSG 1 a \n"
   })
 }
 
