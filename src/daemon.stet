@@ -11,7 +11,7 @@ import ./delivery
 import ./membership
 import ./peers
 import ./protocol { Refusal }
-import ./state { database, Message, NameError }
+import ./state { database, Disconnected, Message, NameError }
 import ./subscriptions { Name }
 import ./sweeper
 
@@ -52,6 +52,7 @@ fn handle_connection(edit connection: listener.Connection, capacity: Size)
       NameError(:in_use) => connection.send(Refusal.in_use.line())
       NameError(:mismatch) => connection.send(Refusal.mismatch.line())
       NameError(:unknown) => connection.send(Refusal.unknown_name.line())
+      Disconnected(_) => connection.send(Refusal.too_slow.line())
       error.Error(failure) => connection.send(refusal_for(failure).line())
       listener.EndReason(reason) => fail reason
     }

@@ -4,7 +4,7 @@ import server/rules
 import server/store
 import ./membership { Membership }
 import ./protocol { Refusal }
-import ./state { database, MessageId, Progress, Seat, State }
+import ./state { database, Disconnected, MessageId, Progress, Seat, State }
 import ./subscriptions { Subscription }
 
 // Messages are read from the disk and sent in batches of about this many bytes.
@@ -42,7 +42,7 @@ fn has_news(state: State, seat: Seat, sent: Set<MessageId>) -> Bool {
 data Batch { ids: List<MessageId> = [], lines: List<u8> = [] }
 
 fn next_batch(state: State, seat: Seat, sent: Set<MessageId>) -> Batch {
-  held = state.held_by(seat) else fail Refusal.too_slow
+  held = state.held_by(seat) else fail Disconnected {}
   var batch = Batch {}
   for id in held {
     if batch.lines.size >= batch_size { break }

@@ -203,6 +203,23 @@ test "a message that's published as a group's member goes reaches the other" {
   })
 }
 
+test "a listener that's disconnected as it leaves is only told OK if its acknowledgment was saved" {
+  set_time_limit(120s)
+  with_daemon(() => {
+    ann = subscribe("name=ann match=a slow=disconnect limit=1")
+    _ = ask("PUB a one\n")
+    (one, two) = ("MSG 1 a one\n", "MSG 2 a two\n")
+    expect send(ann, "MORE 1\n") == one
+    (_, reply) = in_many_orders(
+      () => tasks.all(() => exchange(connect(), "PUB a two\n"), () => exchange(ann, "ACK 1\nBYE\n"))
+    )
+
+    wait(1s)
+    expect reply == "OK\n" or reply.starts_with("ERR too_slow")
+    expect backlog_of("ann") == if reply == "OK\n" { two } else { one + two }
+  })
+}
+
 test "a listener that leaves during a long disk failure can come back, and one that stays carries on" {
   with_daemon(() => {
     ann = subscribe("name=ann match=a")

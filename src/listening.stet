@@ -10,6 +10,9 @@ pub data Progress { acknowledged: List<MessageId> = [], credit: Size = 0 }
 
 pub type NameError = in_use | mismatch | unknown
 
+// The listener fell too far behind, and has lost its seat.
+pub data Disconnected {}
+
 // A name that's already known keeps its backlog, and its new patterns apply from now on.
 pub fn State.subscribe(
   edit self,
@@ -62,7 +65,8 @@ pub fn State.record(edit self, seat: Seat, progress: Progress) {
       or (key.0 == seat.queue_id and progress.acknowledged.has(key.1))
   }
 
-  var team = @teams.get(seat.queue_id) else return
+  var team = @teams.get(seat.queue_id) else fail Disconnected {}
+  if team.member(seat.member_id) is none { fail Disconnected {} }
   for id in progress.acknowledged {
     if team.release(seat.member_id, id) { @dequeue(seat.queue_id, id) }
   }

@@ -121,6 +121,7 @@ test "members that are disconnected together leave their messages to the others 
   state.post("a")
   expect state.held_by(ann) is none and state.held_by(bo) is none
   expect state.held_by(cy) == [1, 2, 3]
+  expect state.record(bo, Progress { acknowledged: [1] }) fails Disconnected {}
 }
 
 // Makes an edit that the real code never would, while Ann is away with one message waiting.
