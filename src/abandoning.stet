@@ -22,7 +22,7 @@ pub fn State.forget(edit self, name: Name) -> QueueId {
 // Removes up to `count` entries of an abandoned queue, and the queue itself once it's empty.
 pub fn State.sweep(edit self, queue_id: QueueId, count: Size) {
   // A sweep takes nothing from a queue that has a name or a listener.
-  claim every key: (QueueId, MessageId) {
+  claim every key: EntryKey {
     identical(@entries.row(key), (old @entries).row(key))
       or ((old @queues).row(key.0)?.subscription.owner == :unnamed
         and (old @teams).row(key.0) is none)

@@ -60,7 +60,7 @@ pub fn State.held_by(self, seat: Seat) -> List<MessageId>? {
 
 pub fn State.record(edit self, seat: Seat, progress: Progress) {
   // A listener's report removes nothing but what it acknowledges, from its own queue.
-  claim every key: (QueueId, MessageId) {
+  claim every key: EntryKey {
     identical(@entries.row(key), (old @entries).row(key))
       or (key.0 == seat.queue_id and progress.acknowledged.has(key.1))
   }

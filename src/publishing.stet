@@ -94,7 +94,7 @@ fn State.enqueue(edit self, queue_id: QueueId, id: MessageId, topic: Topic, cost
   claim @totals().last_id == (old self).totals().last_id
 
   // The only entry that can be lost is an older one in this queue, if it keeps just the newest.
-  claim every key: (QueueId, MessageId) {
+  claim every key: EntryKey {
     identical(@entries.row(key), (old @entries).row(key))
       or key == (queue_id, id)
       or (key.0 == queue_id

@@ -27,6 +27,7 @@ pub data Queue { subscription: Subscription, backlog: Size = 0, bytes: Size = 0 
 // It has a topic only if it's listed in `State.newest`, or once was.
 data Entry { message_id: MessageId, cost: Size, topic: Topic? }
 
+type EntryKey = (QueueId, MessageId)
 type EntryCount = Int where it >= 1
 
 pub data Totals { last_id: MessageId = 0, last_queue_id: QueueId = 0, used_bytes: Size = 0 }
@@ -36,7 +37,7 @@ pub type State {
   totals_row: store.Table<Int, Totals> = store.Table(),
   pub readonly messages: store.Table<MessageId, Message, store.OnDisk> = store.Table(),
   pub readonly queues: store.Table<QueueId, Queue> = store.Table(),
-  entries: store.Table<(QueueId, MessageId), Entry, store.OnDisk> = store.Table(),
+  entries: store.Table<EntryKey, Entry, store.OnDisk> = store.Table(),
 
   // How many entries each stored message has.
   entry_counts: store.Table<MessageId, EntryCount, store.OnDisk> = store.Table(),
@@ -61,15 +62,16 @@ pub State is saved_state.Stored {
     )
     proved require kept_ids
 
-    only_settled_are_removed = after.entries.all_changes(before.entries, (key, was, _) => {
-      was is not some(entry)
-        or before.is_held(key.0, key.1)
-        or before.is_abandoned(key.0)
-        or after.has_replaced(key, entry)
+    only_settled_are_removed = after.entries.all_changes(before.entries, (key, was, now) => {
+      entry = was else return true
+      now is none
+        and (is_acknowledged(before, after, key)
+          or before.is_abandoned(key.0)
+          or is_replaced(before, after, key, entry))
     })
 
     tx.guard_rule(
-      "a listener only loses a message that it was handed, or has a newer one for",
+      "a listener only loses a message that it acknowledged, or has a newer one for",
       only_settled_are_removed,
     )
 
@@ -94,8 +96,22 @@ pub State is saved_state.Stored {
   }
 }
 
-fn State.has_replaced(self, key: (QueueId, MessageId), entry: Entry) -> Bool {
-  entry.topic is some(topic) and @newest.get((key.0, topic)) is some(newer) and newer > key.1
+// Whether the member that held the message has let go of it, and not by leaving.
+fn is_acknowledged(before: State, after: State, key: EntryKey) -> Bool {
+  before.teams.get(key.0) is some(was)
+    and after.teams.get(key.0) is some(now)
+    and was.members.any(holder => holder.held.has(key.1) and now.member(holder.id) is not none)
+    and not now.holds(key.1)
+}
+
+// Whether a waiting message has given way to a newer one of its topic, in a queue that chose that.
+fn is_replaced(before: State, after: State, key: EntryKey, entry: Entry) -> Bool {
+  before.queue(key.0).subscription.policy is :latest
+    and not before.is_held(key.0, key.1)
+    and entry.topic is some(topic)
+    and after.newest.get((key.0, topic)) is some(newer)
+    and newer > key.1
+    and after.entries.get((key.0, newer))?.topic == topic
 }
 
 pub fn State.new() -> State { State {} }

@@ -1,3 +1,4 @@
+import ./subscriptions { Policy }
 import ./topics { Pattern }
 
 fn named(name: Name, patterns: List<Pattern>) -> Subscription {
@@ -124,23 +125,60 @@ test "members that are disconnected together leave their messages to the others 
   expect state.record(bo, Progress { acknowledged: [1] }) fails Disconnected {}
 }
 
-// Makes an edit that the real code never would, while Ann is away with one message waiting.
-fn is_allowed(make_edit: fn(edit State, QueueId)) -> Bool {
+// Makes an edit that the real code may never make, while Ann holds message 1, and 2 and 3 wait.
+fn is_allowed(policy: Policy = :keep, make_edit: fn(edit State, Seat) fails Disconnected) -> Bool {
   var before = State {}
-  ann = before.subscribe(1, named("ann", ["a"])) catch _ { panic("the name is free") }
-  before.post("a")
-  before.leave(1)
+  group = Subscription { owner: :group("g"), patterns: ["*"], policy }
+  ann = before.subscribe(1, group)
+  _ = before.subscribe(2, group)
+  before.record(ann, Progress { credit: 1 })
+  for topic in ["a", "b", "c"] { before.post(topic) }
 
   var after = copy before, tx = saved_state.fake_tx("", Moment.epoch())
-  make_edit(edit after, ann.queue_id)
+  make_edit(edit after, ann)
   saved_state.run_rules(before, after, edit tx)
   tx.broken_rule is none
 }
 
 test "the store's rules refuse a change that would lose a message" {
   expect is_allowed((state, _) => state.post("a"))
-  expect not is_allowed((state, ann) => state.dequeue(ann, 1))
+  expect not is_allowed((state, ann) => state.dequeue(ann.queue_id, 2))
   expect not is_allowed((state, _) => state.messages.remove(1))
   expect not is_allowed((state, _) => state.entry_counts.remove(1))
   expect not is_allowed((state, _) => state.set_totals(Totals {}))
+}
+
+test "the store's rules keep an absent listener's messages" {
+  var before = State {}
+  ann = before.subscribe(1, named("ann", ["a"]))
+  before.post("a")
+  before.leave(1)
+
+  var after = copy before, tx = saved_state.fake_tx("", Moment.epoch())
+  after.dequeue(ann.queue_id, 1)
+  saved_state.run_rules(before, after, edit tx)
+  expect tx.broken_rule is not none
+}
+
+test "the store's rules only let a held message go once it's acknowledged" {
+  expect is_allowed((state, ann) => state.record(ann, Progress { acknowledged: [1] }))
+  expect not is_allowed((state, ann) => state.dequeue(ann.queue_id, 1))
+  expect not is_allowed((state, ann) => {
+    state.leave(ann.member_id)
+    state.dequeue(ann.queue_id, 1)
+  })
+}
+
+test "the store's rules only let a waiting message be replaced, by a newer one of its topic" {
+  expect is_allowed(:latest, (state, _) => state.post("b"))
+  (policy, topic, lost) = each((Policy.keep, "b", 2), (:latest, "c", 2), (:latest, "a", 1))
+  expect not is_allowed(policy, (state, ann) => {
+    state.post(Topic.of(topic) else panic("it's one word"))
+    state.dequeue(ann.queue_id, lost)
+  })
+
+  expect not is_allowed(:latest, (state, ann) => {
+    state.dequeue(ann.queue_id, 2)
+    state.newest.put((ann.queue_id, "b"), 3)
+  })
 }
