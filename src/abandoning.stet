@@ -13,6 +13,19 @@ pub fn State.first_abandoned(self) -> QueueId? {
 
 // Ends a durable subscription by taking its name away.
 pub fn State.forget(edit self, name: Name) -> QueueId {
+  // It takes the name from a queue that nobody is connected to, and changes nothing else.
+  claim if succeeds {
+    (old self).is_named(result, name)
+      and @teams.row(result) is none
+      and @queues.row(result)?.subscription.owner == :unnamed
+      and @queues.differs_only_at(old @queues, result)
+      and identical(self, State { ..old self, queues: @queues })
+  }
+
+  claim if fails {
+    identical(self, old self) and (not @knows(name) or @is_in_use(name))
+  }
+
   queue_id = @queue_named(name) else fail NameError.unknown
   if @teams.has(queue_id) { fail NameError.in_use }
   _ = @queues.update(queue_id, queue => { queue.subscription.owner = :unnamed })

@@ -47,7 +47,22 @@ fn State.queue_for(edit self, subscription: Subscription) -> QueueId {
   queue_id
 }
 
+spec fn State.is_named(self, queue_id: QueueId, name: Name) -> Bool {
+  @queues.row(queue_id) is some(queue)
+    and (queue.subscription.owner == :listener(name) or queue.subscription.owner == :group(name))
+}
+
+spec fn State.knows(self, name: Name) -> Bool {
+  any id: QueueId { @is_named(id, name) }
+}
+
+spec fn State.is_in_use(self, name: Name) -> Bool {
+  any id: QueueId { @is_named(id, name) and @teams.row(id) is not none }
+}
+
 fn State.queue_named(self, name: Name) -> QueueId? {
+  claim if result is some(id) { @is_named(id, name) } else { not @knows(name) }
+
   @queues.all().keys().first_where(id => @queue(id).subscription.name() == name)
 }
 
@@ -58,16 +73,49 @@ pub fn State.held_by(self, seat: Seat) -> List<MessageId>? {
   (try team.member(seat.member_id)).held
 }
 
+spec fn State.member_at(self, seat: Seat) -> Member? {
+  team = @teams.row(seat.queue_id) else return none
+  team.member(seat.member_id)
+}
+
 pub fn State.record(edit self, seat: Seat, progress: Progress) {
-  // A listener's report removes nothing but what it acknowledges, from its own queue.
+  spec reporter = (old self).member_at(seat)
+
+  claim fails == (reporter is none)
+  claim if fails { identical(self, old self) }
+
+  // **Acknowledgment.** A report removes from the listener's own queue each message that it both
+  // holds and acknowledges, and nothing else from any queue.
   claim every key: EntryKey {
-    identical(@entries.row(key), (old @entries).row(key))
-      or (key.0 == seat.queue_id and progress.acknowledged.has(key.1))
+    if key.0 == seat.queue_id
+        and reporter is some(member)
+        and member.held.has(key.1)
+        and progress.acknowledged.has(key.1) {
+      @entries.row(key) is none
+    } else {
+      identical(@entries.row(key), (old @entries).row(key))
+    }
   }
 
   var team = @teams.get(seat.queue_id) else fail Disconnected {}
   if team.member(seat.member_id) is none { fail Disconnected {} }
-  for id in progress.acknowledged {
+  spec was = team
+  for at, id in progress.acknowledged {
+    invariant every each: MessageId {
+      team.is_held_by(seat.member_id, each)
+        == (was.is_held_by(seat.member_id, each) and not progress.acknowledged[..at].has(each))
+    }
+
+    invariant every key: EntryKey {
+      if key.0 == seat.queue_id
+          and was.is_held_by(seat.member_id, key.1)
+          and progress.acknowledged[..at].has(key.1) {
+        @entries.row(key) is none
+      } else {
+        identical(@entries.row(key), (old @entries).row(key))
+      }
+    }
+
     if team.release(seat.member_id, id) { @dequeue(seat.queue_id, id) }
   }
 

@@ -10,9 +10,13 @@ import ./follower { Pace }
 import ./link { Link, Lost, NotRunning }
 import ./output { Output, ReaderGone }
 import ./protocol { Refusal }
+import ./state
 import ./subscriptions { Limit, Name, Owner, Patterns, Policy, Subscription }
 import ./teams
 import ./topics { Topic }
+
+// Only a listener's own report can count as its acknowledgment.
+claim never uses teams.Team.release except [state.State.record]
 
 const default_max_storage = 1 << 30
 

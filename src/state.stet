@@ -7,7 +7,7 @@ part publishing, listening, abandoning
 import server/saved_state
 import server/store
 import ./subscriptions { Name, Subscription }
-import ./teams { MemberId, Team }
+import ./teams { Member, MemberId, Team }
 import ./topics { Topic }
 
 // Messages are numbered from 1, in publication order.
@@ -37,7 +37,7 @@ pub type State {
   totals_row: store.Table<Int, Totals> = store.Table(),
   pub readonly messages: store.Table<MessageId, Message, store.OnDisk> = store.Table(),
   pub readonly queues: store.Table<QueueId, Queue> = store.Table(),
-  entries: store.Table<EntryKey, Entry, store.OnDisk> = store.Table(),
+  entries: store.Table<(QueueId, MessageId), Entry, store.OnDisk> = store.Table(),
 
   // How many entries each stored message has.
   entry_counts: store.Table<MessageId, EntryCount, store.OnDisk> = store.Table(),

@@ -59,6 +59,10 @@ fn Team.place_of(self, id: MemberId) -> Size? { @members.find_where(it => it.id 
 
 pub fn Team.holds(self, id: MessageId) -> Bool { @members.any(member => member.held.has(id)) }
 
+pub spec fn Team.is_held_by(self, member_id: MemberId, id: MessageId) -> Bool {
+  @member(member_id) is some(member) and member.held.has(id)
+}
+
 pub fn Team.held_count(self) -> i128 { @members.sum(member => i128(member.held.size)) }
 
 pub fn Team.join(edit self, id: MemberId, adopts: Bool, backlog: Size) {
@@ -102,7 +106,11 @@ pub fn Team.offer(edit self, member_id: MemberId, id: MessageId) -> Bool {
 
 // Takes a message back from a member that has acknowledged it. Returns whether the member had it.
 pub fn Team.release(edit self, member_id: MemberId, id: MessageId) -> Bool {
-  claim result == ((old self).member(member_id) is some(member) and member.held.has(id))
+  claim result == (old self).is_held_by(member_id, id)
+  claim every other: MessageId {
+    @is_held_by(member_id, other) == ((old self).is_held_by(member_id, other) and other != id)
+  }
+
   claim every other: MessageId {
     @holds(other) == ((old self).holds(other) and not (result and other == id))
   }
