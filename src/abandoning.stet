@@ -13,6 +13,8 @@ pub fn State.first_abandoned(self) -> QueueId? {
 
 // Ends a durable subscription by taking its name away.
 pub fn State.forget(edit self, name: Name) -> QueueId {
+  claim if (old self).is_valid() { @is_valid() }
+
   // It takes the name from a queue that nobody is connected to, and changes nothing else.
   claim if succeeds {
     (old self).is_named(result, name)
@@ -34,6 +36,8 @@ pub fn State.forget(edit self, name: Name) -> QueueId {
 
 // Removes up to `count` entries of an abandoned queue, and the queue itself once it's empty.
 pub fn State.sweep(edit self, queue_id: QueueId, count: Size) {
+  claim if (old self).is_valid() { @is_valid() }
+
   // A sweep takes nothing from a queue that has a name or a listener.
   claim every key: EntryKey {
     identical(@entries.row(key), (old @entries).row(key))
@@ -42,7 +46,11 @@ pub fn State.sweep(edit self, queue_id: QueueId, count: Size) {
   }
 
   if not @queues.has(queue_id) or not @is_abandoned(queue_id) { return }
-  for (_, id) in @entries.all().under(queue_id).limit(count).keys() { @dequeue(queue_id, id) }
+  for (_, id) in @entries.all().under(queue_id).limit(count).keys() {
+    invariant if (old self).is_valid() { @is_valid() }
+
+    @dequeue(queue_id, id)
+  }
 
   if @queue(queue_id).backlog == 0 { @queues.remove(queue_id) }
 }

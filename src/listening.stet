@@ -20,6 +20,8 @@ pub fn State.subscribe(
   subscription: Subscription,
   adopts: Bool = false,
 ) -> Seat {
+  claim if (old self).is_valid() { @is_valid() }
+
   queue_id = @queue_for(subscription)
   queue = @queue(queue_id)
   if @teams.has(queue_id) {
@@ -81,6 +83,7 @@ spec fn State.member_at(self, seat: Seat) -> Member? {
 pub fn State.record(edit self, seat: Seat, progress: Progress) {
   spec reporter = (old self).member_at(seat)
 
+  claim if (old self).is_valid() { @is_valid() }
   claim fails == (reporter is none)
   claim if fails { identical(self, old self) }
 

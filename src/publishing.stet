@@ -3,8 +3,15 @@ part of state
 
 // Stops at the first message that there's no room for, so that a publisher's messages have no gap.
 pub fn State.publish_all(edit self, messages: [Message], capacity: Size) -> List<MessageId> {
+  claim if (old self).is_valid() { @is_valid() }
+
   var ids = List<MessageId>()
-  for message in messages { ids.push(@publish(message, capacity) else break) }
+  for message in messages {
+    invariant if (old self).is_valid() { @is_valid() }
+
+    ids.push(@publish(message, capacity) else break)
+  }
+
   ids
 }
 
@@ -14,9 +21,15 @@ pub fn State.publish(edit self, message: Message, capacity: Size) -> MessageId? 
   spec is_wanted = any queue_id: QueueId { (old self).takes(queue_id, message.topic) }
   spec fits = (old self).totals().used_bytes + message.cost() <= capacity
 
+  claim if (old self).is_valid() { @is_valid() }
+
   // **Full storage.** A message is refused just when it has to be stored and doesn't fit, and then
   // nothing changes.
   claim (result is none) == (is_wanted and not fits)
+  claim if (old self).is_valid() {
+    (result is none) == (is_wanted and (old self).stored_bytes() + room_for(message) > capacity)
+  }
+
   claim if result is none { identical(self, old self) }
 
   // **Delivery.** An accepted message has the next number, and is in just the queues that want it.
@@ -56,6 +69,12 @@ pub fn State.publish(edit self, message: Message, capacity: Size) -> MessageId? 
       }
     }
 
+    invariant if (old self).is_valid() {
+      @is_consistent() and every each: MessageId {
+        not @is_stray(each) or (each == id and at == 0 and takers.size > 0)
+      }
+    }
+
     @enqueue(queue_id, id, message.topic, cost)
     @disconnect_laggards(queue_id, capacity)
     @hand_out(queue_id)
@@ -88,10 +107,25 @@ fn State.queues_that_want(self, topic: Topic) -> List<QueueId> {
   takers
 }
 
+spec fn State.is_last_message(self, id: MessageId, topic: Topic, cost: Size) -> Bool {
+  1 <= id
+    and id == @totals().last_id
+    and @messages.row(id) is some(message)
+    and message.topic == topic
+    and room_for(message) == cost
+}
+
 fn State.enqueue(edit self, queue_id: QueueId, id: MessageId, topic: Topic, cost: Size) {
   claim @entries.row((queue_id, id)) is not none
   claim identical(@messages.row(id), (old @messages).row(id))
   claim @totals().last_id == (old self).totals().last_id
+  claim if (old self).is_consistent() and (old self).is_last_message(id, topic, cost) {
+    @is_consistent()
+  }
+
+  claim every each: MessageId {
+    if @is_stray(each) { (old self).is_stray(each) and each != id }
+  }
 
   // The only entry that can be lost is an older one in this queue, if it keeps just the newest.
   claim every key: EntryKey {
@@ -104,18 +138,30 @@ fn State.enqueue(edit self, queue_id: QueueId, id: MessageId, topic: Topic, cost
 
   replaces_older = @queue(queue_id).subscription.policy is :latest
   entry = Entry { message_id: id, cost, topic: if replaces_older { topic } else { none } }
+  @add_entry(queue_id, entry)
+  if replaces_older { @replace_older(queue_id, id, topic) }
+}
+
+fn State.add_entry(edit self, queue_id: QueueId, entry: Entry) {
+  claim if (old self).is_consistent() and (old self).is_whole((queue_id, entry.message_id), entry) {
+    @is_consistent()
+  }
+
+  id = entry.message_id
   @entries.insert((queue_id, id), entry)
   @entry_counts.put(id, (@entry_counts.get(id) else 0) + 1)
   _ = @queues.update(queue_id, queue => {
     queue.backlog += 1
-    queue.bytes += cost
+    queue.bytes += entry.cost
   })
-
-  if replaces_older { @replace_older(queue_id, id, topic) }
 }
 
 // A message that a listener has been handed stays, so one that keeps up gets them all.
 fn State.replace_older(edit self, queue_id: QueueId, id: MessageId, topic: Topic) {
+  claim if (old self).is_consistent() and (old @entries).row((queue_id, id))?.topic == topic {
+    @is_consistent()
+  }
+
   if @newest.get((queue_id, topic)) is some(older) and not @is_held(queue_id, older) {
     if older >= id { panic("messages are queued in order") }
     @dequeue(queue_id, older)

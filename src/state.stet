@@ -2,7 +2,7 @@
 //
 // A message is stored once. Each subscription has a queue, with an entry for every message that it
 // has yet to acknowledge, and a message is deleted along with its last entry.
-part publishing, listening, abandoning
+part publishing, listening, abandoning, validity
 
 import server/saved_state
 import server/store
@@ -93,6 +93,10 @@ pub State is saved_state.Stored {
     kept_messages =
       tx.keeps_rule("a message is only deleted once no queue has it", only_unwanted_are_deleted)
     proved require kept_messages
+
+    if not tx.skips_proof {
+      proved require if before.is_valid() { after.is_valid() }
+    }
   }
 }
 
@@ -126,6 +130,10 @@ fn State.queue(self, id: QueueId) -> Queue { @queues.get(id) else panic("the que
 fn State.dequeue(edit self, queue_id: QueueId, id: MessageId) {
   claim @entries.row((queue_id, id)) is none
     and @entries.differs_only_at(old @entries, (queue_id, id))
+  claim if (old self).is_consistent() { @is_consistent() }
+  claim every each: MessageId {
+    if @is_stray(each) { (old self).is_stray(each) }
+  }
 
   entry = @entries.get((queue_id, id)) else panic("the queue has the message")
   if entry.message_id != id { panic("an entry is filed under its message") }

@@ -1,0 +1,68 @@
+// How the tables fit together. A new state is valid, and `State.rules` has every change prove that
+// it keeps it so. A claim that starts from a valid state therefore covers all that the daemon does.
+part of state
+
+spec fn State.is_valid(self) -> Bool {
+  @is_consistent() and every id: MessageId { not @is_stray(id) }
+}
+
+pub proof fn new_state_is_valid() { claim State {}.is_valid() }
+
+// The part of validity that also holds between the steps of a change.
+spec fn State.is_consistent(self) -> Bool {
+  @counts_storage()
+    and @counts_entries()
+    and @counts_backlogs()
+    and @has_whole_entries()
+    and @lists_newest()
+}
+
+// README.md's figure. It's kept apart from `Message.cost`, which it checks.
+spec fn room_for(message: Message) -> Int { message.topic.size + message.body.size + 100 }
+
+spec fn State.stored_bytes(self) -> Int { @messages.sum(room_for) }
+
+spec fn State.counts_storage(self) -> Bool {
+  @totals().used_bytes == @stored_bytes() and @totals().last_id >= 0
+}
+
+spec fn State.counts_entries(self) -> Bool {
+  every id: MessageId {
+    (@entry_counts.row(id) else 0) == @entries.entries().count(row => row.0.1 == id)
+  }
+}
+
+spec fn State.counts_backlogs(self) -> Bool {
+  every id: QueueId {
+    (@queues.row(id)?.backlog else 0) == @entries.entries().count(row => row.0.0 == id)
+  }
+}
+
+spec fn State.has_whole_entries(self) -> Bool {
+  every key: EntryKey {
+    if @entries.row(key) is some(entry) { @is_whole(key, entry) }
+  }
+}
+
+// Whether an entry belongs to a queue, and describes a message that's stored.
+spec fn State.is_whole(self, key: EntryKey, entry: Entry) -> Bool {
+  1 <= key.1 <= @totals().last_id
+    and @queues.row(key.0) is not none
+    and @messages.row(key.1) is some(message)
+    and entry.message_id == key.1
+    and entry.cost == room_for(message)
+    and (entry.topic is none or entry.topic == message.topic)
+}
+
+spec fn State.lists_newest(self) -> Bool {
+  every key: (QueueId, Topic) {
+    if @newest.row(key) is some(id) {
+      @entries.row((key.0, id)) is some(entry) and entry.topic == key.1
+    }
+  }
+}
+
+// Whether a message takes room though no queue has it.
+spec fn State.is_stray(self, id: MessageId) -> Bool {
+  @messages.row(id) is not none and @entry_counts.row(id) is none
+}
