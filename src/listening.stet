@@ -152,6 +152,7 @@ fn State.remove_member(edit self, seat: Seat) {
 // Hands a queue's waiting messages to the members that have asked for more, oldest first.
 fn State.hand_out(edit self, queue_id: QueueId) {
   claim identical(self, State { ..old self, teams: @teams })
+  claim @teams.differs_only_at(old @teams, queue_id)
 
   var team = @teams.get(queue_id) else return
   backlog = @queue(queue_id).backlog

@@ -47,6 +47,17 @@ pub fn State.publish(edit self, message: Message, capacity: Size) -> MessageId? 
     }
   }
 
+  // **Earlier messages** stay in their queues, unless this one takes their place.
+  claim if (old self).is_valid() and result is some(id) {
+    every key: EntryKey {
+      key.1 == id
+        or identical(@queued(key), (old self).queued(key))
+        or (@queued(key) is none
+          and (old self).takes(key.0, message.topic)
+          and (old self).may_replace(key, message.topic))
+    }
+  }
+
   takers = @queues_that_want(message.topic)
   cost = message.cost()
   var totals = @totals()
@@ -75,6 +86,22 @@ pub fn State.publish(edit self, message: Message, capacity: Size) -> MessageId? 
       }
     }
 
+    invariant every each: QueueId {
+      takers[..at].has(each)
+        or (identical(@teams.row(each), (old @teams).row(each))
+          and identical(@queues.row(each), (old @queues).row(each)))
+    }
+
+    invariant if (old self).is_valid() {
+      every key: EntryKey {
+        key.1 == id
+          or identical(@queued(key), (old self).queued(key))
+          or (@queued(key) is none
+            and takers[..at].has(key.0)
+            and (old self).may_replace(key, message.topic))
+      }
+    }
+
     @enqueue(queue_id, id, message.topic, cost)
     @disconnect_laggards(queue_id, capacity)
     @hand_out(queue_id)
@@ -90,13 +117,23 @@ spec fn State.takes(self, queue_id: QueueId, topic: Topic) -> Bool {
     and queue.subscription.wants(topics.words_of(topic))
 }
 
+// Whether an entry is waiting in a queue that keeps only the newest, and its message has this
+// topic.
+spec fn State.may_replace(self, key: EntryKey, topic: Topic) -> Bool {
+  @queues.row(key.0)?.subscription.policy == :latest
+    and @queued(key)?.topic == topic
+    and not (@teams.row(key.0) is some(team) and team.holds(key.1))
+}
+
 fn State.queues_that_want(self, topic: Topic) -> List<QueueId> {
+  claim result.all_distinct(id => id)
   claim every queue_id: QueueId { result.has(queue_id) == @takes(queue_id, topic) }
 
   words = topics.words_of(topic)
   var takers = List<QueueId>()
   ids = @queues.all().keys()
   for at, id in ids {
+    invariant takers.all_distinct(each => each)
     invariant every queue_id: QueueId {
       takers.has(queue_id) == (ids[..at].has(queue_id) and @takes(queue_id, topic))
     }
@@ -119,6 +156,7 @@ fn State.enqueue(edit self, queue_id: QueueId, id: MessageId, topic: Topic, cost
   claim @entries.row((queue_id, id)) is not none
   claim identical(@messages.row(id), (old @messages).row(id))
   claim @totals().last_id == (old self).totals().last_id
+  claim identical(@teams, old @teams) and @queues.differs_only_at(old @queues, queue_id)
   claim if (old self).is_consistent() and (old self).is_last_message(id, topic, cost) {
     @is_consistent()
   }
@@ -134,6 +172,15 @@ fn State.enqueue(edit self, queue_id: QueueId, id: MessageId, topic: Topic, cost
       or (key.0 == queue_id
         and key.1 < id
         and (old self).queue(queue_id).subscription.policy is :latest)
+  }
+
+  // That one has the same topic, and nobody holds it.
+  claim if (old self).is_consistent() {
+    every key: EntryKey {
+      key.1 == id
+        or identical(@queued(key), (old self).queued(key))
+        or (@queued(key) is none and key.0 == queue_id and (old self).may_replace(key, topic))
+    }
   }
 
   replaces_older = @queue(queue_id).subscription.policy is :latest
@@ -176,6 +223,7 @@ fn State.is_held(self, queue_id: QueueId, id: MessageId) -> Bool {
 
 fn State.disconnect_laggards(edit self, queue_id: QueueId, capacity: Size) {
   claim identical(self, State { ..old self, teams: @teams })
+  claim @teams.differs_only_at(old @teams, queue_id)
 
   queue = @queue(queue_id)
   if queue.subscription.policy is not :disconnect { return }

@@ -126,6 +126,11 @@ fn State.set_totals(edit self, totals: Totals) { @totals_row.put(0, totals) }
 
 fn State.queue(self, id: QueueId) -> Queue { @queues.get(id) else panic("the queue exists") }
 
+// The message that a queue has under this number, if any.
+spec fn State.queued(self, key: EntryKey) -> Message? {
+  if @entries.row(key) is none { none } else { @messages.row(key.1) }
+}
+
 // This is the only place where an entry or a message is deleted.
 fn State.dequeue(edit self, queue_id: QueueId, id: MessageId) {
   claim @entries.row((queue_id, id)) is none
@@ -133,6 +138,13 @@ fn State.dequeue(edit self, queue_id: QueueId, id: MessageId) {
   claim if (old self).is_consistent() { @is_consistent() }
   claim every each: MessageId {
     if @is_stray(each) { (old self).is_stray(each) }
+  }
+
+  // Any other queue that has the message can still read it.
+  claim if (old self).counts_entries() {
+    every key: EntryKey {
+      key == (queue_id, id) or identical(@queued(key), (old self).queued(key))
+    }
   }
 
   entry = @entries.get((queue_id, id)) else panic("the queue has the message")
