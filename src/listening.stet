@@ -153,13 +153,22 @@ fn State.remove_member(edit self, seat: Seat) {
 fn State.hand_out(edit self, queue_id: QueueId) {
   claim identical(self, State { ..old self, teams: @teams })
   claim @teams.differs_only_at(old @teams, queue_id)
+  claim keeps_listeners(old self, self)
 
   var team = @teams.get(queue_id) else return
   backlog = @queue(queue_id).backlog
   for member in copy team.members {
+    invariant every id: MessageId {
+      if @is_out((queue_id, id)) { team.holds(id) }
+    }
+
     var room = min(i128(member.room()), backlog - team.held_count())
     if room <= 0 { continue }
     for row in @entries.all().under(queue_id).after((queue_id, member.position)) {
+      invariant every id: MessageId {
+        if @is_out((queue_id, id)) { team.holds(id) }
+      }
+
       if team.offer(member.id, row.key().1) { room -= 1 }
       if room == 0 { break }
     }

@@ -5,9 +5,37 @@ part of state
 pub fn State.publish_all(edit self, messages: [Message], capacity: Size) -> List<MessageId> {
   claim if (old self).is_valid() { @is_valid() }
 
+  // The first messages are accepted, and get the next numbers.
+  claim result.size <= messages.size
+  claim every at, id in result { id == (old self).id_for(at) }
+  claim @id_for(0) == (old self).id_for(result.size)
+
+  // **Full storage.** It only stops at a message that's wanted and doesn't fit, and it never takes
+  // the storage over the limit.
+  claim if (old self).is_valid() and messages.get(result.size) is some(refused) {
+    @is_wanted(refused.topic) and @stored_bytes() + room_for(refused) > capacity
+  }
+
+  claim if (old self).is_valid() { @stored_bytes() <= max(capacity, (old self).stored_bytes()) }
+
+  // **Delivery.**
+  claim keeps_listeners(old self, self)
+  claim if (old self).is_valid() {
+    adds_all_wanted(old self, self, messages[..result.size])
+      and adds_only_wanted(old self, self, messages[..result.size])
+      and keeps_earlier(old self, self, messages[..result.size])
+  }
+
   var ids = List<MessageId>()
-  for message in messages {
+  for done, message in messages {
     invariant if (old self).is_valid() { @is_valid() }
+    invariant ids.size == done and @id_for(0) == (old self).id_for(done)
+    invariant every at, id in ids { id == (old self).id_for(at) }
+    invariant @totals().used_bytes <= max(capacity, (old self).totals().used_bytes)
+    invariant keeps_listeners(old self, self)
+    invariant if (old self).is_valid() { adds_all_wanted(old self, self, messages[..done]) }
+    invariant if (old self).is_valid() { adds_only_wanted(old self, self, messages[..done]) }
+    invariant if (old self).is_valid() { keeps_earlier(old self, self, messages[..done]) }
 
     ids.push(@publish(message, capacity) else break)
   }
@@ -18,7 +46,7 @@ pub fn State.publish_all(edit self, messages: [Message], capacity: Size) -> List
 // Returns the message's number, or none if there's no room for it. A message that nobody wants
 // isn't stored, so it needs none.
 pub fn State.publish(edit self, message: Message, capacity: Size) -> MessageId? {
-  spec is_wanted = any queue_id: QueueId { (old self).takes(queue_id, message.topic) }
+  spec is_wanted = (old self).is_wanted(message.topic)
   spec fits = (old self).totals().used_bytes + message.cost() <= capacity
 
   claim if (old self).is_valid() { @is_valid() }
@@ -31,6 +59,8 @@ pub fn State.publish(edit self, message: Message, capacity: Size) -> MessageId? 
   }
 
   claim if result is none { identical(self, old self) }
+  claim @totals().used_bytes <= max(capacity, (old self).totals().used_bytes)
+  claim keeps_listeners(old self, self)
 
   // **Delivery.** An accepted message has the next number, and is in just the queues that want it.
   claim if result is some(id) {
@@ -72,6 +102,8 @@ pub fn State.publish(edit self, message: Message, capacity: Size) -> MessageId? 
   @set_totals(totals)
   for at, queue_id in takers {
     invariant @totals().last_id == id and (takers.is_empty() or @messages.row(id) == message)
+    invariant @totals().used_bytes <= totals.used_bytes
+    invariant keeps_listeners(old self, self)
     invariant every each: QueueId {
       if takers[..at].has(each) {
         @entries.row((each, id)) is not none
@@ -110,21 +142,6 @@ pub fn State.publish(edit self, message: Message, capacity: Size) -> MessageId? 
   id
 }
 
-// Whether a queue has a listener or a name, and a pattern that matches the topic.
-spec fn State.takes(self, queue_id: QueueId, topic: Topic) -> Bool {
-  @queues.row(queue_id) is some(queue)
-    and (queue.subscription.owner is not :unnamed or @teams.row(queue_id) is not none)
-    and queue.subscription.wants(topics.words_of(topic))
-}
-
-// Whether an entry is waiting in a queue that keeps only the newest, and its message has this
-// topic.
-spec fn State.may_replace(self, key: EntryKey, topic: Topic) -> Bool {
-  @queues.row(key.0)?.subscription.policy == :latest
-    and @queued(key)?.topic == topic
-    and not (@teams.row(key.0) is some(team) and team.holds(key.1))
-}
-
 fn State.queues_that_want(self, topic: Topic) -> List<QueueId> {
   claim result.all_distinct(id => id)
   claim every queue_id: QueueId { result.has(queue_id) == @takes(queue_id, topic) }
@@ -157,6 +174,8 @@ fn State.enqueue(edit self, queue_id: QueueId, id: MessageId, topic: Topic, cost
   claim identical(@messages.row(id), (old @messages).row(id))
   claim @totals().last_id == (old self).totals().last_id
   claim identical(@teams, old @teams) and @queues.differs_only_at(old @queues, queue_id)
+  claim keeps_listeners(old self, self)
+  claim @totals().used_bytes <= (old self).totals().used_bytes
   claim if (old self).is_consistent() and (old self).is_last_message(id, topic, cost) {
     @is_consistent()
   }
@@ -224,6 +243,7 @@ fn State.is_held(self, queue_id: QueueId, id: MessageId) -> Bool {
 fn State.disconnect_laggards(edit self, queue_id: QueueId, capacity: Size) {
   claim identical(self, State { ..old self, teams: @teams })
   claim @teams.differs_only_at(old @teams, queue_id)
+  claim keeps_listeners(old self, self)
 
   queue = @queue(queue_id)
   if queue.subscription.policy is not :disconnect { return }

@@ -2,11 +2,11 @@
 //
 // A message is stored once. Each subscription has a queue, with an entry for every message that it
 // has yet to acknowledge, and a message is deleted along with its last entry.
-part publishing, listening, abandoning, validity
+part publishing, promises, listening, abandoning, validity
 
 import server/saved_state
 import server/store
-import ./subscriptions { Name, Subscription }
+import ./subscriptions { Name, Policy, Subscription }
 import ./teams { Member, MemberId, Team }
 import ./topics { Topic }
 

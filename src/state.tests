@@ -1,4 +1,3 @@
-import ./subscriptions { Policy }
 import ./topics { Pattern }
 
 fn named(name: Name, patterns: List<Pattern>) -> Subscription {

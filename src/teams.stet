@@ -96,6 +96,10 @@ pub fn Team.offer(edit self, member_id: MemberId, id: MessageId) -> Bool {
     @members.last() is some(member) and member.id == member_id and member.held.last() == id
   }
 
+  claim every each: MessageId {
+    @holds(each) == ((old self).holds(each) or (result and each == id))
+  }
+
   place = @place_of(member_id) else return false
   if @members[place].room() <= 0 or id <= @members[place].position or @holds(id) { return false }
   var member = @members.remove(place)

@@ -1,0 +1,81 @@
+// The terms in which publishing.stet claims what a publisher and the listeners can rely on.
+part of state
+
+// Whether a queue has a listener or a name, and a pattern that matches the topic.
+spec fn State.takes(self, queue_id: QueueId, topic: Topic) -> Bool {
+  @queues.row(queue_id) is some(queue)
+    and (queue.subscription.owner is not :unnamed or @teams.row(queue_id) is not none)
+    and queue.subscription.wants(topics.words_of(topic))
+}
+
+spec fn State.is_wanted(self, topic: Topic) -> Bool {
+  any queue_id: QueueId { @takes(queue_id, topic) }
+}
+
+spec fn State.chose(self, queue_id: QueueId, policy: Policy) -> Bool {
+  @queues.row(queue_id)?.subscription.policy == policy
+}
+
+// Whether a listener holds this entry's message.
+spec fn State.is_out(self, key: EntryKey) -> Bool {
+  @teams.row(key.0) is some(team) and team.holds(key.1)
+}
+
+// Whether an entry is waiting in a queue that keeps only the newest, and its message has this
+// topic.
+spec fn State.may_replace(self, key: EntryKey, topic: Topic) -> Bool {
+  @chose(key.0, :latest) and @queued(key)?.topic == topic and not @is_out(key)
+}
+
+// The number that a message will get, if `ahead` others are accepted first.
+spec fn State.id_for(self, ahead: Int) -> Int { @totals().last_id + 1 + ahead }
+
+// Each queue has all the accepted messages that it wants. A `latest` queue may lack one that's
+// followed by another of its topic, so it still has the newest.
+spec fn adds_all_wanted(before: State, after: State, accepted: [Message]) -> Bool {
+  every key: EntryKey {
+    at = key.1 - before.id_for(0)
+    if 0 <= at < accepted.size and after.takes(key.0, accepted[at].topic) {
+      after.queued(key) == accepted[at]
+        or (before.chose(key.0, :latest)
+          and any later in at + 1..accepted.size { accepted[later].topic == accepted[at].topic })
+    }
+  }
+}
+
+// Whatever has a new number is the accepted message with that number, in a queue that wants it.
+spec fn adds_only_wanted(before: State, after: State, accepted: [Message]) -> Bool {
+  every key: EntryKey {
+    at = key.1 - before.id_for(0)
+    if at >= 0 and after.queued(key) is some(message) {
+      at < accepted.size and message == accepted[at] and before.takes(key.0, message.topic)
+    }
+  }
+}
+
+// Earlier messages stay in their queues, unless an accepted one takes their place.
+spec fn keeps_earlier(before: State, after: State, accepted: [Message]) -> Bool {
+  every key: EntryKey {
+    key.1 >= before.id_for(0)
+      or identical(after.queued(key), before.queued(key))
+      or (after.queued(key) is none and any message in accepted {
+        before.takes(key.0, message.topic) and before.may_replace(key, message.topic)
+      })
+  }
+}
+
+// No subscription changes. Only a listener that chose it can be disconnected, and nothing is taken
+// back from any other.
+spec fn keeps_listeners(before: State, after: State) -> Bool {
+  every id: QueueId {
+    identical(after.queues.row(id)?.subscription, before.queues.row(id)?.subscription)
+      and if before.teams.row(id) is none {
+        after.teams.row(id) is none
+      } else {
+        before.chose(id, :disconnect) or after.teams.row(id) is not none
+      }
+  }
+    and every key: EntryKey {
+      if before.is_out(key) { after.is_out(key) or before.chose(key.0, :disconnect) }
+    }
+}
