@@ -24,6 +24,7 @@ pub fn State.forget(edit self, name: Name) -> QueueId {
       and identical(self, State { ..old self, queues: @queues })
   }
 
+  claim if succeeds and (old self).is_valid() { not @knows(name) }
   claim if fails {
     identical(self, old self) and (not @knows(name) or @is_in_use(name))
   }

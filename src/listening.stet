@@ -22,6 +22,38 @@ pub fn State.subscribe(
 ) -> Seat {
   claim if (old self).is_valid() { @is_valid() }
 
+  // It's refused just when others are connected under its name, and it can't join them.
+  claim if fails and (old self).is_valid() { identical(self, old self) }
+  claim if (old self).is_valid() {
+    fails == any id: QueueId { (old self).shuts_out(id, subscription) }
+  }
+
+  // **Resuming.** A known name gets its own queue back, and anyone else gets a new, empty one.
+  claim if succeeds and (old self).is_valid() {
+    if subscription.name() is some(name) and (old self).knows(name) {
+      (old self).is_named(result.queue_id, name)
+    } else {
+      (old @queues).row(result.queue_id) is none
+        and every id: MessageId { @queued((result.queue_id, id)) is none }
+    }
+  }
+
+  // No backlog changes, and nor does anybody else's subscription.
+  claim identical(@entries, old @entries) and identical(@messages, old @messages)
+  claim if succeeds {
+    @queues.differs_only_at(old @queues, result.queue_id)
+      and @teams.differs_only_at(old @teams, result.queue_id)
+  }
+
+  // The listener is connected, to a queue that takes what it asked for.
+  claim if succeeds {
+    result.member_id == member_id
+      and @member_at(result) is not none
+      and @queues.row(result.queue_id) is some(queue)
+      and queue.subscription.owner == subscription.owner
+      and queue.subscription.agrees_with(subscription)
+  }
+
   queue_id = @queue_for(subscription)
   queue = @queue(queue_id)
   if @teams.has(queue_id) {
@@ -34,6 +66,17 @@ pub fn State.subscribe(
   team.join(member_id, adopts, queue.backlog)
   @teams.put(queue_id, team)
   Seat { queue_id, member_id }
+}
+
+// Whether a queue's listeners have the newcomer's name, and aren't a group that it fits into.
+spec fn State.shuts_out(self, queue_id: QueueId, newcomer: Subscription) -> Bool {
+  newcomer.name() is some(name)
+    and @is_named(queue_id, name)
+    and @teams.row(queue_id) is not none
+    and @queues.row(queue_id) is some(queue)
+    and not (newcomer.owner is :group(_)
+      and queue.subscription.owner == newcomer.owner
+      and queue.subscription.agrees_with(newcomer))
 }
 
 fn check_may_join(connected: Subscription, newcomer: Subscription) {

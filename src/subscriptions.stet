@@ -30,6 +30,12 @@ pub data Subscription {
 }
 
 pub fn Subscription.name(self) -> Name? {
+  claim if result is some(name) {
+    @owner == :listener(name) or @owner == :group(name)
+  } else {
+    @owner is :unnamed
+  }
+
   match @owner {
     :unnamed => none
     :listener(name) | :group(name) => name
@@ -45,7 +51,16 @@ pub fn Subscription.wants(self, topic: [Text]) -> Bool {
 
 // A group has one queue, so its members have to agree on what goes in it.
 pub fn Subscription.is_like(self, other: Subscription) -> Bool {
+  claim result == @agrees_with(other)
+
   Set.of(@patterns) == Set.of(other.patterns)
+    and @policy == other.policy
+    and (@policy is not :disconnect or @limit == other.limit)
+}
+
+pub spec fn Subscription.agrees_with(self, other: Subscription) -> Bool {
+  every pattern in @patterns { other.patterns.has(pattern) }
+    and every pattern in other.patterns { @patterns.has(pattern) }
     and @policy == other.policy
     and (@policy is not :disconnect or @limit == other.limit)
 }

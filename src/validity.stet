@@ -15,6 +15,8 @@ spec fn State.is_consistent(self) -> Bool {
     and @counts_backlogs()
     and @has_whole_entries()
     and @lists_newest()
+    and @has_distinct_names()
+    and @teams_have_queues()
 }
 
 // README.md's figure. It's kept apart from `Message.cost`, which it checks.
@@ -60,6 +62,22 @@ spec fn State.lists_newest(self) -> Bool {
       @entries.row((key.0, id)) is some(entry) and entry.topic == key.1
     }
   }
+}
+
+spec fn State.has_distinct_names(self) -> Bool {
+  every a: QueueId {
+    every b: QueueId {
+      if @queues.row(a) is some(first)
+          and @queues.row(b) is some(second)
+          and first.subscription.name() is some(name) {
+        a == b or second.subscription.name() != name
+      }
+    }
+  }
+}
+
+spec fn State.teams_have_queues(self) -> Bool {
+  every id: QueueId { @teams.row(id) is none or @queues.row(id) is not none }
 }
 
 // Whether a message takes room though no queue has it.
