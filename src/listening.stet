@@ -162,6 +162,10 @@ pub fn State.record(edit self, seat: Seat, progress: Progress) {
       }
     }
 
+    invariant @totals().last_id == (old self).totals().last_id
+    invariant keeps_listeners(old self, self)
+    invariant if (old self).is_valid() { @suits(seat.queue_id, team) }
+
     if team.release(seat.member_id, id) { @dequeue(seat.queue_id, id) }
   }
 
@@ -173,9 +177,12 @@ pub fn State.record(edit self, seat: Seat, progress: Progress) {
 
 // What the listener hasn't acknowledged stays in its queue.
 pub fn State.leave(edit self, member_id: MemberId) {
+  claim if (old self).is_valid() { @is_valid() }
   claim identical(self, State { ..old self, teams: @teams })
 
   for (queue_id, team) in @teams.all().to_list() {
+    invariant if (old self).is_valid() { @is_valid() }
+
     if team.member(member_id) is none { continue }
     @remove_member(Seat { queue_id, member_id })
     @hand_out(queue_id)
@@ -183,6 +190,8 @@ pub fn State.leave(edit self, member_id: MemberId) {
 }
 
 fn State.remove_member(edit self, seat: Seat) {
+  claim if (old self).is_sound(seat.queue_id) { @is_sound(seat.queue_id) }
+
   var team = @teams.get(seat.queue_id) else return
   team.leave(seat.member_id)
   if team.members.is_empty() {
@@ -197,25 +206,48 @@ fn State.hand_out(edit self, queue_id: QueueId) {
   claim identical(self, State { ..old self, teams: @teams })
   claim @teams.differs_only_at(old @teams, queue_id)
   claim keeps_listeners(old self, self)
+  claim if (old self).is_consistent() and (old self).is_sound(queue_id) { @is_sound(queue_id) }
 
   var team = @teams.get(queue_id) else return
   backlog = @queue(queue_id).backlog
-  for member in copy team.members {
+  for member_id in team.members.map(member => member.id) {
+    invariant if @is_consistent() and @is_sound(queue_id) { @suits(queue_id, team) }
     invariant every id: MessageId {
       if @is_out((queue_id, id)) { team.holds(id) }
     }
 
-    var room = min(i128(member.room()), backlog - team.held_count())
-    if room <= 0 { continue }
-    for row in @entries.all().under(queue_id).after((queue_id, member.position)) {
-      invariant every id: MessageId {
-        if @is_out((queue_id, id)) { team.holds(id) }
-      }
-
-      if team.offer(member.id, row.key().1) { room -= 1 }
-      if room == 0 { break }
-    }
+    @hand_to(edit team, member_id, queue_id, backlog)
   }
 
   @teams.put(queue_id, team)
+}
+
+fn State.hand_to(self, edit team: Team, member_id: MemberId, queue_id: QueueId, backlog: Size) {
+  claim if @is_consistent() and @suits(queue_id, old team) { @suits(queue_id, team) }
+  claim every id: MessageId {
+    if (old team).holds(id) { team.holds(id) }
+  }
+
+  member = team.member(member_id) else panic("it's one of the team")
+  start = (queue_id, member.position)
+
+  // Counting what's waiting saves a search of the disk when there's nothing more to find.
+  var room = min(i128(member.room()), backlog - team.held_count())
+  if room <= 0 { return }
+  for row in @entries.all().under(queue_id).after(start) {
+    invariant every id: MessageId {
+      if (old team).holds(id) { team.holds(id) }
+    }
+
+    invariant every id: MessageId {
+      if @entries.row((queue_id, id)) is not none and team.could_take(member_id, id) {
+        _rest.rows_left().has((queue_id, id))
+      }
+    }
+
+    invariant if @is_consistent() and @suits(queue_id, old team) { @suits(queue_id, team) }
+
+    if team.offer(member_id, row.key().1) { room -= 1 }
+    if room == 0 { break }
+  }
 }

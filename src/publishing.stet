@@ -134,6 +134,10 @@ pub fn State.publish(edit self, message: Message, capacity: Size) -> MessageId? 
       }
     }
 
+    invariant if (old self).is_valid() {
+      every each: QueueId { @is_sound(each) }
+    }
+
     @enqueue(queue_id, id, message.topic, cost)
     @disconnect_laggards(queue_id, capacity)
     @hand_out(queue_id)
@@ -182,6 +186,11 @@ fn State.enqueue(edit self, queue_id: QueueId, id: MessageId, topic: Topic, cost
 
   claim every each: MessageId {
     if @is_stray(each) { (old self).is_stray(each) and each != id }
+  }
+
+  claim if (old self).is_sound(queue_id)
+      and not (@teams.row(queue_id) is some(team) and team.has_reached(id)) {
+    @is_sound(queue_id)
   }
 
   // The only entry that can be lost is an older one in this queue, if it keeps just the newest.
@@ -244,12 +253,15 @@ fn State.disconnect_laggards(edit self, queue_id: QueueId, capacity: Size) {
   claim identical(self, State { ..old self, teams: @teams })
   claim @teams.differs_only_at(old @teams, queue_id)
   claim keeps_listeners(old self, self)
+  claim if (old self).is_sound(queue_id) { @is_sound(queue_id) }
 
   queue = @queue(queue_id)
   if queue.subscription.policy is not :disconnect { return }
   team = @teams.get(queue_id) else return
   limit = if queue.is_crowding_others(capacity) { 0 } else { queue.subscription.limit }
   for member_id in team.laggards(queue.backlog, limit) {
+    invariant if (old self).is_sound(queue_id) { @is_sound(queue_id) }
+
     @remove_member(Seat { queue_id, member_id })
   }
 }

@@ -136,6 +136,8 @@ fn State.dequeue(edit self, queue_id: QueueId, id: MessageId) {
   claim @entries.row((queue_id, id)) is none
     and @entries.differs_only_at(old @entries, (queue_id, id))
   claim if (old self).is_consistent() { @is_consistent() }
+  claim @totals().last_id == (old self).totals().last_id
+  claim keeps_listeners(old self, self)
   claim every each: MessageId {
     if @is_stray(each) { (old self).is_stray(each) }
   }

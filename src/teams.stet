@@ -42,8 +42,14 @@ fn Member.receive(edit self, id: MessageId) {
   @history = proof_only(@history + [id])
 }
 
-// The member that has waited longest for a message comes first.
-pub type Team { pub readonly members: List<Member> = [] }
+// The member that has waited longest for a message comes first. `left_behind` is all that members
+// still held when they left.
+pub type Team {
+  pub readonly members: List<Member> = [],
+  pub readonly left_behind: ProofOnly<List<MessageId>> = proof_only([]),
+}
+  claim @members.all_distinct(member => member.id)
+
   // **Division.** No two members hold the same message.
   claim every i in 0..@members.size {
     every j in 0..@members.size {
@@ -65,13 +71,73 @@ pub spec fn Team.is_held_by(self, member_id: MemberId, id: MessageId) -> Bool {
 
 pub fn Team.held_count(self) -> i128 { @members.sum(member => i128(member.held.size)) }
 
+pub spec fn Team.has_reached(self, id: MessageId) -> Bool {
+  any member in @members { id <= member.position }
+}
+
+// Whether a member has gone past a message that nobody holds. That's only fair if another member
+// left it behind, and this one doesn't adopt.
+pub spec fn Team.has_skipped(self, id: MessageId) -> Bool {
+  not @holds(id) and any member in @members {
+    id <= member.position and (member.adopts or not @left_behind.has(id))
+  }
+}
+
+pub spec fn Team.could_take(self, member_id: MemberId, id: MessageId) -> Bool {
+  @member(member_id) is some(member)
+    and member.credit > 0
+    and member.held.size < max_held
+    and id > member.position
+    and not @holds(id)
+}
+
+// Whether it has one member, to whom nobody has left a message.
+pub spec fn Team.is_solo(self) -> Bool { @members.size == 1 and @left_behind.size == 0 }
+
+// Whether nothing has been handed out or taken back since `earlier`.
+pub spec fn Team.stands_as(self, earlier: Team) -> Bool {
+  every id: MessageId {
+    @holds(id) == earlier.holds(id)
+      and (id < 1
+        or (@has_reached(id) == earlier.has_reached(id)
+          and @has_skipped(id) == earlier.has_skipped(id)))
+  }
+}
+
 pub fn Team.join(edit self, id: MemberId, adopts: Bool, backlog: Size) {
+  claim @member(id) is some(member) and member.adopts == adopts and member.credit == 0
+  claim every other: MemberId {
+    other == id or identical(@member(other), (old self).member(other))
+  }
+
+  claim @stands_as(old self)
+
+  if @member(id) is not none { panic("each connection has its own id") }
   @members.push(Member { id, adopts, least_backlog: backlog })
 }
 
 // What the member held is free again, for those who haven't passed it and those who adopt.
 pub fn Team.leave(edit self, id: MemberId) {
+  claim every each: MemberId {
+    (@member(each) is none) == (each == id or (old self).member(each) is none)
+  }
+
+  claim every each: MessageId {
+    @holds(each) == ((old self).holds(each) and not (old self).is_held_by(id, each))
+  }
+
+  claim every each: MessageId {
+    if @has_reached(each) { (old self).has_reached(each) }
+  }
+
+  claim every each: MessageId {
+    if @has_skipped(each) { (old self).has_skipped(each) }
+  }
+
+  claim if (old self).is_solo() { @is_solo() or @members.is_empty() }
+
   leaver = @members.remove(@place_of(id) else return)
+  @left_behind = proof_only(@left_behind + leaver.held)
   oldest = leaver.held.min() else return
   if oldest < 1 { panic("messages are numbered from 1") }
   for edit member in @members {
@@ -81,23 +147,39 @@ pub fn Team.leave(edit self, id: MemberId) {
 
 // Credit beyond the largest Size could never be used up, so it's the same as that much.
 pub fn Team.add_credit(edit self, member_id: MemberId, count: Size) {
+  claim @stands_as(old self) and @is_solo() == (old self).is_solo()
+
   place = @place_of(member_id) else return
   @members[place].credit += min(count, Size.max_items() - @members[place].credit)
 }
 
 // Hands a message to a member, if it has room and that breaks no rule. Returns whether it did.
 pub fn Team.offer(edit self, member_id: MemberId, id: MessageId) -> Bool {
-  claim result
-    == ((old self).member(member_id) is some(member)
-      and member.room() > 0
-      and id > member.position
-      and not (old self).holds(id))
+  claim result == (old self).could_take(member_id, id)
+  claim result or identical(self, old self)
+  claim @is_solo() == (old self).is_solo()
   claim if result {
     @members.last() is some(member) and member.id == member_id and member.held.last() == id
   }
 
   claim every each: MessageId {
     @holds(each) == ((old self).holds(each) or (result and each == id))
+  }
+
+  claim every each: MessageId {
+    if @has_reached(each) { (old self).has_reached(each) or each <= id }
+  }
+
+  claim every each: MessageId {
+    if @has_skipped(each) {
+      (old self).has_skipped(each) or (each < id and (old self).could_take(member_id, each))
+    }
+  }
+
+  claim every taker: MemberId {
+    every each: MessageId {
+      if @could_take(taker, each) { (old self).could_take(taker, each) }
+    }
   }
 
   place = @place_of(member_id) else return false
@@ -119,6 +201,12 @@ pub fn Team.release(edit self, member_id: MemberId, id: MessageId) -> Bool {
     @holds(other) == ((old self).holds(other) and not (result and other == id))
   }
 
+  claim @is_solo() == (old self).is_solo()
+  claim every other: MessageId { @has_reached(other) == (old self).has_reached(other) }
+  claim every other: MessageId {
+    if @has_skipped(other) { (old self).has_skipped(other) or (result and other == id) }
+  }
+
   place = @place_of(member_id) else return false
   if not @members[place].held.has(id) { return false }
   @members[place].held.retain(held => held != id)
@@ -126,6 +214,8 @@ pub fn Team.release(edit self, member_id: MemberId, id: MessageId) -> Bool {
 }
 
 pub fn Team.note_backlog(edit self, backlog: Size) {
+  claim @stands_as(old self) and @is_solo() == (old self).is_solo()
+
   for edit member in @members { member.least_backlog = min(member.least_backlog, backlog) }
 }
 

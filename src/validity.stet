@@ -3,7 +3,9 @@
 part of state
 
 spec fn State.is_valid(self) -> Bool {
-  @is_consistent() and every id: MessageId { not @is_stray(id) }
+  @is_consistent()
+    and every id: MessageId { not @is_stray(id) }
+    and every id: QueueId { @is_sound(id) }
 }
 
 pub proof fn new_state_is_valid() { claim State {}.is_valid() }
@@ -83,4 +85,24 @@ spec fn State.teams_have_queues(self) -> Bool {
 // Whether a message takes room though no queue has it.
 spec fn State.is_stray(self, id: MessageId) -> Bool {
   @messages.row(id) is not none and @entry_counts.row(id) is none
+}
+
+spec fn State.is_sound(self, queue_id: QueueId) -> Bool {
+  @teams.row(queue_id) is not some(team) or @suits(queue_id, team)
+}
+
+// **Nothing is skipped.** A team holds only its queue's messages, and has gone past none that are
+// waiting.
+spec fn State.suits(self, queue_id: QueueId, team: Team) -> Bool {
+  (@queues.row(queue_id)?.subscription.owner is some(:group(_)) or team.is_solo())
+    and every id: MessageId {
+      if @entries.row((queue_id, id)) is none {
+        not team.holds(id)
+      } else {
+        not team.has_skipped(id)
+      }
+    }
+    and every id: MessageId {
+      if team.has_reached(id) { id <= @totals().last_id }
+    }
 }
