@@ -206,14 +206,23 @@ fn State.hand_out(edit self, queue_id: QueueId) {
   claim identical(self, State { ..old self, teams: @teams })
   claim @teams.differs_only_at(old @teams, queue_id)
   claim keeps_listeners(old self, self)
-  claim if (old self).is_consistent() and (old self).is_sound(queue_id) { @is_sound(queue_id) }
+  claim if (old self).is_consistent() and (old self).is_sound(queue_id) {
+    @is_sound(queue_id) and @is_served(queue_id)
+  }
 
   var team = @teams.get(queue_id) else return
   backlog = @queue(queue_id).backlog
-  for member_id in team.members.map(member => member.id) {
+  line = team.members.map(member => member.id)
+  for at, member_id in line {
     invariant if @is_consistent() and @is_sound(queue_id) { @suits(queue_id, team) }
     invariant every id: MessageId {
       if @is_out((queue_id, id)) { team.holds(id) }
+    }
+
+    invariant if @is_consistent() and @is_sound(queue_id) {
+      every each: MemberId {
+        line[at..].has(each) or @has_nothing_for(queue_id, team, each)
+      }
     }
 
     @hand_to(edit team, member_id, queue_id, backlog)
@@ -223,7 +232,19 @@ fn State.hand_out(edit self, queue_id: QueueId) {
 }
 
 fn State.hand_to(self, edit team: Team, member_id: MemberId, queue_id: QueueId, backlog: Size) {
+  proved require @queues.row(queue_id)?.backlog == backlog
+
   claim if @is_consistent() and @suits(queue_id, old team) { @suits(queue_id, team) }
+  claim if @is_consistent() and @suits(queue_id, old team) {
+    @has_nothing_for(queue_id, team, member_id)
+  }
+
+  claim every other: MemberId {
+    every id: MessageId {
+      if team.could_take(other, id) { (old team).could_take(other, id) }
+    }
+  }
+
   claim every id: MessageId {
     if (old team).holds(id) { team.holds(id) }
   }
@@ -233,8 +254,18 @@ fn State.hand_to(self, edit team: Team, member_id: MemberId, queue_id: QueueId, 
 
   // Counting what's waiting saves a search of the disk when there's nothing more to find.
   var room = min(i128(member.room()), backlog - team.held_count())
+  proof if @is_consistent() and @suits(queue_id, team) { @counts_what_waits(queue_id, team) }
   if room <= 0 { return }
   for row in @entries.all().under(queue_id).after(start) {
+    invariant team.member(member_id) is some(now)
+      and room > 0
+      and room == min(i128(now.room()), backlog - team.held_count())
+    invariant every other: MemberId {
+      every id: MessageId {
+        if team.could_take(other, id) { (old team).could_take(other, id) }
+      }
+    }
+
     invariant every id: MessageId {
       if (old team).holds(id) { team.holds(id) }
     }
@@ -250,4 +281,6 @@ fn State.hand_to(self, edit team: Team, member_id: MemberId, queue_id: QueueId, 
     if team.offer(member_id, row.key().1) { room -= 1 }
     if room == 0 { break }
   }
+
+  proof if @is_consistent() and @suits(queue_id, team) { @counts_what_waits(queue_id, team) }
 }

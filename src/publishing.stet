@@ -135,7 +135,7 @@ pub fn State.publish(edit self, message: Message, capacity: Size) -> MessageId? 
     }
 
     invariant if (old self).is_valid() {
-      every each: QueueId { @is_sound(each) }
+      every each: QueueId { @is_sound(each) } and every each: QueueId { @is_served(each) }
     }
 
     @enqueue(queue_id, id, message.topic, cost)

@@ -29,11 +29,12 @@ pub type Member {
   claim @adopts or every id in @history { id <= @position }
   claim @adopts or every i in 1..@held.size { @held[i - 1] < @held[i] }
   claim @adopts or every id in @held { id <= @position }
+  claim @held.all_distinct(id => id)
 
 pub fn Member.room(self) -> Int { min(@credit, max_held - @held.size) }
 
 fn Member.receive(edit self, id: MessageId) {
-  proved require id > @position and @credit > 0
+  proved require id > @position and @credit > 0 and not @held.has(id)
   claim @held == old @held + [id] and @history == old @history + [id]
 
   @credit -= 1
@@ -176,6 +177,12 @@ pub fn Team.offer(edit self, member_id: MemberId, id: MessageId) -> Bool {
     }
   }
 
+  claim if result {
+    @held_count() == (old self).held_count() + 1
+      and (old self).member(member_id) is some(was)
+      and @member(member_id)?.room() == was.room() - 1
+  }
+
   claim every taker: MemberId {
     every each: MessageId {
       if @could_take(taker, each) { (old self).could_take(taker, each) }
@@ -223,4 +230,39 @@ pub fn Team.note_backlog(edit self, backlog: Size) {
 // when one joined doesn't count, or it could never come back to work through it.
 pub fn Team.laggards(self, backlog: Size, limit: Int) -> List<MemberId> {
   @members.filter(member => backlog - member.least_backlog > limit).map(member => member.id)
+}
+
+// A team that holds only some of `ids` holds fewer than there are.
+pub proof fn holds_fewer(team: Team, ids: [MessageId], free: MessageId) {
+  require ids.has(free), not team.holds(free)
+  require every id: MessageId {
+    if team.holds(id) { ids.has(id) }
+  }
+
+  claim team.members.sum(member => member.held.size) < ids.size
+
+  all_held_is_distinct(team.members)
+  pigeonhole(all_held(team.members) + [free], id => id, ids)
+}
+
+spec fn all_held(members: [Member]) -> [MessageId] {
+  claim result.size == members.sum(member => member.held.size)
+  claim every id in result {
+    any member in members { member.held.has(id) }
+  }
+
+  last = members.last() else return []
+  all_held(members[..members.size - 1]) + last.held
+}
+
+proof fn all_held_is_distinct(members: [Member]) {
+  require every i in 0..members.size {
+    every j in 0..members.size {
+      i == j or every id in members[i].held { not members[j].held.has(id) }
+    }
+  }
+
+  claim all_held(members).all_distinct(id => id)
+
+  if members.size > 0 { all_held_is_distinct(members[..members.size - 1]) }
 }

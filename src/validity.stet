@@ -6,6 +6,7 @@ spec fn State.is_valid(self) -> Bool {
   @is_consistent()
     and every id: MessageId { not @is_stray(id) }
     and every id: QueueId { @is_sound(id) }
+    and every id: QueueId { @is_served(id) }
 }
 
 pub proof fn new_state_is_valid() { claim State {}.is_valid() }
@@ -105,4 +106,32 @@ spec fn State.suits(self, queue_id: QueueId, team: Team) -> Bool {
     and every id: MessageId {
       if team.has_reached(id) { id <= @totals().last_id }
     }
+}
+
+// **Nothing waits needlessly.** No member has room for a message that it could take.
+spec fn State.is_served(self, queue_id: QueueId) -> Bool {
+  @teams.row(queue_id) is not some(team)
+    or every member_id: MemberId { @has_nothing_for(queue_id, team, member_id) }
+}
+
+spec fn State.has_nothing_for(self, queue_id: QueueId, team: Team, member_id: MemberId) -> Bool {
+  every id: MessageId {
+    @entries.row((queue_id, id)) is none or not team.could_take(member_id, id)
+  }
+}
+
+// A team that holds as many messages as its queue has must hold them all.
+proof fn State.counts_what_waits(self, queue_id: QueueId, team: Team) {
+  require @counts_backlogs(), @suits(queue_id, team)
+  claim every id: MessageId {
+    if @entries.row((queue_id, id)) is not none and not team.holds(id) {
+      team.members.sum(member => member.held.size) < (@queues.row(queue_id)?.backlog else 0)
+    }
+  } by {
+    teams.holds_fewer(
+      team,
+      @entries.entries().filter(row => row.0.0 == queue_id).map(row => row.0.1),
+      id,
+    )
+  }
 }
