@@ -181,3 +181,12 @@ test "the store's rules only let a waiting message be replaced, by a newer one o
     state.newest.put((ann.queue_id, "b"), 3)
   })
 }
+
+test "the store's rules accept a batch in which messages replace each other" {
+  names: List<Topic> = ["b", "b", "a", "c", "a", "b"]
+  batch = names.map(topic => Message { topic, body: [] })
+  expect is_allowed(:latest, (state, ann) => {
+    expect state.publish_all(batch, 1 << 30) == [4, 5, 6, 7, 8, 9]
+    expect state.waiting(ann) == [1, 7, 8, 9]
+  })
+}

@@ -31,6 +31,9 @@ pub type Member {
   claim @adopts or every id in @held { id <= @position }
   claim @held.all_distinct(id => id)
 
+  // It only moves on by being handed a message.
+  claim @adopts or @position == (@history.last() else 0)
+
 pub fn Member.room(self) -> Int { min(@credit, max_held - @held.size) }
 
 fn Member.receive(edit self, id: MessageId) {

@@ -11,6 +11,29 @@ spec fn State.is_valid(self) -> Bool {
 
 pub proof fn new_state_is_valid() { claim State {}.is_valid() }
 
+pub proof fn restart_keeps_it_valid(state: State) {
+  require state.is_valid()
+  claim State { ..state, teams: store.Table() }.is_valid()
+}
+
+// The harm, from a listener's side: I've asked for more, and yet a message of mine sits there.
+// That can only be one that another member of my group left behind, and only if I don't adopt.
+pub proof fn nobody_waits_in_vain(state: State, seat: Seat, id: MessageId) {
+  require state.is_valid()
+  claim if state.member_at(seat) is some(me)
+      and me.credit > 0
+      and me.held.size < 256
+      and state.queued((seat.queue_id, id)) is not none
+      and not me.held.has(id) {
+    state.queues.row(seat.queue_id)?.subscription.owner is some(:group(_))
+      and state.teams.row(seat.queue_id) is some(team)
+      and (team.holds(id)
+        or (not me.adopts
+          and team.left_behind.has(id)
+          and any received in me.history { received >= id }))
+  }
+}
+
 // The part of validity that also holds between the steps of a change.
 spec fn State.is_consistent(self) -> Bool {
   @counts_storage()
