@@ -46,8 +46,15 @@ pub fn State.sweep(edit self, queue_id: QueueId, count: Size) {
         and (old @teams).row(key.0) is none)
   }
 
+  // Nor does it end such a subscription, even if its queue is empty.
+  claim every id: QueueId {
+    identical(@queues.row(id), (old @queues).row(id))
+      or ((old @queues).row(id)?.subscription.owner == :unnamed and (old @teams).row(id) is none)
+  }
+
   if not @queues.has(queue_id) or not @is_abandoned(queue_id) { return }
   for (_, id) in @entries.all().under(queue_id).limit(count).keys() {
+    invariant @queues.differs_only_at(old @queues, queue_id)
     invariant if (old self).is_valid() { @is_valid() }
 
     @dequeue(queue_id, id)

@@ -129,6 +129,9 @@ pub fn State.record(edit self, seat: Seat, progress: Progress) {
   claim if (old self).is_valid() { @is_valid() }
   claim fails == (reporter is none)
   claim if fails { identical(self, old self) }
+  claim every id: QueueId {
+    identical(@queues.row(id)?.subscription, (old @queues).row(id)?.subscription)
+  }
 
   // **Acknowledgment.** A report removes from the listener's own queue each message that it both
   // holds and acknowledges, and nothing else from any queue.

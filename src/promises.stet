@@ -79,3 +79,12 @@ spec fn keeps_listeners(before: State, after: State) -> Bool {
       if before.is_out(key) { after.is_out(key) or before.chose(key.0, :disconnect) }
     }
 }
+
+// A number that has been used never comes to stand for another message.
+spec fn rewrites_nothing(before: State, after: State) -> Bool {
+  every id: MessageId {
+    id >= before.id_for(0)
+      or after.messages.row(id) is none
+      or identical(after.messages.row(id), before.messages.row(id))
+  }
+}

@@ -19,6 +19,7 @@ pub fn State.publish_all(edit self, messages: [Message], capacity: Size) -> List
   claim if (old self).is_valid() { @stored_bytes() <= max(capacity, (old self).stored_bytes()) }
 
   // **Delivery.**
+  claim rewrites_nothing(old self, self)
   claim keeps_listeners(old self, self)
   claim if (old self).is_valid() {
     adds_all_wanted(old self, self, messages[..result.size])
@@ -29,6 +30,7 @@ pub fn State.publish_all(edit self, messages: [Message], capacity: Size) -> List
   var ids = List<MessageId>()
   for done, message in messages {
     invariant if (old self).is_valid() { @is_valid() }
+    invariant rewrites_nothing(old self, self)
     invariant ids.size == done and @id_for(0) == (old self).id_for(done)
     invariant every at, id in ids { id == (old self).id_for(at) }
     invariant @totals().used_bytes <= max(capacity, (old self).totals().used_bytes)
@@ -59,6 +61,7 @@ pub fn State.publish(edit self, message: Message, capacity: Size) -> MessageId? 
   }
 
   claim if result is none { identical(self, old self) }
+  claim rewrites_nothing(old self, self)
   claim @totals().used_bytes <= max(capacity, (old self).totals().used_bytes)
   claim keeps_listeners(old self, self)
 
@@ -102,6 +105,7 @@ pub fn State.publish(edit self, message: Message, capacity: Size) -> MessageId? 
   @set_totals(totals)
   for at, queue_id in takers {
     invariant @totals().last_id == id and (takers.is_empty() or @messages.row(id) == message)
+    invariant rewrites_nothing(old self, self)
     invariant @totals().used_bytes <= totals.used_bytes
     invariant keeps_listeners(old self, self)
     invariant every each: QueueId {
@@ -179,6 +183,7 @@ fn State.enqueue(edit self, queue_id: QueueId, id: MessageId, topic: Topic, cost
   claim @totals().last_id == (old self).totals().last_id
   claim identical(@teams, old @teams) and @queues.differs_only_at(old @queues, queue_id)
   claim keeps_listeners(old self, self)
+  claim rewrites_nothing(old self, self)
   claim @totals().used_bytes <= (old self).totals().used_bytes
   claim if (old self).is_consistent() and (old self).is_last_message(id, topic, cost) {
     @is_consistent()

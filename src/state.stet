@@ -95,6 +95,7 @@ pub State is saved_state.Stored {
     proved require kept_messages
 
     if not tx.skips_proof {
+      proved require if before.is_valid() { rewrites_nothing(before, after) }
       proved require if before.is_valid() { after.is_valid() }
     }
   }
@@ -137,7 +138,8 @@ fn State.dequeue(edit self, queue_id: QueueId, id: MessageId) {
     and @entries.differs_only_at(old @entries, (queue_id, id))
   claim if (old self).is_consistent() { @is_consistent() }
   claim @totals().last_id == (old self).totals().last_id
-  claim keeps_listeners(old self, self)
+  claim keeps_listeners(old self, self) and @queues.differs_only_at(old @queues, queue_id)
+  claim rewrites_nothing(old self, self)
   claim every each: MessageId {
     if @is_stray(each) { (old self).is_stray(each) }
   }
