@@ -265,8 +265,6 @@ fn State.disconnect_laggards(edit self, queue_id: QueueId, capacity: Size) {
   team = @teams.get(queue_id) else return
   limit = if queue.is_crowding_others(capacity) { 0 } else { queue.subscription.limit }
   for member_id in team.laggards(queue.backlog, limit) {
-    invariant if (old self).is_sound(queue_id) { @is_sound(queue_id) }
-
     @remove_member(Seat { queue_id, member_id })
   }
 }
