@@ -165,3 +165,9 @@ test "neither end talks to another user" {
     expect run_command("status").stdout.ends_with("last_id=0\n")
   })
 }
+
+test "a message that makes its request look like a browser's is published" {
+  with_daemon(() => {
+    expect run_command("publish web.version HTTP/1.1") == CommandResult {}
+  })
+}
