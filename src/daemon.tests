@@ -335,3 +335,27 @@ test "the running daemon sweeps each departed listener's empty queue, and no oth
     expect owners_left_on_disk() == [:listener("ann"), :unnamed]
   })
 }
+
+// A connection's first line is the one that could be taken for another protocol's.
+test "a connection's first message arrives as it was sent, whatever it looks like" {
+  with_daemon(() => {
+    ann = subscribe("match=**")
+    _ = send(ann, "MORE 999\n")
+    words: List<Text> = [
+      "",
+      "GET",
+      "/",
+      "HTTP/1.0",
+      "HTTP/1.1",
+      "HTTP/2.0",
+      "\u{16}\u{3}\u{1}",
+      "Host:",
+    ]
+    topic = each("log", "/", "http://a.b/c")
+    ending = each("", "\r")
+    for index, text in words + words.map(word => "{word} HTTP/1.1") {
+      expect ask("PUB {topic} {text}{ending}\n") == "OK {index + 1}\n"
+      expect receive(ann) == "MSG {index + 1} {topic} {text}{ending}\n"
+    }
+  })
+}
