@@ -22,6 +22,7 @@ const options: listener.Options = listener.Options {
   idle_timeout: forever,  // A script may keep its connection for hours between messages.
   shutdown_timeout: 4s,
   files_per_connection: 0,
+  http: true,  // A PUB line can look like an HTTP request, and no browser can reach a Unix socket.
 }
 
 pub fn run(folder: Path, socket: Path, capacity: Size) {
