@@ -357,6 +357,18 @@ def other_outputs_are_not_taken_for_closed():
     assert os.read(screen, 99).rstrip() == b"1 w one"
 
 
+def a_confirmation_counts_before_a_signal():
+    serve()
+    for _ in range(20):
+        listener = listen("w", "--name", "ann", "--confirm", stdin=PIPE)
+        run("publish", "w", "job")
+        listener.stdout.readline()
+        os.write(listener.stdin.fileno(), b"done\n")
+        listener.terminate()
+        assert quiet_exit_code(listener) == -signal.SIGTERM
+        assert used_bytes() == 0
+
+
 for check in [
     a_long_backlog_outlasts_a_kill,
     the_largest_messages_fill_the_storage,
@@ -373,6 +385,7 @@ for check in [
     a_script_may_go_before_it_has_subscribed,
     a_backlog_does_not_delay_leaving,
     other_outputs_are_not_taken_for_closed,
+    a_confirmation_counts_before_a_signal,
 ]:
     with new_bus():
         check()
