@@ -10,12 +10,16 @@ import socket
 import subprocess
 import tempfile
 import time
-from dataclasses import dataclass
+from dataclasses import dataclass, replace
 from subprocess import DEVNULL, PIPE
 
 PROGRAM = os.environ["PROGRAM"]
 MAX_BODY = 1 << 20
 started = []
+
+# If these are ignored, as under nohup or a shell's &, the listeners would ignore them too.
+for inherited in [signal.SIGINT, signal.SIGHUP]:
+    signal.signal(inherited, signal.default_int_handler)
 
 
 def start(*arguments, **streams):
@@ -247,8 +251,11 @@ class Script:
     count: int | None  # its -n
     closes: list  # which of the listener's streams it closes, in order
     is_sudden: bool  # whether its last confirmation and its end reach the listener all at once
+    kill: signal.Signals | None = None  # what it stops the listener with, if it closes nothing
 
     def expected_code(self):
+        if self.kill:
+            return -self.kill
         took_all = self.count == self.finished
         return 0 if took_all or (self.holds_one and "input" in self.closes) else 141
 
@@ -268,6 +275,11 @@ def draw_script(rng):
         closes=rng.choice([["output"], ["output", "input"], ["input", "output"]]),
         is_sudden=rng.random() < 0.5,
     )
+
+
+def draw_script_that_kills(rng):
+    kill = rng.choice([signal.SIGINT, signal.SIGTERM, signal.SIGHUP])
+    return replace(draw_script(rng), count=None, closes=[], kill=kill)
 
 
 def check_departure(script):
@@ -290,6 +302,8 @@ def check_departure(script):
 
     for name in script.closes:
         streams[name].close()
+    if script.kill:
+        listener.send_signal(script.kill)
     listener.send_signal(signal.SIGCONT)
     assert quiet_exit_code(listener) == script.expected_code()
 
@@ -304,8 +318,8 @@ def check_departure(script):
 def however_a_script_ends_it_can_resume():
     serve()
     rng = random.Random(1)
-    for _ in range(200):
-        script = draw_script(rng)
+    for draw in [draw_script] * 200 + [draw_script_that_kills] * 50:
+        script = draw(rng)
         try:
             check_departure(script)
         except Exception as failure:
