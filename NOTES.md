@@ -18,8 +18,8 @@ None.
 6. **Falling behind has the effect that I chose,** whatever other listeners chose. If I keep only
    the newest message of each topic, I never miss the newest.
 7. **When my script has gone, its name is free within a second,** so that it can resume.
-8. **Leaving that way loses nothing that wasn't acknowledged, and repeats nothing that was
-   confirmed.**
+8. **Leaving that way, or by SIGINT, SIGTERM or SIGHUP, loses nothing that wasn't acknowledged, and
+   repeats nothing that was confirmed.**
 
 ## Other rules
 
@@ -55,7 +55,8 @@ None.
   leaves out a departed one that has no backlog.
 - `listen` doesn't reconnect. It exits with 0 once it has taken all its `-n` messages, or if its input
   ends while it waits for a confirmation, leaving that message unacknowledged. That's so even if its
-  reader has gone too. Once the reader has, a confirmation or the end of the input gets 250 ms to come.
+  reader has gone too. Once the reader has, or at a signal, a confirmation or the end of the input
+  gets 250 ms to come.
 - `listen` waits for the daemon to save its acknowledgments before it exits, however long that takes.
   If they can't be saved, as when it has already been disconnected, it reports that in place of 141.
 - A socket whose reader has stopped sending looks closed. So if `listen` prints to TCP, or to a Unix

@@ -8,8 +8,8 @@ import ./protocol
 import ./state { MessageId }
 import ./subscriptions { Subscription }
 
-// A script's streams close one at a time as it ends. So once it has stopped reading, its
-// confirmation or the end of its input gets this long to arrive.
+// What a script does as it ends may be noticed in any order. So once it has stopped reading or has
+// sent a signal, its confirmation or the end of its input gets this long to arrive.
 const confirmation_grace = 250ms
 
 // - `count`: how many messages to take before leaving.
@@ -50,7 +50,8 @@ fn print_messages(edit link: Link, output: Output, pace: Pace) {
   var done = 0, requested = 0, acknowledgments = ""
   loop {
     // A group member that asked for more than it will take would be keeping them from the others.
-    wanted = min(done + pace.prefetch, pace.count else Int.max_value())
+    total = if tasks.is_canceled() { done } else { pace.count else Int.max_value() }
+    wanted = min(done + pace.prefetch, total)
     more = if wanted > requested { "MORE {wanted - requested}\n" } else { "" }
     tasks.uncanceled(forever, () => link.send(acknowledgments + more))
     requested = wanted
@@ -59,13 +60,20 @@ fn print_messages(edit link: Link, output: Output, pace: Pace) {
     output.while_open(() => link.wait_for_line())
     batch = take_batch(edit link, if pace.confirms { 1 } else { pace.prefetch })
     io.write_stdout(batch.output)
-    if pace.confirms and not output.while_open(confirmation_grace, read_confirmation) { return }
+    if pace.confirms and not wait_for_confirmation(output) { return }
     acknowledgments = batch.ids.map(id => "ACK {id}\n").join("")
     done += batch.ids.size
   }
 }
 
 // Returns false if the input has ended.
+fn wait_for_confirmation(output: Output) -> Bool {
+  output.while_open(read_confirmation) catch e {
+    if e is not ReaderGone(_) and not tasks.is_canceled() { fail e }
+    tasks.uncanceled(confirmation_grace, read_confirmation) catch _ { fail e }
+  }
+}
+
 fn read_confirmation() -> Bool { io.read_stdin_line(protocol.max_line_size) is not none }
 
 data Batch { ids: List<MessageId> = [], output: List<u8> = [] }

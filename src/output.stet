@@ -28,15 +28,15 @@ fn may_be_half_closed(stream: net.Conn) -> Bool {
   is_tcp or (is_unix and Net.peek(stream) is :has_input)
 }
 
-// Returns the result of `wait`, but cancels it `grace` after the reader has gone. A `wait` that
-// fails once it's canceled fails with ReaderGone instead.
-pub fn Output.while_open<R, E>(self, grace: Duration = 0s, wait: fn() -> R fails E) -> R {
+// Returns the result of `wait`, but cancels it once the reader has gone. A `wait` that fails once
+// it's canceled fails with ReaderGone instead.
+pub fn Output.while_open<R, E>(self, wait: fn() -> R fails E) -> R {
   stream = @stream else return wait()
   tasks.cancel_when(
     () => wait() catch e {
       if tasks.is_canceled() { fail ReaderGone {} }
       fail e
     },
-    () => if Net.wait_for_close(stream) is :closed { _ = tasks.sleep(grace) },
+    () => { _ = Net.wait_for_close(stream) },
   )
 }
