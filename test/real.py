@@ -383,6 +383,27 @@ def a_confirmation_counts_before_a_signal():
         assert used_bytes() == 0
 
 
+def check_stop_behind_a_full_pipe(messages, *options):
+    run("listen", "w", *options, "-n", "0")
+    run("publish", "w", "--lines", input=b"\n".join(messages) + b"\n")
+    listener = listen("w", *options)
+    assert select.select([listener.stdout], [], [], 60)[0]
+    time.sleep(0.3)  # It's now stuck in a print.
+    listener.terminate()
+    assert listener.wait(10) == -signal.SIGTERM
+
+    output, errors = listener.communicate()
+    assert output.endswith(b"\n") and errors == b"", (output[-40:], errors)
+    rest = run("listen", "w", *options, "-n", str(len(messages) - len(bodies(output))))
+    assert bodies(output + rest) == messages
+    assert used_bytes() == 0
+
+
+def a_signal_leaves_a_slow_reader_whole_lines():
+    serve()
+    check_stop_behind_a_full_pipe([b"%100d" % number for number in range(3000)], "--name", "ann")
+
+
 for check in [
     a_long_backlog_outlasts_a_kill,
     the_largest_messages_fill_the_storage,
@@ -400,6 +421,7 @@ for check in [
     a_backlog_does_not_delay_leaving,
     other_outputs_are_not_taken_for_closed,
     a_confirmation_counts_before_a_signal,
+    a_signal_leaves_a_slow_reader_whole_lines,
 ]:
     with new_bus():
         check()
