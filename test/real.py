@@ -404,6 +404,17 @@ def a_signal_leaves_a_slow_reader_whole_lines():
     check_stop_behind_a_full_pipe([b"%100d" % number for number in range(3000)], "--name", "ann")
 
 
+def whatever_fills_the_pipe_the_next_run_carries_on():
+    serve()
+    rng = random.Random(1)
+    for _ in range(12):
+        longest = rng.choice([100, 700, 4000])  # A pipe may take just part of a line over 4 KiB.
+        sizes = [rng.randrange(longest) for _ in range(400_000 // longest)]
+        messages = [(b"%d" % number).ljust(size, b"x") for number, size in enumerate(sizes)]
+        owner, prefetch = rng.choice(["--name", "--group"]), rng.choice(["1", "30", "256"])
+        check_stop_behind_a_full_pipe(messages, owner, "ann", "--prefetch", prefetch)
+
+
 for check in [
     a_long_backlog_outlasts_a_kill,
     the_largest_messages_fill_the_storage,
@@ -422,6 +433,7 @@ for check in [
     other_outputs_are_not_taken_for_closed,
     a_confirmation_counts_before_a_signal,
     a_signal_leaves_a_slow_reader_whole_lines,
+    whatever_fills_the_pipe_the_next_run_carries_on,
 ]:
     with new_bus():
         check()
