@@ -59,6 +59,8 @@ None.
   gets 250 ms to come.
 - `listen` waits for the daemon to save its acknowledgments before it exits, however long that takes.
   If they can't be saved, as when it has already been disconnected, it reports that in place of 141.
+- At a signal, a pipe is left with whole lines, unless one of over 4 KiB has been begun and its reader
+  doesn't take it within 2 s. That one is left without its LF, and comes again.
 - A socket whose reader has stopped sending looks closed. So if `listen` prints to TCP, or to a Unix
   socket that looks closed when it starts (as under systemd or ksh), only a failed print shows that
   the reader has gone. On any other Unix socket, a reader that shuts down its sending side has gone.

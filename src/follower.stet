@@ -12,6 +12,10 @@ import ./subscriptions { Subscription }
 // sent a signal, its confirmation or the end of its input gets this long to arrive.
 const confirmation_grace = 250ms
 
+// A pipe takes a write of up to this many bytes whole or not at all, so a signal can't come between
+// its lines, leaving some printed but not acknowledged.
+const max_print_size = 4096
+
 // - `count`: how many messages to take before leaving.
 // - `prefetch`: how many to ask for at a time.
 // - `confirms`: whether to wait for a line of standard input before each acknowledgment.
@@ -78,7 +82,7 @@ fn read_confirmation() -> Bool { io.read_stdin_line(protocol.max_line_size) is n
 
 data Batch { ids: List<MessageId> = [], output: List<u8> = [] }
 
-// Takes the next message, and any others that have arrived with it.
+// Takes the next message, and any others that have arrived with it and fit in the same print.
 fn take_batch(edit link: Link, max_size: Size) -> Batch {
   var batch = Batch {}
   loop {
@@ -87,6 +91,7 @@ fn take_batch(edit link: Link, max_size: Size) -> Batch {
     batch.ids.push(id)
     batch.output.extend(shown)
     batch.output.push('\n')
-    if batch.ids.size >= max_size or not link.has_message() { return batch }
+    next_size = link.next_message_size() else return batch
+    if batch.ids.size >= max_size or batch.output.size + next_size > max_print_size { return batch }
   }
 }

@@ -40,8 +40,11 @@ pub fn Link.wait_for_line(edit self) {
   while @lines.is_empty() { @receive() }
 }
 
-// Whether the next line has arrived, and is a message.
-pub fn Link.has_message(self) -> Bool { @lines.first() is some(line) and line.starts_with("MSG ") }
+// The size of the next line, if it has arrived and is a message.
+pub fn Link.next_message_size(self) -> Size? {
+  line = try @lines.first()
+  if line.starts_with("MSG ") { line.size } else { none }
+}
 
 fn Link.receive(edit self) {
   chunk = (@socket.next() catch _ { fail Lost {} }) else fail Lost {}
