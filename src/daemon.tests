@@ -236,6 +236,16 @@ test "a stuck listener that chose to be disconnected can't fill the storage" {
   })
 }
 
+test "a listener that's disconnected behind a full socket is told why, however late it reads" {
+  with_daemon(() => {
+    stuck = subscribe("match=a slow=disconnect limit=9")
+    _ = send(stuck, "MORE 99\n")
+    for _ in 0..10 { _ = ask("PUB a {"x".repeat(100_000)}\n") }
+    wait(2m)
+    expect receive(stuck).ends_with("x\n{Refusal.too_slow.line()}<closed>")
+  })
+}
+
 fn worker(options: Str = "") -> net.Conn {
   subscribe("group=workers match=job.* match=job.a {options}")
 }
