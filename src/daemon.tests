@@ -246,6 +246,30 @@ test "a listener that's disconnected behind a full socket is told why, however l
   })
 }
 
+test "a listener that stalls gets whole messages, and then either the rest or the reason why not" {
+  set_time_limit(120s)
+  with_daemon(() => {
+    owner = each("", "name=ann", "group=ann")
+    (policy, limit) = each(("keep", 5), ("disconnect", 5), ("disconnect", 99))
+    stall = each(10s, 2m)
+    stuck = subscribe("{owner} match=a slow={policy} limit={limit}")
+    _ = send(stuck, "MORE 99\n")
+    body = "x".repeat(100_000)
+    for _ in 0..6 { _ = ask("PUB a {body}\n") }
+    wait(stall)
+
+    // It loses its place without having to read anything.
+    is_cut = policy == "disconnect" and (limit < 6 or stall > 1m)
+    expect ask("STATUS\n").contains("connected=1") != is_cut
+
+    received = receive(stuck)
+    count = if is_cut { received.count("MSG") } else { 6 }
+    ending = if is_cut { "{Refusal.too_slow.line()}<closed>" } else { "" }
+    expect received.replace(body, "…")
+      == List.filled_by(count, i => "MSG {i + 1} a …\n").join("") + ending
+  })
+}
+
 fn worker(options: Str = "") -> net.Conn {
   subscribe("group=workers match=job.* match=job.a {options}")
 }
