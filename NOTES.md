@@ -48,9 +48,9 @@ None.
 - With `disconnect`, a named listener's or a group member's connection is cut, and its messages are
   kept for the next one.
 - With `disconnect`, being behind is measured from the shortest that the backlog has been since the
-  listener connected, so it can come back to a long one. It's also disconnected if it leaves its
-  socket full for a minute, or if it has no name and a backlog of several messages takes over a
-  quarter of the storage.
+  listener connected, so it can come back to a long one. It's also disconnected if a full socket
+  holds up a message for a minute, or if it has no name and a backlog of several messages takes over
+  a quarter of the storage. It's told why whenever it reads again.
 - Unnamed listeners' backlogs count against the storage too, until just after they leave. `status`
   leaves out a departed one that has no backlog.
 - `listen` doesn't reconnect. It exits with 0 once it has taken all its `-n` messages, or if its input

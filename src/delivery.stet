@@ -1,4 +1,5 @@
 // Serves one listener: sends what it's handed, and saves its acknowledgments.
+import tasks
 import server/listener
 import server/rules
 import server/store
@@ -20,12 +21,13 @@ pub fn serve(edit connection: listener.Connection, subscription: Subscription, a
   })
 
   // Any other listener may stop reading for as long as it likes.
-  connection.write_timeout = if subscription.policy is :disconnect { 60s } else { forever }
+  max_stall = if subscription.policy is :disconnect { 60s } else { forever }
+  connection.write_timeout = forever
   connection.send("OK\n")
 
   var unacknowledged = Set<MessageId>()
   loop {
-    send_messages(edit connection, seat, edit unacknowledged)
+    send_messages(edit connection, seat, max_stall, edit unacknowledged)
     news = database.watch(state => has_news(state, seat, unacknowledged))
     connection.mark_idle()
     line =
@@ -55,12 +57,25 @@ fn next_batch(state: State, seat: Seat, sent: Set<MessageId>) -> Batch {
   batch
 }
 
-fn send_messages(edit connection: listener.Connection, seat: Seat, edit sent: Set<MessageId>) {
+// A listener that doesn't take a batch within `max_stall` loses its seat. Its connection stays
+// open, so that it's told why when it reads again.
+fn send_messages(
+  edit connection: listener.Connection,
+  seat: Seat,
+  max_stall: Duration,
+  edit sent: Set<MessageId>,
+) {
   batch = store.read_state(database.state(), state => next_batch(state, seat, sent))
   sent.extend(batch.ids)
 
-  // A listener that acknowledges each message as it reads it could otherwise block us both.
-  connection.send_while_reading(batch.lines, protocol.max_line_size)
+  tasks.cancel_when(
+    // A listener that acknowledges each message as it reads it could otherwise block us both.
+    () => connection.send_while_reading(batch.lines, protocol.max_line_size),
+    () => if tasks.sleep(max_stall) is :woke {
+      membership.end(seat.member_id)
+      _ = tasks.sleep(forever)  // Returning would cancel the send.
+    },
+  )
 }
 
 type Intent = staying | leaving | refused(Refusal)

@@ -31,7 +31,8 @@ pub unique type Membership { pub readonly id: MemberId } cleanup end(id)
 
 pub fn Membership.new() -> Membership { Membership { id: Roster.next_id() } }
 
-fn end(id: MemberId) {
+// It does no harm to end one twice.
+pub fn end(id: MemberId) {
   leave(id) catch _ { Roster.add_straggler(id) }
 }
 
