@@ -48,10 +48,15 @@ pub fn State.subscribe(
   // The listener is connected, to a queue that takes what it asked for.
   claim if succeeds {
     result.member_id == member_id
-      and @member_at(result) is not none
+      and @member_at(result)?.adopts == adopts
       and @queues.row(result.queue_id) is some(queue)
       and queue.subscription.owner == subscription.owner
       and queue.subscription.agrees_with(subscription)
+  }
+
+  // Everyone who was connected stays just as they were.
+  claim every seat: Seat {
+    (old self).member_at(seat) is none or identical(@member_at(seat), (old self).member_at(seat))
   }
 
   queue_id = @queue_for(subscription)
