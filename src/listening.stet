@@ -188,10 +188,22 @@ pub fn State.leave(edit self, member_id: MemberId) {
   claim if (old self).is_valid() { @is_valid() }
   claim identical(self, State { ..old self, teams: @teams })
 
-  for (queue_id, team) in @teams.all().to_list() {
-    invariant if (old self).is_valid() { @is_valid() }
+  // It's no longer connected, and everyone else still is.
+  claim every seat: Seat {
+    (@member_at(seat) is none)
+      == (seat.member_id == member_id or (old self).member_at(seat) is none)
+  }
 
-    if team.member(member_id) is none { continue }
+  queue_ids = @teams.all().keys()
+  for at, queue_id in queue_ids {
+    invariant if (old self).is_valid() { @is_valid() }
+    invariant every seat: Seat {
+      (@member_at(seat) is none)
+        == ((seat.member_id == member_id and queue_ids[..at].has(seat.queue_id))
+          or (old self).member_at(seat) is none)
+    }
+
+    if @held_by(Seat { queue_id, member_id }) is none { continue }
     @remove_member(Seat { queue_id, member_id })
     @hand_out(queue_id)
   }
@@ -199,6 +211,9 @@ pub fn State.leave(edit self, member_id: MemberId) {
 
 fn State.remove_member(edit self, seat: Seat) {
   claim if (old self).is_sound(seat.queue_id) { @is_sound(seat.queue_id) }
+  claim every each: Seat {
+    (@member_at(each) is none) == (each == seat or (old self).member_at(each) is none)
+  }
 
   var team = @teams.get(seat.queue_id) else return
   team.leave(seat.member_id)
@@ -214,6 +229,10 @@ fn State.hand_out(edit self, queue_id: QueueId) {
   claim identical(self, State { ..old self, teams: @teams })
   claim @teams.differs_only_at(old @teams, queue_id)
   claim keeps_listeners(old self, self)
+  claim every seat: Seat {
+    @member_at(seat)?.adopts == (old self).member_at(seat)?.adopts
+  }
+
   claim if (old self).is_consistent() and (old self).is_sound(queue_id) {
     @is_sound(queue_id) and @is_served(queue_id)
   }
@@ -222,6 +241,7 @@ fn State.hand_out(edit self, queue_id: QueueId) {
   backlog = @queue(queue_id).backlog
   line = team.members.map(member => member.id)
   for at, member_id in line {
+    invariant @teams.row(queue_id) is some(was) and team.has_same_members(was)
     invariant if @is_consistent() and @is_sound(queue_id) { @suits(queue_id, team) }
     invariant every id: MessageId {
       if @is_out((queue_id, id)) { team.holds(id) }
@@ -242,6 +262,7 @@ fn State.hand_out(edit self, queue_id: QueueId) {
 fn State.hand_to(self, edit team: Team, member_id: MemberId, queue_id: QueueId, backlog: Size) {
   proved require @queues.row(queue_id)?.backlog == backlog
 
+  claim team.has_same_members(old team)
   claim if @is_consistent() and @suits(queue_id, old team) { @suits(queue_id, team) }
   claim if @is_consistent() and @suits(queue_id, old team) {
     @has_nothing_for(queue_id, team, member_id)
@@ -265,6 +286,7 @@ fn State.hand_to(self, edit team: Team, member_id: MemberId, queue_id: QueueId, 
   proof if @is_consistent() and @suits(queue_id, team) { @counts_what_waits(queue_id, team) }
   if room <= 0 { return }
   for row in @entries.all().under(queue_id).after(start) {
+    invariant team.has_same_members(old team)
     invariant team.member(member_id) is some(now)
       and room > 0
       and room == min(i128(now.room()), backlog - team.held_count())

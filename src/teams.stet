@@ -108,6 +108,11 @@ pub spec fn Team.stands_as(self, earlier: Team) -> Bool {
   }
 }
 
+// Whether nobody has come or gone since `earlier`, or changed whether they adopt.
+pub spec fn Team.has_same_members(self, earlier: Team) -> Bool {
+  every id: MemberId { @member(id)?.adopts == earlier.member(id)?.adopts }
+}
+
 pub fn Team.join(edit self, id: MemberId, adopts: Bool, backlog: Size) {
   claim @member(id) is some(member) and member.adopts == adopts and member.credit == 0
   claim every other: MemberId {
@@ -161,6 +166,7 @@ pub fn Team.add_credit(edit self, member_id: MemberId, count: Size) {
 pub fn Team.offer(edit self, member_id: MemberId, id: MessageId) -> Bool {
   claim result == (old self).could_take(member_id, id)
   claim result or identical(self, old self)
+  claim @has_same_members(old self)
   claim @is_solo() == (old self).is_solo()
   claim if result {
     @members.last() is some(member) and member.id == member_id and member.held.last() == id
