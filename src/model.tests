@@ -204,6 +204,8 @@ fn Trial.compare(self) {
   expect @state.messages.all().keys() == stored.keys().sorted()
   expect @state.totals().used_bytes == stored.values().sum()
   expect @state.queues.all().values().map(it => it.backlog) == @inboxes.map(it => it.copies.size)
+  expect @state.queues.all().values().map(it => it.bytes)
+    == @inboxes.map(inbox => inbox.copies.sum(it => size_of(it.subject)))
   expect @state.teams.all().values().sum(it => it.members.size)
     == @inboxes.sum(it => it.connections.size)
   for inbox in @inboxes {
