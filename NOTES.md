@@ -2,7 +2,20 @@
 
 ## Open questions
 
-None.
+1. **Should `--max-storage` count each listener's share?** A message counts once, but every queue
+   that has it keeps a record on disk. With 100 listeners, 1 MB of short messages took 41 MB of
+   files. Counting the records would bound the files, but publishers would be refused sooner.
+2. **Should `latest` drop an old message that its holder left unacknowledged?** It's kept, and comes
+   again. In a group that can be after another member has finished the newest, so the group ends on
+   a stale value. The alternative is to delete it, though a script may have half finished it.
+3. **Should a message be accepted when storage is full, if it replaces one as large?** It's refused,
+   since it needs its room first. So a full bus stops `latest` listeners' updates too.
+4. **Should one burst disconnect a listener that's reading as fast as it can?** It does, since only
+   the backlog counts: `seq 3000 | bus publish t --lines` is enough at the default limit. The
+   alternative is to allow it some time to catch up.
+5. **Should the commands refuse a topic, pattern or name that isn't UTF-8?** The protocol does. The
+   commands put a private-use character for each bad byte, so they agree with each other, but a
+   listener prints other bytes than were published. Refusing would stop scripts that work today.
 
 ## Rules that must always hold
 
@@ -34,7 +47,8 @@ None.
   and a name can't be forgotten while anyone is connected under it.
 - Connecting under a name that nobody is using replaces its patterns and its policy for later
   messages, and keeps its backlog. A group member is refused if it differs from those connected.
-- Of a group's members that have asked for a message, the one that has waited longest gets it.
+- Of a group's members that have asked for a message, the one that has gone longest since it joined
+  or was handed one gets it.
 - If a group member leaves without acknowledging a message, publication order wins: the message stays
   stored until a member that hasn't passed it can take it, such as the one that restarts. A member
   that would rather have it at once, out of order, can ask for that, by `--adopt`.
@@ -44,7 +58,7 @@ None.
 - With `latest`, an older message that's waiting may be deleted without its acknowledgment, even for a
   durable listener.
 - With `latest`, a message isn't replaced while a listener holds it, so if that listener leaves, it
-  may come again before the newest. A new message needs room before the older one is dropped.
+  comes again, though there's a newer one. A new message needs room before the older one is dropped.
 - With `disconnect`, a named listener's or a group member's connection is cut, and its messages are
   kept for the next one.
 - With `disconnect`, being behind is measured from the shortest that the backlog has been since the
@@ -57,10 +71,12 @@ None.
   ends while it waits for a confirmation, leaving that message unacknowledged. That's so even if its
   reader has gone too. Once the reader has, or at a signal, a confirmation or the end of the input
   gets 250 ms to come.
-- `listen` waits for the daemon to save its acknowledgments before it exits, however long that takes.
-  If they can't be saved, as when it has already been disconnected, it reports that in place of 141.
+- `listen` waits for the daemon to save its acknowledgments before it exits, however long that takes,
+  or for 10 s after a signal. If they can't be saved, as when it has already been disconnected, it
+  reports that in place of 141.
 - At a signal, a pipe is left with whole lines, unless one of over 4 KiB has been begun and its reader
   doesn't take it within 2 s. That one is left without its LF, and comes again.
 - A socket whose reader has stopped sending looks closed. So if `listen` prints to TCP, or to a Unix
   socket that looks closed when it starts (as under systemd or ksh), only a failed print shows that
   the reader has gone. On any other Unix socket, a reader that shuts down its sending side has gone.
+  Over TCP the first print still succeeds, so without `--confirm` its messages are acknowledged.
