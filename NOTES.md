@@ -2,18 +2,10 @@
 
 ## Open questions
 
-1. **Should `--max-storage` count each listener's share?** A message counts once, but every queue
-   that has it keeps a record on disk. With 100 listeners, 1 MB of short messages took 41 MB of
-   files. Counting the records would bound the files, but publishers would be refused sooner.
-2. **Should `latest` drop an old message that its holder left unacknowledged?** It's kept, and comes
+1. **Should `latest` drop an old message that its holder left unacknowledged?** It's kept, and comes
    again. In a group that can be after another member has finished the newest, so the group ends on
    a stale value. The alternative is to delete it, though a script may have half finished it.
-3. **Should a message be accepted when storage is full, if it replaces one as large?** It's refused,
-   since it needs its room first. So a full bus stops `latest` listeners' updates too.
-4. **Should one burst disconnect a listener that's reading as fast as it can?** It does, since only
-   the backlog counts: `seq 3000 | bus publish t --lines` is enough at the default limit. The
-   alternative is to allow it some time to catch up.
-5. **Should the commands refuse a topic, pattern or name that isn't UTF-8?** The protocol does. The
+2. **Should the commands refuse a topic, pattern or name that isn't UTF-8?** The protocol does. The
    commands put a private-use character for each bad byte, so they agree with each other, but a
    listener prints other bytes than were published. Refusing would stop scripts that work today.
 
@@ -41,6 +33,8 @@
   Upper and lower case differ.
 - A subscription gets nothing that was published before it began. A message that nobody wants gets a
   number but isn't stored, so `--max-storage` doesn't refuse it.
+- `--max-storage` counts a message once, however many queues have it, so it doesn't bound the files.
+- A full bus refuses even a message that would replace another.
 - After a lost connection or `ERR unavailable`, a message may or may not have been published.
 - `publish --lines` stops at the first refusal, and says how many lines were published.
 - Named listeners and groups share one set of names. A named listener has one connection at a time,
@@ -58,9 +52,10 @@
 - With `latest`, an older message that's waiting may be deleted without its acknowledgment, even for a
   durable listener.
 - With `latest`, a message isn't replaced while a listener holds it, so if that listener leaves, it
-  comes again, though there's a newer one. A new message needs room before the older one is dropped.
+  comes again, though there's a newer one.
 - With `disconnect`, a named listener's or a group member's connection is cut, and its messages are
   kept for the next one.
+- With `disconnect`, only the backlog counts, and not how fast the listener is reading.
 - With `disconnect`, being behind is measured from the shortest that the backlog has been since the
   listener connected, so it can come back to a long one. It's also disconnected if a full socket
   holds up a message for a minute, or if it has no name and a backlog of several messages takes over

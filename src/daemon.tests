@@ -393,3 +393,12 @@ test "a connection's first message arrives as it was sent, whatever it looks lik
     }
   })
 }
+
+test "a full bus refuses even a message that would replace another" {
+  with_daemon(() => {
+    start(["serve", "--max-storage", "150"])
+    ann = subscribe("name=ann match=a slow=latest")
+    expect ask("PUB a old\nPUB a new\n") == "OK 1\n{Refusal.full.line()}<closed>"
+    expect send(ann, "MORE 9\n") == "MSG 1 a old\n"
+  })
+}
