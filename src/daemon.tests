@@ -1,5 +1,5 @@
 // These tests speak the protocol to the real daemon, on a simulated machine.
-import server/scenarios { kill, power_loss, run_command, set_disk_fault, start, wait }
+import server/scenarios { kill, power_loss, run_command, send_sigterm, set_disk_fault, start, wait }
 import ./scenes { ask, receive, send, subscribe, with_daemon }
 import ./subscriptions { Owner }
 
@@ -400,5 +400,90 @@ test "a full bus refuses even a message that would replace another" {
     ann = subscribe("name=ann match=a slow=latest")
     expect ask("PUB a old\nPUB a new\n") == "OK 1\n{Refusal.full.line()}<closed>"
     expect send(ann, "MORE 9\n") == "MSG 1 a old\n"
+  })
+}
+
+const status_light = "match=s group=g slow=latest"
+
+// Returns a member that still holds `1 s red`, and one that has acknowledged `2 s green`.
+fn red_and_green() -> (net.Conn, net.Conn) {
+  (ann, bo) = (subscribe(status_light), subscribe(status_light))
+  _ = ask("PUB s red\n")
+  expect send(ann, "MORE 1\n") == "MSG 1 s red\n"
+  _ = ask("PUB s green\n")
+  expect send(bo, "MORE 1\n") == "MSG 2 s green\n"
+  expect send(bo, "ACK 2\n") == ""
+  (ann, bo)
+}
+
+test "a latest group doesn't go back to the value that a departed member held" {
+  with_daemon(() => {
+    (ann, bo) = red_and_green()
+    _ = send(bo, "MORE 1\n")
+    Net.close(ann)
+    wait(1s)
+    expect ask("STATUS\n").lines() == [
+      "STORAGE used=0 max=1073741824 last_id=2",
+      "QUEUE connected=1 backlog=0 bytes=0 group=g slow=latest match=s",
+      "OK",
+    ]
+
+    newcomer = subscribe("{status_light} {each("", "adopt")}")
+    expect send(newcomer, "MORE 1\n") == ""
+    _ = run_command("publish s blue")
+    expect receive(bo) == "MSG 3 s blue\n"
+  })
+}
+
+test "a named latest listener resumes with just the newest of each topic" {
+  with_daemon(() => {
+    first = subscribe("match=** name=n slow=latest")
+    _ = send(first, "MORE 3\n")
+    for index, message in ["a x", "b x", "a y"] {
+      _ = ask("PUB {message}\n")
+      expect receive(first) == "MSG {index + 1} {message}\n"
+    }
+
+    expect send(first, "BYE\n") == "OK\n<closed>"
+    expect ask("STATUS\n").contains(" backlog=2 ")
+    _ = run_command("publish a z")
+    expect send(subscribe("match=** name=n slow=latest"), "MORE 9\n") == "MSG 2 b x\nMSG 4 a z\n"
+  })
+}
+
+test "an outdated message doesn't outlast the daemon, except in a queue that keeps everything" {
+  with_daemon(() => {
+    _ = ask("SUB match=s name=k\nBYE\n")
+    (_ann, bo) = red_and_green()
+    expect send(bo, "BYE\n") == "OK\n<closed>"
+    match each("kill", "power cut", "stop") {
+      "kill" => kill()
+      "power cut" => power_loss()
+      else => send_sigterm()
+    }
+
+    start([])
+    expect ask("STATUS\n").lines() == [
+      "STORAGE used=210 max=1073741824 last_id=2",
+      "QUEUE connected=0 backlog=2 bytes=210 name=k slow=keep match=s",
+      "QUEUE connected=0 backlog=0 bytes=0 group=g slow=latest match=s",
+      "OK",
+    ]
+
+    expect send(subscribe(status_light), "MORE 9\n") == ""
+    expect send(subscribe("match=s name=k"), "MORE 9\n") == "MSG 1 s red\nMSG 2 s green\n"
+  })
+}
+
+test "a latest listener can acknowledge an outdated message, and the newest still comes again" {
+  with_daemon(() => {
+    first = subscribe("match=s name=n slow=latest")
+    _ = send(first, "MORE 1\n")
+    _ = ask("PUB s red\nPUB s green\n")
+    expect receive(first) == "MSG 1 s red\n"
+    expect send(first, "ACK 1\nMORE 1\n") == "MSG 2 s green\n"
+    Net.close(first)
+    wait(1s)
+    expect send(subscribe("match=s name=n slow=latest"), "MORE 9\n") == "MSG 2 s green\n"
   })
 }
