@@ -1,10 +1,11 @@
 // Each `simulate` here runs many times, with another order of tasks or another failure: a crash, a
 // power cut, a full disk or a failed sync, at each write in turn.
 import net
+import random
 import sim
 import tasks
-import server/scenarios { DiskFault, power_loss, set_disk_fault, start, wait }
-import ./scenes { ask, connect, send, subscribe, with_daemon }
+import server/scenarios { DiskFault, kill, power_loss, set_disk_fault, start, wait }
+import ./scenes { ask, connect, receive, send, subscribe, with_daemon }
 
 with scenarios
 
@@ -237,5 +238,53 @@ test "a listener that leaves during a long disk failure can come back, and one t
     expect ask("SUB name=ann match=a\n") == "OK\n"
     expect ask("PUB b\n") == "OK 2\n"
     expect send(guest, "") == "MSG 2 b \n"
+  })
+}
+
+test "however connections end, a latest group is handed only the newest, and ends on it" {
+  set_time_limit(120s)
+  var dice = random.new(each(0..20))
+  with_daemon(() => {
+    member = "group=g match=* slow=latest"
+    _ = ask("SUB name=archive match=*\nBYE\n")
+    var members = [subscribe(member), subscribe(member), subscribe(member)]
+    var published = "", newest = Map<Text, Text>(), acknowledged = List<Text>()
+    for _ in 0..40 {
+      at = dice.below(3)
+      match dice.below(12) {
+        0..=3 => {
+          topic = ["a", "b"][dice.below(2)]
+          line = "MSG {ids_after("OK ", ask("PUB {topic}\n"))[0]} {topic} \n"
+          newest[topic] = line
+          published += line
+        }
+        4..=8 => _ = Net.write(members[at], "MORE 1\n")
+        9..=10 => {
+          _ = Net.write(members[at], ["", "BYE\n", "NONSENSE\n"][dice.below(3)])
+          members[at] = subscribe("{member} {["", "adopt"][dice.below(2)]}")
+        }
+        else => {
+          if dice.below(2) == 0 { kill() }
+          start([])
+          for edit connection in members { connection = subscribe(member) }
+        }
+      }
+
+      for connection in members {
+        for line in receive(connection).lines() {
+          expect newest.values().has("{line}\n")
+          if dice.below(3) > 0 { continue }
+          _ = Net.write(connection, "ACK {ids_after("MSG ", line)[0]}\n")
+          acknowledged.push("{line}\n")
+        }
+      }
+
+      wait(1s)
+    }
+
+    start([])
+    owed = newest.values().filter(line => not acknowledged.has(line)).join("")
+    expect send(subscribe(member), "MORE 99\n").lines().sorted() == owed.lines().sorted()
+    expect backlog_of("archive") == published
   })
 }

@@ -186,6 +186,7 @@ pub fn State.record(edit self, seat: Seat, progress: Progress) {
 // What the listener hasn't acknowledged stays in its queue.
 pub fn State.leave(edit self, member_id: MemberId) {
   claim if (old self).is_valid() { @is_valid() }
+  claim if (old self).is_fresh() { @is_fresh() }
   claim identical(self, State { ..old self, teams: @teams })
 
   // It's no longer connected, and everyone else still is.

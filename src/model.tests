@@ -27,7 +27,7 @@ table Who | owner: Owner {
   workers | :group("workers")
 }
 
-data Copy { id: Int, subject: Subject, is_replaceable: Bool }
+data Copy { id: Int, subject: Subject, is_replaceable: Bool, has_newer: Bool = false }
 
 data Connection {
   seat: Seat,
@@ -67,14 +67,14 @@ fn Inbox.deliver(edit self) {
   }
 }
 
+fn Inbox.drop_outdated(edit self) {
+  @copies = @copies.filter(it => not it.has_newer or @is_out(it.id))
+}
+
 fn Inbox.add(edit self, id: Int, subject: Subject) {
-  if @policy is :latest
-      and @copies.find_last_where(it => it.subject == subject and it.is_replaceable)
-        is some(place) {
-    if @is_out(@copies[place].id) {
-      @copies[place].is_replaceable = false
-    } else {
-      _ = @copies.remove(place)
+  for edit item in @copies {
+    if @policy is :latest and item.is_replaceable and item.subject == subject {
+      item.has_newer = true
     }
   }
 
@@ -196,7 +196,10 @@ fn Trial.step(edit self, edit dice: random.Rng) {
   }
 
   @inboxes.retain(it => it.who is not :guest or not it.connections.is_empty())
-  for edit inbox in @inboxes { inbox.deliver() }
+  for edit inbox in @inboxes {
+    inbox.drop_outdated()
+    inbox.deliver()
+  }
 }
 
 fn Trial.compare(self) {

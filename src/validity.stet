@@ -34,6 +34,20 @@ pub proof fn nobody_waits_in_vain(state: State, seat: Seat, id: MessageId) {
   }
 }
 
+// **Nothing stale waits.** An outdated message only stays for as long as it's held.
+spec fn State.is_fresh(self) -> Bool {
+  every key: EntryKey {
+    if @is_outdated(key) { @is_out(key) and @chose(key.0, :latest) }
+  }
+}
+
+// Whether a message was queued under `latest`, and has lost its place as its topic's newest.
+spec fn State.is_outdated(self, key: EntryKey) -> Bool {
+  @entries.row(key) is some(entry)
+    and entry.topic is some(topic)
+    and @newest.row((key.0, topic)) != key.1
+}
+
 // The part of validity that also holds between the steps of a change.
 spec fn State.is_consistent(self) -> Bool {
   @counts_storage()
