@@ -2,10 +2,7 @@
 
 ## Open questions
 
-1. **Should `latest` drop an old message that its holder left unacknowledged?** It's kept, and comes
-   again. In a group that can be after another member has finished the newest, so the group ends on
-   a stale value. The alternative is to delete it, though a script may have half finished it.
-2. **Should the commands refuse a topic, pattern or name that isn't UTF-8?** The protocol does. The
+1. **Should the commands refuse a topic, pattern or name that isn't UTF-8?** The protocol does. The
    commands put a private-use character for each bad byte, so they agree with each other, but a
    listener prints other bytes than were published. Refusing would stop scripts that work today.
 
@@ -13,7 +10,7 @@
 
 1. **Nothing that I was promised is lost.** Once a publisher is told that its message is accepted,
    it's kept for every durable listener that wants it until that listener acknowledges it, even
-   through a crash or a power cut.
+   through a crash or a power cut. The exception is one that a newer one outdates, under `latest`.
 2. **I get my messages in the order that they were published,** unless I ask to adopt.
 3. **I get each message once, and only if I asked for it,** however many of my patterns match it. It
    only comes again if my connection ended before my acknowledgment was saved.
@@ -21,10 +18,13 @@
 5. **When storage is full I'm told so,** and my message goes to nobody. Nothing is deleted to make
    room, and room comes back as listeners catch up.
 6. **Falling behind has the effect that I chose,** whatever other listeners chose. If I keep only
-   the newest message of each topic, I never miss the newest.
+   the newest message of each topic, I never miss the newest. Of two that were both queued under
+   `latest`, I'm never handed the older once the newer has come. What one queue drops costs no other
+   listener anything.
 7. **When my script has gone, its name is free within a second,** so that it can resume.
 8. **Leaving that way, or by SIGINT, SIGTERM or SIGHUP, loses nothing that wasn't acknowledged, and
-   repeats nothing that was confirmed.**
+   repeats nothing that was confirmed.** The exception is a message that I held, if my `latest` queue
+   has since been given a newer one of its topic.
 
 ## Other rules
 
@@ -51,8 +51,13 @@
 - `listen` asks for 256 messages at a time, or for one with `--group`, `--slow latest` or `--confirm`.
 - With `latest`, an older message that's waiting may be deleted without its acknowledgment, even for a
   durable listener.
-- With `latest`, a message isn't replaced while a listener holds it, so if that listener leaves, it
-  comes again, though there's a newer one.
+- With `latest`, a listener keeps what it holds, and can acknowledge it. When its connection ends for
+  any reason, the daemon's stop or crash included, each of those messages is dropped if the queue has
+  since been given a newer one of its topic, whether that's waiting, held or acknowledged.
+- A message that was queued under `keep` or `disconnect` is never dropped for a newer one, and never
+  makes an older one drop, even if its queue changes to `latest`.
+- The daemon drops outdated messages before it listens, and doesn't start if it can't save that. This
+  covers those that an older build kept, in the queues that have `latest` at that start.
 - With `disconnect`, a named listener's or a group member's connection is cut, and its messages are
   kept for the next one.
 - With `disconnect`, only the backlog counts, and not how fast the listener is reading.

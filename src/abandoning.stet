@@ -38,6 +38,7 @@ pub fn State.forget(edit self, name: Name) -> QueueId {
 // Removes up to `count` entries of an abandoned queue, and the queue itself once it's empty.
 pub fn State.sweep(edit self, queue_id: QueueId, count: Size) {
   claim if (old self).is_valid() { @is_valid() }
+  claim outdates_nothing(old self, self)
 
   // A sweep takes nothing from a queue that has a name or a listener.
   claim every key: EntryKey {
@@ -55,6 +56,7 @@ pub fn State.sweep(edit self, queue_id: QueueId, count: Size) {
   if not @queues.has(queue_id) or not @is_abandoned(queue_id) { return }
   for (_, id) in @entries.all().under(queue_id).limit(count).keys() {
     invariant if (old self).is_valid() { @is_valid() }
+    invariant outdates_nothing(old self, self)
 
     @dequeue(queue_id, id)
   }

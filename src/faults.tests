@@ -288,3 +288,41 @@ test "however connections end, a latest group is handed only the newest, and end
     expect backlog_of("archive") == published
   })
 }
+
+test "whatever fails as a latest listener leaves or the daemon starts, it resumes with the newest" {
+  set_time_limit(120s)
+  with_daemon(() => {
+    light = "name=ann match=a slow=latest"
+    _ = ask("SUB name=bo match=a\nBYE\n")
+    ann = subscribe(light)
+    _ = send(ann, "MORE 1\n")
+    _ = ask("PUB a old\nPUB a new\n")
+    if each(true, false) {
+      _ = simulate(() => send(ann, "BYE\n"))
+    } else {
+      kill()
+      simulate(() => start([]))
+    }
+
+    Net.close(ann)
+    wait(1m)
+    expect send(subscribe(light), "MORE 9\n") == "MSG 2 a new\n"
+    expect backlog_of("bo") == "MSG 1 a old\nMSG 2 a new\n"
+  })
+}
+
+test "a member that adopts ends on the newest, when that's published as another member goes" {
+  set_time_limit(120s)
+  with_daemon(() => {
+    member = "group=g match=a slow=latest adopt"
+    (ann, bo) = (subscribe(member), subscribe(member))
+    _ = ask("PUB a old\n")
+    expect send(ann, "MORE 1\n") == "MSG 1 a old\n"
+    _ = send(bo, "MORE 9\n")
+    _ = in_many_orders(
+      () => tasks.all(() => exchange(ann, "BYE\n"), () => exchange(connect(), "PUB a new\n"))
+    )
+
+    expect receive(bo) is "MSG 2 a new\n" | "MSG 1 a old\nMSG 2 a new\n"
+  })
+}

@@ -40,6 +40,7 @@ pub fn State.subscribe(
 
   // No backlog changes, and nor does anybody else's subscription.
   claim identical(@entries, old @entries) and identical(@messages, old @messages)
+  claim outdates_nothing(old self, self)
   claim if succeeds {
     @queues.differs_only_at(old @queues, result.queue_id)
       and @teams.differs_only_at(old @teams, result.queue_id)
@@ -132,6 +133,8 @@ pub fn State.record(edit self, seat: Seat, progress: Progress) {
   spec reporter = (old self).member_at(seat)
 
   claim if (old self).is_valid() { @is_valid() }
+  claim outdates_nothing(old self, self)
+  claim if (old self).is_valid() and (old self).is_fresh() { @is_fresh() }
   claim fails == (reporter is none)
   claim if fails { identical(self, old self) }
   claim every id: QueueId {
@@ -173,6 +176,12 @@ pub fn State.record(edit self, seat: Seat, progress: Progress) {
     invariant @totals().last_id == (old self).totals().last_id
     invariant keeps_listeners(old self, self)
     invariant if (old self).is_valid() { @suits(seat.queue_id, team) }
+    invariant outdates_nothing(old self, self)
+    invariant every each: MessageId {
+      if was.holds(each) {
+        team.holds(each) or @entries.row((seat.queue_id, each)) is none
+      }
+    }
 
     if team.release(seat.member_id, id) { @dequeue(seat.queue_id, id) }
   }
@@ -183,11 +192,24 @@ pub fn State.record(edit self, seat: Seat, progress: Progress) {
   @hand_out(seat.queue_id)
 }
 
-// What the listener hasn't acknowledged stays in its queue.
+// What the listener hasn't acknowledged stays in its queue, unless it's outdated.
 pub fn State.leave(edit self, member_id: MemberId) {
   claim if (old self).is_valid() { @is_valid() }
   claim if (old self).is_fresh() { @is_fresh() }
-  claim identical(self, State { ..old self, teams: @teams })
+  claim rewrites_nothing(old self, self) and outdates_nothing(old self, self)
+  claim @totals().last_id == (old self).totals().last_id
+  claim every id: QueueId {
+    identical(@queues.row(id)?.subscription, (old @queues).row(id)?.subscription)
+  }
+
+  // It removes the outdated messages that it held in a `latest` queue, and nothing else from any.
+  claim every key: EntryKey {
+    if (old self).goes_with(member_id, key) {
+      @entries.row(key) is none
+    } else {
+      identical(@entries.row(key), (old @entries).row(key))
+    }
+  }
 
   // It's no longer connected, and everyone else still is.
   claim every seat: Seat {
@@ -204,16 +226,68 @@ pub fn State.leave(edit self, member_id: MemberId) {
           or (old self).member_at(seat) is none)
     }
 
-    if @held_by(Seat { queue_id, member_id }) is none { continue }
-    @remove_member(Seat { queue_id, member_id })
-    @hand_out(queue_id)
+    invariant if (old self).is_fresh() { @is_fresh() }
+    invariant rewrites_nothing(old self, self) and outdates_nothing(old self, self)
+    invariant @totals().last_id == (old self).totals().last_id
+    invariant every id: QueueId {
+      identical(@queues.row(id)?.subscription, (old @queues).row(id)?.subscription)
+        and (queue_ids[..at].has(id) or identical(@teams.row(id), (old @teams).row(id)))
+    }
+
+    invariant every key: EntryKey {
+      if queue_ids[..at].has(key.0) and (old self).goes_with(member_id, key) {
+        @entries.row(key) is none
+      } else {
+        identical(@entries.row(key), (old @entries).row(key))
+      }
+    }
+
+    @vacate(Seat { queue_id, member_id })
   }
+}
+
+// Whether a message is only in its queue because this member holds it.
+spec fn State.goes_with(self, member_id: MemberId, key: EntryKey) -> Bool {
+  @chose(key.0, :latest)
+    and @is_outdated(key)
+    and @teams.row(key.0) is some(team)
+    and team.is_held_by(member_id, key.1)
+}
+
+fn State.vacate(edit self, seat: Seat) {
+  claim if (old self).is_valid() { @is_valid() }
+  claim if (old self).is_fresh() { @is_fresh() }
+  claim rewrites_nothing(old self, self) and outdates_nothing(old self, self)
+  claim @teams.differs_only_at(old @teams, seat.queue_id)
+  claim every each: Seat {
+    (@member_at(each) is none) == (each == seat or (old self).member_at(each) is none)
+  }
+
+  claim every key: EntryKey {
+    if key.0 == seat.queue_id and (old self).goes_with(seat.member_id, key) {
+      @entries.row(key) is none
+    } else {
+      identical(@entries.row(key), (old @entries).row(key))
+    }
+  }
+
+  held = @held_by(seat) else return
+  @remove_member(seat)
+  @drop_stale(seat.queue_id, held)
+  @hand_out(seat.queue_id)
 }
 
 fn State.remove_member(edit self, seat: Seat) {
   claim if (old self).is_sound(seat.queue_id) { @is_sound(seat.queue_id) }
   claim every each: Seat {
     (@member_at(each) is none) == (each == seat or (old self).member_at(each) is none)
+  }
+
+  claim every id: MessageId {
+    @is_out((seat.queue_id, id))
+      == ((old @teams).row(seat.queue_id) is some(was)
+        and was.holds(id)
+        and not was.is_held_by(seat.member_id, id))
   }
 
   var team = @teams.get(seat.queue_id) else return

@@ -27,6 +27,12 @@ spec fn State.may_replace(self, key: EntryKey, topic: Topic) -> Bool {
   @chose(key.0, :latest) and @queued(key)?.topic == topic and not @is_out(key)
 }
 
+// Whether a new message of this topic would outdate an entry. It has to have been queued under
+// `latest` too.
+spec fn State.would_outdate(self, key: EntryKey, topic: Topic) -> Bool {
+  @chose(key.0, :latest) and @entries.row(key)?.topic == topic
+}
+
 // The number that a message will get, if `ahead` others are accepted first.
 spec fn State.id_for(self, ahead: Int) -> Int { @totals().last_id + 1 + ahead }
 

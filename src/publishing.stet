@@ -4,6 +4,7 @@ part of state
 // Stops at the first message that there's no room for, so that a publisher's messages have no gap.
 pub fn State.publish_all(edit self, messages: [Message], capacity: Size) -> List<MessageId> {
   claim if (old self).is_valid() { @is_valid() }
+  claim if (old self).is_valid() and (old self).is_fresh() { @is_fresh() }
 
   // The first messages are accepted, and get the next numbers.
   claim result.size <= messages.size
@@ -31,6 +32,7 @@ pub fn State.publish_all(edit self, messages: [Message], capacity: Size) -> List
   for done, message in messages {
     invariant if (old self).is_valid() { @is_valid() }
     invariant rewrites_nothing(old self, self)
+    invariant if (old self).is_valid() and (old self).is_fresh() { @is_fresh() }
     invariant ids.size == done and @id_for(0) == (old self).id_for(done)
     invariant every at, id in ids { id == (old self).id_for(at) }
     invariant @totals().used_bytes <= max(capacity, (old self).totals().used_bytes)
@@ -52,6 +54,7 @@ pub fn State.publish(edit self, message: Message, capacity: Size) -> MessageId? 
   spec fits = (old self).totals().used_bytes + message.cost() <= capacity
 
   claim if (old self).is_valid() { @is_valid() }
+  claim if (old self).is_valid() and (old self).is_fresh() { @is_fresh() }
 
   // **Full storage.** A message is refused just when it has to be stored and doesn't fit, and then
   // nothing changes.
@@ -88,6 +91,27 @@ pub fn State.publish(edit self, message: Message, capacity: Size) -> MessageId? 
         or (@queued(key) is none
           and (old self).takes(key.0, message.topic)
           and (old self).may_replace(key, message.topic))
+    }
+  }
+
+  // Of those that stay, it outdates just the ones of its topic, in the `latest` queues that get it.
+  claim if (old self).is_valid() and result is some(id) {
+    every key: EntryKey {
+      @entries.row(key) is none
+        or @is_outdated(key)
+          == (key.1 != id
+            and ((old self).is_outdated(key)
+              or ((old self).takes(key.0, message.topic)
+                and (old self).would_outdate(key, message.topic))))
+    }
+  }
+
+  // A later message can outdate this one in just those queues that have `latest` now.
+  claim if (old self).is_valid() and result is some(id) {
+    every queue_id: QueueId {
+      if @entries.row((queue_id, id)) is some(entry) {
+        (entry.topic is not none) == (old self).chose(queue_id, :latest)
+      }
     }
   }
 
@@ -142,6 +166,30 @@ pub fn State.publish(edit self, message: Message, capacity: Size) -> MessageId? 
       every each: QueueId { @is_sound(each) } and every each: QueueId { @is_served(each) }
     }
 
+    invariant if (old self).is_valid() {
+      every key: EntryKey {
+        @entries.row(key) is none
+          or @is_outdated(key)
+            == (key.1 != id
+              and ((old self).is_outdated(key)
+                or (takers[..at].has(key.0) and (old self).would_outdate(key, message.topic))))
+      }
+    }
+
+    invariant if (old self).is_valid() {
+      every key: EntryKey {
+        if @entries.row(key) is some(entry) {
+          if key.1 == id {
+            (entry.topic is not none) == (old self).chose(key.0, :latest)
+          } else {
+            identical(@entries.row(key), (old @entries).row(key))
+          }
+        }
+      }
+    }
+
+    invariant if (old self).is_valid() and (old self).is_fresh() { @is_fresh() }
+
     @enqueue(queue_id, id, message.topic, cost)
     @disconnect_laggards(queue_id, capacity)
     @hand_out(queue_id)
@@ -178,7 +226,8 @@ spec fn State.is_last_message(self, id: MessageId, topic: Topic, cost: Size) -> 
 }
 
 fn State.enqueue(edit self, queue_id: QueueId, id: MessageId, topic: Topic, cost: Size) {
-  claim @entries.row((queue_id, id)) is not none
+  claim @entries.row((queue_id, id)) is some(added)
+    and (added.topic is not none) == (old self).chose(queue_id, :latest)
   claim identical(@messages.row(id), (old @messages).row(id))
   claim @totals().last_id == (old self).totals().last_id
   claim identical(@teams, old @teams) and @queues.differs_only_at(old @queues, queue_id)
@@ -202,7 +251,8 @@ fn State.enqueue(edit self, queue_id: QueueId, id: MessageId, topic: Topic, cost
   claim every key: EntryKey {
     identical(@entries.row(key), (old @entries).row(key))
       or key == (queue_id, id)
-      or (key.0 == queue_id
+      or (@entries.row(key) is none
+        and key.0 == queue_id
         and key.1 < id
         and (old self).queue(queue_id).subscription.policy is :latest)
   }
@@ -215,6 +265,18 @@ fn State.enqueue(edit self, queue_id: QueueId, id: MessageId, topic: Topic, cost
         or (@queued(key) is none and key.0 == queue_id and (old self).may_replace(key, topic))
     }
   }
+
+  claim if (old self).is_consistent() {
+    every key: EntryKey {
+      @entries.row(key) is none
+        or @is_outdated(key)
+          == (key != (queue_id, id)
+            and ((old self).is_outdated(key)
+              or (key.0 == queue_id and (old self).would_outdate(key, topic))))
+    }
+  }
+
+  claim if (old self).is_consistent() and (old self).is_fresh() { @is_fresh() }
 
   replaces_older = @queue(queue_id).subscription.policy is :latest
   entry = Entry { message_id: id, cost, topic: if replaces_older { topic } else { none } }
@@ -236,7 +298,7 @@ fn State.add_entry(edit self, queue_id: QueueId, entry: Entry) {
   })
 }
 
-// A message that a listener has been handed stays, so one that keeps up gets them all.
+// A message stays for as long as a listener holds it, so one that keeps up gets them all.
 fn State.replace_older(edit self, queue_id: QueueId, id: MessageId, topic: Topic) {
   claim if (old self).is_consistent() and (old @entries).row((queue_id, id))?.topic == topic {
     @is_consistent()

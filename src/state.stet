@@ -2,7 +2,7 @@
 //
 // A message is stored once. Each subscription has a queue, with an entry for every message that it
 // has yet to acknowledge, and a message is deleted along with its last entry.
-part publishing, promises, listening, abandoning, validity
+part publishing, promises, listening, outdated, abandoning, validity
 
 import server/saved_state
 import server/store
@@ -46,7 +46,7 @@ pub type State {
   newest: store.Table<(QueueId, Topic), MessageId, store.OnDisk> = store.Table(),
 
   // A queue has a team while anyone is connected to it. Teams aren't saved, so a restart frees
-  // whatever was handed out and not acknowledged.
+  // whatever was handed out and not acknowledged. The daemon then drops the outdated part of that.
   pub readonly teams: store.Table<QueueId, Team, store.Unsaved> = store.Table(),
 }
 
@@ -67,7 +67,8 @@ pub State is saved_state.Stored {
       now is none
         and (is_acknowledged(before, after, key)
           or before.is_abandoned(key.0)
-          or is_replaced(before, after, key, entry))
+          or is_replaced(before, after, key, entry)
+          or is_left_outdated(before, after, key))
     })
 
     tx.guard_rule(
@@ -97,6 +98,7 @@ pub State is saved_state.Stored {
     if not tx.skips_proof {
       proved require if before.is_valid() { rewrites_nothing(before, after) }
       proved require if before.is_valid() { after.is_valid() }
+      proved require if before.is_valid() and before.is_fresh() { after.is_fresh() }
     }
   }
 }
@@ -119,6 +121,11 @@ fn is_replaced(before: State, after: State, key: EntryKey, entry: Entry) -> Bool
     and after.entries.get((key.0, newer))?.topic == topic
 }
 
+// Whether a message already had a newer one in a queue that chose that, and nobody holds it now.
+fn is_left_outdated(before: State, after: State, key: EntryKey) -> Bool {
+  before.has_newer(key) and not after.is_held(key.0, key.1)
+}
+
 pub fn State.new() -> State { State {} }
 
 pub fn State.totals(self) -> Totals { @totals_row.get(0) else Totals {} }
@@ -139,7 +146,7 @@ fn State.dequeue(edit self, queue_id: QueueId, id: MessageId) {
   claim if (old self).is_consistent() { @is_consistent() }
   claim @totals().last_id == (old self).totals().last_id
   claim keeps_listeners(old self, self) and @queues.differs_only_at(old @queues, queue_id)
-  claim rewrites_nothing(old self, self)
+  claim rewrites_nothing(old self, self) and outdates_nothing(old self, self)
   claim every each: MessageId {
     if @is_stray(each) { (old self).is_stray(each) }
   }

@@ -1,3 +1,5 @@
+import random
+import ./subscriptions { Owner }
 import ./topics { Pattern }
 
 fn named(name: Name, patterns: List<Pattern>) -> Subscription {
@@ -189,4 +191,68 @@ test "the store's rules accept a batch in which messages replace each other" {
     expect state.publish_all(batch, 1 << 30) == [4, 5, 6, 7, 8, 9]
     expect state.waiting(ann) == [1, 7, 8, 9]
   })
+}
+
+test "the store's rules only let a leaver's message go if its latest queue has had a newer one" {
+  (policy, topic) = (each(Policy.all), each<Topic>("a", "b"))
+  var before = State {}
+  ann = before.subscribe(1, Subscription { owner: :listener("ann"), patterns: ["*"], policy })
+  before.record(ann, Progress { credit: 1 })
+  before.post("a")
+  before.post(topic)
+
+  var after = copy before, tx = saved_state.fake_tx("", Moment.epoch())
+  after.remove_member(ann)
+  after.dequeue(ann.queue_id, 1)
+  saved_state.run_rules(before, after, edit tx)
+  expect (tx.broken_rule is none) == (policy is :latest and topic == "a")
+}
+
+fn State.restart(edit self) {
+  @teams = store.Table()
+  for queue_id in @queues.all().keys() { @drop_stale(queue_id, @find_stale(queue_id)) }
+}
+
+test "a restart drops just what everyone's leaving would, whatever policies came before" (
+  seed: u32,
+) {
+  var dice = random.new(seed), state = State {}
+  names: List<Topic> = ["a", "b", "c"]
+  for _ in 0..8 {
+    var seats = List<Seat>()
+    for owner in [Owner.group("g"), :group("h")] {
+      group = Subscription { owner, patterns: ["*"], policy: Policy.all[dice.below(3)] }
+      for _ in 0..2 { seats.push(state.subscribe(seats.size, group)) }
+    }
+
+    for _ in 0..dice.below(12) {
+      state.post(names[dice.below(3)])
+      seat = seats[dice.below(4)]
+      held = state.held_by(seat) else panic("nobody is far behind")
+      state.record(seat, Progress {
+        acknowledged: held.filter(_ => dice.below(3) == 0),
+        credit: dice.below(5),
+      })
+    }
+
+    var left = copy state
+    for seat in seats { left.leave(seat.member_id) }
+    state.restart()
+    expect state.entries.all().keys() == left.entries.all().keys()
+    expect state.stored() == left.stored() and state.totals() == left.totals()
+  }
+}
+
+test "a stale message that an older build kept is dropped, unless its queue has another policy by now" {
+  policy = each(Policy.all)
+  var state = State {}
+  light = Subscription { owner: :listener("ann"), patterns: ["a"], policy: :latest }
+  ann = state.subscribe(1, light)
+  state.record(ann, Progress { credit: 1 })
+  for _ in 0..2 { state.post("a") }
+  state.remove_member(ann)
+  _ = state.subscribe(2, Subscription { ..light, policy })
+
+  state.restart()
+  expect state.waiting(ann) == if policy is :latest { [2] } else { [1, 2] }
 }

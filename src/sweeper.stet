@@ -1,6 +1,7 @@
-// Frees the storage that abandoned queues hold.
+// Frees the storage that abandoned queues and stale messages hold.
 import tasks
 import server/rules
+import server/store
 import ./state { database, QueueId }
 
 const entries_per_change = 1000
@@ -33,4 +34,18 @@ fn sweep_next() {
 
   // Any change to a queue ends that wait, and looking at every queue each time would be costly.
   _ = tasks.sleep(50ms)
+}
+
+// Does for the last daemon's connections what their leaving would have. This has to finish before
+// anyone connects, or they could be handed one of these messages.
+pub fn drop_stale_messages() {
+  for queue_id in database.state().queues.all().keys() {
+    stale = store.read_state(database.state(), state => state.find_stale(queue_id))
+    for ids in stale.chunks(entries_per_change) {
+      database.change(rules.no_caller(), (state, tx) => {
+        tx.allow_when_full()
+        state.drop_stale(queue_id, ids)
+      })
+    }
+  }
 }

@@ -9,11 +9,21 @@ spec fn State.is_valid(self) -> Bool {
     and every id: QueueId { @is_served(id) }
 }
 
-pub proof fn new_state_is_valid() { claim State {}.is_valid() }
+pub proof fn new_state_is_valid() { claim State {}.is_valid() and State {}.is_fresh() }
 
 pub proof fn restart_keeps_it_valid(state: State) {
   require state.is_valid()
   claim State { ..state, teams: store.Table() }.is_valid()
+}
+
+// A restart lets go of every message, and dropping the stale ones makes the state fresh again.
+pub proof fn restart_ends_fresh(stopped: State, started: State) {
+  spec opened = State { ..stopped, teams: store.Table() }
+  claim if stopped.is_fresh() and outdates_nothing(opened, started) and every key: EntryKey {
+    if opened.is_stale(key) { started.entries.row(key) is none }
+  } {
+    started.is_fresh()
+  }
 }
 
 // The harm, from a listener's side: I've asked for more, and yet a message of mine sits there.
@@ -46,6 +56,13 @@ spec fn State.is_outdated(self, key: EntryKey) -> Bool {
   @entries.row(key) is some(entry)
     and entry.topic is some(topic)
     and @newest.row((key.0, topic)) != key.1
+}
+
+// Of the messages that remain, the same ones are outdated.
+spec fn outdates_nothing(before: State, after: State) -> Bool {
+  every key: EntryKey {
+    after.entries.row(key) is none or after.is_outdated(key) == before.is_outdated(key)
+  }
 }
 
 // The part of validity that also holds between the steps of a change.
