@@ -45,6 +45,15 @@ def listen(*arguments, stdin=None, stdout=PIPE):
     return listener
 
 
+def ask(requests):
+    """Returns all that the daemon says until it closes the connection."""
+    with socket.socket(socket.AF_UNIX) as connection:
+        connection.settimeout(120)
+        connection.connect(os.environ["BUS_DIR"] + "/socket")
+        connection.sendall(requests)
+        return connection.makefile("rb").read()
+
+
 def numbered(count):
     return b"".join(b"%d\n" % number for number in range(1, count + 1))
 
@@ -415,6 +424,32 @@ def whatever_fills_the_pipe_the_next_run_carries_on():
         check_stop_behind_a_full_pipe(messages, owner, "ann", "--prefetch", prefetch)
 
 
+def an_argument_that_is_not_utf8_is_refused():
+    serve()
+    run("publish", b"file.caf\xe9", "x", code=2)
+    run("listen", b"caf\xe9.*", "-n", "0", code=2)
+    run("listen", "x", "--name", b"n\xff", "-n", "0", code=2)
+    run("listen", "x", "--group", b"n\xff", "-n", "0", code=2)
+    run("forget", b"n\xff", code=2)
+    assert run("status").endswith(b" last_id=0\n")
+
+    listener = listen("**", "-n", "1")
+    run("publish", "file.café".encode(), b"caf\xe9")
+    assert listener.stdout.read() == "1 file.café".encode() + b" caf\xe9\n"
+
+
+def a_private_use_character_is_left_alone():
+    serve()
+    listener = listen("**", "-n", "1")
+    run("publish", b"a\xf4\x8f\xbb\xbf", "x")
+    assert listener.stdout.read() == b"1 a\xf4\x8f\xbb\xbf x\n"
+
+    assert ask(b"SUB match=x name=n\xf4\x8f\xbb\xbf\nBYE\n") == b"OK\nOK\n"
+    assert b" name=n\xf4\x8f\xbb\xbf " in run("status")
+    run("forget", b"n\xf4\x8f\xbb\xbf")
+    assert queues() == []
+
+
 for check in [
     a_long_backlog_outlasts_a_kill,
     the_largest_messages_fill_the_storage,
@@ -434,6 +469,8 @@ for check in [
     a_confirmation_counts_before_a_signal,
     a_signal_leaves_a_slow_reader_whole_lines,
     whatever_fills_the_pipe_the_next_run_carries_on,
+    an_argument_that_is_not_utf8_is_refused,
+    a_private_use_character_is_left_alone,
 ]:
     with new_bus():
         check()
