@@ -450,6 +450,62 @@ def a_private_use_character_is_left_alone():
     assert queues() == []
 
 
+def draw_word(rng, max_size):
+    """Returns bytes that may not be UTF-8, and may be just within a limit or just over it."""
+
+    def piece():
+        if rng.random() < 0.15:
+            stray = bytes([rng.randrange(0x80, 0x100)])
+            return rng.choice([stray, b"\xc0\xaf", b"\xed\xa0\x80", b"\xf4\x8f\xbb"])
+        anything, last = rng.randrange(0xE000, 0x110000), rng.randrange(0x10FE00, 0x10FF01)
+        return rng.choice([chr(anything), chr(last), rng.choice("a=é\x85\xa0\u2028\ufffd")]).encode()
+
+    word = b"".join(piece() for _ in range(rng.randrange(1, 4)))
+    return word.rjust(rng.choice([0, 0, max_size, max_size, max_size + 1]), b"w")
+
+
+def is_refused(word, max_size, *commands):
+    """Checks that each command refuses a bad word, and names the argument."""
+    is_utf8 = word.decode(errors="ignore").encode() == word
+    if is_utf8 and len(word) <= max_size:
+        return False
+    for argument, *command in commands:
+        result = subprocess.run([PROGRAM, *command], capture_output=True, timeout=120)
+        complaint = argument + (b": has to be" if is_utf8 else b": isn't UTF-8")
+        assert result.returncode == 2 and complaint in result.stderr, result
+    return True
+
+
+def a_topic_or_a_name_comes_back_as_given_or_is_refused():
+    serve()
+    rng = random.Random(1)
+    for _ in range(200):
+        topic, name = draw_word(rng, 1024), draw_word(rng, 255)
+        owner = rng.choice([b"--name", b"--group"])
+        if is_refused(
+            topic,
+            1024,
+            [b"TOPIC", "publish", topic],
+            [b"PATTERNS", "listen", "w", topic, "-n", "0"],
+        ):
+            topic = b"w"
+        if is_refused(
+            name,
+            255,
+            [b"NAME", "forget", name],
+            [owner, "listen", "w", owner, name, "-n", "0"],
+        ):
+            name = b"ann"
+
+        body = draw_word(rng, 0)
+        run("listen", topic, owner, name, "-n", "0")
+        [_, queue] = run("status").splitlines()
+        assert queue.endswith(b" %s=%s slow=keep match=%s" % (owner[2:], name, topic)), queue
+        run("publish", topic, body)
+        assert run("listen", topic, owner, name, "-n", "1").split()[1:] == [topic, body]
+        run("forget", name)
+
+
 for check in [
     a_long_backlog_outlasts_a_kill,
     the_largest_messages_fill_the_storage,
@@ -471,6 +527,7 @@ for check in [
     whatever_fills_the_pipe_the_next_run_carries_on,
     an_argument_that_is_not_utf8_is_refused,
     a_private_use_character_is_left_alone,
+    a_topic_or_a_name_comes_back_as_given_or_is_refused,
 ]:
     with new_bus():
         check()
