@@ -2,9 +2,7 @@
 
 ## Open questions
 
-1. **Should the commands refuse a topic, pattern or name that isn't UTF-8?** The protocol does. The
-   commands put a private-use character for each bad byte, so they agree with each other, but a
-   listener prints other bytes than were published. Refusing would stop scripts that work today.
+None.
 
 ## Rules that must always hold
 
@@ -25,6 +23,7 @@
 8. **Leaving that way, or by SIGINT, SIGTERM or SIGHUP, loses nothing that wasn't acknowledged, and
    repeats nothing that was confirmed.** The exception is a message that I held, if my `latest` queue
    has since been given a newer one of its topic.
+9. **A topic or a name comes back as I gave it, or I'm refused.**
 
 ## Other rules
 

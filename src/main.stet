@@ -4,6 +4,7 @@ import error
 import io
 import settings
 import system
+import ./arguments { NameArgument, PatternArguments, TopicArgument }
 import ./client
 import ./daemon
 import ./follower { Pace }
@@ -11,9 +12,8 @@ import ./link { Link, Lost, NotRunning }
 import ./output { Output, ReaderGone }
 import ./protocol { Refusal }
 import ./state
-import ./subscriptions { Limit, Name, Owner, Patterns, Policy, Subscription }
+import ./subscriptions { Limit, Owner, Policy, Subscription }
 import ./teams
-import ./topics { Topic }
 
 // Only a listener's own report can count as its acknowledgment.
 claim never uses teams.Team.release except [state.State.record]
@@ -25,10 +25,10 @@ data Options { command: Command }
 
 type Command =
   | serve(Serve)  // run the daemon
-  | publish(topic: Topic, message: Body?, Publish)  // publish a message
-  | listen(patterns: Patterns, Listen)  // print the messages that match any of the patterns
+  | publish(topic: TopicArgument, message: Body?, Publish)  // publish a message
+  | listen(patterns: PatternArguments, Listen)  // print the messages that match any of the patterns
   | status  // show the storage in use, and each listener's backlog
-  | forget(name: Name)  // end a named listener or a group, and drop its backlog
+  | forget(name: NameArgument)  // end a named listener or a group, and drop its backlog
 
 type Body = Text where not it.has('\n'), "has to be one line"
 
@@ -37,8 +37,8 @@ data Publish {
 }
 
 data Listen {
-  name: Name?,           // keep messages while away, and resume after the last one acknowledged
-  group: Name?,          // the same, but divide the messages with the group's other members
+  name: NameArgument?,   // keep messages while away, and resume after the last one acknowledged
+  group: NameArgument?,  // the same, but divide the messages with the group's other members
   slow: Policy = :keep,  // what happens if this listener falls behind
   limit: Limit?,         // with --slow disconnect, how many messages behind is too many (1000)
   adopt: Bool,           // take over a departed member's messages, even out of order
@@ -137,9 +137,9 @@ fn run(command: Command, folder: Path, socket: Path) {
 
       var link = Link.open(socket)
       if publish.lines {
-        client.publish_lines(edit link, topic)
+        client.publish_lines(edit link, topic.unescape())
       } else {
-        client.publish(edit link, topic, system.raw_name_bytes(message else ""))
+        client.publish(edit link, topic.unescape(), system.raw_name_bytes(message else ""))
       }
     }
     :listen(patterns, listen) => {
@@ -155,19 +155,24 @@ fn run(command: Command, folder: Path, socket: Path) {
     }
     :forget(name) => {
       var link = Link.open(socket)
-      client.forget(edit link, name)
+      client.forget(edit link, name.unescape())
     }
   }
 }
 
-fn Listen.subscription(self, patterns: Patterns) -> Subscription {
+fn Listen.subscription(self, patterns: PatternArguments) -> Subscription {
   owner: Owner = match (@name, @group) {
-    (some(name), _) => :listener(name)
-    (none, some(name)) => :group(name)
+    (some(name), _) => :listener(name.unescape())
+    (none, some(name)) => :group(name.unescape())
     (none, none) => :unnamed
   }
 
-  Subscription { owner, patterns, policy: @slow, limit: @limit else subscriptions.default_limit }
+  Subscription {
+    owner,
+    patterns: patterns.map(pattern => pattern.unescape()),
+    policy: @slow,
+    limit: @limit else subscriptions.default_limit,
+  }
 }
 
 fn Listen.pace(self) -> Pace {

@@ -3,11 +3,10 @@ must only panic explicitly
 
 import ./topics { Pattern }
 
-pub type Name = Text
-  where 1 <= it.size <= 255 and it.bytes.all(byte => byte > ' ' and byte != 127),
-    "has to be up to 255 bytes, with no spaces"
+pub type Name = Text where 1 <= it.size <= 255 and it.bytes.all(byte => byte > ' ' and byte != 127)
 
-pub type Patterns = List<Pattern> where 1 <= it.size <= 256, "needs from 1 to 256 patterns"
+pub const max_patterns = 256
+pub type Patterns = List<Pattern> where 1 <= it.size <= max_patterns
 
 // Whose subscription it is. One that has a name is durable, and outlasts its connections.
 pub type Owner = unnamed | listener(Name) | group(Name)

@@ -9,15 +9,11 @@ pub fn is_word(text: Str) -> Bool {
   not text.is_empty() and text.bytes.all(byte => byte > ' ' and byte is not '.' | '*' | 127)
 }
 
-pub type Topic = Text
-  where it.size <= max_topic_size and it.split('.').all(word => is_word(word)),
-    "has to be words with dots between them, and no spaces or stars"
+pub type Topic = Text where it.size <= max_topic_size and it.split('.').all(word => is_word(word))
 
 // In a pattern, `*` stands for one word, and `**` for any number of them, even none.
 pub type Pattern = Text
-  where it.size <= max_topic_size
-      and it.split('.').all(word => word is "*" | "**" or is_word(word)),
-    "has to be words, * or ** with dots between them, and no spaces"
+  where it.size <= max_topic_size and it.split('.').all(word => word is "*" | "**" or is_word(word))
 
 pub fn words_of(name: Str) -> List<Text> { name.split('.').map(word => copy word) }
 
