@@ -3,7 +3,13 @@ import sockets
 import server/scenarios {
   HostProcess, becomes_true, CommandResult, run_command, send_sigterm, start, start_command, wait,
 }
+import server/rules
+import server/saved_state
+import server/saved_state_disk
 import ./scenes { ask, receive, send, subscribe, with_daemon }
+import ./state { database }
+import ./subscriptions { Subscription }
+import ./topics { Pattern }
 
 with scenarios
 
@@ -169,5 +175,43 @@ test "neither end talks to another user" {
 test "a message that makes its request look like a browser's is published" {
   with_daemon(() => {
     expect run_command("publish web.version HTTP/1.1") == CommandResult {}
+  })
+}
+
+fn dotted(word: Str, count: Size) -> Text { List.filled(count, copy word).join(".") }
+
+test "a pattern of over 32 words is refused and changes nothing, but a topic may be longer" {
+  with_daemon(() => {
+    word = each("a", "*", "**")
+    expect run_command("listen '{dotted(word, 32)}' --name n -n 0") == CommandResult {}
+    refused = run_command("listen b '{dotted(word, 33)}' --name n -n 0")
+    expect refused.exit_code == 2 and refused.stderr.contains("32 words")
+    reply = ask("SUB name=n match=b match={dotted(word, 33)}\n")
+    expect reply.starts_with("ERR bad_pattern ") and reply.contains("32 words")
+    expect run_command("status").stdout.ends_with(" name=n slow=keep match={dotted(word, 32)}\n")
+
+    ann = subscribe("match=**")
+    expect run_command("publish {dotted("a", 500)}") == CommandResult {}
+    expect send(ann, "MORE 1\n") == "MSG 1 {dotted("a", 500)} \n"
+  })
+}
+
+test "a longer pattern that an older build stored still matches, until it's replaced" {
+  with_daemon(() => {
+    send_sigterm()
+    pattern = Pattern.of(dotted("*", 40)) else panic("it can still be stored")
+    stored = Subscription { owner: :listener("n"), patterns: [pattern] }
+    with saved_state.Store = saved_state_disk.open_in(database, "bus/data") {
+      _ = database.change(rules.no_caller(), (state, _) => state.subscribe(1, stored))
+    }
+
+    start([])
+    (first, second) = (dotted("a", 40), dotted("b", 40))
+    _ = ask("PUB {first}\n")
+    start([])
+    _ = ask("PUB {second}\nPUB c\n")
+    expect run_command("status").stdout.contains(" backlog=2 ")
+    expect run_command("listen '**' --name n -n 2").stdout == "1 {first} \n2 {second} \n"
+    expect run_command("status").stdout.ends_with(" name=n slow=keep match=**\n")
   })
 }
