@@ -45,6 +45,11 @@ pub fn publish_line(topic: Topic, body: [u8]) -> List<u8> {
 }
 
 pub fn parse_request(line: [u8]) -> Request fails Refusal {
+  // Every message is matched against each word of each pattern, while other clients wait.
+  claim if succeeds and result is :subscribe(subscription, _) {
+    every pattern in subscription.patterns { topics.words_of(pattern).size <= 32 }
+  }
+
   (verb, rest) = line.cut(' ')
   match (verb.utf8_lossy(), rest) {
     ("PUB", some(arguments)) => :publish(parse_message(arguments))
