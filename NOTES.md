@@ -19,7 +19,8 @@ None.
    the newest message of each topic, I never miss the newest. Of two that were both queued under
    `latest`, I'm never handed the older once the newer has come. What one queue drops costs no other
    listener anything.
-7. **When my script has gone, its name is free within a second,** so that it can resume.
+7. **When my script has gone, its name is free within a second,** so that it can resume. No limit
+   bounds the number of subscriptions, so a great many patterns can still delay that second.
 8. **Leaving that way, or by SIGINT, SIGTERM or SIGHUP, loses nothing that wasn't acknowledged, and
    repeats nothing that was confirmed.** The exception is a message that I held, if my `latest` queue
    has since been given a newer one of its topic.
@@ -30,6 +31,8 @@ None.
 - A message is any bytes but LF. A CR is kept as part of it.
 - A topic or a pattern can be 1,024 bytes, a name 255, and a subscription can have 256 patterns.
   Upper and lower case differ.
+- A stored pattern of over 32 words still matches, until its name is forgotten or connects with other
+  patterns. It can't be given again, even under that name.
 - A subscription gets nothing that was published before it began. A message that nobody wants gets a
   number but isn't stored, so `--max-storage` doesn't refuse it.
 - `--max-storage` counts a message once, however many queues have it, so it doesn't bound the files.

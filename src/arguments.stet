@@ -21,9 +21,9 @@ pub fn TopicArgument.unescape(self) -> Topic {
 pub type PatternArgument = distinct Text
   where as_given(Str(it)) is not none, "isn't UTF-8",
     as_pattern(Str(it)) is not none,
-    "has to be words, * or ** with dots between them, and no spaces"
+    "has to be up to 32 words, * or ** with dots between them, and no spaces"
 
-fn as_pattern(argument: Str) -> Pattern? { Pattern.of(try as_given(argument)) }
+fn as_pattern(argument: Str) -> Pattern? { topics.parse_pattern(try as_given(argument)) }
 
 pub fn PatternArgument.unescape(self) -> Pattern {
   as_pattern(Str(self)) else panic("its type checks that")

@@ -18,7 +18,7 @@ pub type Credit = Int where 1 <= it <= 1_000_000_000
 pub table Refusal | explanation: Str {
   bad_request     | "that isn't a valid request here"
   bad_topic       | "a topic is up to 1024 bytes of words with dots between them, and no spaces or stars"
-  bad_pattern     | "a subscription has 1 to 256 patterns, which are words, * or ** with dots between them"
+  bad_pattern     | "a subscription has 1 to 256 patterns, each of up to 32 words, * or ** with dots between them"
   in_use          | "another listener is connected under that name"
   mismatch        | "the group's connected members have other patterns, or another policy or limit"
   unknown_name    | "no listener has that name"
@@ -73,7 +73,8 @@ fn parse_subscribe(arguments: [u8]) -> Request fails Refusal {
   var limit: Limit = subscriptions.default_limit, adopts = false
   for word in (arguments.utf8() else fail Refusal.bad_request).words() {
     match word.cut('=') {
-      ("match", some(text)) => patterns.push(Pattern.of(text) else fail Refusal.bad_pattern)
+      ("match", some(text)) =>
+        patterns.push(topics.parse_pattern(text) else fail Refusal.bad_pattern)
       ("name", some(text)) if owner is :unnamed => owner = :listener(parse_name(text))
       ("group", some(text)) if owner is :unnamed => owner = :group(parse_name(text))
       ("adopt", none) => adopts = true

@@ -2,6 +2,7 @@
 must only panic explicitly
 
 pub const max_topic_size = 1024
+const max_pattern_words = 32
 
 // A word has no space or control character, so it can't break a line of the protocol, and no `*`,
 // so it can't be mistaken for a wildcard.
@@ -14,6 +15,15 @@ pub type Topic = Text where it.size <= max_topic_size and it.split('.').all(word
 // In a pattern, `*` stands for one word, and `**` for any number of them, even none.
 pub type Pattern = Text
   where it.size <= max_topic_size and it.split('.').all(word => word is "*" | "**" or is_word(word))
+
+// Matching takes time for each of a pattern's words. Their limit isn't part of the type, since a
+// longer pattern that's already stored has to go on working.
+pub fn parse_pattern(text: Str) -> Pattern? {
+  claim if result is some(pattern) { words_of(pattern).size <= max_pattern_words }
+
+  pattern = try Pattern.of(text)
+  if words_of(pattern).size <= max_pattern_words { pattern } else { none }
+}
 
 pub fn words_of(name: Str) -> List<Text> { name.split('.').map(word => copy word) }
 
