@@ -506,6 +506,28 @@ def a_topic_or_a_name_comes_back_as_given_or_is_refused():
         run("forget", name)
 
 
+def the_longest_patterns_do_not_delay_leaving():
+    serve()
+    patterns = [("*." * 31 + str(number)).ljust(1024, "w") for number in range(256)]
+    for name in ["ann", "bo"]:
+        run("listen", *patterns, "--name", name, "-n", "0")
+    listener = listen("w", "--name", "cy")
+    first = listen("build.**", "-n", "1")
+    publisher = start("publish", "build.app.log", "--lines", stdin=PIPE)
+    publisher.stdin.write(numbered(3000))
+    publisher.stdin.close()
+    assert first.stdout.readline() == b"1 build.app.log 1\n"
+
+    listener.stdout.close()
+    assert quiet_exit_code(listener) == 141
+    run("forget", "cy")
+
+    assert publisher.wait(120) == 0
+    topic = patterns[-1].replace("*", "a")
+    run("publish", topic, "x")
+    assert run("listen", *patterns, "--name", "ann", "-n", "1").decode() == f"3001 {topic} x\n"
+
+
 for check in [
     a_long_backlog_outlasts_a_kill,
     the_largest_messages_fill_the_storage,
@@ -528,6 +550,7 @@ for check in [
     an_argument_that_is_not_utf8_is_refused,
     a_private_use_character_is_left_alone,
     a_topic_or_a_name_comes_back_as_given_or_is_refused,
+    the_longest_patterns_do_not_delay_leaving,
 ]:
     with new_bus():
         check()
