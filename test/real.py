@@ -528,6 +528,22 @@ def the_longest_patterns_do_not_delay_leaving():
     assert run("listen", *patterns, "--name", "ann", "-n", "1").decode() == f"3001 {topic} x\n"
 
 
+def outdated_messages_do_not_delay_leaving():
+    serve()
+    for size, count in [(100, 256), (60_000, 256), (500_000, 256), (MAX_BODY, 128)]:
+        options = ["--name", "ann", "--slow", "latest", "--confirm", "--prefetch", str(count)]
+        listener = listen("w", *options, stdin=PIPE)
+        run("publish", "w", "--lines", input=(b"x" * size + b"\n") * count + b"last\n")
+        assert f" backlog={count + 1} " in queues()[0]
+
+        killed_at = time.monotonic()
+        listener.kill()
+        assert within_a_second(lambda: queues()[0].startswith("QUEUE connected=0 "))
+        assert time.monotonic() - killed_at < 1, size  # A busy daemon holds up `status` too.
+        assert used_bytes() == 105
+        assert bodies(run("listen", "w", "--name", "ann", "-n", "1")) == [b"last"]
+
+
 for check in [
     a_long_backlog_outlasts_a_kill,
     the_largest_messages_fill_the_storage,
@@ -551,6 +567,7 @@ for check in [
     a_private_use_character_is_left_alone,
     a_topic_or_a_name_comes_back_as_given_or_is_refused,
     the_longest_patterns_do_not_delay_leaving,
+    outdated_messages_do_not_delay_leaving,
 ]:
     with new_bus():
         check()
