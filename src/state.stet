@@ -173,6 +173,10 @@ fn State.dequeue(edit self, queue_id: QueueId, id: MessageId) {
   count = @entry_counts.get(id) else panic("the entry was counted")
   if count > 1 { return @entry_counts.put(id, count - 1) }
   @entry_counts.remove(id)
+
+  // Removing a row that's on the disk can unpack many of its neighbors, which takes 40 ms if
+  // they're large and repetitive. Removing one that has just been overwritten doesn't.
+  @messages.put(id, Message { topic: "deleted", body: [] })
   @messages.remove(id)
   totals = @totals()
   @set_totals(Totals { ..totals, used_bytes: totals.used_bytes - entry.cost })
