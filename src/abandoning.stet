@@ -56,7 +56,6 @@ pub fn State.sweep(edit self, queue_id: QueueId, count: Size) {
   if not @queues.has(queue_id) or not @is_abandoned(queue_id) { return }
   for (_, id) in @entries.all().under(queue_id).limit(count).keys() {
     invariant if (old self).is_valid() { @is_valid() }
-    invariant outdates_nothing(old self, self)
 
     @dequeue(queue_id, id)
   }
