@@ -8,10 +8,13 @@ None.
 
 1. **Nothing that I was promised is lost.** Once a publisher is told that its message is accepted,
    it's kept for every durable listener that wants it until that listener acknowledges it, even
-   through a crash or a power cut. The exception is one that a newer one outdates, under `latest`.
-2. **I get my messages in the order that they were published,** unless I ask to adopt.
+   through a crash or a power cut. The exceptions are one that a newer one outdates, under `latest`,
+   and a parked one that I drop.
+2. **I get my messages in the order that they were published,** unless I ask to adopt. A retried
+   message takes its place in that order by its new number.
 3. **I get each message once, and only if I asked for it,** however many of my patterns match it. It
-   only comes again if my connection ended before my acknowledgment was saved.
+   only comes again if my connection ended before my acknowledgment or parking was saved, or if
+   it's retried.
 4. **No two members of my group have the same message at once.**
 5. **When storage is full I'm told so,** and my message goes to nobody. Nothing is deleted to make
    room, and room comes back as listeners catch up.
@@ -25,6 +28,10 @@ None.
    repeats nothing that was confirmed.** The exception is a message that I held, if my `latest` queue
    has since been given a newer one of its topic.
 9. **A topic or a name comes back as I gave it, or I'm refused.**
+10. **A failed message is never lost to my name.** Even through a crash, it's either parked or queued,
+    never both, until it's acknowledged, dropped, forgotten or outdated under `latest`.
+11. **Parking and retrying give no other listener a copy, and cost it none.**
+12. **A message never becomes part of a command line.**
 
 ## Other rules
 
@@ -50,7 +57,8 @@ None.
   that would rather have it at once, out of order, can ask for that, by `--adopt`.
 - A group's members share one queue, so the choice about falling behind is the group's, and its whole
   backlog is what counts against each member's limit.
-- `listen` asks for 256 messages at a time, or for one with `--group`, `--slow latest` or `--confirm`.
+- `listen` asks for 256 messages at a time, or for one with `--group`, `--slow latest`, `--confirm`
+  or `--exec`.
 - With `latest`, an older message that's waiting may be deleted without its acknowledgment, even for a
   durable listener.
 - With `latest`, a listener keeps what it holds, and can acknowledge it. When its connection ends for
@@ -82,3 +90,21 @@ None.
   socket that looks closed when it starts (as under systemd or ksh), only a failed print shows that
   the reader has gone. On any other Unix socket, a reader that shuts down its sending side has gone.
   Over TCP the first print still succeeds, so without `--confirm` its messages are acknowledged.
+- With `--exec`, a command that's being stopped gets 400 ms between SIGTERM and SIGKILL. The rest of
+  its process group gets all of that time, even if the shell ends sooner.
+- What a command leaves running after its shell has ended by itself is left alone.
+- The shell is the `sh` on `listen`'s PATH. It doesn't inherit variables whose names begin with
+  `STET_`, or descriptors above 2. It's in a background process group, so it can't read the terminal.
+- With `--exec`, `listen` prints nothing itself. So where only a failed print would show that the
+  reader has gone, it stays, and a command that fails for that reason has had a failed try.
+- A member that's cut off, for falling behind or by the daemon's end, only learns of it afterwards.
+  Its command may still be stopping when the message is handed out again.
+- `PARK` has no reply, so `listen` reports a parking before it's saved, and also reports one that
+  `latest` turns into a drop. From an unnamed listener, `PARK` discards the message.
+- A retried message is one that comes, so it can disconnect a `disconnect` listener that's behind.
+- A retried message that was queued under `keep` or `disconnect` is never dropped for a newer one,
+  and one that was queued under `latest` still can be. A retry drops or outdates no other message.
+- `retry` and `parked` cover the messages that are parked when they begin, and leave out any that
+  have been dropped or retried by their turn.
+- A retry writes its message again, so a full disk refuses even one that needs no room under
+  `--max-storage`. The disk's reserve is kept for acknowledging, parking and dropping.
