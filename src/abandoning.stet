@@ -60,5 +60,5 @@ pub fn State.sweep(edit self, queue_id: QueueId, count: Size) {
     @dequeue(queue_id, id)
   }
 
-  if @queue(queue_id).backlog == 0 { @queues.remove(queue_id) }
+  if @queue(queue_id).is_empty() { @queues.remove(queue_id) }
 }

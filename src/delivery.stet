@@ -11,7 +11,7 @@ import ./subscriptions { Subscription }
 // Messages are read from the disk and sent in batches of about this many bytes.
 const batch_size = 64 << 10
 
-// Returns once the listener has said BYE, and all that it acknowledged is saved.
+// Returns once the listener has said BYE, and all that it acknowledged or parked is saved.
 pub fn serve(edit connection: listener.Connection, subscription: Subscription, adopts: Bool) {
   member = Membership()
   member_id = member.id
@@ -112,6 +112,10 @@ fn note_line(line: [u8], edit progress: Progress, edit unacknowledged: Set<Messa
     :acknowledge(id) => {
       if not unacknowledged.swap_remove(id) { return :refused(:not_sent) }
       progress.acknowledged.push(id)
+    }
+    :park(id) => {
+      if not unacknowledged.swap_remove(id) { return :refused(:not_sent) }
+      progress.parked.push(id)
     }
     :bye => return :leaving
   }

@@ -4,9 +4,13 @@ part of state
 // A listener's connection to its queue.
 pub data Seat { queue_id: QueueId, member_id: MemberId }
 
-// What a listener has said since its last report: which messages it's done with, and how many more
-// it wants.
-pub data Progress { acknowledged: List<MessageId> = [], credit: Size = 0 }
+// What a listener has said since its last report: which messages it's done with, which it has given
+// up on, and how many more it wants.
+pub data Progress {
+  acknowledged: List<MessageId> = [],
+  parked: List<MessageId> = [],
+  credit: Size = 0,
+}
 
 pub type NameError = in_use | mismatch | unknown
 
@@ -142,12 +146,13 @@ pub fn State.record(edit self, seat: Seat, progress: Progress) {
   }
 
   // **Acknowledgment.** A report removes from the listener's own queue each message that it both
-  // holds and acknowledges, and nothing else from any queue.
+  // holds and acknowledges, and parks each that it holds and parks. Nothing else changes in any
+  // queue.
   claim every key: EntryKey {
-    if key.0 == seat.queue_id
-        and reporter is some(member)
-        and member.held.has(key.1)
-        and progress.acknowledged.has(key.1) {
+    is_held = key.0 == seat.queue_id and reporter is some(member) and member.held.has(key.1)
+    if is_held and progress.parked.has(key.1) {
+      identical(@entries.row(key), (old self).once_parked(key))
+    } else if is_held and progress.acknowledged.has(key.1) {
       @entries.row(key) is none
     } else {
       identical(@entries.row(key), (old @entries).row(key))
@@ -157,17 +162,21 @@ pub fn State.record(edit self, seat: Seat, progress: Progress) {
   var team = @teams.get(seat.queue_id) else fail Disconnected {}
   if team.member(seat.member_id) is none { fail Disconnected {} }
   spec was = team
-  for at, id in progress.acknowledged {
+  settled = progress.acknowledged + progress.parked
+  for at, id in settled {
     invariant every each: MessageId {
       team.is_held_by(seat.member_id, each)
-        == (was.is_held_by(seat.member_id, each) and not progress.acknowledged[..at].has(each))
+        == (was.is_held_by(seat.member_id, each) and not settled[..at].has(each))
     }
 
     invariant every key: EntryKey {
       if key.0 == seat.queue_id
           and was.is_held_by(seat.member_id, key.1)
-          and progress.acknowledged[..at].has(key.1) {
-        @entries.row(key) is none
+          and settled[..at].has(key.1) {
+        identical(
+          @entries.row(key),
+          if progress.parked.has(key.1) { (old self).once_parked(key) } else { none },
+        )
       } else {
         identical(@entries.row(key), (old @entries).row(key))
       }
@@ -179,11 +188,12 @@ pub fn State.record(edit self, seat: Seat, progress: Progress) {
     invariant outdates_nothing(old self, self)
     invariant every each: MessageId {
       if was.holds(each) {
-        team.holds(each) or @entries.row((seat.queue_id, each)) is none
+        team.holds(each) or not @is_in_backlog((seat.queue_id, each))
       }
     }
 
-    if team.release(seat.member_id, id) { @dequeue(seat.queue_id, id) }
+    if not team.release(seat.member_id, id) { continue }
+    if progress.parked.has(id) { @park(seat.queue_id, id) } else { @dequeue(seat.queue_id, id) }
   }
 
   team.note_backlog(@queue(seat.queue_id).backlog)
@@ -376,14 +386,14 @@ fn State.hand_to(self, edit team: Team, member_id: MemberId, queue_id: QueueId, 
     }
 
     invariant every id: MessageId {
-      if @entries.row((queue_id, id)) is not none and team.could_take(member_id, id) {
+      if @is_in_backlog((queue_id, id)) and team.could_take(member_id, id) {
         _rest.rows_left().has((queue_id, id))
       }
     }
 
     invariant if @is_consistent() and @suits(queue_id, old team) { @suits(queue_id, team) }
 
-    if team.offer(member_id, row.key().1) { room -= 1 }
+    if not row.value().is_parked and team.offer(member_id, row.key().1) { room -= 1 }
     if room == 0 { break }
   }
 

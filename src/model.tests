@@ -43,6 +43,7 @@ data Inbox {
   interest: Interest,
   policy: Policy,
   copies: List<Copy> = [],
+  parked: List<Copy> = [],
   connections: List<Connection> = [],
 }
 
@@ -69,13 +70,17 @@ fn Inbox.deliver(edit self) {
 
 fn Inbox.drop_outdated(edit self) {
   @copies = @copies.filter(it => not it.has_newer or @is_out(it.id))
+  @parked.retain(it => not it.has_newer)
+}
+
+fn Copy.note_newer(edit self, subject: Subject) {
+  if @is_replaceable and @subject == subject { @has_newer = true }
 }
 
 fn Inbox.add(edit self, id: Int, subject: Subject) {
-  for edit item in @copies {
-    if @policy is :latest and item.is_replaceable and item.subject == subject {
-      item.has_newer = true
-    }
+  if @policy is :latest {
+    for edit item in @copies { item.note_newer(subject) }
+    for edit item in @parked { item.note_newer(subject) }
   }
 
   @copies.push(Copy { id, subject, is_replaceable: @policy is :latest })
@@ -95,7 +100,10 @@ type Trial {
 }
 
 fn Trial.stored(self) -> Map<Int, Int> {
-  Map.of(@inboxes.flat_map(inbox => inbox.copies), it => (it.id, size_of(it.subject)))
+  Map.of(
+    @inboxes.flat_map(inbox => inbox.copies + inbox.parked),
+    it => (it.id, size_of(it.subject)),
+  )
 }
 
 fn Trial.publish(edit self, subject: Subject) {
@@ -136,14 +144,19 @@ fn Trial.connect(edit self, who: Who, interest: Interest, policy: Policy, adopts
   inbox.connections.push(Connection { seat, adopts, least_backlog: inbox.copies.size })
 }
 
-// Acknowledges one of the messages that the connection holds, if any, and asks for more.
-fn Trial.report(edit self, seat: Seat, choice: Size, credit: Size) {
+// Acknowledges or parks one of the messages that the connection holds, if any, and asks for more.
+fn Trial.report(edit self, seat: Seat, choice: Size, parks: Bool, credit: Size) {
   edit inbox = @inboxes.first_where(it => it.connections.any(each => each.seat == seat)) else return
   edit connection = inbox.connections.first_where(it => it.seat == seat) else return
   var progress = Progress { credit }
   connection.credit += credit
-  if choice < connection.held.size { progress.acknowledged.push(connection.held.remove(choice)) }
-  inbox.copies.retain(it => not progress.acknowledged.has(it.id))
+  if choice < connection.held.size {
+    id = connection.held.remove(choice)
+    item = inbox.copies.remove(inbox.copies.find_where(it => it.id == id) else panic("it's held"))
+    if parks { progress.parked.push(id) } else { progress.acknowledged.push(id) }
+    if parks and inbox.who is not :guest { inbox.parked.push(item) }
+  }
+
   for edit each in inbox.connections {
     each.least_backlog = min(each.least_backlog, inbox.copies.size)
   }
@@ -179,7 +192,7 @@ fn Trial.step(edit self, edit dice: random.Rng) {
   who = Who.all[dice.below(3)]
   match (dice.below(20), dice.choice(seats)) {
     (0..=6, _) => @publish(Subject.all[dice.below(3)])
-    (7..=13, some(seat)) => @report(seat, dice.below(2), dice.below(3))
+    (7..=13, some(seat)) => @report(seat, dice.below(2), dice.below(3) == 0, dice.below(3))
     (14..=15, some(seat)) => @leave(seat)
     (16, _) => @forget(who)
     (17, _) if @inboxes.first_where(it => it.who is :workers) is some(group) => {
@@ -207,8 +220,9 @@ fn Trial.compare(self) {
   expect @state.messages.all().keys() == stored.keys().sorted()
   expect @state.totals().used_bytes == stored.values().sum()
   expect @state.queues.all().values().map(it => it.backlog) == @inboxes.map(it => it.copies.size)
+  expect @state.queues.all().values().map(it => it.parked) == @inboxes.map(it => it.parked.size)
   expect @state.queues.all().values().map(it => it.bytes)
-    == @inboxes.map(inbox => inbox.copies.sum(it => size_of(it.subject)))
+    == @inboxes.map(inbox => (inbox.copies + inbox.parked).sum(it => size_of(it.subject)))
   expect @state.teams.all().values().sum(it => it.members.size)
     == @inboxes.sum(it => it.connections.size)
   for inbox in @inboxes {

@@ -66,7 +66,8 @@ pub fn State.find_stale(self, queue_id: QueueId) -> List<MessageId> {
 
   // An entry is listed in `newest` unless it's outdated or was queued under another policy. What
   // was held is near the front, so counting saves reading the rest of a long backlog.
-  var unlisted = @queue(queue_id).backlog - @newest.count_under(queue_id)
+  queue = @queue(queue_id)
+  var unlisted = queue.backlog + queue.parked - @newest.count_under(queue_id)
   var found = List<MessageId>()
   for row in @entries.all().under(queue_id) {
     if unlisted == 0 { break }

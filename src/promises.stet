@@ -21,8 +21,8 @@ spec fn State.is_out(self, key: EntryKey) -> Bool {
   @teams.row(key.0) is some(team) and team.holds(key.1)
 }
 
-// Whether an entry is waiting in a queue that keeps only the newest, and its message has this
-// topic.
+// Whether an entry is waiting or parked in a queue that keeps only the newest, and its message has
+// this topic.
 spec fn State.may_replace(self, key: EntryKey, topic: Topic) -> Bool {
   @chose(key.0, :latest) and @queued(key)?.topic == topic and not @is_out(key)
 }

@@ -11,7 +11,7 @@ pub const max_line_size = max_body_size + 2 * topics.max_topic_size
 pub type Request = publish(Message) | subscribe(Subscription, adopts: Bool) | forget(Name) | status
 
 // What a listener may say once it has subscribed.
-pub type Feedback = more(Credit) | acknowledge(MessageId) | bye
+pub type Feedback = more(Credit) | acknowledge(MessageId) | park(MessageId) | bye
 pub type Credit = Int where 1 <= it <= 1_000_000_000
 
 // The daemon closes the connection after a refusal, so nothing that was sent behind it is run.
@@ -102,6 +102,7 @@ pub fn parse_feedback(line: [u8]) -> Feedback? {
   match (try line.utf8()).cut(' ') {
     ("MORE", some(count)) => :more(try Credit.of(try count.parse_digits(10)))
     ("ACK", some(id)) => :acknowledge(try id.parse_digits(10))
+    ("PARK", some(id)) => :park(try id.parse_digits(10))
     ("BYE", none) => :bye
     else => none
   }
@@ -137,10 +138,11 @@ pub fn status_lines(state: State, capacity: Size) -> Text {
   var lines = "STORAGE used={totals.used_bytes} max={capacity} last_id={totals.last_id}\n"
   for (queue_id, queue) in state.queues.all().to_list() {
     // The sweeper is about to remove it, and it's in nobody's way.
-    if queue.backlog == 0 and state.is_abandoned(queue_id) { continue }
+    if queue.is_empty() and state.is_abandoned(queue_id) { continue }
 
     connected = state.teams.get(queue_id)?.members.size else 0
     lines.add("QUEUE connected={connected} backlog={queue.backlog} bytes={queue.bytes} ")
+    if queue.parked > 0 { lines.add("parked={queue.parked} ") }
     lines.add("{subscription_words(queue.subscription)}\n")
   }
 

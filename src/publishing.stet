@@ -285,6 +285,8 @@ fn State.enqueue(edit self, queue_id: QueueId, id: MessageId, topic: Topic, cost
 }
 
 fn State.add_entry(edit self, queue_id: QueueId, entry: Entry) {
+  proved require not entry.is_parked
+
   claim if (old self).is_consistent() and (old self).is_whole((queue_id, entry.message_id), entry) {
     @is_consistent()
   }

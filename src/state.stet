@@ -2,7 +2,7 @@
 //
 // A message is stored once. Each subscription has a queue, with an entry for every message that it
 // has yet to acknowledge, and a message is deleted along with its last entry.
-part publishing, promises, listening, outdated, abandoning, validity
+part publishing, promises, listening, outdated, parking, abandoning, validity
 
 import server/saved_state
 import server/store
@@ -20,12 +20,15 @@ pub data Message { topic: Topic, body: List<u8> }
 // messages can fill it too.
 pub fn Message.cost(self) -> Size { @topic.size + @body.size + 100 }
 
-// `backlog` counts the queue's entries, and `bytes` adds up their costs.
-pub data Queue { subscription: Subscription, backlog: Size = 0, bytes: Size = 0 }
+// `parked` counts the queue's parked entries, and `backlog` the others. `bytes` adds up the costs
+// of both.
+pub data Queue { subscription: Subscription, backlog: Size = 0, bytes: Size = 0, parked: Size = 0 }
+
+pub fn Queue.is_empty(self) -> Bool { @backlog == 0 and @parked == 0 }
 
 // An entry repeats what's needed to remove its message, which may be large, without reading it.
 // It has a topic only if it's listed in `State.newest`, or once was.
-data Entry { message_id: MessageId, cost: Size, topic: Topic? }
+data Entry { message_id: MessageId, cost: Size, topic: Topic?, is_parked: Bool = false }
 
 type EntryKey = (QueueId, MessageId)
 type EntryCount = Int where it >= 1
@@ -64,11 +67,14 @@ pub State is saved_state.Stored {
 
     only_settled_are_removed = after.entries.all_changes(before.entries, (key, was, now) => {
       entry = was else return true
-      now is none
-        and (is_acknowledged(before, after, key)
-          or before.is_abandoned(key.0)
-          or is_replaced(before, after, key, entry)
-          or is_left_outdated(before, after, key))
+      if now is some(changed) {
+        return changed == Entry { ..entry, is_parked: true } and is_let_go(before, after, key)
+      }
+
+      is_let_go(before, after, key)
+        or before.is_abandoned(key.0)
+        or is_replaced(before, after, key, entry)
+        or is_left_outdated(before, after, key)
     })
 
     tx.guard_rule(
@@ -104,14 +110,14 @@ pub State is saved_state.Stored {
 }
 
 // Whether the member that held the message has let go of it, and not by leaving.
-fn is_acknowledged(before: State, after: State, key: EntryKey) -> Bool {
+fn is_let_go(before: State, after: State, key: EntryKey) -> Bool {
   before.teams.get(key.0) is some(was)
     and after.teams.get(key.0) is some(now)
     and was.members.any(holder => holder.held.has(key.1) and now.member(holder.id) is not none)
     and not now.holds(key.1)
 }
 
-// Whether a waiting message has given way to a newer one of its topic, in a queue that chose that.
+// Whether a message that nobody held has given way to a newer one of its topic, under `latest`.
 fn is_replaced(before: State, after: State, key: EntryKey, entry: Entry) -> Bool {
   before.queue(key.0).subscription.policy is :latest
     and not before.is_held(key.0, key.1)
@@ -166,7 +172,7 @@ fn State.dequeue(edit self, queue_id: QueueId, id: MessageId) {
   }
 
   _ = @queues.update(queue_id, queue => {
-    queue.backlog -= 1
+    if entry.is_parked { queue.parked -= 1 } else { queue.backlog -= 1 }
     queue.bytes -= entry.cost
   })
 

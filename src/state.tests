@@ -170,6 +170,11 @@ test "the store's rules only let a held message go once it's acknowledged" {
   })
 }
 
+test "the store's rules only let a message be parked by its holder" {
+  expect is_allowed((state, ann) => state.record(ann, Progress { parked: [1] }))
+  expect not is_allowed((state, ann) => state.park(ann.queue_id, each(1, 2)))
+}
+
 test "the store's rules only let a waiting message be replaced, by a newer one of its topic" {
   expect is_allowed(:latest, (state, _) => state.post("b"))
   (policy, topic, lost) = each((Policy.keep, "b", 2), (:latest, "c", 2), (:latest, "a", 1))
@@ -231,6 +236,7 @@ test "a restart drops just what everyone's leaving would, whatever policies came
       held = state.held_by(seat) else panic("nobody is far behind")
       state.record(seat, Progress {
         acknowledged: held.filter(_ => dice.below(3) == 0),
+        parked: held.filter(_ => dice.below(4) == 0),
         credit: dice.below(5),
       })
     }

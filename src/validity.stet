@@ -26,14 +26,16 @@ pub proof fn restart_ends_fresh(stopped: State, started: State) {
   }
 }
 
-// The harm, from a listener's side: I've asked for more, and yet a message of mine sits there.
-// That can only be one that another member of my group left behind, and only if I don't adopt.
+// The harm, from a listener's side: I've asked for more, and yet a message of mine sits there
+// unparked. That can only be one that another member of my group left behind, and only if I don't
+// adopt.
 pub proof fn nobody_waits_in_vain(state: State, seat: Seat, id: MessageId) {
   require state.is_valid()
   claim if state.member_at(seat) is some(me)
       and me.credit > 0
       and me.held.size < 256
       and state.queued((seat.queue_id, id)) is not none
+      and not state.is_parked((seat.queue_id, id))
       and not me.held.has(id) {
     state.queues.row(seat.queue_id)?.subscription.owner is some(:group(_))
       and state.teams.row(seat.queue_id) is some(team)
@@ -70,6 +72,7 @@ spec fn State.is_consistent(self) -> Bool {
   @counts_storage()
     and @counts_entries()
     and @counts_backlogs()
+    and @counts_parked()
     and @has_whole_entries()
     and @lists_newest()
     and @has_distinct_names()
@@ -93,7 +96,15 @@ spec fn State.counts_entries(self) -> Bool {
 
 spec fn State.counts_backlogs(self) -> Bool {
   every id: QueueId {
-    (@queues.row(id)?.backlog else 0) == @entries.entries().count(row => row.0.0 == id)
+    (@queues.row(id)?.backlog else 0)
+      == @entries.entries().count(row => row.0.0 == id and not row.1.is_parked)
+  }
+}
+
+spec fn State.counts_parked(self) -> Bool {
+  every id: QueueId {
+    (@queues.row(id)?.parked else 0)
+      == @entries.entries().count(row => row.0.0 == id and row.1.is_parked)
   }
 }
 
@@ -146,16 +157,12 @@ spec fn State.is_sound(self, queue_id: QueueId) -> Bool {
   @teams.row(queue_id) is not some(team) or @suits(queue_id, team)
 }
 
-// **Nothing is skipped.** A team holds only its queue's messages, and has gone past none that are
-// waiting.
+// **Nothing is skipped.** A team holds only its queue's messages and none that are parked, and has
+// gone past none that are waiting.
 spec fn State.suits(self, queue_id: QueueId, team: Team) -> Bool {
   (@queues.row(queue_id)?.subscription.owner is some(:group(_)) or team.is_solo())
     and every id: MessageId {
-      if @entries.row((queue_id, id)) is none {
-        not team.holds(id)
-      } else {
-        not team.has_skipped(id)
-      }
+      if @is_in_backlog((queue_id, id)) { not team.has_skipped(id) } else { not team.holds(id) }
     }
     and every id: MessageId {
       if team.has_reached(id) { id <= @totals().last_id }
@@ -170,21 +177,23 @@ spec fn State.is_served(self, queue_id: QueueId) -> Bool {
 
 spec fn State.has_nothing_for(self, queue_id: QueueId, team: Team, member_id: MemberId) -> Bool {
   every id: MessageId {
-    @entries.row((queue_id, id)) is none or not team.could_take(member_id, id)
+    not @is_in_backlog((queue_id, id)) or not team.could_take(member_id, id)
   }
 }
 
-// A team that holds as many messages as its queue has must hold them all.
+// A team that holds as many messages as its backlog has must hold them all.
 proof fn State.counts_what_waits(self, queue_id: QueueId, team: Team) {
   require @counts_backlogs(), @suits(queue_id, team)
   claim every id: MessageId {
-    if @entries.row((queue_id, id)) is not none and not team.holds(id) {
+    if @is_in_backlog((queue_id, id)) and not team.holds(id) {
       team.members.sum(member => member.held.size) < (@queues.row(queue_id)?.backlog else 0)
     }
   } by {
     teams.holds_fewer(
       team,
-      @entries.entries().filter(row => row.0.0 == queue_id).map(row => row.0.1),
+      @entries.entries()
+        .filter(row => row.0.0 == queue_id and not row.1.is_parked)
+        .map(row => row.0.1),
       id,
     )
   }

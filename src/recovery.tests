@@ -1,0 +1,91 @@
+// These tests park messages and recover them, with the real daemon on a simulated machine.
+import net
+import server/scenarios { kill, power_loss, start }
+import ./protocol { Refusal }
+import ./scenes { ask, receive, send, subscribe, with_daemon }
+
+with scenarios
+
+fn status() -> Text { ask("STATUS\n") }
+
+// Has a listener take the next message, which has to be this one, and park it.
+fn park_next(connection: net.Conn, id: Int) {
+  expect send(connection, "MORE 1\n").starts_with("MSG {id} ")
+  expect send(connection, "PARK {id}\n") == ""
+}
+
+test "a parked message outlasts a crash, goes to nobody under its name, and costs others nothing" {
+  with_daemon(() => {
+    owner = each("name=w", "group=w")
+    _ = ask("SUB name=k match=j\nBYE\n")
+    w = subscribe("{owner} match=j")
+    _ = ask("PUB j bad\nPUB j c\n")
+    park_next(w, 1)
+    if each(true, false) { kill() } else { power_loss() }
+
+    start([])
+    expect status().lines() == [
+      "STORAGE used=206 max=1073741824 last_id=2",
+      "QUEUE connected=0 backlog=2 bytes=206 name=k slow=keep match=j",
+      "QUEUE connected=0 backlog=1 bytes=206 parked=1 {owner} slow=keep match=j",
+      "OK",
+    ]
+
+    expect send(subscribe("{owner} match=j adopt"), "MORE 9\n") == "MSG 2 j c\n"
+    expect send(subscribe("name=k match=j"), "MORE 9\n") == "MSG 1 j bad\nMSG 2 j c\n"
+  })
+}
+
+test "a listener can only park what it holds, and only once, but its earlier lines count" {
+  with_daemon(() => {
+    w = subscribe("name=w match=j")
+    _ = ask("PUB j\nPUB j\n")
+    _ = send(w, "MORE 1\n")
+    expect send(w, "PARK 1\n{each("PARK 1", "ACK 1", "PARK 2")}\n")
+      == "{Refusal.not_sent.line()}<closed>"
+    expect status().contains(" backlog=1 bytes=202 parked=1 ")
+  })
+}
+
+test "an unnamed listener's parking discards the message" {
+  with_daemon(() => {
+    guest = subscribe("match=j")
+    _ = ask("PUB j\n")
+    park_next(guest, 1)
+    expect status().starts_with("STORAGE used=0 ") and not status().contains("parked")
+  })
+}
+
+test "under latest, a newer message drops a parked one, and parking an outdated one drops it" {
+  with_daemon(() => {
+    light = subscribe("match=s name=n slow=latest")
+    _ = ask("PUB s red\n")
+    park_next(light, 1)
+    _ = ask("PUB s green\n")
+    expect status().starts_with("STORAGE used=106 ")
+      and status().contains(" backlog=1 bytes=106 name=n ")
+
+    expect send(light, "MORE 1\n") == "MSG 2 s green\n"
+    _ = ask("PUB s blue\n")
+    _ = send(light, "PARK 2\n")
+    expect status().starts_with("STORAGE used=105 ") and not status().contains("parked")
+    expect send(light, "MORE 1\n") == "MSG 3 s blue\n"
+    expect send(light, "PARK 9\n") == "{Refusal.not_sent.line()}<closed>"
+  })
+}
+
+test "parked messages fill the storage but disconnect nobody, and are forgotten with their name" {
+  with_daemon(() => {
+    start(["serve", "--max-storage", "510"])
+    w = subscribe("name=w match=j slow=disconnect limit=2")
+    for id in 1..=5 {
+      _ = ask("PUB j x\n")
+      park_next(w, id)
+    }
+
+    expect ask("PUB j x\n") == "{Refusal.full.line()}<closed>"
+    expect receive(w) == "" and status().contains("connected=1 backlog=0 bytes=510 parked=5 ")
+    _ = send(w, "BYE\n")
+    expect ask("FORGET w\nSTATUS\n") == "OK\nSTORAGE used=0 max=510 last_id=5\nOK\n"
+  })
+}
