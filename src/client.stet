@@ -1,7 +1,8 @@
 // The commands that send a request and wait for the answer.
 import io
-import ./link { Link }
+import ./link { Link, Lost }
 import ./protocol
+import ./state { MessageId }
 import ./subscriptions { Name }
 import ./topics { Topic }
 
@@ -45,4 +46,21 @@ pub fn forget(edit link: Link, name: Name) {
 pub fn print_status(edit link: Link) {
   link.send("STATUS\n")
   for line in link.until_ok() { io.write_stdout(concat([line, "\n"])) }
+}
+
+pub fn print_parked(edit link: Link, name: Name) {
+  link.send("PARKED {name}\n")
+  print_reply(edit link, "MSG ")
+}
+
+pub fn drop(edit link: Link, name: Name, id: MessageId) {
+  link.send("DROP {name} {id}\n")
+  _ = link.until_ok()
+}
+
+// Prints each line as it arrives, without its prefix. The reply may be long, or end in a refusal.
+fn print_reply(edit link: Link, prefix: Str) {
+  while link.next_before_ok() is some(line) {
+    io.write_stdout(concat([line.strip_prefix(prefix) else fail Lost {}, "\n"]))
+  }
 }

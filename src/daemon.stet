@@ -11,7 +11,8 @@ import ./delivery
 import ./membership
 import ./peers
 import ./protocol { Refusal }
-import ./state { database, Disconnected, Message, NameError }
+import ./recovery
+import ./state { database, Disconnected, Message, NameError, NotParked }
 import ./subscriptions { Name }
 import ./sweeper
 
@@ -54,6 +55,7 @@ fn handle_connection(edit connection: listener.Connection, capacity: Size)
       NameError(:in_use) => connection.send(Refusal.in_use.line())
       NameError(:mismatch) => connection.send(Refusal.mismatch.line())
       NameError(:unknown) => connection.send(Refusal.unknown_name.line())
+      NotParked(_) => connection.send(Refusal.not_parked.line())
       Disconnected(_) => connection.send(Refusal.too_slow.line())
       error.Error(failure) => connection.send(refusal_for(failure).line())
       listener.EndReason(reason) => fail reason
@@ -93,6 +95,8 @@ fn answer_requests(edit connection: listener.Connection, capacity: Size) {
         forget(name)
         connection.send("OK\n")
       }
+      :parked(name) => recovery.list(edit connection, name)
+      :drop(name, id) => recovery.drop(edit connection, name, id)
     }
   }
 }

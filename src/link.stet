@@ -54,12 +54,15 @@ fn Link.receive(edit self) {
   }
 }
 
+// Waits for the next line of a reply, and returns none at the OK that ends it.
+pub fn Link.next_before_ok(edit self) -> List<u8>? {
+  line = @next_line()
+  if line.starts_with("OK") { none } else { line }
+}
+
 // Returns the lines that come before the next OK.
 pub fn Link.until_ok(edit self) -> List<List<u8>> {
   var lines = List<List<u8>>()
-  loop {
-    line = @next_line()
-    if line.starts_with("OK") { return lines }
-    lines.push(line)
-  }
+  while @next_before_ok() is some(line) { lines.push(line) }
+  lines
 }

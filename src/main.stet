@@ -29,6 +29,10 @@ type Command =
   | listen(patterns: PatternArguments, Listen)  // print the messages that match any of the patterns
   | status  // show the storage in use, and each listener's backlog
   | forget(name: NameArgument)  // end a named listener or a group, and drop its backlog
+  | parked(name: NameArgument)  // print a listener's or a group's parked messages
+  | drop(name: NameArgument, number: MessageNumber)  // delete a parked message
+
+type MessageNumber = Int where it >= 0
 
 type Body = Text where not it.has('\n'), "has to be one line"
 
@@ -156,6 +160,14 @@ fn run(command: Command, folder: Path, socket: Path) {
     :forget(name) => {
       var link = Link.open(socket)
       client.forget(edit link, name.unescape())
+    }
+    :parked(name) => {
+      var link = Link.open(socket)
+      client.print_parked(edit link, name.unescape())
+    }
+    :drop(name, number) => {
+      var link = Link.open(socket)
+      client.drop(edit link, name.unescape(), number)
     }
   }
 }

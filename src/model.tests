@@ -180,6 +180,23 @@ fn Trial.forget(edit self, who: Who) {
   @inboxes.retain(it => it.who != who)
 }
 
+fn Trial.parked_ids(self, who: Who) -> List<Int> {
+  @inboxes.filter(it => it.who == who).flat_map(inbox => inbox.parked.map(it => it.id)).sorted()
+}
+
+fn Trial.drop(edit self, who: Who, id: Int) {
+  is_allowed = @parked_ids(who).has(id)
+  @state.drop_parked(who.name, id) catch _ {
+    expect not is_allowed
+    return
+  }
+
+  expect is_allowed
+  for edit inbox in @inboxes {
+    if inbox.who == who { inbox.parked.retain(it => it.id != id) }
+  }
+}
+
 fn expect_rules_kept(before: State, after: State) {
   var tx = saved_state.fake_tx("", Moment.epoch())
   saved_state.run_rules(before, after, edit tx)
@@ -190,7 +207,10 @@ fn Trial.step(edit self, edit dice: random.Rng) {
   before = copy @state
   seats = @inboxes.flat_map(inbox => inbox.connections.map(it => it.seat))
   who = Who.all[dice.below(3)]
-  match (dice.below(20), dice.choice(seats)) {
+
+  // This may be parked for someone else, or not at all.
+  id = dice.choice(@inboxes.flat_map(inbox => inbox.parked))?.id else @last_id
+  match (dice.below(21), dice.choice(seats)) {
     (0..=6, _) => @publish(Subject.all[dice.below(3)])
     (7..=13, some(seat)) => @report(seat, dice.below(2), dice.below(3) == 0, dice.below(3))
     (14..=15, some(seat)) => @leave(seat)
@@ -198,6 +218,7 @@ fn Trial.step(edit self, edit dice: random.Rng) {
     (17, _) if @inboxes.first_where(it => it.who is :workers) is some(group) => {
       @connect(:workers, group.interest, group.policy, dice.below(2) == 0)
     }
+    (18, _) => @drop(who, id)
     else => @connect(who, Interest.all[dice.below(3)], Policy.all[dice.below(3)], false)
   }
 
@@ -226,6 +247,10 @@ fn Trial.compare(self) {
   expect @state.teams.all().values().sum(it => it.members.size)
     == @inboxes.sum(it => it.connections.size)
   for inbox in @inboxes {
+    if inbox.who is not :guest {
+      expect @state.find_parked(inbox.who.name, 150).flat_map(ids => ids) == @parked_ids(inbox.who)
+    }
+
     for connection in inbox.connections {
       expect @state.held_by(connection.seat) == connection.held
     }

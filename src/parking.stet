@@ -2,6 +2,9 @@
 // it's stored, replaced and swept just as a waiting one is. It's only never handed out.
 part of state
 
+// That number isn't parked under that name.
+pub data NotParked {}
+
 spec fn State.is_parked(self, key: EntryKey) -> Bool { @entries.row(key)?.is_parked == true }
 
 // Whether a message is waiting or held.
@@ -38,4 +41,67 @@ fn State.park(edit self, queue_id: QueueId, id: MessageId) {
     queue.backlog -= 1
     queue.parked += 1
   })
+}
+
+// Returns the numbers of a name's parked messages, oldest first, in batches that each end once
+// their messages take `batch_size` bytes.
+pub fn State.find_parked(self, name: Name, batch_size: Size) -> List<List<MessageId>> {
+  queue_id = @queue_named(name) else fail NameError.unknown
+
+  // What has been handed out is near the front, so counting saves reading a long backlog.
+  var left = @queue(queue_id).parked, batches = List<List<MessageId>>(), room = 0
+  for row in @entries.all().under(queue_id) {
+    if left == 0 { break }
+    entry = row.value()
+    if not entry.is_parked { continue }
+    if room <= 0 {
+      batches.push([])
+      room = batch_size
+    }
+
+    batches[batches.size - 1].push(entry.message_id)
+    room -= entry.cost
+    left -= 1
+  }
+
+  batches
+}
+
+fn State.has_parked(self, queue_id: QueueId, id: MessageId) -> Bool {
+  @entries.get((queue_id, id))?.is_parked == true
+}
+
+// Returns those of these messages that are still parked under a name.
+pub fn State.read_parked(self, name: Name, ids: [MessageId]) -> List<(MessageId, Message)> {
+  queue_id = @queue_named(name) else fail NameError.unknown
+  @messages.get_all(ids.filter(id => @has_parked(queue_id, id)))
+}
+
+pub fn State.drop_parked(edit self, name: Name, id: MessageId) {
+  claim if (old self).is_valid() { @is_valid() }
+  claim identical(@teams, old @teams) and keeps_listeners(old self, self)
+  claim @totals().last_id == (old self).totals().last_id
+  claim rewrites_nothing(old self, self) and outdates_nothing(old self, self)
+
+  // It deletes that message from that name's queue if it's parked there, and nothing else from any.
+  claim if fails { identical(self, old self) }
+  claim if (old self).is_valid() {
+    succeeds == any queue_id: QueueId {
+      (old self).is_named(queue_id, name) and (old self).is_parked((queue_id, id))
+    }
+  }
+
+  claim if (old self).is_valid() {
+    every key: EntryKey {
+      if (old self).is_named(key.0, name) and key.1 == id and (old self).is_parked(key) {
+        @entries.row(key) is none
+      } else {
+        identical(@entries.row(key), (old @entries).row(key))
+      }
+    }
+  }
+
+  queue_id = @queue_named(name) else fail NameError.unknown
+  if not @has_parked(queue_id, id) { fail NotParked {} }
+  @dequeue(queue_id, id)
 }

@@ -8,7 +8,13 @@ import ./topics { Pattern, Topic }
 pub const max_body_size = 1 << 20
 pub const max_line_size = max_body_size + 2 * topics.max_topic_size
 
-pub type Request = publish(Message) | subscribe(Subscription, adopts: Bool) | forget(Name) | status
+pub type Request =
+  | publish(Message)
+  | subscribe(Subscription, adopts: Bool)
+  | forget(Name)
+  | status
+  | parked(Name)
+  | drop(Name, MessageId)
 
 // What a listener may say once it has subscribed.
 pub type Feedback = more(Credit) | acknowledge(MessageId) | park(MessageId) | bye
@@ -23,6 +29,7 @@ pub table Refusal | explanation: Str {
   mismatch        | "the group's connected members have other patterns, or another policy or limit"
   unknown_name    | "no listener has that name"
   not_sent        | "that message isn't waiting for this connection's acknowledgment"
+  not_parked      | "no message with that number is parked under that name"
   too_slow        | "this listener fell too far behind, and was disconnected"
   too_large       | "a message can be 1 MiB at most"
   full            | "storage is full, so the request was refused"
@@ -56,6 +63,14 @@ pub fn parse_request(line: [u8]) -> Request fails Refusal {
     ("SUB", some(arguments)) => parse_subscribe(arguments)
     ("FORGET", some(name)) => :forget(parse_name(name.utf8() else fail Refusal.bad_request))
     ("STATUS", none) => :status
+    ("PARKED", some(arguments)) => {
+      (name, none) = parse_selection(arguments) else fail Refusal.bad_request
+      :parked(name)
+    }
+    ("DROP", some(arguments)) => {
+      (name, some(id)) = parse_selection(arguments) else fail Refusal.bad_request
+      :drop(name, id)
+    }
     else => fail Refusal.bad_request
   }
 }
@@ -92,6 +107,13 @@ fn parse_subscribe(arguments: [u8]) -> Request fails Refusal {
   }
 
   :subscribe(subscription, adopts)
+}
+
+// Reads a name, and the number that may follow it.
+fn parse_selection(arguments: [u8]) -> (Name, MessageId?) fails Refusal {
+  (name, number) = (arguments.utf8() else fail Refusal.bad_request).cut(' ')
+  digits = number else return (parse_name(name), none)
+  (parse_name(name), digits.parse_digits(10) else fail Refusal.bad_request)
 }
 
 fn parse_limit(text: Str) -> Limit? { Limit.of(try text.parse_digits(10)) }

@@ -1,8 +1,8 @@
 // These tests park messages and recover them, with the real daemon on a simulated machine.
 import net
-import server/scenarios { kill, power_loss, start }
+import server/scenarios { CommandResult, kill, power_loss, run_command, start, wait }
 import ./protocol { Refusal }
-import ./scenes { ask, receive, send, subscribe, with_daemon }
+import ./scenes { ask, connect, receive, send, subscribe, with_daemon }
 
 with scenarios
 
@@ -87,5 +87,68 @@ test "parked messages fill the storage but disconnect nobody, and are forgotten 
     expect receive(w) == "" and status().contains("connected=1 backlog=0 bytes=510 parked=5 ")
     _ = send(w, "BYE\n")
     expect ask("FORGET w\nSTATUS\n") == "OK\nSTORAGE used=0 max=510 last_id=5\nOK\n"
+  })
+}
+
+// Publishes these to `j`, and has a listener that's alone under its name park them all.
+fn park_all(connection: net.Conn, bodies: [Text]) {
+  _ = ask(bodies.map(body => "PUB j {body}\n").join(""))
+  ids = send(connection, "MORE {bodies.size}\n").lines().map(line => copy line.words().list()[1])
+  expect ids.size == bodies.size
+  expect send(connection, ids.reversed().map(id => "PARK {id}\n").join("")) == ""
+}
+
+test "parked prints a name's parked messages, oldest first, and drop deletes one for it alone" {
+  with_daemon(() => {
+    (w, k) = (subscribe("{each("name", "group")}=w match=j"), subscribe("name=k match=j"))
+    park_all(w, ["one", "", "three \r"])
+    park_next(k, 1)
+    _ = ask("PUB j waiting\n")
+    if each(true, false) { _ = send(w, "BYE\n") }
+
+    expect run_command("parked w") == CommandResult { stdout: "1 j one\n2 j \n3 j three \r\n" }
+    expect run_command("drop w 1") == CommandResult {}
+    expect ask("DROP w 3\nPARKED w\nPARKED k\n") == "OK\nMSG 2 j \nOK\nMSG 1 j one\nOK\n"
+    expect send(k, "MORE 9\n") == "MSG 2 j \nMSG 3 j three \r\nMSG 4 j waiting\n"
+  })
+}
+
+test "an unknown name, or a number that isn't parked there, exits with 1 and changes nothing" {
+  with_daemon(() => {
+    (w, _k) = (subscribe("name=w match=j"), subscribe("name=k match=j"))
+    park_all(w, ["parked"])
+    _ = ask("PUB j held\nPUB j waiting\n")
+    _ = send(w, "MORE 1\n")
+    before = status()
+    for (command, refusal) in [
+      ("parked nobody", Refusal.unknown_name),
+      ("drop nobody 1", :unknown_name),
+      ("drop k 1", :not_parked),
+      ("drop w 0", :not_parked),
+      ("drop w 2", :not_parked),
+      ("drop w 3", :not_parked),
+      ("drop w 9223372036854775807", :not_parked),
+    ] {
+      expect run_command(command)
+        == CommandResult { exit_code: 1, stderr: "bus: {refusal.explanation}\n" }
+    }
+
+    for request in ["PARKED", "PARKED w 1", "DROP w", "DROP w x", "DROP w 1 1"] {
+      expect ask("{request}\n") == "{Refusal.bad_request.line()}<closed>"
+    }
+
+    expect status() == before
+  })
+}
+
+test "a long list waits for its reader, and leaves out what's dropped meanwhile" {
+  with_daemon(() => {
+    body = "x".repeat(200_000)
+    park_all(subscribe("name=w match=j"), List.filled(4, copy body))
+    pager = connect()
+    _ = Net.write(pager, "PARKED w\n")
+    wait(5m)
+    expect ask("DROP w 3\n") == "OK\n"
+    expect receive(pager).replace(body, "…") == "MSG 1 j …\nMSG 2 j …\nMSG 4 j …\nOK\n"
   })
 }

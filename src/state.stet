@@ -72,13 +72,14 @@ pub State is saved_state.Stored {
       }
 
       is_let_go(before, after, key)
+        or entry.is_parked
         or before.is_abandoned(key.0)
         or is_replaced(before, after, key, entry)
         or is_left_outdated(before, after, key)
     })
 
     tx.guard_rule(
-      "a listener only loses a message that it acknowledged, or has a newer one for",
+      "a listener only loses a message that it acknowledged or parked, or has a newer one for",
       only_settled_are_removed,
     )
 

@@ -1,0 +1,43 @@
+// Answers the requests about parked messages. A name may have any number of those, so they're
+// handled in batches, and other clients get their turn in between.
+import server/listener
+import server/rules
+import server/store
+import ./protocol
+import ./state { database, MessageId }
+import ./subscriptions { Name }
+
+// A batch's messages take about this many bytes of the storage.
+const batch_size = 128 << 10
+
+pub fn list(edit connection: listener.Connection, name: Name) {
+  for ids in find_parked(name) {
+    found = store.read_state(database.state(), state => state.read_parked(name, ids))
+    send_patiently(
+      edit connection,
+      found.flat_map(((id, message)) => protocol.message_line(id, message)),
+    )
+  }
+
+  connection.send("OK\n")
+}
+
+pub fn drop(edit connection: listener.Connection, name: Name, id: MessageId) {
+  database.change(rules.no_caller(), (state, tx) => {
+    tx.allow_when_full()
+    state.drop_parked(name, id)
+  })
+
+  connection.send("OK\n")
+}
+
+fn find_parked(name: Name) -> List<List<MessageId>> {
+  store.read_state(database.state(), state => state.find_parked(name, batch_size))
+}
+
+// The reader may be a person with a pager.
+fn send_patiently(edit connection: listener.Connection, lines: [u8]) {
+  usual_timeout = replace(edit connection.write_timeout, forever)
+  connection.send_while_reading(lines, protocol.max_line_size)
+  connection.write_timeout = usual_timeout
+}
