@@ -53,6 +53,11 @@ pub fn print_parked(edit link: Link, name: Name) {
   print_reply(edit link, "MSG ")
 }
 
+pub fn retry(edit link: Link, name: Name, only: MessageId?) {
+  link.send(if only is some(id) { "RETRY {name} {id}\n" } else { "RETRY {name}\n" })
+  print_reply(edit link, "RETRIED ")
+}
+
 pub fn drop(edit link: Link, name: Name, id: MessageId) {
   link.send("DROP {name} {id}\n")
   _ = link.until_ok()

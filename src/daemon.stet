@@ -96,6 +96,7 @@ fn answer_requests(edit connection: listener.Connection, capacity: Size) {
         connection.send("OK\n")
       }
       :parked(name) => recovery.list(edit connection, name)
+      :retry(name, only) => recovery.retry(edit connection, name, only, capacity)
       :drop(name, id) => recovery.drop(edit connection, name, id)
     }
   }

@@ -30,6 +30,8 @@ type Command =
   | status  // show the storage in use, and each listener's backlog
   | forget(name: NameArgument)  // end a named listener or a group, and drop its backlog
   | parked(name: NameArgument)  // print a listener's or a group's parked messages
+  // queue a parked message again, or all of them
+  | retry(name: NameArgument, number: MessageNumber?)
   | drop(name: NameArgument, number: MessageNumber)  // delete a parked message
 
 type MessageNumber = Int where it >= 0
@@ -164,6 +166,10 @@ fn run(command: Command, folder: Path, socket: Path) {
     :parked(name) => {
       var link = Link.open(socket)
       client.print_parked(edit link, name.unescape())
+    }
+    :retry(name, number) => {
+      var link = Link.open(socket)
+      client.retry(edit link, name.unescape(), number)
     }
     :drop(name, number) => {
       var link = Link.open(socket)

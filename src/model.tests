@@ -2,7 +2,7 @@
 // own list and nothing is shared. The model calls none of the real code.
 import random
 import server/saved_state
-import ./state { Message, Progress, Seat, State }
+import ./state { Message, Move, Progress, Retried, Seat, State }
 import ./subscriptions { Owner, Policy, Subscription }
 import ./topics { Pattern, Topic }
 
@@ -84,6 +84,10 @@ fn Inbox.add(edit self, id: Int, subject: Subject) {
   }
 
   @copies.push(Copy { id, subject, is_replaceable: @policy is :latest })
+  @cut_off_laggards()
+}
+
+fn Inbox.cut_off_laggards(edit self) {
   if @policy is :disconnect {
     backlog = @copies.size
     is_hog =
@@ -197,6 +201,36 @@ fn Trial.drop(edit self, who: Who, id: Int) {
   }
 }
 
+// A message that's the only copy just changes its number.
+fn Trial.retry(edit self, who: Who, ids: [Int]) {
+  place = if who is :guest { none } else { @inboxes.find_where(it => it.who == who) }
+  retried = @state.retry(who.name, ids, capacity) catch _ {
+    expect place is none
+    return
+  }
+
+  at = place else panic("an unknown name is refused")
+  var moves = List<Move>(), refused: Int? = none
+  for id in ids {
+    item = copy (@inboxes[at].parked.first_where(it => it.id == id) else continue)
+    is_shared = @inboxes.count(inbox => (inbox.copies + inbox.parked).any(it => it.id == id)) > 1
+    if is_shared and @stored().values().sum() + size_of(item.subject) > capacity {
+      refused = id
+      break
+    }
+
+    @last_id += 1
+    moves.push(Move { was: id, now: @last_id })
+    edit inbox = @inboxes[at]
+    inbox.parked.retain(it => it.id != id)
+    inbox.copies.push(Copy { ..item, id: @last_id })
+    inbox.cut_off_laggards()
+    inbox.deliver()
+  }
+
+  expect retried == Retried { moves, refused }
+}
+
 fn expect_rules_kept(before: State, after: State) {
   var tx = saved_state.fake_tx("", Moment.epoch())
   saved_state.run_rules(before, after, edit tx)
@@ -210,7 +244,7 @@ fn Trial.step(edit self, edit dice: random.Rng) {
 
   // This may be parked for someone else, or not at all.
   id = dice.choice(@inboxes.flat_map(inbox => inbox.parked))?.id else @last_id
-  match (dice.below(21), dice.choice(seats)) {
+  match (dice.below(23), dice.choice(seats)) {
     (0..=6, _) => @publish(Subject.all[dice.below(3)])
     (7..=13, some(seat)) => @report(seat, dice.below(2), dice.below(3) == 0, dice.below(3))
     (14..=15, some(seat)) => @leave(seat)
@@ -219,6 +253,8 @@ fn Trial.step(edit self, edit dice: random.Rng) {
       @connect(:workers, group.interest, group.policy, dice.below(2) == 0)
     }
     (18, _) => @drop(who, id)
+    (19, _) => @retry(who, [id])
+    (20, _) => @retry(who, @parked_ids(who))
     else => @connect(who, Interest.all[dice.below(3)], Policy.all[dice.below(3)], false)
   }
 

@@ -14,6 +14,7 @@ pub type Request =
   | forget(Name)
   | status
   | parked(Name)
+  | retry(Name, only: MessageId?)
   | drop(Name, MessageId)
 
 // What a listener may say once it has subscribed.
@@ -66,6 +67,10 @@ pub fn parse_request(line: [u8]) -> Request fails Refusal {
     ("PARKED", some(arguments)) => {
       (name, none) = parse_selection(arguments) else fail Refusal.bad_request
       :parked(name)
+    }
+    ("RETRY", some(arguments)) => {
+      (name, only) = parse_selection(arguments)
+      :retry(name, only)
     }
     ("DROP", some(arguments)) => {
       (name, some(id)) = parse_selection(arguments) else fail Refusal.bad_request

@@ -3,8 +3,8 @@
 import server/listener
 import server/rules
 import server/store
-import ./protocol
-import ./state { database, MessageId }
+import ./protocol { Refusal }
+import ./state { database, MessageId, NotParked }
 import ./subscriptions { Name }
 
 // A batch's messages take about this many bytes of the storage.
@@ -17,6 +17,22 @@ pub fn list(edit connection: listener.Connection, name: Name) {
       edit connection,
       found.flat_map(((id, message)) => protocol.message_line(id, message)),
     )
+  }
+
+  connection.send("OK\n")
+}
+
+// Takes all the numbers first, so a message that's parked again under its new one is left alone.
+pub fn retry(edit connection: listener.Connection, name: Name, only: MessageId?, capacity: Size) {
+  batches: List<List<MessageId>> = if only is some(id) { [[id]] } else { find_parked(name) }
+  for ids in batches {
+    retried = database.change(rules.no_caller(), (state, _) => state.retry(name, ids, capacity))
+    send_patiently(
+      edit connection,
+      retried.moves.map(move => "RETRIED {move.was} {move.now}\n").join(""),
+    )
+    if retried.refused is not none { fail Refusal.full }
+    if only is not none and retried.moves.is_empty() { fail NotParked {} }
   }
 
   connection.send("OK\n")

@@ -123,6 +123,11 @@ test "an unknown name, or a number that isn't parked there, exits with 1 and cha
     for (command, refusal) in [
       ("parked nobody", Refusal.unknown_name),
       ("drop nobody 1", :unknown_name),
+      ("retry nobody", :unknown_name),
+      ("retry nobody 1", :unknown_name),
+      ("retry k 1", :not_parked),
+      ("retry w 2", :not_parked),
+      ("retry w 3", :not_parked),
       ("drop k 1", :not_parked),
       ("drop w 0", :not_parked),
       ("drop w 2", :not_parked),
@@ -133,7 +138,9 @@ test "an unknown name, or a number that isn't parked there, exits with 1 and cha
         == CommandResult { exit_code: 1, stderr: "bus: {refusal.explanation}\n" }
     }
 
-    for request in ["PARKED", "PARKED w 1", "DROP w", "DROP w x", "DROP w 1 1"] {
+    for request in [
+      "PARKED", "PARKED w 1", "RETRY", "RETRY w x", "DROP w", "DROP w x", "DROP w 1 1",
+    ] {
       expect ask("{request}\n") == "{Refusal.bad_request.line()}<closed>"
     }
 
@@ -150,5 +157,76 @@ test "a long list waits for its reader, and leaves out what's dropped meanwhile"
     wait(5m)
     expect ask("DROP w 3\n") == "OK\n"
     expect receive(pager).replace(body, "…") == "MSG 1 j …\nMSG 2 j …\nMSG 4 j …\nOK\n"
+  })
+}
+
+test "a retried message joins the end of its own queue alone, whatever the patterns are by now" {
+  with_daemon(() => {
+    first = subscribe("name=w match=j")
+    park_all(first, ["a", "b", "c"])
+    _ = ask("PUB j waiting\n")
+    _ = send(first, "BYE\n")
+    (w, other) = (subscribe("name=w match=elsewhere"), subscribe("match=**"))
+    _ = send(other, "MORE 9\n")
+
+    expect run_command("retry w 2") == CommandResult { stdout: "2 5\n" }
+    expect send(w, "MORE 9\n") == "MSG 4 j waiting\nMSG 5 j b\n"
+    expect run_command("retry w") == CommandResult { stdout: "1 6\n3 7\n" }
+    expect receive(w) == "MSG 6 j a\nMSG 7 j c\n" and receive(other) == ""
+    expect run_command("retry w") == CommandResult {}
+    expect run_command("retry w 2").exit_code == 1 and run_command("drop w 5").exit_code == 1
+  })
+}
+
+test "a retry only needs room while another queue has the original" {
+  with_daemon(() => {
+    start(["serve", "--max-storage", "150"])
+    (w, k) = (subscribe("name=w match=j"), subscribe("name=k match=j"))
+    park_all(w, ["bad"])
+    expect run_command("retry w").exit_code == 5
+    expect status().contains(" parked=1 ") and status().contains(" last_id=1\n")
+
+    _ = send(k, "MORE 1\n")
+    _ = send(k, "ACK 1\n")
+    expect run_command("retry w") == CommandResult { stdout: "1 2\n" }
+    expect status().starts_with("STORAGE used=104 ")
+    park_next(w, 2)
+    expect run_command("publish j x").exit_code == 5
+    expect run_command("drop w 2") == CommandResult {}
+    expect status().starts_with("STORAGE used=0 ")
+    expect run_command("publish j x") == CommandResult {}
+  })
+}
+
+test "a retry stops at the first message that doesn't fit, and prints those before it" {
+  with_daemon(() => {
+    start(["serve", "--max-storage", "650"])
+    (w, _k) = (subscribe("name=w match=j"), subscribe("name=k match=j"))
+    park_all(w, ["a", "b".repeat(99), "c"])
+    expect run_command("retry w") == CommandResult {
+      exit_code: 5,
+      stdout: "1 4\n",
+      stderr: "bus: {Refusal.full.explanation}\n",
+    }
+
+    expect run_command("parked w").stdout == "2 j {"b".repeat(99)}\n3 j c\n"
+  })
+}
+
+test "a retried message keeps the policy that it was queued under" {
+  with_daemon(() => {
+    policy = each("keep", "latest")
+    first = subscribe("name=w match=j slow={policy}")
+    park_all(first, ["red"])
+    _ = send(first, "BYE\n")
+    _ = ask("SUB name=w match=j slow={if policy == "keep" { "latest" } else { "keep" }}\nBYE\n")
+    _ = ask("PUB j green\n")
+
+    w = subscribe("name=w match=j slow=latest")
+    expect ask("RETRY w\n") == "RETRIED 1 3\nOK\n"
+    expect status().contains(" backlog=2 ")
+    _ = ask("PUB j blue\n")
+    kept = if policy == "keep" { "MSG 3 j red\n" } else { "MSG 2 j green\n" }
+    expect send(w, "MORE 9\n") == "{kept}MSG 4 j blue\n"
   })
 }

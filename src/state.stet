@@ -2,7 +2,7 @@
 //
 // A message is stored once. Each subscription has a queue, with an entry for every message that it
 // has yet to acknowledge, and a message is deleted along with its last entry.
-part publishing, promises, listening, outdated, parking, abandoning, validity
+part publishing, promises, listening, outdated, parking, retrying, abandoning, validity
 
 import server/saved_state
 import server/store

@@ -262,3 +262,21 @@ test "a stale message that an older build kept is dropped, unless its queue has 
   state.restart()
   expect state.waiting(ann) == if policy is :latest { [2] } else { [1, 2] }
 }
+
+test "retrying a stale message that an older build kept doesn't make it its topic's newest" {
+  var state = State {}
+  light = Subscription { owner: :listener("ann"), patterns: ["a"], policy: :latest }
+  first = state.subscribe(1, light)
+  state.record(first, Progress { credit: 1 })
+  for _ in 0..2 { state.post("a") }
+  state.remove_member(first)
+  ann = state.subscribe(2, Subscription { ..light, policy: :keep })
+  state.record(ann, Progress { credit: 1 })
+  state.record(ann, Progress { parked: [1] })
+  expect state.retry("ann", [1], 1 << 30).moves == [Move { was: 1, now: 3 }]
+
+  state.leave(2)
+  _ = state.subscribe(3, light)
+  state.restart()
+  expect state.waiting(ann) == [2]
+}
