@@ -326,3 +326,75 @@ test "a member that adopts ends on the newest, when that's published as another 
     expect receive(bo) is "MSG 2 a new\n" | "MSG 1 a old\nMSG 2 a new\n"
   })
 }
+
+// Returns a listener that holds `1 a one` and `2 a two`, which Bo has yet to read.
+fn holding_two() -> net.Conn {
+  _ = ask("SUB name=bo match=a\nBYE\n")
+  ann = subscribe("name=ann match=a")
+  _ = ask("PUB a one\nPUB a two\n")
+  expect send(ann, "MORE 2\n") == "MSG 1 a one\nMSG 2 a two\n"
+  ann
+}
+
+test "whatever fails, a failed message is either parked or queued, and nobody else notices" {
+  set_time_limit(120s)
+  with_daemon(() => {
+    ann = holding_two()
+    is_retrying = each(false, true)
+    reply = if is_retrying {
+      _ = send(ann, "PARK 1\nPARK 2\nBYE\n")
+      simulate(() => try_to_ask("RETRY ann\n"))
+    } else {
+      simulate(() => send(ann, "PARK 1\nPARK 2\nBYE\n"))
+    }
+
+    Net.close(ann)
+    wait(1m)
+    power_loss()
+    start([])
+
+    (parked, queued) = (ask("PARKED ann\n"), backlog_of("ann"))
+    for body in ["one", "two"] { expect (parked + queued).count(body) == 1 }
+    if reply.contains("RETRIED") { expect queued == "MSG 3 a one\nMSG 4 a two\n" }
+    if reply.starts_with("OK") { expect parked == "MSG 1 a one\nMSG 2 a two\nOK\n" }
+    expect backlog_of("bo") == "MSG 1 a one\nMSG 2 a two\n"
+  })
+}
+
+test "of those who race to retry or drop a message, one wins" {
+  set_time_limit(120s)
+  with_daemon(() => {
+    _ = send(holding_two(), "PARK 1\nACK 2\nBYE\n")
+    requests = ["RETRY ann\n", "RETRY ann 1\n", "DROP ann 1\n"]
+    replies = in_many_orders(() => tasks.map_index(3, i => exchange(connect(), requests[i])))
+
+    retries = replies.count(reply => reply.starts_with("RETRIED 1 3\n"))
+    expect retries == if replies[2] == "OK\n" { 0 } else { 1 }
+    expect ask("PARKED ann\n") == "OK\n"
+    expect backlog_of("ann") == "MSG 3 a one\n".repeat(retries)
+    expect backlog_of("bo") == "MSG 1 a one\nMSG 2 a two\n"
+  })
+}
+
+test "a message that's parked again during a retry isn't retried twice" {
+  set_time_limit(120s)
+  with_daemon(() => {
+    ann = subscribe("name=ann match=a")
+    _ = ask("PUB a {"x".repeat(140_000)}\nPUB a\n")  // The first is a batch by itself.
+    _ = send(ann, "MORE 2\n")
+    _ = send(ann, "PARK 1\nPARK 2\nMORE 1\n")
+    set_disk_fault(:slow(100ms))
+    (reply, _) = in_many_orders(
+      () => tasks.all(
+        () => exchange(connect(), "RETRY ann\n", 3),
+        () => {
+          _ = exchange(ann, "")
+          expect exchange(ann, "PARK 3\nBYE\n") == "OK\n"
+        },
+      )
+    )
+
+    expect reply == "RETRIED 1 3\nRETRIED 2 4\nOK\n"
+    expect ids_after("MSG ", ask("PARKED ann\n")) == [3]
+  })
+}
