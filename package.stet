@@ -7,3 +7,5 @@ limits src/main.stet
   may edit $BUS_DIR, $HOME/.local/state/bus, $XDG_STATE_HOME/bus
   nobody may use saved_state.Tx.skip_proof
   may connect to $BUS_DIR/socket, $HOME/.local/state/bus/socket, $XDG_STATE_HOME/bus/socket
+  may run sh -c *
+  only src/shell may use exec.any_program

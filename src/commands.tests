@@ -69,6 +69,15 @@ test "a mistake in the command line exits with 2" {
         "listen a --name x --group y",
         "listen a --limit 5",
         "listen a --adopt",
+        "listen a --exec true --confirm",
+        "listen a --exec true --tries 0",
+        "listen a --exec true --tries 101",
+        "listen a --exec true --retry-delay -1",
+        "listen a --exec true --retry-delay 3600001",
+        "listen a --tries 2",
+        "listen a --retry-delay 0",
+        "retry w x",
+        "drop w",
       )
     ).exit_code == 2
   })

@@ -1,12 +1,15 @@
-// The listen command, which prints messages and then acknowledges them.
+// The listen command, which prints messages or runs a command for each, and then
+// acknowledges them.
 import io
 import sockets
 import tasks
 import ./link { Link, Lost }
 import ./output { Output, ReaderGone }
 import ./protocol
+import ./shell { NoShell }
 import ./state { MessageId }
 import ./subscriptions { Subscription }
+import ./worker { Job }
 
 // What a script does as it ends may be noticed in any order. So once it has stopped reading or has
 // sent a signal, its confirmation or the end of its input gets this long to arrive.
@@ -19,7 +22,8 @@ const max_print_size = 4096
 // - `count`: how many messages to take before leaving.
 // - `prefetch`: how many to ask for at a time.
 // - `confirms`: whether to wait for a line of standard input before each acknowledgment.
-pub data Pace { count: Size?, prefetch: Size, confirms: Bool }
+// - `job`: what to run for each message, in place of printing it.
+pub data Pace { count: Size?, prefetch: Size, confirms: Bool, job: Job? }
 
 pub fn subscribe(edit link: Link, subscription: Subscription, adopts: Bool) {
   link.send("SUB {protocol.subscription_words(subscription)}{if adopts { " adopt" } else { "" }}\n")
@@ -30,9 +34,9 @@ pub fn subscribe(edit link: Link, subscription: Subscription, adopts: Bool) {
 // at a signal. So the next run under the same name doesn't repeat them.
 pub fn follow(edit link: Link, output: Output, pace: Pace) {
   (_, received) = sockets.until_signal([:int, :term, :hup], 10s, () => {
-    print_messages(edit link, output, pace) catch e {
+    take_messages(edit link, output, pace) catch e {
       if not tasks.is_canceled() {
-        if e is io.Error(_) | ReaderGone(_) { say_bye(edit link) }
+        if e is io.Error(_) | ReaderGone(_) | NoShell(_) { say_bye(edit link) }
         fail e
       }
     }
@@ -50,7 +54,7 @@ fn say_bye(edit link: Link) {
   })
 }
 
-fn print_messages(edit link: Link, output: Output, pace: Pace) {
+fn take_messages(edit link: Link, output: Output, pace: Pace) {
   var done = 0, requested = 0, acknowledgments = ""
   loop {
     // A group member that asked for more than it will take would be keeping them from the others.
@@ -62,6 +66,12 @@ fn print_messages(edit link: Link, output: Output, pace: Pace) {
     if done == wanted { return }
 
     output.while_open(() => link.wait_for_line())
+    if pace.job is some(job) {
+      worker.work_on_next(edit link, job)
+      done += 1
+      continue
+    }
+
     batch = take_batch(edit link, if pace.confirms { 1 } else { pace.prefetch })
     io.write_stdout(batch.output)
     if pace.confirms and not wait_for_confirmation(output) { return }

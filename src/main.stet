@@ -11,14 +11,18 @@ import ./follower { Pace }
 import ./link { Link, Lost, NotRunning }
 import ./output { Output, ReaderGone }
 import ./protocol { Refusal }
+import ./shell { NoShell }
 import ./state
 import ./subscriptions { Limit, Owner, Policy, Subscription }
 import ./teams
+import ./worker { Job, Tries }
 
 // Only a listener's own report can count as its acknowledgment.
 claim never uses teams.Team.release except [state.State.record]
 
 const default_max_storage = 1 << 30
+const default_tries = 3
+const default_retry_delay_ms = 1000
 
 // A publish and subscribe bus for the scripts on this machine.
 data Options { command: Command }
@@ -43,21 +47,28 @@ data Publish {
 }
 
 data Listen {
-  name: NameArgument?,   // keep messages while away, and resume after the last one acknowledged
+  name: NameArgument?,  // keep messages while away, and resume after the last one acknowledged
   group: NameArgument?,  // the same, but divide the messages with the group's other members
   slow: Policy = :keep,  // what happens if this listener falls behind
-  limit: Limit?,         // with --slow disconnect, how many messages behind is too many (1000)
-  adopt: Bool,           // take over a departed member's messages, even out of order
-  count: Size?,          // exit after this many messages
-  confirm: Bool,         // acknowledge each message only after reading a line of standard input
-  prefetch: Prefetch?,   // how many messages to ask for at a time
-  verbose: Bool,         // say on standard error when the subscription has begun
+  limit: Limit?,  // with --slow disconnect, how many messages behind is too many (1000)
+  adopt: Bool,  // take over a departed member's messages, even out of order
+  count: Size?,  // exit after this many messages
+  confirm: Bool,  // acknowledge each message only after reading a line of standard input
+  exec: Text?,  // run this by sh -c for each message, in place of printing it
+  tries: Tries?,  // with --exec, how many times a message may fail before it's parked (3)
+  retry_delay: RetryDelay?,  // with --exec, how many milliseconds to wait between tries (1000)
+  prefetch: Prefetch?,  // how many messages to ask for at a time
+  verbose: Bool,  // say on standard error when the subscription has begun
 }
   where name is none or group is none, "give --name or --group, but not both",
     limit is none or slow is :disconnect, "--limit needs --slow disconnect",
-    not adopt or group is not none, "--adopt needs --group"
+    not adopt or group is not none, "--adopt needs --group",
+    exec is none or not confirm, "give --exec or --confirm, but not both",
+    tries is none or exec is not none, "--tries needs --exec",
+    retry_delay is none or exec is not none, "--retry-delay needs --exec"
 
 type Prefetch = Int where 1 <= it <= teams.max_held
+type RetryDelay = Int where 0 <= it <= 3_600_000
 
 data Serve {
   max_storage: ByteCount?,  // refuse messages once those that are stored take this much (1G)
@@ -85,6 +96,8 @@ Listen is cli.Cli {
   group as "--group NAME",
   slow as "--slow POLICY",
   count as "-n --count N",
+  exec as "--exec COMMAND",
+  retry_delay as "--retry-delay MS",
   verbose as "-v --verbose"
 }
 
@@ -110,6 +123,7 @@ fn main() -> u8 {
       NotRunning(failure) =>
         io.report(1, "bus: can't reach the daemon, which `bus serve` starts: {failure.cause}")
       Lost(_) => io.report(1, "bus: the connection to the daemon was lost")
+      NoShell(failure) => io.report(1, "bus: can't start sh: {system.unquoted_line(failure.cause)}")
       ReaderGone(_) => 141
       io.Error(failure) => if failure.reason is :closed {
         141
@@ -195,7 +209,16 @@ fn Listen.subscription(self, patterns: PatternArguments) -> Subscription {
 
 fn Listen.pace(self) -> Pace {
   // A message that's fetched early can't go to another member, or be replaced by a newer one.
-  takes_one_by_one = @group is not none or @slow is :latest or @confirm
+  takes_one_by_one = @group is not none or @slow is :latest or @confirm or @exec is not none
   prefetch = @prefetch else if takes_one_by_one { 1 } else { teams.max_held }
-  Pace { count: @count, prefetch, confirms: @confirm }
+  Pace { count: @count, prefetch, confirms: @confirm, job: @job() }
+}
+
+fn Listen.job(self) -> Job? {
+  Job {
+    command: try @exec,
+    tries: @tries else default_tries,
+    retry_delay: Duration.from_ms(@retry_delay else default_retry_delay_ms),
+    can_park: @name is not none or @group is not none,
+  }
 }

@@ -145,6 +145,12 @@ pub fn parse_message_line(line: [u8]) -> (MessageId, [u8])? {
   (try rest.cut(' ').0.parse_digits(10), rest)
 }
 
+// The same, for a listener that needs the topic and the text apart.
+pub fn parse_delivery(line: [u8]) -> (MessageId, Message)? {
+  (id, rest) = try parse_message_line(line)
+  (id, parse_message(try rest.cut(' ').1) catch _ { return none })
+}
+
 // The subscription as SUB takes it.
 pub fn subscription_words(subscription: Subscription) -> Text {
   var words = List<Text>()

@@ -1,0 +1,76 @@
+// These tests run `listen --exec` against the real daemon, with a fake shell. test/exec.py has a
+// real one.
+import exec { Script }
+import server/scenarios {
+  CommandResult, HostProcess, becomes_true, run_command, start_command, wait,
+}
+import ./scenes { ask, with_daemon }
+
+with scenarios
+
+fn start_worker(options: Str) -> HostProcess {
+  worker = start_command("listen j -v --exec work {options}")
+  expect becomes_true(1s, () => worker.stderr() == "bus: listening\n")
+  worker
+}
+
+fn runs() -> Int { Exec.calls.count(words => words == ["sh", "-c", "work"]) }
+
+fn status() -> Text { ask("STATUS\n") }
+
+test "a message gets three tries a second apart, and later ones wait until it's parked" {
+  with_daemon(() => {
+    Exec.register("sh", Script { code: 7 })
+    worker = start_worker("--name w -n 2")
+    _ = Net.write(scenes.connect(), "PUB j bad\nPUB j good\n")
+    for count in 1..=2 {
+      wait(if count == 1 { 500ms } else { 1s })
+      expect runs() == count
+    }
+
+    Exec.register_once("sh", Script { code: 8 })
+    Exec.register("sh", Script {})
+    expect worker.wait_for_exit(1s) == 0 and runs() == 4
+    expect worker.stderr().lines()[1..] == [
+      "bus: message 1 failed on try 1 of 3, with exit status 7",
+      "bus: message 1 failed on try 2 of 3, with exit status 7",
+      "bus: message 1 failed on try 3 of 3, with exit status 8",
+      "bus: message 1 was parked",
+    ]
+
+    expect status().contains(" backlog=0 bytes=104 parked=1 ")
+    expect run_command("parked w") == CommandResult { stdout: "1 j bad\n" }
+  })
+}
+
+test "the most tries and the longest delay are allowed, and there's none after the last try" {
+  with_daemon(() => {
+    Exec.register("sh", Script { code: 1 })
+    (tries, delay) = each((100, 0), (1, 3_600_000))
+    worker = start_worker("--group w -n 1 --tries {tries} --retry-delay {delay}")
+    _ = ask("PUB j\n")
+    expect worker.wait_for_exit(10s) == 0 and runs() == tries
+    expect status().contains(" parked=1 ")
+  })
+}
+
+test "an unnamed listener discards a message that keeps failing" {
+  with_daemon(() => {
+    Exec.register("sh", Script { code: 1 })
+    worker = start_worker("--tries 1 -n 1")
+    _ = ask("PUB j\n")
+    expect worker.wait_for_exit(1s) == 0 and worker.stderr().ends_with("message 1 was discarded\n")
+    expect status().starts_with("STORAGE used=0 ")
+  })
+}
+
+test "if no shell can start, the message stays, and earlier ones are still acknowledged" {
+  with_daemon(() => {
+    Exec.register_once("sh", Script {})
+    Exec.register("sh", Script { runnable: false })
+    worker = start_worker("--name w")
+    _ = ask("PUB j one\nPUB j two\n")
+    expect worker.wait_for_exit(1s) == 1 and worker.stderr().contains("can't start sh")
+    expect run_command("listen j --name w -n 1").stdout == "2 j two\n"
+  })
+}
