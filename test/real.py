@@ -1,6 +1,5 @@
 #!/usr/bin/env python3
 """Runs the built program, for what a simulation can't show: real sockets, signals and sizes."""
-import contextlib
 import os
 import pty
 import random
@@ -13,70 +12,8 @@ import time
 from dataclasses import dataclass, replace
 from subprocess import DEVNULL, PIPE
 
-PROGRAM = os.environ["PROGRAM"]
-MAX_BODY = 1 << 20
-started = []
-
-# If these are ignored, as under nohup or a shell's &, the listeners would ignore them too.
-for inherited in [signal.SIGINT, signal.SIGHUP]:
-    signal.signal(inherited, signal.default_int_handler)
-
-
-def start(*arguments, **streams):
-    started.append(subprocess.Popen([PROGRAM, *arguments], **streams))
-    return started[-1]
-
-
-def run(*arguments, input=b"", code=0):
-    result = subprocess.run([PROGRAM, *arguments], input=input, capture_output=True, timeout=120)
-    assert result.returncode == code, (arguments, result.returncode, result.stderr)
-    return result.stdout
-
-
-def serve(*options):
-    daemon = start("serve", *options, stdout=PIPE)
-    assert daemon.stdout.readline() == b"ready\n"
-    return daemon
-
-
-def listen(*arguments, stdin=None, stdout=PIPE):
-    listener = start("listen", "-v", *arguments, stdin=stdin, stdout=stdout, stderr=PIPE)
-    assert listener.stderr.readline() == b"bus: listening\n"
-    return listener
-
-
-def ask(requests):
-    """Returns all that the daemon says until it closes the connection."""
-    with socket.socket(socket.AF_UNIX) as connection:
-        connection.settimeout(120)
-        connection.connect(os.environ["BUS_DIR"] + "/socket")
-        connection.sendall(requests)
-        return connection.makefile("rb").read()
-
-
-def numbered(count):
-    return b"".join(b"%d\n" % number for number in range(1, count + 1))
-
-
-def bodies(output):
-    return [line.split(b" ", 2)[2] for line in output.split(b"\n")[:-1]]
-
-
-def used_bytes():
-    return int(run("status").split()[1].removeprefix(b"used="))
-
-
-def queues():
-    return run("status").decode().splitlines()[1:]
-
-
-def within_a_second(condition):
-    deadline = time.monotonic() + 1
-    while not condition():
-        if time.monotonic() > deadline:
-            return False
-        time.sleep(0.01)
-    return True
+from harness import MAX_BODY, PROGRAM, ask, bodies, listen, numbered, queues, run, run_checks, serve
+from harness import start, started, used_bytes, within_a_second
 
 
 def quiet_exit_code(listener):
@@ -89,19 +26,6 @@ def pipe_into_head(listener):
     started.append(subprocess.Popen(["head", "-n", "1"], stdin=listener.stdout, stdout=PIPE))
     listener.stdout.close()
     return started[-1]
-
-
-@contextlib.contextmanager
-def new_bus():
-    with tempfile.TemporaryDirectory() as folder:
-        os.environ["BUS_DIR"] = folder
-        try:
-            yield
-        finally:
-            while started:
-                process = started.pop()
-                process.kill()
-                process.wait()
 
 
 def a_long_backlog_outlasts_a_kill():
@@ -544,7 +468,7 @@ def outdated_messages_do_not_delay_leaving():
         assert bodies(run("listen", "w", "--name", "ann", "-n", "1")) == [b"last"]
 
 
-for check in [
+run_checks(
     a_long_backlog_outlasts_a_kill,
     the_largest_messages_fill_the_storage,
     many_listeners_share_the_bus,
@@ -568,7 +492,4 @@ for check in [
     a_topic_or_a_name_comes_back_as_given_or_is_refused,
     the_longest_patterns_do_not_delay_leaving,
     outdated_messages_do_not_delay_leaving,
-]:
-    with new_bus():
-        check()
-    print("ok:", check.__name__, flush=True)
+)

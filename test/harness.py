@@ -1,0 +1,94 @@
+"""Helpers for the scripts that run the built program."""
+import contextlib
+import os
+import signal
+import socket
+import subprocess
+import tempfile
+import time
+from subprocess import PIPE
+
+PROGRAM = os.environ["PROGRAM"]
+MAX_BODY = 1 << 20
+started = []
+
+# If these are ignored, as under nohup or a shell's &, the listeners would ignore them too.
+for inherited in [signal.SIGINT, signal.SIGHUP]:
+    signal.signal(inherited, signal.default_int_handler)
+
+
+def start(*arguments, **streams):
+    started.append(subprocess.Popen([PROGRAM, *arguments], **streams))
+    return started[-1]
+
+
+def run(*arguments, input=b"", code=0):
+    result = subprocess.run([PROGRAM, *arguments], input=input, capture_output=True, timeout=120)
+    assert result.returncode == code, (arguments, result.returncode, result.stderr)
+    return result.stdout
+
+
+def serve(*options):
+    daemon = start("serve", *options, stdout=PIPE)
+    assert daemon.stdout.readline() == b"ready\n"
+    return daemon
+
+
+def listen(*arguments, stdin=None, stdout=PIPE):
+    listener = start("listen", "-v", *arguments, stdin=stdin, stdout=stdout, stderr=PIPE)
+    assert listener.stderr.readline() == b"bus: listening\n"
+    return listener
+
+
+def ask(requests):
+    """Returns all that the daemon says until it closes the connection."""
+    with socket.socket(socket.AF_UNIX) as connection:
+        connection.settimeout(120)
+        connection.connect(os.environ["BUS_DIR"] + "/socket")
+        connection.sendall(requests)
+        return connection.makefile("rb").read()
+
+
+def numbered(count):
+    return b"".join(b"%d\n" % number for number in range(1, count + 1))
+
+
+def bodies(output):
+    return [line.split(b" ", 2)[2] for line in output.split(b"\n")[:-1]]
+
+
+def used_bytes():
+    return int(run("status").split()[1].removeprefix(b"used="))
+
+
+def queues():
+    return run("status").decode().splitlines()[1:]
+
+
+def within_a_second(condition):
+    deadline = time.monotonic() + 1
+    while not condition():
+        if time.monotonic() > deadline:
+            return False
+        time.sleep(0.01)
+    return True
+
+
+@contextlib.contextmanager
+def new_bus():
+    with tempfile.TemporaryDirectory() as folder:
+        os.environ["BUS_DIR"] = folder
+        try:
+            yield
+        finally:
+            while started:
+                process = started.pop()
+                process.kill()
+                process.wait()
+
+
+def run_checks(*checks):
+    for check in checks:
+        with new_bus():
+            check()
+        print("ok:", check.__name__, flush=True)
