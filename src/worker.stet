@@ -45,10 +45,11 @@ fn run_tries(job: Job, id: MessageId, message: Message) -> Bool {
   false
 }
 
+// A variable's value is unescaped on its way to the shell, so the topic has to be escaped first.
 fn variables(id: MessageId, message: Message, try_number: Int) -> List<exec.Variable> {
   [
     exec.Variable { name: "BUS_NUMBER", value: "{id}" },
-    exec.Variable { name: "BUS_TOPIC", value: message.topic },
+    exec.Variable { name: "BUS_TOPIC", value: system.decode_file_name(message.topic) },
     exec.Variable { name: "BUS_TRY", value: "{try_number}" },
   ]
 }
