@@ -67,7 +67,7 @@ fn take_messages(edit link: Link, output: Output, pace: Pace) {
 
     output.while_open(() => link.wait_for_line())
     if pace.job is some(job) {
-      worker.work_on_next(edit link, job)
+      worker.work_on_next(edit link, output, job)
       done += 1
       continue
     }

@@ -40,6 +40,18 @@ pub fn Link.wait_for_line(edit self) {
   while @lines.is_empty() { @receive() }
 }
 
+// Waits until the connection ends or the task is canceled, and returns the daemon's refusal, if
+// any. It keeps the lines that arrive, which it has to read since the end comes behind them.
+pub fn Link.wait_for_end(edit self) -> Refusal? {
+  loop {
+    if @lines.last() is some(line) and protocol.parse_refusal(line) is some(refusal) {
+      return refusal
+    }
+
+    @receive() catch _ { return none }
+  }
+}
+
 // The size of the next line, if it has arrived and is a message.
 pub fn Link.next_message_size(self) -> Size? {
   line = try @lines.first()

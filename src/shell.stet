@@ -3,28 +3,51 @@ import exec
 import net
 import tasks
 
+// How long a command has between SIGTERM and SIGKILL.
+const grace = 400ms
+
 pub data NoShell { cause: Text }
 
 pub type Status = exited(Int) | killed(signal: Int)
 
-// Returns once the shell has ended, whatever it has left running or unread.
+// Returns once the shell has ended, whatever it has left running or unread. If the task is canceled
+// first, it stops the shell's whole process group, and still says how the shell ended.
 pub fn run(command: Str, variables: List<exec.Variable>, input: [u8]) -> Status {
   child = start(command, variables)
-  pipe = Exec.stream(child, :input) else panic("its input is a pipe")
-  tasks.cancel_when(
-    () => {
-      _ = Net.write(pipe, input)
-      Net.close(pipe)
-      _ = tasks.sleep(forever)
-    },
-    () => { _ = Exec.wait_without_reaping(child) },
-  )
+  var feed = Feed {
+    pipe: Exec.stream(child, :input) else panic("its input is a pipe"),
+    rest: input,
+  }
 
-  match exec.wait_for_end(child) {
+  tasks.cancel_when(() => feed.run(), () => { _ = Exec.wait_without_reaping(child) })
+
+  // `exec.stop` would kill the rest of the group as soon as the shell had gone, which is usually at
+  // once. The shell isn't reaped yet, so the group can be signaled even then.
+  if not Exec.has_ended(child) {
+    _ = Exec.signal(child, :term, true)
+    tasks.uncanceled(grace, () => feed.run())
+    _ = Exec.signal(child, :kill, true)
+  }
+
+  match tasks.uncanceled(forever, () => exec.wait_for_end(child)) {
     :exited(code) => :exited(code)
     :killed(signal) => :killed(signal)
-    :gone | :timed_out => fail NoShell { cause: "it was interrupted" }
+    :gone | :timed_out => panic("this is the only wait for it, and has no time limit")
   }
+}
+
+type Feed { pipe: net.ConnId, rest: [u8] }
+
+// Only returns when it's interrupted. That leaves the pipe open if there's more to write, or a
+// command could succeed on part of its message.
+fn Feed.run(edit self) {
+  if not @rest.is_empty() {
+    (_, count) = net.write_counted(@pipe, @rest, forever)
+    @rest = @rest[count..]
+    if @rest.is_empty() { Net.close(@pipe) }
+  }
+
+  _ = tasks.sleep(forever)
 }
 
 fn start(command: Str, variables: List<exec.Variable>) -> exec.Child {

@@ -3,19 +3,37 @@ import exec
 import system
 import tasks
 import ./link { Link, Lost }
+import ./output { Output }
 import ./protocol
-import ./shell
+import ./shell { NoShell }
 import ./state { Message, MessageId }
+
+// A command can die of the same thing that's about to stop its listener, as by SIGPIPE when the
+// reader has gone, and its death may be noticed first. So a failure only counts after this long.
+const time_to_notice = 2ms
 
 pub type Tries = Int where 1 <= it <= 100
 
 // `can_park` is false for an unnamed listener, whose parking discards the message.
 pub data Job { command: Text, tries: Tries, retry_delay: Duration, can_park: Bool }
 
-// Runs the command for the next message, and then acknowledges or parks that.
-pub fn work_on_next(edit link: Link, job: Job) {
+type Outcome = succeeded | failed | interrupted | not_started(NoShell)
+
+// Runs the command for the next message, and then acknowledges or parks that. A cancel, the
+// reader's going or the connection's end stops the command. This then fails, unless the command
+// succeeded.
+pub fn work_on_next(edit link: Link, output: Output, job: Job) {
   (id, message) = protocol.parse_delivery(link.next_line()) else fail Lost {}
-  has_succeeded = run_tries(job, id, message)
+  has_succeeded = output.while_open(() => {
+    (refusal, outcome) = tasks.race(() => link.wait_for_end(), () => run_tries(job, id, message))
+    match outcome {
+      :succeeded => true
+      :failed => false
+      :not_started(failure) => fail failure
+      :interrupted => fail refusal else fail Lost {}
+    }
+  })
+
   tasks.uncanceled(
     forever,
     () => link.send(if has_succeeded { "ACK {id}\n" } else { "PARK {id}\n" }),
@@ -28,13 +46,20 @@ pub fn work_on_next(edit link: Link, job: Job) {
   }
 }
 
-// Returns whether one of them succeeded.
-fn run_tries(job: Job, id: MessageId, message: Message) -> Bool {
+fn run_tries(job: Job, id: MessageId, message: Message) -> Outcome {
   input = concat([message.body, "\n"])
   for number in 1..=job.tries {
-    if number > 1 { _ = tasks.sleep(job.retry_delay) }
-    status = shell.run(job.command, variables(id, message, number), input)
-    if status is :exited(0) { return true }
+    // Even the first try lets the other tasks run, since it may be time to leave already.
+    if tasks.sleep(if number == 1 { 0s } else { job.retry_delay }) is not :woke {
+      return :interrupted
+    }
+
+    status = shell.run(job.command, variables(id, message, number), input) catch failure {
+      return if tasks.is_canceled() { :interrupted } else { :not_started(failure) }
+    }
+
+    if status is :exited(0) { return :succeeded }
+    if tasks.sleep(time_to_notice) is not :woke { return :interrupted }
     failure: LogLine = "bus: message {id} failed on try {number} of {job.tries}"
     match status {
       :exited(code) => Log.line("{failure}, with exit status {code}")
@@ -42,7 +67,7 @@ fn run_tries(job: Job, id: MessageId, message: Message) -> Bool {
     }
   }
 
-  false
+  :failed
 }
 
 // A variable's value is unescaped on its way to the shell, so the topic has to be escaped first.

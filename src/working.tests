@@ -74,3 +74,44 @@ test "if no shell can start, the message stays, and earlier ones are still ackno
     expect run_command("listen j --name w -n 1").stdout == "2 j two\n"
   })
 }
+
+test "a signal stops a command or a delay at once, and that isn't a failed try" {
+  with_daemon(() => {
+    is_running = each(true, false)
+    Exec.register(
+      "sh",
+      if is_running {
+        Script { steps: [:sleep(1m)], ignores_signals: each(true, false) }
+      } else {
+        Script { code: 1 }
+      },
+    )
+    worker = start_worker("--name w --retry-delay 3600000 --tries {if is_running { 1 } else { 2 }}")
+    _ = ask("PUB j\n")
+    worker.signal(each(:int, :term, :hup))
+    expect worker.wait_for_exit(500ms) is not none and runs() == 1
+    expect worker.stderr().count("failed") == if is_running { 0 } else { 1 }
+    expect status().contains("connected=0 backlog=1 bytes=101 name=w ")
+  })
+}
+
+test "a command that succeeds as it's being stopped is acknowledged, and no other starts" {
+  with_daemon(() => {
+    Exec.register("sh", Script { steps: [:sleep(1200ms)], ignores_signals: true })
+    worker = start_worker("--name w --prefetch 2")
+    _ = ask("PUB j one\nPUB j two\n")
+    worker.signal(:term)
+    expect worker.wait_for_exit(1s) is not none and runs() == 1
+    expect run_command("listen j --name w -n 1").stdout == "2 j two\n"
+  })
+}
+
+test "a worker that's disconnected stops its command, even with large messages unread" {
+  with_daemon(() => {
+    Exec.register("sh", Script { steps: [:sleep(1h)] })
+    worker = start_worker("--name w --tries 1 --slow disconnect --limit 3 --prefetch 3")
+    for _ in 0..4 { _ = ask("PUB j {"x".repeat(200_000)}\n") }
+    expect worker.exit_code() == 6 and runs() == 1
+    expect status().contains(" backlog=4 ") and not status().contains("parked")
+  })
+}

@@ -1,11 +1,14 @@
 #!/usr/bin/env python3
 """Runs `listen --exec` with a real shell, for what a fake one can't show."""
 import os
+import signal
+import socket
 import subprocess
 from pathlib import Path
+from subprocess import PIPE
 
 from harness import MAX_BODY, PROGRAM, listen, queues, run, run_checks, serve, used_bytes
-from harness import within_a_second
+from harness import start, within_a_second
 
 
 def work(command, *options, **settings):
@@ -109,6 +112,108 @@ def without_a_shell_the_message_stays():
     assert queues()[0].startswith("QUEUE connected=0 backlog=1 bytes=104 name=w ")
 
 
+# Its sleep ignores SIGTERM, and it prints that process's id. The second one's shell doesn't.
+STUBBORN = ['trap "" TERM; sleep 30 & echo $!; wait', """sh -c 'trap "" TERM; echo $$; exec sleep 30'; :"""]
+
+
+def a_member_hands_its_message_on_only_once_its_command_has_gone():
+    serve()
+    for number, command in enumerate(STUBBORN, 1):
+        first = listen("j", "--group", "g", "--tries", "1", "--exec", command)
+        run("publish", "j")
+        pid = int(first.stdout.readline())
+        probe = f"echo $BUS_NUMBER $BUS_TRY; ! grep -s 'State:.[RSD]' /proc/{pid}/status"
+        second = listen("j", "--group", "g", "--adopt", "-n", "1", "--exec", probe)
+        first.terminate()
+        assert first.wait(1) == -signal.SIGTERM and not is_running(pid)
+        assert second.communicate(timeout=5) == (b"%d 1\n" % number, b"")
+        assert first.stderr.read() == b"" and used_bytes() == 0
+
+
+def however_a_worker_is_stopped_its_command_goes_and_its_message_stays():
+    daemon = serve()
+    enqueue(b"x" * MAX_BODY)
+    for how, code in [("INT", -2), ("HUP", -1), ("reader", 141), ("daemon", 1)]:
+        worker = listen("**", "--name", "w", "--tries", "1", "--exec", STUBBORN[0])
+        pid = int(worker.stdout.readline())
+        if how == "reader":
+            worker.stdout.close()
+        elif how == "daemon":
+            daemon.kill()
+        else:
+            worker.send_signal(signal.Signals["SIG" + how])
+        assert worker.wait(1) == code and within_a_second(lambda: not is_running(pid)), how
+        assert b"failed" not in worker.stderr.read(), how
+
+    daemon.wait()
+    serve()
+    assert " backlog=1 " in queues()[0] and "parked" not in queues()[0]
+
+
+def a_command_may_finish_while_it_is_being_stopped():
+    serve()
+    enqueue(b"x" * MAX_BODY, b"next")
+    command = "trap 'wc -c; exit 0' TERM; sleep 30 & echo ready; wait"
+    worker = listen("**", "--name", "w", "--prefetch", "2", "--exec", command)
+    assert worker.stdout.readline() == b"ready\n"
+    worker.terminate()
+    assert worker.communicate(timeout=5) == (b"%d\n" % (MAX_BODY + 1), b"")
+    assert worker.returncode == -signal.SIGTERM and used_bytes() == 105
+
+
+def what_the_shell_runs_has_time_to_clean_up():
+    serve()
+    enqueue(b"")
+    command = """(trap 'sleep 0.05; echo clean; exit' TERM; sleep 30 & echo ready; wait); :"""
+    worker = listen("**", "--name", "w", "--exec", command)
+    assert worker.stdout.readline() == b"ready\n"
+    worker.terminate()
+    assert worker.communicate(timeout=5)[0] == b"clean\n"
+
+
+def a_command_that_dies_with_its_reader_has_not_failed():
+    serve()
+    enqueue(b"")
+    for _ in range(30):
+        worker = listen("**", "--name", "w", "--tries", "1", "--exec", "echo $$; exec yes")
+        pid = int(worker.stdout.readline())
+        worker.send_signal(signal.SIGSTOP)  # It finds out about both at once.
+        worker.stdout.close()
+        assert within_a_second(lambda: not is_running(pid))
+        worker.send_signal(signal.SIGCONT)
+        assert worker.wait(1) == 141 and worker.stderr.read() == b""
+    assert "parked" not in queues()[0]
+
+
+def a_killed_worker_takes_its_shell_along():
+    serve()
+    enqueue(b"")
+    worker = listen("**", "--name", "w", "--exec", 'trap "" TERM HUP; echo $$; exec sleep 30')
+    pid = int(worker.stdout.readline())
+    worker.kill()
+    assert within_a_second(lambda: not is_running(pid))
+    assert within_a_second(lambda: queues()[0].startswith("QUEUE connected=0 backlog=1 "))
+
+
+def a_worker_asks_for_one_and_starts_nothing_once_it_is_cut_off():
+    for ending, code in [(b"ERR too_slow \n", 6), (b"", 1)]:
+        with socket.socket(socket.AF_UNIX) as daemon:
+            daemon.bind(os.environ["BUS_DIR"] + "/socket")
+            daemon.listen()
+            # Without a shell, even trying to start one would be reported.
+            no_shell = os.environ | {"PATH": "/nowhere"}
+            worker = start("listen", "j", "--exec", "true", stderr=PIPE, env=no_shell)
+            with daemon.accept()[0] as connection:
+                connection.recv(99)
+                connection.sendall(b"OK\n")
+                assert connection.recv(99) == b"MORE 1\n"
+                worker.send_signal(signal.SIGSTOP)
+                connection.sendall(b"MSG 1 j \n" + ending)
+            worker.send_signal(signal.SIGCONT)
+            assert worker.wait(1) == code and b"can't start" not in worker.stderr.read()
+            os.remove(daemon.getsockname())
+
+
 run_checks(
     a_message_is_input_and_never_code,
     the_largest_message_may_be_read_or_not,
@@ -117,4 +222,11 @@ run_checks(
     a_failing_message_is_parked_and_can_be_retried,
     only_the_shell_is_waited_for,
     without_a_shell_the_message_stays,
+    a_member_hands_its_message_on_only_once_its_command_has_gone,
+    however_a_worker_is_stopped_its_command_goes_and_its_message_stays,
+    a_command_may_finish_while_it_is_being_stopped,
+    what_the_shell_runs_has_time_to_clean_up,
+    a_command_that_dies_with_its_reader_has_not_failed,
+    a_killed_worker_takes_its_shell_along,
+    a_worker_asks_for_one_and_starts_nothing_once_it_is_cut_off,
 )
