@@ -1,0 +1,70 @@
+#!/usr/bin/env python3
+"""Parks the most and the largest messages. Run it with the built program's path in PROGRAM."""
+import contextlib
+import os
+import socket
+import sys
+import time
+from pathlib import Path
+
+sys.path.insert(0, str(Path(__file__).parent.parent / "test"))
+from harness import MAX_BODY, bodies, numbered, queues, run, run_checks, serve, used_bytes
+
+
+@contextlib.contextmanager
+def timed(what, limit):
+    began = time.monotonic()
+    yield
+    seconds = time.monotonic() - began
+    print(f"{what}: {seconds:.2f} s", flush=True)
+    assert seconds < limit
+
+
+def park(count):
+    with socket.socket(socket.AF_UNIX) as connection:
+        connection.connect(os.environ["BUS_DIR"] + "/socket")
+        lines = connection.makefile("rb")
+        connection.sendall(b"SUB name=w match=j\nMORE %d\n" % count)
+        assert lines.readline() == b"OK\n"
+        for done in range(0, count, 256):
+            ids = [lines.readline().split(b" ", 2)[1] for _ in range(min(256, count - done))]
+            connection.sendall(b"".join(b"PARK %s\n" % id for id in ids))
+        connection.sendall(b"BYE\n")
+        assert lines.readline() == b"OK\n"
+
+
+def check_recovery(text):
+    count = text.count(b"\n")
+    serve()
+    run("listen", "j", "--name", "w", "-n", "0")
+    run("publish", "j", "--lines", input=text)
+    with timed("park", 120):
+        park(count)
+
+    run("publish", "j", "next")
+    with timed("resume behind them", 1):
+        assert bodies(run("listen", "j", "--name", "w", "-n", "1")) == [b"next"]
+    with timed("list", 120):
+        assert bodies(run("parked", "w")) == text.split(b"\n")[:-1]
+
+    before = used_bytes()
+    with timed("retry", 120):
+        moves = run("retry", "w")
+    assert moves == b"".join(b"%d %d\n" % (id, id + count + 1) for id in range(1, count + 1))
+    assert used_bytes() == before and f" backlog={count} " in queues()[0]
+
+    park(count)
+    with timed("forget", 120):
+        run("forget", "w")
+    assert used_bytes() == 0
+
+
+def a_million_short_messages():
+    check_recovery(numbered(1_000_000))
+
+
+def a_bus_that_is_full_of_the_largest():
+    check_recovery((b"x" * MAX_BODY + b"\n") * 1023)
+
+
+run_checks(a_million_short_messages, a_bus_that_is_full_of_the_largest)
