@@ -393,7 +393,9 @@ fn State.hand_to(self, edit team: Team, member_id: MemberId, queue_id: QueueId, 
 
     invariant if @is_consistent() and @suits(queue_id, old team) { @suits(queue_id, team) }
 
-    if not row.value().is_parked and team.offer(member_id, row.key().1) { room -= 1 }
+    if row.value().is_parked { continue }
+    prove @is_in_backlog((queue_id, row.key().1))
+    if team.offer(member_id, row.key().1) { room -= 1 }
     if room == 0 { break }
   }
 

@@ -68,6 +68,8 @@ pub fn State.find_parked(self, name: Name, batch_size: Size) -> List<List<Messag
 }
 
 fn State.has_parked(self, queue_id: QueueId, id: MessageId) -> Bool {
+  claim result == @is_parked((queue_id, id))
+
   @entries.get((queue_id, id))?.is_parked == true
 }
 

@@ -27,6 +27,8 @@ pub fn State.retry(edit self, name: Name, ids: [MessageId], capacity: Size) -> R
     }
   }
 
+  claim if succeeds and (old self).is_valid() { result.moves.all_distinct(move => move.was) }
+
   // It only retries those that it's asked to, and all of them unless one doesn't fit.
   claim if succeeds {
     every move in result.moves { ids.has(move.was) }
@@ -47,6 +49,12 @@ pub fn State.retry(edit self, name: Name, ids: [MessageId], capacity: Size) -> R
   claim if (old self).is_valid() { @stored_bytes() <= max(capacity, (old self).stored_bytes()) }
 
   queue_id = @queue_named(name) else fail NameError.unknown
+  prove if @is_valid() {
+    every each: QueueId {
+      if @is_named(each, name) { each == queue_id }
+    }
+  }
+
   var moves = List<Move>()
   for at, id in ids {
     invariant if (old self).is_valid() { @is_valid() }
@@ -56,6 +64,7 @@ pub fn State.retry(edit self, name: Name, ids: [MessageId], capacity: Size) -> R
     invariant @id_for(0) == (old self).id_for(moves.size)
     invariant if (old self).is_valid() { moves_whole(old self, self, queue_id, moves) }
     invariant if (old self).is_valid() { moves_nothing_else(old self, self, queue_id, moves) }
+    invariant if (old self).is_valid() { moves.all_distinct(move => move.was) }
     invariant every move in moves { ids.has(move.was) }
     invariant if (old self).is_valid() {
       every done in ids[..at] { not @is_parked((queue_id, done)) }
@@ -67,32 +76,63 @@ pub fn State.retry(edit self, name: Name, ids: [MessageId], capacity: Size) -> R
 
     if not @has_parked(queue_id, id) { continue }
     if not @has_room_to_retry(id, capacity) { return Retried { moves, refused: id } }
-    moves.push(Move { was: id, now: @requeue(queue_id, id) })
-    @disconnect_laggards(queue_id, capacity)
-    @hand_out(queue_id)
+    moves.push(@retry_one(queue_id, id, capacity))
   }
 
   Retried { moves }
 }
 
-// Each move took a parked message away, and queued the same one under the next number.
+fn State.retry_one(edit self, queue_id: QueueId, id: MessageId, capacity: Size) -> Move {
+  proved require @is_parked((queue_id, id))
+
+  claim result.was == id and result.now == (old self).id_for(0) and @totals().last_id == result.now
+  claim keeps_listeners(old self, self)
+  claim if (old self).is_valid() { @is_valid() }
+  claim if (old self).is_valid() and (old self).is_fresh() { @is_fresh() }
+  claim if (old self).is_valid() { rewrites_nothing(old self, self) }
+  claim if (old self).is_valid() { is_moved(old self, self, queue_id, result) }
+  claim if (old self).is_valid() { is_only_move(old self, self, queue_id, result) }
+  claim if (old self).is_valid() and not (old self).lacks_room_for(id, capacity) {
+    @totals().used_bytes <= max(capacity, (old self).totals().used_bytes)
+  }
+
+  move = @requeue(queue_id, id)
+  @disconnect_laggards(queue_id, capacity)
+  @hand_out(queue_id)
+  move
+}
+
+// Whether a parked message has gone, and the same one is queued under the new number.
+spec fn is_moved(before: State, after: State, queue_id: QueueId, move: Move) -> Bool {
+  (was, now) = ((queue_id, move.was), (queue_id, move.now))
+  before.is_parked(was)
+    and after.entries.row(was) is none
+    and after.is_in_backlog(now)
+    and identical(after.queued(now), before.queued(was))
+    and after.entries.row(now)?.topic == before.entries.row(was)?.topic
+}
+
+spec fn is_untouched(before: State, after: State, key: EntryKey) -> Bool {
+  identical(after.entries.row(key), before.entries.row(key))
+    and identical(after.queued(key), before.queued(key))
+}
+
+spec fn is_only_move(before: State, after: State, queue_id: QueueId, move: Move) -> Bool {
+  every key: EntryKey {
+    key == (queue_id, move.was) or key == (queue_id, move.now) or is_untouched(before, after, key)
+  }
+}
+
 spec fn moves_whole(before: State, after: State, queue_id: QueueId, moves: [Move]) -> Bool {
   every at, move in moves {
-    move.now == before.id_for(at)
-      and before.is_parked((queue_id, move.was))
-      and after.entries.row((queue_id, move.was)) is none
-      and after.is_in_backlog((queue_id, move.now))
-      and identical(after.queued((queue_id, move.now)), before.queued((queue_id, move.was)))
-      and after.entries.row((queue_id, move.now))?.topic
-        == before.entries.row((queue_id, move.was))?.topic
+    move.now == before.id_for(at) and is_moved(before, after, queue_id, move)
   }
 }
 
 spec fn moves_nothing_else(before: State, after: State, queue_id: QueueId, moves: [Move]) -> Bool {
   every key: EntryKey {
     (key.0 == queue_id and any move in moves { move.was == key.1 or move.now == key.1 })
-      or (identical(after.entries.row(key), before.entries.row(key))
-        and identical(after.queued(key), before.queued(key)))
+      or is_untouched(before, after, key)
   }
 }
 
@@ -105,14 +145,43 @@ spec fn State.lacks_room_for(self, id: MessageId, capacity: Size) -> Bool {
 
 // The copy takes the original's room, unless another queue still has that.
 fn State.has_room_to_retry(self, id: MessageId, capacity: Size) -> Bool {
+  claim if @is_valid() { result == not @lacks_room_for(id, capacity) }
+
   @entry_counts.get(id) == 1 or @totals().used_bytes + @message(id).cost() <= capacity
 }
 
 fn State.message(self, id: MessageId) -> Message { @messages.get(id) else panic("a queue has it") }
 
-// Returns the message's new number. It's only its topic's newest if it was before, so it can't
-// replace or outdate another.
-fn State.requeue(edit self, queue_id: QueueId, id: MessageId) -> MessageId {
+// The message is only its topic's newest if it was before, so it can't replace or outdate another.
+fn State.requeue(edit self, queue_id: QueueId, id: MessageId) -> Move {
+  proved require @is_parked((queue_id, id))
+
+  claim result.was == id and result.now == (old self).id_for(0) and @totals().last_id == result.now
+  claim identical(@teams, old @teams) and keeps_listeners(old self, self)
+  claim @queues.differs_only_at(old @queues, queue_id)
+  claim if (old self).is_consistent() { @is_consistent() }
+  claim if (old self).is_consistent() { rewrites_nothing(old self, self) }
+  claim if (old self).is_consistent() { is_moved(old self, self, queue_id, result) }
+  claim if (old self).is_consistent() { is_only_move(old self, self, queue_id, result) }
+  claim if (old self).is_consistent() {
+    every key: EntryKey {
+      @entries.row(key) is none
+        or @is_outdated(key) == (old self).is_outdated(
+          if key == (queue_id, result.now) { (queue_id, id) } else { key }
+        )
+    }
+  }
+
+  claim every each: MessageId {
+    if @is_stray(each) { (old self).is_stray(each) }
+  }
+
+  claim if (old self).is_consistent() and (old @messages).row(id) is some(original) {
+    @totals().used_bytes
+      == (old self).totals().used_bytes
+        + if (old @entry_counts).row(id) == 1 { 0 } else { room_for(original) }
+  }
+
   entry = @entries.get((queue_id, id)) else panic("the queue has the message")
   message = @message(id)
   is_newest = entry.topic is some(topic) and @newest.get((queue_id, topic)) == id
@@ -124,5 +193,5 @@ fn State.requeue(edit self, queue_id: QueueId, id: MessageId) -> MessageId {
   @set_totals(Totals { ..totals, last_id: new_id, used_bytes: totals.used_bytes + entry.cost })
   @add_entry(queue_id, Entry { ..entry, message_id: new_id, is_parked: false })
   if is_newest and entry.topic is some(topic) { @newest.put((queue_id, topic), new_id) }
-  new_id
+  Move { was: id, now: new_id }
 }
