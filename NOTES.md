@@ -91,7 +91,8 @@ None.
   the reader has gone. On any other Unix socket, a reader that shuts down its sending side has gone.
   Over TCP the first print still succeeds, so without `--confirm` its messages are acknowledged.
 - With `--exec`, a command that's being stopped gets 400 ms between SIGTERM and SIGKILL. The rest of
-  its process group gets all of that time, even if the shell ends sooner.
+  its process group gets all of that time, even if the shell ends sooner. `listen` then waits up to
+  250 ms for the shell's children to be gone. One that has left the group isn't signaled.
 - What a command leaves running after its shell has ended by itself is left alone.
 - The shell is the `sh` on `listen`'s PATH. It doesn't inherit variables whose names begin with
   `STET_`, or descriptors above 2. It's in a background process group, so it can't read the terminal.

@@ -6,6 +6,9 @@ import tasks
 // How long a command has between SIGTERM and SIGKILL.
 const grace = 400ms
 
+// How long to wait for the shell's children after that. One that has left the group isn't killed.
+const time_to_die = 250ms
+
 pub data NoShell { cause: Text }
 
 pub type Status = exited(Int) | killed(signal: Int)
@@ -20,15 +23,29 @@ pub fn run(command: Str, variables: List<exec.Variable>, input: [u8]) -> Status 
   }
 
   tasks.cancel_when(() => feed.run(), () => { _ = Exec.wait_without_reaping(child) })
+  if Exec.has_ended(child) { reap(child) } else { stop(child, edit feed) }
+}
 
-  // `exec.stop` would kill the rest of the group as soon as the shell had gone, which is usually at
-  // once. The shell isn't reaped yet, so the group can be signaled even then.
-  if not Exec.has_ended(child) {
-    _ = Exec.signal(child, :term, true)
-    tasks.uncanceled(grace, () => feed.run())
-    _ = Exec.signal(child, :kill, true)
-  }
+// `exec.stop` would kill the rest of the group as soon as the shell had gone, which is usually at
+// once. The shell isn't reaped until the end, so the group can be signaled even then.
+fn stop(child: exec.Child, edit feed: Feed) -> Status {
+  _ = Exec.adopt_orphans()
+  _ = Exec.signal(child, :term, true)
+  tasks.uncanceled(grace, () => feed.run())
+  _ = Exec.signal(child, :kill, true)
+  status = reap(child)
 
+  // On a busy machine a killed process lingers, and could still be there when the message is
+  // handed to someone else.
+  tasks.uncanceled(time_to_die, () => {
+    while Exec.adopted() is :ok([_, ..]) and tasks.sleep(2ms) is :woke {}
+  })
+
+  while Exec.reap() is :exited(_, _) | :killed(_, _) {}
+  status
+}
+
+fn reap(child: exec.Child) -> Status {
   match tasks.uncanceled(forever, () => exec.wait_for_end(child)) {
     :exited(code) => :exited(code)
     :killed(signal) => :killed(signal)

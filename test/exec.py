@@ -90,7 +90,8 @@ def a_failing_message_is_parked_and_can_be_retried():
     assert queues() == ["QUEUE connected=0 backlog=0 bytes=104 parked=1 name=w slow=keep match=**"]
     assert run("retry", "w") == b"2 4\n"
     result = work("echo $BUS_NUMBER $BUS_TRY; kill -9 $$", "--tries", "1", "-n", "1")
-    assert result.stdout == b"4 1\n" and b"4 failed on try 1 of 1, killed by signal 9" in result.stderr
+    assert result.stdout == b"4 1\n"
+    assert b"4 failed on try 1 of 1, killed by signal 9" in result.stderr
     assert run("parked", "w") == b"4 j bad\n"
 
 
@@ -112,8 +113,11 @@ def without_a_shell_the_message_stays():
     assert queues()[0].startswith("QUEUE connected=0 backlog=1 bytes=104 name=w ")
 
 
-# Its sleep ignores SIGTERM, and it prints that process's id. The second one's shell doesn't.
-STUBBORN = ['trap "" TERM; sleep 30 & echo $!; wait', """sh -c 'trap "" TERM; echo $$; exec sleep 30'; :"""]
+# Each prints the id of a sleep that ignores SIGTERM. Only the first one's shell ignores it too.
+STUBBORN = [
+    'trap "" TERM; sleep 30 & echo $!; wait',
+    """sh -c 'trap "" TERM; echo $$; exec sleep 30'; :""",
+]
 
 
 def a_member_hands_its_message_on_only_once_its_command_has_gone():
@@ -122,7 +126,7 @@ def a_member_hands_its_message_on_only_once_its_command_has_gone():
         first = listen("j", "--group", "g", "--tries", "1", "--exec", command)
         run("publish", "j")
         pid = int(first.stdout.readline())
-        probe = f"echo $BUS_NUMBER $BUS_TRY; ! grep -s 'State:.[RSD]' /proc/{pid}/status"
+        probe = f"echo $BUS_NUMBER $BUS_TRY; [ ! -e /proc/{pid} ]"
         second = listen("j", "--group", "g", "--adopt", "-n", "1", "--exec", probe)
         first.terminate()
         assert first.wait(1) == -signal.SIGTERM and not is_running(pid)
@@ -169,6 +173,16 @@ def what_the_shell_runs_has_time_to_clean_up():
     assert worker.stdout.readline() == b"ready\n"
     worker.terminate()
     assert worker.communicate(timeout=5)[0] == b"clean\n"
+
+
+def what_has_left_the_group_is_spared_and_does_not_hold_the_name():
+    serve()
+    enqueue(b"")
+    worker = listen("**", "--name", "w", "--exec", "setsid sh -c 'echo $$; exec sleep 30' & wait")
+    pid = int(worker.stdout.readline())
+    worker.stdout.close()
+    assert worker.wait(1) == 141 and is_running(pid)
+    os.kill(pid, 9)
 
 
 def a_command_that_dies_with_its_reader_has_not_failed():
@@ -226,6 +240,7 @@ run_checks(
     however_a_worker_is_stopped_its_command_goes_and_its_message_stays,
     a_command_may_finish_while_it_is_being_stopped,
     what_the_shell_runs_has_time_to_clean_up,
+    what_has_left_the_group_is_spared_and_does_not_hold_the_name,
     a_command_that_dies_with_its_reader_has_not_failed,
     a_killed_worker_takes_its_shell_along,
     a_worker_asks_for_one_and_starts_nothing_once_it_is_cut_off,
