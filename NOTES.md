@@ -2,7 +2,11 @@
 
 ## Open questions
 
-None.
+- **Should `bus park` take a message back from a listener that holds it?** The ticket says that it
+  parks the backlog, and `status` counts held messages in that. But a retry could then give one to a
+  second member while the first still works on it (rule 4), or repeat one that was confirmed (rule
+  8). So `park NAME NUMBER` refuses a held message, and `park NAME` passes over it and exits with 0.
+  To park one, stop its listener first.
 
 ## Rules that must always hold
 
@@ -28,10 +32,13 @@ None.
    repeats nothing that was confirmed.** The exception is a message that I held, if my `latest` queue
    has since been given a newer one of its topic.
 9. **A topic or a name comes back as I gave it, or I'm refused.**
-10. **A failed message is never lost to my name.** Even through a crash, it's either parked or queued,
-    never both, until it's acknowledged, dropped, forgotten or outdated under `latest`.
-11. **Parking and retrying give no other listener a copy, and cost it none.**
+10. **A message that fails, or that I park, is never lost to my name.** Even through a crash, it's
+    either parked or queued, never both, until it's acknowledged, dropped, forgotten or outdated
+    under `latest`.
+11. **Parking and retrying give no other listener a copy, and cost it none.** Parking by hand changes
+    no other name's queue.
 12. **A message never becomes part of a command line.**
+13. **Once `park` has printed a number, that message is parked,** even through a crash.
 
 ## Other rules
 
@@ -109,3 +116,9 @@ None.
   have been dropped or retried by their turn.
 - A retry writes its message again, so a full disk refuses even one that needs no room under
   `--max-storage`. The disk's reserve is kept for acknowledging, parking and dropping.
+- `park NAME` covers the messages that are in the queue when it begins, and parks each that's waiting
+  at its turn. A connected listener may be handed some first. One that's retried meanwhile stays
+  queued. If `park` is cut short, it may have parked more than it printed.
+- Parking by hand shortens the backlog, so a `disconnect` listener is measured from there.
+- `park` refuses or passes over an outdated message that's waiting in a `latest` queue, since the next
+  start would drop it. Only an older build's data can have one.
