@@ -48,6 +48,11 @@ pub fn print_status(edit link: Link) {
   for line in link.until_ok() { io.write_stdout(concat([line, "\n"])) }
 }
 
+pub fn park(edit link: Link, name: Name, id: MessageId) {
+  link.send("SETASIDE {name} {id}\n")
+  print_reply(edit link, "PARKED ")
+}
+
 pub fn print_parked(edit link: Link, name: Name) {
   link.send("PARKED {name}\n")
   print_reply(edit link, "MSG ")

@@ -76,6 +76,8 @@ test "a mistake in the command line exits with 2" {
         "listen a --exec true --retry-delay 3600001",
         "listen a --tries 2",
         "listen a --retry-delay 0",
+        "park",
+        "park w x",
         "retry w x",
         "drop w",
       )

@@ -12,7 +12,7 @@ import ./membership
 import ./peers
 import ./protocol { Refusal }
 import ./recovery
-import ./state { database, Disconnected, Message, NameError, NotParked }
+import ./state { database, Disconnected, Message, NameError, NotParked, ParkError }
 import ./subscriptions { Name }
 import ./sweeper
 
@@ -56,6 +56,10 @@ fn handle_connection(edit connection: listener.Connection, capacity: Size)
       NameError(:mismatch) => connection.send(Refusal.mismatch.line())
       NameError(:unknown) => connection.send(Refusal.unknown_name.line())
       NotParked(_) => connection.send(Refusal.not_parked.line())
+      ParkError(:not_queued) => connection.send(Refusal.not_queued.line())
+      ParkError(:already_parked) => connection.send(Refusal.already_parked.line())
+      ParkError(:held) => connection.send(Refusal.held.line())
+      ParkError(:outdated) => connection.send(Refusal.outdated.line())
       Disconnected(_) => connection.send(Refusal.too_slow.line())
       error.Error(failure) => connection.send(refusal_for(failure).line())
       listener.EndReason(reason) => fail reason
@@ -95,6 +99,7 @@ fn answer_requests(edit connection: listener.Connection, capacity: Size) {
         forget(name)
         connection.send("OK\n")
       }
+      :set_aside(name, id) => recovery.park(edit connection, name, id)
       :parked(name) => recovery.list(edit connection, name)
       :retry(name, only) => recovery.retry(edit connection, name, only, capacity)
       :drop(name, id) => recovery.drop(edit connection, name, id)

@@ -33,6 +33,7 @@ type Command =
   | listen(patterns: PatternArguments, Listen)  // print the messages that match any of the patterns
   | status  // show the storage in use, and each listener's backlog
   | forget(name: NameArgument)  // end a named listener or a group, and drop its backlog
+  | park(name: NameArgument, number: MessageNumber)  // park a waiting message
   | parked(name: NameArgument)  // print a listener's or a group's parked messages
   // queue a parked message again, or all of them
   | retry(name: NameArgument, number: MessageNumber?)
@@ -176,6 +177,10 @@ fn run(command: Command, folder: Path, socket: Path) {
     :forget(name) => {
       var link = Link.open(socket)
       client.forget(edit link, name.unescape())
+    }
+    :park(name, number) => {
+      var link = Link.open(socket)
+      client.park(edit link, name.unescape(), number)
     }
     :parked(name) => {
       var link = Link.open(socket)

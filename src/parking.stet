@@ -48,7 +48,7 @@ fn State.park(edit self, queue_id: QueueId, id: MessageId) {
 pub fn State.find_parked(self, name: Name, batch_size: Size) -> List<List<MessageId>> {
   queue_id = @queue_named(name) else fail NameError.unknown
 
-  // What has been handed out is near the front, so counting saves reading a long backlog.
+  // Parked messages are usually near the front, so counting saves reading a long backlog.
   var left = @queue(queue_id).parked, batches = List<List<MessageId>>(), room = 0
   for row in @entries.all().under(queue_id) {
     if left == 0 { break }

@@ -13,6 +13,7 @@ pub type Request =
   | subscribe(Subscription, adopts: Bool)
   | forget(Name)
   | status
+  | set_aside(Name, MessageId)
   | parked(Name)
   | retry(Name, only: MessageId?)
   | drop(Name, MessageId)
@@ -31,6 +32,10 @@ pub table Refusal | explanation: Str {
   unknown_name    | "no listener has that name"
   not_sent        | "that message isn't waiting for this connection's acknowledgment"
   not_parked      | "no message with that number is parked under that name"
+  not_queued      | "no message with that number is in that name's queue"
+  already_parked  | "that message is parked already"
+  held            | "a connected listener holds that message, and hasn't acknowledged it yet"
+  outdated        | "that message is outdated by a newer one of its topic"
   too_slow        | "this listener fell too far behind, and was disconnected"
   too_large       | "a message can be 1 MiB at most"
   full            | "storage is full, so the request was refused"
@@ -64,6 +69,11 @@ pub fn parse_request(line: [u8]) -> Request fails Refusal {
     ("SUB", some(arguments)) => parse_subscribe(arguments)
     ("FORGET", some(name)) => :forget(parse_name(name.utf8() else fail Refusal.bad_request))
     ("STATUS", none) => :status
+    // This isn't PARK, or a listener's line that came without its SUB could be taken for a name.
+    ("SETASIDE", some(arguments)) => {
+      (name, some(id)) = parse_selection(arguments) else fail Refusal.bad_request
+      :set_aside(name, id)
+    }
     ("PARKED", some(arguments)) => {
       (name, none) = parse_selection(arguments) else fail Refusal.bad_request
       :parked(name)

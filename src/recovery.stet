@@ -10,6 +10,15 @@ import ./subscriptions { Name }
 // A batch's messages take about this many bytes of the storage.
 const batch_size = 128 << 10
 
+pub fn park(edit connection: listener.Connection, name: Name, id: MessageId) {
+  database.change(rules.no_caller(), (state, tx) => {
+    tx.allow_when_full()
+    state.set_aside(name, id)
+  })
+
+  connection.send("PARKED {id}\nOK\n")
+}
+
 pub fn list(edit connection: listener.Connection, name: Name) {
   for ids in find_parked(name) {
     found = store.read_state(database.state(), state => state.read_parked(name, ids))

@@ -230,3 +230,80 @@ test "a retried message keeps the policy that it was queued under" {
     expect send(w, "MORE 9\n") == "{kept}MSG 4 j blue\n"
   })
 }
+
+// Subscribes each of these to `j`, and publishes `a`, `b` and `c` while they're away.
+fn queue_three(names: [Str]) {
+  for name in names { _ = ask("SUB name={name} match=j\nBYE\n") }
+  _ = ask("PUB j a\nPUB j b\nPUB j c\n")
+}
+
+fn refused(refusal: Refusal) -> CommandResult {
+  CommandResult { exit_code: 1, stderr: "bus: {refusal.explanation}\n" }
+}
+
+test "park sets one message aside, and says why when it can't" {
+  with_daemon(() => {
+    queue_three(["w"])
+    expect run_command("park w 2") == CommandResult { stdout: "2\n" }
+    expect run_command("status").stdout.lines() == [
+      "STORAGE used=306 max=1073741824 last_id=3",
+      "QUEUE connected=0 backlog=2 bytes=306 parked=1 name=w slow=keep match=j",
+    ]
+
+    expect run_command("listen j --name w -n 2").stdout == "1 j a\n3 j c\n"
+    expect run_command("parked w").stdout == "2 j b\n"
+
+    before = status()
+    expect run_command("park w 2") == refused(:already_parked)
+    for id in [0, 3, 9, Int.max_value()] {
+      expect run_command("park w {id}") == refused(:not_queued)
+    }
+
+    expect run_command("park nobody 2") == refused(:unknown_name)
+    for request in ["SETASIDE", "SETASIDE w x", "SETASIDE w 1 1", "PARK 2", "PARK w 2"] {
+      expect ask("{request}\n") == "{Refusal.bad_request.line()}<closed>"
+    }
+
+    expect status() == before
+    expect run_command("retry w").stdout == "2 4\n"
+    expect run_command("park w 4") == CommandResult { stdout: "4\n" }
+  })
+}
+
+test "a connected member isn't handed a message that's parked by hand, until it's retried" {
+  with_daemon(() => {
+    member = subscribe("match=j group=g")
+    _ = ask("PUB j a\nPUB j b\n")
+    expect run_command("park g 1") == CommandResult { stdout: "1\n" }
+    expect send(member, "MORE 2\n") == "MSG 2 j b\n"
+    expect run_command("retry g").stdout == "1 3\n"
+    expect receive(member) == "MSG 3 j a\n"
+  })
+}
+
+test "a held message can't be parked by hand until its member has left it behind" {
+  with_daemon(() => {
+    (ann, bo) = (subscribe("match=j group=g"), subscribe("match=j group=g"))
+    queue_three([])
+    expect send(ann, "MORE 1\n") == "MSG 1 j a\n" and send(bo, "MORE 1\n") == "MSG 2 j b\n"
+    before = status()
+    for id in [1, 2] { expect run_command("park g {id}") == refused(:held) }
+    expect status() == before
+
+    _ = send(ann, "BYE\n")
+    expect ask("SETASIDE g 1\n") == "PARKED 1\nOK\n"
+    expect send(bo, "ACK 2\nMORE 9\n") == "MSG 3 j c\n"
+  })
+}
+
+test "a disconnect listener's lag is measured from the backlog that parking by hand leaves" {
+  with_daemon(() => {
+    queue_three(["w"])
+    w = subscribe("name=w match=j slow=disconnect limit=1")
+    _ = ask("SETASIDE w 1\n")
+    _ = ask("PUB j\n")
+    expect receive(w) == ""
+    _ = ask("PUB j\n")
+    expect receive(w) == "{Refusal.too_slow.line()}<closed>"
+  })
+}

@@ -2,7 +2,15 @@
 //
 // A message is stored once. Each subscription has a queue, with an entry for every message that it
 // has yet to acknowledge, and a message is deleted along with its last entry.
-part publishing, promises, listening, outdated, parking, retrying, abandoning, validity
+part publishing
+part promises
+part listening
+part outdated
+part parking
+part setting_aside
+part retrying
+part abandoning
+part validity
 
 import server/saved_state
 import server/store
@@ -68,7 +76,8 @@ pub State is saved_state.Stored {
     only_settled_are_removed = after.entries.all_changes(before.entries, (key, was, now) => {
       entry = was else return true
       if now is some(changed) {
-        return changed == Entry { ..entry, is_parked: true } and is_let_go(before, after, key)
+        return changed == Entry { ..entry, is_parked: true }
+          and (is_set_aside(before, after, key) or is_let_go(before, after, key))
       }
 
       is_let_go(before, after, key)
@@ -116,6 +125,13 @@ fn is_let_go(before: State, after: State, key: EntryKey) -> Bool {
     and after.teams.get(key.0) is some(now)
     and was.members.any(holder => holder.held.has(key.1) and now.member(holder.id) is not none)
     and not now.holds(key.1)
+}
+
+// Whether a message could have been parked by hand: its queue has a name, and nobody holds it.
+fn is_set_aside(before: State, after: State, key: EntryKey) -> Bool {
+  not before.is_held(key.0, key.1)
+    and not after.is_held(key.0, key.1)
+    and after.queue(key.0).subscription.owner is not :unnamed
 }
 
 // Whether a message that nobody held has given way to a newer one of its topic, under `latest`.

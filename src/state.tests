@@ -170,9 +170,21 @@ test "the store's rules only let a held message go once it's acknowledged" {
   })
 }
 
-test "the store's rules only let a message be parked by its holder" {
+test "the store's rules only let a held message be parked by its holder" {
   expect is_allowed((state, ann) => state.record(ann, Progress { parked: [1] }))
-  expect not is_allowed((state, ann) => state.park(ann.queue_id, each(1, 2)))
+  expect not is_allowed((state, ann) => state.park(ann.queue_id, 1))
+  expect not is_allowed((state, ann) => {
+    state.leave(ann.member_id)
+    state.park(ann.queue_id, 1)
+  })
+}
+
+test "the store's rules let a waiting message be parked, unless it's handed out too" {
+  expect is_allowed((state, ann) => state.park(ann.queue_id, 2))
+  expect not is_allowed((state, ann) => {
+    state.record(ann, Progress { credit: 1 })
+    state.park(ann.queue_id, 2)
+  })
 }
 
 test "the store's rules only let a waiting message be replaced, by a newer one of its topic" {
@@ -279,4 +291,15 @@ test "retrying a stale message that an older build kept doesn't make it its topi
   _ = state.subscribe(3, light)
   state.restart()
   expect state.waiting(ann) == [2]
+}
+
+test "a stale message that an older build kept can't be parked by hand, since it wouldn't stay" {
+  var state = State {}
+  ann = state.subscribe(1, Subscription { ..named("ann", ["a"]), policy: :latest })
+  state.record(ann, Progress { credit: 1 })
+  for _ in 0..2 { state.post("a") }
+  state.remove_member(ann)
+
+  expect state.set_aside("ann", 1) fails :outdated
+  expect state.waiting(ann) == [1, 2]
 }
