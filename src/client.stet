@@ -48,8 +48,8 @@ pub fn print_status(edit link: Link) {
   for line in link.until_ok() { io.write_stdout(concat([line, "\n"])) }
 }
 
-pub fn park(edit link: Link, name: Name, id: MessageId) {
-  link.send("SETASIDE {name} {id}\n")
+pub fn park(edit link: Link, name: Name, only: MessageId?) {
+  link.send(if only is some(id) { "SETASIDE {name} {id}\n" } else { "SETASIDE {name}\n" })
   print_reply(edit link, "PARKED ")
 }
 

@@ -99,7 +99,8 @@ fn answer_requests(edit connection: listener.Connection, capacity: Size) {
         forget(name)
         connection.send("OK\n")
       }
-      :set_aside(name, id) => recovery.park(edit connection, name, id)
+      :set_aside(name, some(id)) => recovery.park(edit connection, name, id)
+      :set_aside(name, none) => recovery.park_backlog(edit connection, name)
       :parked(name) => recovery.list(edit connection, name)
       :retry(name, only) => recovery.retry(edit connection, name, only, capacity)
       :drop(name, id) => recovery.drop(edit connection, name, id)

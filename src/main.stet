@@ -33,7 +33,8 @@ type Command =
   | listen(patterns: PatternArguments, Listen)  // print the messages that match any of the patterns
   | status  // show the storage in use, and each listener's backlog
   | forget(name: NameArgument)  // end a named listener or a group, and drop its backlog
-  | park(name: NameArgument, number: MessageNumber)  // park a waiting message
+  // park a message that's waiting for a listener or a group, or all of them
+  | park(name: NameArgument, number: MessageNumber?)
   | parked(name: NameArgument)  // print a listener's or a group's parked messages
   // queue a parked message again, or all of them
   | retry(name: NameArgument, number: MessageNumber?)

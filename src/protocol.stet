@@ -13,7 +13,7 @@ pub type Request =
   | subscribe(Subscription, adopts: Bool)
   | forget(Name)
   | status
-  | set_aside(Name, MessageId)
+  | set_aside(Name, only: MessageId?)
   | parked(Name)
   | retry(Name, only: MessageId?)
   | drop(Name, MessageId)
@@ -71,8 +71,8 @@ pub fn parse_request(line: [u8]) -> Request fails Refusal {
     ("STATUS", none) => :status
     // This isn't PARK, or a listener's line that came without its SUB could be taken for a name.
     ("SETASIDE", some(arguments)) => {
-      (name, some(id)) = parse_selection(arguments) else fail Refusal.bad_request
-      :set_aside(name, id)
+      (name, only) = parse_selection(arguments)
+      :set_aside(name, only)
     }
     ("PARKED", some(arguments)) => {
       (name, none) = parse_selection(arguments) else fail Refusal.bad_request

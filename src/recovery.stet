@@ -10,6 +10,9 @@ import ./subscriptions { Name }
 // A batch's messages take about this many bytes of the storage.
 const batch_size = 128 << 10
 
+// Parking doesn't read the messages, so its batches go by their count.
+const entries_per_change = 1000
+
 pub fn park(edit connection: listener.Connection, name: Name, id: MessageId) {
   database.change(rules.no_caller(), (state, tx) => {
     tx.allow_when_full()
@@ -17,6 +20,27 @@ pub fn park(edit connection: listener.Connection, name: Name, id: MessageId) {
   })
 
   connection.send("PARKED {id}\nOK\n")
+}
+
+// Stops at the last number that had been given out when it began, so later messages stay queued.
+pub fn park_backlog(edit connection: listener.Connection, name: Name) {
+  last_id = database.state().totals().last_id
+  var position = 0
+  loop {
+    ids = store.read_state(
+      database.state(),
+      state => state.find_queued(name, position, last_id, entries_per_change),
+    )
+    position = ids.last() else break
+    parked = database.change(rules.no_caller(), (state, tx) => {
+      tx.allow_when_full()
+      state.set_aside_all(name, ids)
+    })
+
+    send_patiently(edit connection, parked.map(id => "PARKED {id}\n").join(""))
+  }
+
+  connection.send("OK\n")
 }
 
 pub fn list(edit connection: listener.Connection, name: Name) {

@@ -1,6 +1,8 @@
 // These tests park messages and recover them, with the real daemon on a simulated machine.
 import net
-import server/scenarios { CommandResult, kill, power_loss, run_command, start, wait }
+import server/scenarios {
+  CommandResult, kill, power_loss, run_command, set_disk_fault, start, wait,
+}
 import ./protocol { Refusal }
 import ./scenes { ask, connect, receive, send, subscribe, with_daemon }
 
@@ -260,6 +262,7 @@ test "park sets one message aside, and says why when it can't" {
     }
 
     expect run_command("park nobody 2") == refused(:unknown_name)
+    expect run_command("park nobody") == refused(:unknown_name)
     for request in ["SETASIDE", "SETASIDE w x", "SETASIDE w 1 1", "PARK 2", "PARK w 2"] {
       expect ask("{request}\n") == "{Refusal.bad_request.line()}<closed>"
     }
@@ -300,10 +303,82 @@ test "a disconnect listener's lag is measured from the backlog that parking by h
   with_daemon(() => {
     queue_three(["w"])
     w = subscribe("name=w match=j slow=disconnect limit=1")
-    _ = ask("SETASIDE w 1\n")
+    _ = ask(each("SETASIDE w 1\n", "SETASIDE w\n"))
     _ = ask("PUB j\n")
     expect receive(w) == ""
     _ = ask("PUB j\n")
     expect receive(w) == "{Refusal.too_slow.line()}<closed>"
+  })
+}
+
+test "park sets a whole backlog aside, through a crash, and for that name alone" {
+  with_daemon(() => {
+    queue_three(["w", "k"])
+    expect run_command("park w") == CommandResult { stdout: "1\n2\n3\n" }
+    if each(true, false) { kill() } else { power_loss() }
+
+    start([])
+    expect run_command("status").stdout.lines()[1..] == [
+      "QUEUE connected=0 backlog=0 bytes=306 parked=3 name=w slow=keep match=j",
+      "QUEUE connected=0 backlog=3 bytes=306 name=k slow=keep match=j",
+    ]
+
+    expect run_command("listen j --name k -n 3").stdout == "1 j a\n2 j b\n3 j c\n"
+    expect run_command("park w") == CommandResult {} and run_command("park k") == CommandResult {}
+    _ = ask("PUB j d\n")
+    expect run_command("listen j --name w -n 1").stdout == "4 j d\n"
+  })
+}
+
+test "park passes over what's held or parked already, and the listener carries on" {
+  with_daemon(() => {
+    w = subscribe("{each("name", "group")}=w match=j")
+    queue_three([])
+    _ = ask("PUB j d\nSETASIDE w 3\n")
+    expect send(w, "MORE 1\n") == "MSG 1 j a\n"
+    expect run_command("park w") == CommandResult { stdout: "2\n4\n" }
+
+    _ = ask("PUB j e\n")
+    expect send(w, "ACK 1\nMORE 9\n") == "MSG 5 j e\n"
+    expect run_command("parked w").stdout == "2 j b\n3 j c\n4 j d\n"
+  })
+}
+
+test "park works on a full bus, and frees no room" {
+  with_daemon(() => {
+    start(["serve", "--max-storage", "150"])
+    _ = ask("SUB name=w match=j\nBYE\n")
+    _ = ask("PUB j a\n")
+    expect run_command("publish j b").exit_code == 5
+    expect run_command(each("park w", "park w 1")) == CommandResult { stdout: "1\n" }
+    expect run_command("publish j b").exit_code == 5
+    expect run_command("drop w 1") == CommandResult {}
+    expect run_command("publish j b") == CommandResult {}
+  })
+}
+
+test "under latest, a newer message drops one that was parked by hand" {
+  with_daemon(() => {
+    _ = ask("SUB name=n match=s slow=latest\nBYE\n")
+    _ = ask("PUB s red\n")
+    expect run_command("park n") == CommandResult { stdout: "1\n" }
+    _ = ask("PUB s green\n")
+    expect run_command("parked n") == CommandResult {}
+    expect status().starts_with("STORAGE used=106 ")
+      and status().contains(" backlog=1 bytes=106 name=n ")
+  })
+}
+
+test "a long backlog is parked in order, and what's published or retried meanwhile stays queued" {
+  with_daemon(() => {
+    _ = ask("SUB name=w match=j\nBYE\n")
+    _ = ask("PUB j\n".repeat(3500))
+    set_disk_fault(:slow(100ms))
+    parker = connect()
+    _ = Net.write(parker, "SETASIDE w\n")
+    wait(50ms)
+    expect ask("RETRY w 1\nPUB j\n") == "RETRIED 1 3501\nOK\nOK 3502\n"
+    expect receive(parker) == List.filled_by(3500, i => "PARKED {i + 1}\n").join("") + "OK\n"
+    expect send(subscribe("name=w match=j"), "MORE 9\n") == "MSG 3501 j \nMSG 3502 j \n"
   })
 }

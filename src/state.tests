@@ -301,5 +301,6 @@ test "a stale message that an older build kept can't be parked by hand, since it
   state.remove_member(ann)
 
   expect state.set_aside("ann", 1) fails :outdated
+  expect state.set_aside_all("ann", [1, 2]) == [2]
   expect state.waiting(ann) == [1, 2]
 }
