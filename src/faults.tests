@@ -398,3 +398,40 @@ test "a message that's parked again during a retry isn't retried twice" {
     expect ids_after("MSG ", ask("PARKED ann\n")) == [3]
   })
 }
+
+test "whatever fails, what park has printed is parked, the rest is kept, and nobody else notices" {
+  set_time_limit(120s)
+  with_daemon(() => {
+    for name in ["ann", "bo"] { _ = ask("SUB name={name} match=a\nBYE\n") }
+    _ = ask("PUB a one\nPUB a two\n")
+    request = each("SETASIDE ann\n", "SETASIDE ann 2\n")
+    reply = simulate(() => try_to_ask(request))
+    wait(1m)
+    power_loss()
+    start([])
+
+    (parked, queued) = (ask("PARKED ann\n"), backlog_of("ann"))
+    for body in ["one", "two"] { expect (parked + queued).count(body) == 1 }
+    for id in ids_after("PARKED ", reply) { expect ids_after("MSG ", parked).has(id) }
+    expect backlog_of("bo") == "MSG 1 a one\nMSG 2 a two\n"
+  })
+}
+
+test "when two park a message as a member asks for it, just one of the three gets it" {
+  set_time_limit(120s)
+  with_daemon(() => {
+    member = subscribe("group=g match=a")
+    _ = ask("PUB a one\n")
+    requests = ["SETASIDE g\n", "SETASIDE g 1\n"]
+    (replies, _) = in_many_orders(
+      () => tasks.all(
+        () => tasks.map_index(2, i => exchange(connect(), requests[i])),
+        () => { _ = Net.write(member, "MORE 1\n") },
+      )
+    )
+
+    winners = replies.count(reply => reply.starts_with("PARKED 1\n"))
+    expect (winners, ask("PARKED g\n"), receive(member)) is (1, "MSG 1 a one\nOK\n", "")
+      | (0, "OK\n", "MSG 1 a one\n")
+  })
+}

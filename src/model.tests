@@ -188,6 +188,42 @@ fn Trial.parked_ids(self, who: Who) -> List<Int> {
   @inboxes.filter(it => it.who == who).flat_map(inbox => inbox.parked.map(it => it.id)).sorted()
 }
 
+// Moves a message that no connection has to the parked ones. Returns whether there was one.
+fn Inbox.set_aside(edit self, id: Int) -> Bool {
+  place = @copies.find_where(it => it.id == id) else return false
+  if @is_out(id) { return false }
+  @parked.push(@copies.remove(place))
+  for edit each in @connections { each.least_backlog = min(each.least_backlog, @copies.size) }
+  true
+}
+
+fn Trial.park(edit self, who: Who, id: Int) {
+  place = if who is :guest { none } else { @inboxes.find_where(it => it.who == who) }
+  is_allowed = place is some(at) and @inboxes[at].set_aside(id)
+  @state.set_aside(who.name, id) catch _ {
+    expect not is_allowed
+    return
+  }
+
+  expect is_allowed
+}
+
+fn Trial.park_backlog(edit self, who: Who) {
+  place = if who is :guest { none } else { @inboxes.find_where(it => it.who == who) }
+  queued = @state.find_queued(who.name, 0, @last_id, 999) catch _ {
+    expect place is none
+    return
+  }
+
+  edit inbox = @inboxes[place else panic("an unknown name is refused")]
+  var parked = List<Int>()
+  for id in inbox.copies.map(it => it.id) {
+    if inbox.set_aside(id) { parked.push(id) }
+  }
+
+  expect @state.set_aside_all(who.name, queued) == parked
+}
+
 fn Trial.drop(edit self, who: Who, id: Int) {
   is_allowed = @parked_ids(who).has(id)
   @state.drop_parked(who.name, id) catch _ {
@@ -244,7 +280,7 @@ fn Trial.step(edit self, edit dice: random.Rng) {
 
   // This may be parked for someone else, or not at all.
   id = dice.choice(@inboxes.flat_map(inbox => inbox.parked))?.id else @last_id
-  match (dice.below(23), dice.choice(seats)) {
+  match (dice.below(25), dice.choice(seats)) {
     (0..=6, _) => @publish(Subject.all[dice.below(3)])
     (7..=13, some(seat)) => @report(seat, dice.below(2), dice.below(3) == 0, dice.below(3))
     (14..=15, some(seat)) => @leave(seat)
@@ -255,6 +291,8 @@ fn Trial.step(edit self, edit dice: random.Rng) {
     (18, _) => @drop(who, id)
     (19, _) => @retry(who, [id])
     (20, _) => @retry(who, @parked_ids(who))
+    (21, _) => @park(who, dice.choice(@stored().keys()) else @last_id)
+    (22, _) => @park_backlog(who)
     else => @connect(who, Interest.all[dice.below(3)], Policy.all[dice.below(3)], false)
   }
 
