@@ -53,7 +53,13 @@ def check_recovery(text):
     assert moves == b"".join(b"%d %d\n" % (id, id + count + 1) for id in range(1, count + 1))
     assert used_bytes() == before and f" backlog={count} " in queues()[0]
 
-    park(count)
+    with timed("park by hand", 120):
+        numbers = run("park", "w")
+    assert numbers.split() == moves.split()[1::2]
+    assert used_bytes() == before and " backlog=0 " in queues()[0]
+    with timed("pass over them", 120):
+        assert run("park", "w") == b""
+
     with timed("forget", 120):
         run("forget", "w")
     assert used_bytes() == 0

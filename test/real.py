@@ -44,6 +44,27 @@ def a_long_backlog_outlasts_a_kill():
     assert daemon.wait(10) == 0
 
 
+def what_park_has_printed_outlasts_a_kill():
+    daemon = serve()
+    for name in ["w", "k"]:
+        run("listen", "j", "--name", name, "-n", "0")
+    run("publish", "j", "--lines", input=numbered(100_000))
+
+    # Its output doesn't fit in the pipe and the socket, so it's still at work when the daemon dies.
+    parker = start("park", "w", stdout=PIPE, stderr=DEVNULL)
+    printed = parker.stdout.readline()
+    daemon.kill()
+    daemon.wait()
+    printed += parker.stdout.read()
+    assert parker.wait(10) == 1
+
+    serve()
+    parked = b"".join(body + b"\n" for body in bodies(run("parked", "w")))
+    assert parked.startswith(printed)
+    assert parked + run("park", "w") == numbered(100_000)
+    assert " backlog=0 " in queues()[0] and " backlog=100000 " in queues()[1]
+
+
 def the_largest_messages_fill_the_storage():
     serve("--max-storage", "64M")
     topic = "t" * 1024
@@ -470,6 +491,7 @@ def outdated_messages_do_not_delay_leaving():
 
 run_checks(
     a_long_backlog_outlasts_a_kill,
+    what_park_has_printed_outlasts_a_kill,
     the_largest_messages_fill_the_storage,
     many_listeners_share_the_bus,
     stuck_listeners_each_get_what_they_chose,
