@@ -30,6 +30,10 @@ fn State.park(edit self, queue_id: QueueId, id: MessageId) {
     if @is_stray(each) { (old self).is_stray(each) }
   }
 
+  claim if @entries.row((queue_id, id)) is not none {
+    identical(@messages, old @messages) and @totals() == (old self).totals()
+  }
+
   if @queue(queue_id).subscription.owner is :unnamed or @has_newer((queue_id, id)) {
     return @dequeue(queue_id, id)
   }
