@@ -187,6 +187,17 @@ test "the store's rules let a waiting message be parked, unless it's handed out 
   })
 }
 
+test "the store's rules let nothing be parked in a queue that has no name" {
+  var before = State {}
+  guest = before.subscribe(1, Subscription { owner: :unnamed, patterns: ["a"] })
+  before.post("a")
+
+  var after = copy before, tx = saved_state.fake_tx("", Moment.epoch())
+  _ = after.entries.update((guest.queue_id, 1), entry => { entry.is_parked = true })
+  saved_state.run_rules(before, after, edit tx)
+  expect tx.broken_rule is not none
+}
+
 test "the store's rules only let a waiting message be replaced, by a newer one of its topic" {
   expect is_allowed(:latest, (state, _) => state.post("b"))
   (policy, topic, lost) = each((Policy.keep, "b", 2), (:latest, "c", 2), (:latest, "a", 1))
