@@ -65,3 +65,92 @@ and does nothing with it.
   and 1 MiB messages, 100,000 `latest` topics, and a group of 100.
 
 I didn't try a full disk, a power cut or another user.
+
+## 2027-01-07, at d20bce7
+
+A second look, where the review above didn't go. Three bugs, worst first. Each example starts on a
+new bus, in bash.
+
+### Bug: what a command leaves running gets only 64 KiB of its message, which is then deleted
+
+    bus listen j --name w -n 0
+    head -c 100000 /dev/zero | tr '\0' x | bus publish j --lines
+    bus listen j --name w -n 1 --exec 'setsid -f wc -c'
+
+**The right answer** is `100001`, or at least an error. README.md says that the input is the message's
+text and an LF, and only warns of a partial one when `listen` is killed outright. NOTES.md says that
+what a command leaves running is left alone. A plain pipe into the same command gives it everything.
+
+**The program** prints `65536`: the input just ends there. `listen` says nothing, exits with 0 and
+acknowledges the message, so the rest is lost. That happened in every run with 65,536 bytes or more.
+A shorter message arrives whole, so a user who tries out a detached job won't see it.
+
+### Bug: a background listener doesn't leave when its terminal has gone
+
+In a terminal, such as a tmux window:
+
+    bus listen j --name w &
+    bus listen e --group g --exec cat &
+    exit
+
+**The right answer** is that both leave within a second. README.md promises that "once nothing can
+read its output", also for `--exec`, and the only exceptions are for sockets. See rule 7 too.
+
+**The program** still shows `connected=1` for both, 30 s after the terminal has gone.
+- `bus listen j --name w -n 0` and `bus forget w` exit with 1, and say that another listener is
+  connected. The name stays locked until the next message on `j`.
+- The worker goes on taking jobs, and parks each, since its command can't print. With a healthy
+  member beside it and six good jobs, 2.5 s apart, jobs 1, 3 and 5 were parked. Its reports go to the
+  same terminal, so nobody is told.
+
+Closing the terminal while the shell is still running does free the name.
+
+### Bug: `forget` needs as much memory as the messages that it drops, and fails without it
+
+Start the daemon as `STET_MEMORY=1G bus serve`, which stands for a machine or a container with 1 GB.
+
+    bus listen j --name w -n 0
+    python3 -c 'for _ in range(1000): print("x" * 10**6)' | bus publish j --lines
+    bus forget w
+
+**The right answer** is exit code 0. The backlog is within the default `--max-storage`, and the same
+messages can be published, or taken by a listener, in under 80 MB.
+
+**The program** prints `bus: the connection to the daemon was lost` and exits with 1 (four runs of
+four), and the daemon logs that it stopped a task for lack of memory. Yet the name is forgotten, and
+the room is free within seconds. Other listeners stay connected, and nothing else is lost. With no
+limit it succeeds, and the daemon's peak goes from 39 MB to 1 GB. With 256M, 1,000 messages of 300 kB
+are enough, and a publish just afterwards was refused as if the storage were full.
+
+### For the owner to decide
+
+These follow from README.md or NOTES.md, and aren't in the list above. I tried each.
+
+1. **A named listener loses what its script didn't read.** With 1,000 waiting,
+   `bus listen j --name w | head -n 1` showed one message and acknowledged 256. A script that reads
+   one line of 844 and ends a second later loses all the rest. Only `--confirm` and `--exec` are safe.
+2. **Under `latest`, the busiest topic is hardly ever delivered,** since each update moves it to the
+   back. With one topic updated ten times a second, ten others once a second, and a command that
+   takes 0.3 s, the busy one came once in 29 s, and each of the others 9 or 10 times.
+3. **A command that reads the terminal, as for a password, hangs its worker without a word.** With
+   `--exec 'read x </dev/tty'`, the shell was still stopped after 20 s. It isn't a failed try, and the
+   later messages wait.
+
+### What I tried
+
+All of this worked, apart from the above.
+
+- A full disk, faked by failing the real daemon's system calls: filling it with small and large
+  messages, and then listening, parking, forgetting, and restarting after a stop or a kill. Also syncs
+  that fail for a while.
+- Data that two older builds (ef67fbc and 9f40730) left at a kill. Going back to either is refused.
+- Five `--exec` workers for 80 s, with failing jobs, signals, `park` and `retry` all at once. Of 6,599
+  jobs none was lost, or run by two at once. Eight were repeated, and none before I began to stop and
+  kill the daemon too.
+- Waits of 700 s: an idle listener, a slow reader, command and confirmation, and half a line of input.
+- Terminals that are closed or paused; `--exec` with SIGCHLD ignored or few descriptors; arguments
+  that are empty or look like options; and a bus's folder that has other files in it.
+- Sizes: 1,000 connected listeners, a group of 1,000 (slow, at 63 messages a second), groups with
+  `--prefetch 256`, and taking and forgetting 1.5 million messages each.
+
+I didn't try a real full disk, a power cut or another user.
