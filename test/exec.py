@@ -105,6 +105,26 @@ def only_the_shell_is_waited_for():
     os.kill(pid, 9)
 
 
+def a_detached_job_gets_its_whole_message():
+    serve()
+    sizes = [65_535, 65_536, 100_000, MAX_BODY]
+    enqueue(*[b"x" * size for size in sizes])
+    for size in sizes:
+        result = work("setsid -f wc -c", "-n", "1")
+        assert (result.returncode, result.stdout) == (0, b"%d\n" % (size + 1)), (size, result)
+    assert " backlog=0 " in queues()[0]
+
+
+def a_job_may_read_its_message_after_the_listener_has_left():
+    serve()
+    enqueue(b"x" * MAX_BODY)
+    command = "exec 3<&0; (sleep 3; wc -c <&3 >count) &"
+    worker = listen("**", "--name", "w", "-n", "1", "--exec", command)
+    assert worker.wait(2.5) == 0 and used_bytes() == 0 and not os.path.exists("count")
+    worker.stdout.read()  # This ends when the job does.
+    assert Path("count").read_text() == f"{MAX_BODY + 1}\n"
+
+
 def without_a_shell_the_message_stays():
     serve()
     enqueue(b"one")
@@ -235,6 +255,8 @@ run_checks(
     a_command_gets_what_any_child_would,
     a_failing_message_is_parked_and_can_be_retried,
     only_the_shell_is_waited_for,
+    a_detached_job_gets_its_whole_message,
+    a_job_may_read_its_message_after_the_listener_has_left,
     without_a_shell_the_message_stays,
     a_member_hands_its_message_on_only_once_its_command_has_gone,
     however_a_worker_is_stopped_its_command_goes_and_its_message_stays,
