@@ -1,6 +1,8 @@
 #!/usr/bin/env python3
 """Runs `listen --exec` with a real shell, for what a fake one can't show."""
+import itertools
 import os
+import random
 import signal
 import socket
 import subprocess
@@ -123,6 +125,54 @@ def a_job_may_read_its_message_after_the_listener_has_left():
     assert worker.wait(2.5) == 0 and used_bytes() == 0 and not os.path.exists("count")
     worker.stdout.read()  # This ends when the job does.
     assert Path("count").read_text() == f"{MAX_BODY + 1}\n"
+
+
+# What the shell does once it has started its job, and the signal that its listener then gets.
+ENDINGS = [
+    ("exit 0", None),
+    ("exit 1", None),
+    ("trap 'exit 0' TERM; echo ready; sleep 30 & wait", signal.SIGTERM),
+    ("echo ready; exec sleep 30", signal.SIGTERM),
+    ("echo ready; exec sleep 30", signal.SIGKILL),
+]
+
+
+def check_input(body, shell_reads, is_late, ending, kill):
+    enqueue(body)
+    gate = "read -r go <&4; " if is_late else ""
+    command = f"""
+        exec 3<&0 4<>gate
+        dd bs=1 count={shell_reads} status=none >got
+        echo "$(setsid -f sh -c 'echo started; exec >>got; {gate}exec cat <&3')"
+        {ending}
+    """
+    worker = listen("**", "--name", "w", "-n", "1", "--tries", "1", "--exec", command)
+    assert worker.stdout.readline() == b"started\n"
+    if kill:
+        assert worker.stdout.readline() == b"ready\n"
+        worker.send_signal(kill)
+    assert worker.wait(5) == (-kill if kill else 0)
+    if is_late:
+        Path("gate").write_text("go\n")
+    worker.communicate(timeout=10)  # This ends when the job does.
+    assert Path("got").read_bytes() == body + b"\n"
+    assert within_a_second(lambda: "connected=0" in queues()[0])
+    run("forget", "w")
+
+
+def whoever_reads_the_input_and_whenever_it_is_the_whole_message():
+    serve()
+    os.mkfifo("gate")
+    rng = random.Random(1)
+    for (ending, kill), is_late in itertools.product(ENDINGS, [False, True]):
+        near_a_buffer = (1 << rng.randrange(12, 20)) - rng.randrange(3)
+        for size in [rng.randrange(100), near_a_buffer, rng.randrange(MAX_BODY), MAX_BODY]:
+            body = rng.randbytes(size).replace(b"\n", b" ")
+            shell_reads = rng.choice([0, 1, 5000])
+            try:
+                check_input(body, shell_reads, is_late, ending, kill)
+            except Exception as failure:
+                raise AssertionError(size, shell_reads, is_late, ending, kill) from failure
 
 
 def without_a_shell_the_message_stays():
@@ -257,6 +307,7 @@ run_checks(
     only_the_shell_is_waited_for,
     a_detached_job_gets_its_whole_message,
     a_job_may_read_its_message_after_the_listener_has_left,
+    whoever_reads_the_input_and_whenever_it_is_the_whole_message,
     without_a_shell_the_message_stays,
     a_member_hands_its_message_on_only_once_its_command_has_gone,
     however_a_worker_is_stopped_its_command_goes_and_its_message_stays,
