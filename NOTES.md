@@ -39,6 +39,7 @@
     no other name's queue.
 12. **A message never becomes part of a command line.**
 13. **Once `park` has printed a number, that message is parked,** even through a crash.
+14. **A message is never acknowledged if its job could read only part of it.**
 
 ## Other rules
 
@@ -101,6 +102,10 @@
   its process group gets all of that time, even if the shell ends sooner. `listen` then waits up to
   250 ms for the shell's children to be gone. One that has left the group isn't signaled.
 - What a command leaves running after its shell has ended by itself is left alone.
+- A command's input is a pipe if the message fits in one (usually 64 KiB). Otherwise it's a private
+  file with no name, in the bus's folder or, failing that, in /dev/shm. That takes room until its last
+  reader closes it, and opening /dev/stdin reads it from the start. If neither place can hold it, no
+  shell starts, so `listen` exits with 1 and the message stays.
 - The shell is the `sh` on `listen`'s PATH. It doesn't inherit variables whose names begin with
   `STET_`, or descriptors above 2. It's in a background process group, so it can't read the terminal.
 - With `--exec`, `listen` prints nothing itself. So where only a failed print would show that the

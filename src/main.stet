@@ -169,7 +169,7 @@ fn run(command: Command, folder: Path, socket: Path) {
       var link = Link.open(socket)
       follower.subscribe(edit link, listen.subscription(patterns), listen.adopt)
       if listen.verbose { Log.line("bus: listening") }
-      follower.follow(edit link, output, listen.pace())
+      follower.follow(edit link, output, listen.pace(folder))
     }
     :status => {
       var link = Link.open(socket)
@@ -213,18 +213,19 @@ fn Listen.subscription(self, patterns: PatternArguments) -> Subscription {
   }
 }
 
-fn Listen.pace(self) -> Pace {
+fn Listen.pace(self, folder: Path) -> Pace {
   // A message that's fetched early can't go to another member, or be replaced by a newer one.
   takes_one_by_one = @group is not none or @slow is :latest or @confirm or @exec is not none
   prefetch = @prefetch else if takes_one_by_one { 1 } else { teams.max_held }
-  Pace { count: @count, prefetch, confirms: @confirm, job: @job() }
+  Pace { count: @count, prefetch, confirms: @confirm, job: @job(folder) }
 }
 
-fn Listen.job(self) -> Job? {
+fn Listen.job(self, folder: Path) -> Job? {
   Job {
     command: try @exec,
     tries: @tries else default_tries,
     retry_delay: Duration.from_ms(@retry_delay else default_retry_delay_ms),
     can_park: @name is not none or @group is not none,
+    folder,
   }
 }

@@ -1,7 +1,7 @@
 // Runs the user's command once.
 import exec
-import net
 import tasks
+import ./input
 
 // How long a command has between SIGTERM and SIGKILL.
 const grace = 400ms
@@ -14,24 +14,20 @@ pub data NoShell { cause: Text }
 pub type Status = exited(Int) | killed(signal: Int)
 
 // Returns once the shell has ended, whatever it has left running or unread. If the task is canceled
-// first, it stops the shell's whole process group, and still says how the shell ended.
-pub fn run(command: Str, variables: List<exec.Variable>, input: [u8]) -> Status {
-  child = start(command, variables)
-  var feed = Feed {
-    pipe: Exec.stream(child, :input) else panic("its input is a pipe"),
-    rest: input,
-  }
-
-  tasks.cancel_when(() => feed.run(), () => { _ = Exec.wait_without_reaping(child) })
-  if Exec.has_ended(child) { reap(child) } else { stop(child, edit feed) }
+// first, it stops the shell's whole process group, and still says how the shell ended. The shell
+// reads `text`, which is kept in `folder` if it's long.
+pub fn run(command: Str, variables: List<exec.Variable>, text: [u8], folder: Path) -> Status {
+  child = start(command, variables, text, folder)
+  _ = Exec.wait_without_reaping(child)
+  if Exec.has_ended(child) { reap(child) } else { stop(child) }
 }
 
 // `exec.stop` would kill the rest of the group as soon as the shell had gone, which is usually at
 // once. The shell isn't reaped until the end, so the group can be signaled even then.
-fn stop(child: exec.Child, edit feed: Feed) -> Status {
+fn stop(child: exec.Child) -> Status {
   _ = Exec.adopt_orphans()
   _ = Exec.signal(child, :term, true)
-  tasks.uncanceled(grace, () => feed.run())
+  _ = tasks.uncanceled(forever, () => tasks.sleep(grace))
   _ = Exec.signal(child, :kill, true)
   status = reap(child)
 
@@ -53,23 +49,13 @@ fn reap(child: exec.Child) -> Status {
   }
 }
 
-type Feed { pipe: net.ConnId, rest: [u8] }
-
-// Only returns when it's interrupted. That leaves the pipe open if there's more to write, or a
-// command could succeed on part of its message.
-fn Feed.run(edit self) {
-  if not @rest.is_empty() {
-    (_, count) = net.write_counted(@pipe, @rest, forever)
-    @rest = @rest[count..]
-    if @rest.is_empty() { Net.close(@pipe) }
+fn start(command: Str, variables: List<exec.Variable>, text: [u8], folder: Path) -> exec.Child {
+  stream = input.open(text, folder) catch e {
+    fail NoShell { cause: "there's nowhere to keep its input: {e}" }
   }
 
-  _ = tasks.sleep(forever)
-}
-
-fn start(command: Str, variables: List<exec.Variable>) -> exec.Child {
   options = exec.Start {
-    input: :pipe,
+    input: :conn(stream.id()),
     output: :inherit,
     error: :inherit,
     env: variables,

@@ -14,8 +14,9 @@ const time_to_notice = 2ms
 
 pub type Tries = Int where 1 <= it <= 100
 
-// `can_park` is false for an unnamed listener, whose parking discards the message.
-pub data Job { command: Text, tries: Tries, retry_delay: Duration, can_park: Bool }
+// `can_park` is false for an unnamed listener, whose parking discards the message. `folder` is the
+// bus's.
+pub data Job { command: Text, tries: Tries, retry_delay: Duration, can_park: Bool, folder: Path }
 
 type Outcome = succeeded | failed | interrupted | not_started(NoShell)
 
@@ -54,7 +55,12 @@ fn run_tries(job: Job, id: MessageId, message: Message) -> Outcome {
       return :interrupted
     }
 
-    status = shell.run(job.command, variables(id, message, number), input) catch failure {
+    status = shell.run(
+      job.command,
+      variables(id, message, number),
+      input,
+      job.folder,
+    ) catch failure {
       return if tasks.is_canceled() { :interrupted } else { :not_started(failure) }
     }
 

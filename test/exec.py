@@ -3,6 +3,7 @@
 import itertools
 import os
 import random
+import resource
 import signal
 import socket
 import subprocess
@@ -22,6 +23,10 @@ def enqueue(*messages):
     """Subscribes w, and publishes these for it."""
     run("listen", "**", "--name", "w", "-n", "0")
     run("publish", "j", "--lines", input=b"".join(message + b"\n" for message in messages))
+
+
+def limit(what, most):
+    return lambda: resource.setrlimit(what, (most, most))
 
 
 def is_running(pid):
@@ -123,7 +128,7 @@ def a_job_may_read_its_message_after_the_listener_has_left():
     command = "exec 3<&0; (sleep 3; wc -c <&3 >count) &"
     worker = listen("**", "--name", "w", "-n", "1", "--exec", command)
     assert worker.wait(2.5) == 0 and used_bytes() == 0 and not os.path.exists("count")
-    worker.stdout.read()  # This ends when the job does.
+    worker.stderr.read()  # This ends when the job does.
     assert Path("count").read_text() == f"{MAX_BODY + 1}\n"
 
 
@@ -173,6 +178,26 @@ def whoever_reads_the_input_and_whenever_it_is_the_whole_message():
                 check_input(body, shell_reads, is_late, ending, kill)
             except Exception as failure:
                 raise AssertionError(size, shell_reads, is_late, ending, kill) from failure
+
+
+def an_input_is_private_and_leaves_nothing_behind():
+    serve()
+    enqueue(*[b"x", b"x" * MAX_BODY] * 40)
+    folder = os.environ["BUS_DIR"]
+    before = os.listdir(folder)
+    command = "stat -L -c '%F %a %h' /dev/stdin; ls /proc/$$/fd"
+    result = work(command, "-n", "80", preexec_fn=limit(resource.RLIMIT_NOFILE, 32))
+    assert result.stdout == b"fifo 600 1\n0\n1\n2\nregular file 600 0\n0\n1\n2\n" * 40, result
+    assert os.listdir(folder) == before
+
+
+def a_message_stays_if_only_part_of_it_can_be_kept():
+    serve()
+    enqueue(b"short", b"x" * MAX_BODY)
+    result = work("wc -c", "-n", "2", preexec_fn=limit(resource.RLIMIT_FSIZE, MAX_BODY))
+    assert (result.returncode, result.stdout) == (1, b"6\n"), result
+    assert b"can't start sh: there's nowhere to keep its input" in result.stderr, result
+    assert " backlog=1 " in queues()[0] and "parked" not in queues()[0]
 
 
 def without_a_shell_the_message_stays():
@@ -308,6 +333,8 @@ run_checks(
     a_detached_job_gets_its_whole_message,
     a_job_may_read_its_message_after_the_listener_has_left,
     whoever_reads_the_input_and_whenever_it_is_the_whole_message,
+    an_input_is_private_and_leaves_nothing_behind,
+    a_message_stays_if_only_part_of_it_can_be_kept,
     without_a_shell_the_message_stays,
     a_member_hands_its_message_on_only_once_its_command_has_gone,
     however_a_worker_is_stopped_its_command_goes_and_its_message_stays,
