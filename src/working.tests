@@ -115,3 +115,29 @@ test "a worker that's disconnected stops its command, even with large messages u
     expect status().contains(" backlog=4 ") and not status().contains("parked")
   })
 }
+
+test "an empty command is refused, and costs no message and changes no subscription" {
+  with_daemon(() => {
+    Exec.register("sh", Script {})
+    _ = ask("SUB name=w match=j\nBYE\n")
+    _ = ask("PUB j a\nPUB j b\nPUB j c\n")
+    for arguments in [
+      "j --name w --exec ''",
+      "other --name w --exec ' '",
+      "j --name new --exec ''",
+    ] {
+      listener = start_command("listen {arguments}")
+      expect listener.wait_for_exit(1s) == 2
+        and listener.stderr().contains("--exec: can't be empty")
+    }
+
+    expect status().lines() == [
+      "STORAGE used=306 max=1073741824 last_id=3",
+      "QUEUE connected=0 backlog=3 bytes=306 name=w slow=keep match=j",
+      "OK",
+    ]
+
+    expect run_command("listen j --name w -n 1 --exec true") == CommandResult {}
+    expect status().contains(" backlog=2 ")
+  })
+}
