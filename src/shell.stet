@@ -9,6 +9,10 @@ const grace = 400ms
 // How long to wait for the shell's children after that. One that has left the group isn't killed.
 const time_to_die = 250ms
 
+// The shell would report success for a blank one, without having done anything.
+pub type CommandLine = Text
+  where not it.bytes.all(byte => byte is ' ' | '\t' | '\n'), "can't be empty or blank"
+
 pub data NoShell { cause: Text }
 
 pub type Status = exited(Int) | killed(signal: Int)
@@ -16,7 +20,12 @@ pub type Status = exited(Int) | killed(signal: Int)
 // Returns once the shell has ended, whatever it has left running or unread. If the task is canceled
 // first, it stops the shell's whole process group, and still says how the shell ended. The shell
 // reads `text`, which is kept in `folder` if it's long.
-pub fn run(command: Str, variables: List<exec.Variable>, text: [u8], folder: Path) -> Status {
+pub fn run(
+  command: CommandLine,
+  variables: List<exec.Variable>,
+  text: [u8],
+  folder: Path,
+) -> Status {
   child = start(command, variables, text, folder)
   _ = Exec.wait_without_reaping(child)
   if Exec.has_ended(child) { reap(child) } else { stop(child) }
@@ -49,7 +58,12 @@ fn reap(child: exec.Child) -> Status {
   }
 }
 
-fn start(command: Str, variables: List<exec.Variable>, text: [u8], folder: Path) -> exec.Child {
+fn start(
+  command: CommandLine,
+  variables: List<exec.Variable>,
+  text: [u8],
+  folder: Path,
+) -> exec.Child {
   stream = input.open(text, folder) catch e {
     fail NoShell { cause: "there's nowhere to keep its input: {e}" }
   }

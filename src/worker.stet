@@ -5,7 +5,7 @@ import tasks
 import ./link { Link, Lost }
 import ./output { Output }
 import ./protocol
-import ./shell { NoShell }
+import ./shell { CommandLine, NoShell }
 import ./state { Message, MessageId }
 
 // A command can die of the same thing that's about to stop its listener, as by SIGPIPE when the
@@ -16,7 +16,13 @@ pub type Tries = Int where 1 <= it <= 100
 
 // `can_park` is false for an unnamed listener, whose parking discards the message. `folder` is the
 // bus's.
-pub data Job { command: Text, tries: Tries, retry_delay: Duration, can_park: Bool, folder: Path }
+pub data Job {
+  command: CommandLine,
+  tries: Tries,
+  retry_delay: Duration,
+  can_park: Bool,
+  folder: Path,
+}
 
 type Outcome = succeeded | failed | interrupted | not_started(NoShell)
 
