@@ -11,7 +11,7 @@ import ./follower { Pace }
 import ./link { Link, Lost, NotRunning }
 import ./output { Output, ReaderGone }
 import ./protocol { Refusal }
-import ./shell { NoShell }
+import ./shell { CommandLine, NoShell }
 import ./state
 import ./subscriptions { Limit, Owner, Policy, Subscription }
 import ./teams
@@ -56,7 +56,7 @@ data Listen {
   adopt: Bool,  // take over a departed member's messages, even out of order
   count: Size?,  // exit after this many messages
   confirm: Bool,  // acknowledge each message only after reading a line of standard input
-  exec: Text?,  // run this by sh -c for each message, in place of printing it
+  exec: CommandLine?,  // run this by sh -c for each message, in place of printing it
   tries: Tries?,  // with --exec, how many times a message may fail before it's parked (3)
   retry_delay: RetryDelay?,  // with --exec, how many milliseconds to wait between tries (1000)
   prefetch: Prefetch?,  // how many messages to ask for at a time

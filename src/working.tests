@@ -141,3 +141,11 @@ test "an empty command is refused, and costs no message and changes no subscript
     expect status().contains(" backlog=2 ")
   })
 }
+
+test "a command is refused just when it has nothing but spaces, tabs and LFs" {
+  with_daemon(() => {
+    (command, code) = each(("\t", 2), ("\n", 2), (" \n\t ", 2), ("\r", 0), (" :\n", 0), ("#", 0))
+    expect run_command("listen j --name w -n 0 --exec '{command}'").exit_code == code
+    expect status().contains("name=w") == (code == 0)
+  })
+}
