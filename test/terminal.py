@@ -1,12 +1,14 @@
 #!/usr/bin/env python3
 """Runs listeners whose output is a real terminal, and takes that away from them."""
+import itertools
 import os
 import pty
 import subprocess
 import time
 from pathlib import Path
+from subprocess import PIPE
 
-from harness import queues, run, run_checks, serve, started, within_a_second
+from harness import MAX_BODY, listen, queues, run, run_checks, serve, started, within_a_second
 
 
 def connections():
@@ -48,7 +50,74 @@ def a_listener_that_prints_to_a_file_stays():
     assert connections() == ["connected=1"]
 
 
+def paused_terminal():
+    screen, terminal = pty.openpty()
+    os.write(screen, b"\x13")  # Ctrl-S
+    return screen, terminal
+
+
+# Each returns a reader's end and a writer's.
+OUTPUTS = [os.pipe, pty.openpty, paused_terminal]
+
+# What a listener can be busy with: the size of the message that it has, if any, and its options.
+ACTIVITIES = {
+    "waiting": (None, []),
+    "waiting for a job": (None, ["--exec", "cat"]),
+    "printing": (MAX_BODY, []),
+    "waiting for a confirmation": (1, ["--confirm"]),
+    "running a quiet command": (1, ["--tries", "1", "--exec", "sleep 30"]),
+    "running a command that prints": (1, ["--tries", "1", "--exec", "exec yes 2>/dev/null"]),
+    "waiting to try again": (1, ["--retry-delay", "60000", "--exec", "false"]),
+}
+
+
+def check_leaving(make_output, size, options, is_gone_at_start):
+    run("listen", "j", "--name", "w", "-n", "0")
+    if size is not None:
+        run("publish", "j", "--lines", input=b"x" * size)
+    untouched = queues()
+
+    reading, writing = make_output()
+    if is_gone_at_start:
+        os.close(reading)
+    listener = listen("j", "--name", "w", *options, stdin=PIPE, stdout=writing)
+    os.close(writing)
+    if not is_gone_at_start:
+        time.sleep(0.3)
+        assert connections() == ["connected=1"]
+        os.close(reading)
+
+    assert listener.wait(1) == 141
+    assert queues() == untouched
+    run("forget", "w")
+
+
+def whatever_a_listener_is_doing_it_leaves_with_its_output_and_costs_no_message():
+    serve()
+    for output, activity, is_gone in itertools.product(OUTPUTS, ACTIVITIES, [False, True]):
+        try:
+            check_leaving(output, *ACTIVITIES[activity], is_gone)
+        except Exception as failure:
+            raise AssertionError(output.__name__, activity, is_gone) from failure
+
+
+def a_terminal_that_is_paused_or_typed_at_has_not_gone():
+    serve()
+    screen, terminal = paused_terminal()
+    listener = listen("j", "-n", "2", stdout=terminal)
+    os.write(screen, b"\x04")  # Ctrl-D
+    time.sleep(1.2)
+    run("publish", "j", "--lines", input=b"a\nb\n")
+    time.sleep(1.2)
+    assert connections() == ["connected=1"]
+    os.write(screen, b"\x11")  # Ctrl-Q
+    assert listener.wait(1) == 0
+    assert within_a_second(lambda: os.read(screen, 99).endswith(b"2 j b\r\n"))
+
+
 run_checks(
     background_listeners_leave_with_their_terminal,
     a_listener_that_prints_to_a_file_stays,
+    whatever_a_listener_is_doing_it_leaves_with_its_output_and_costs_no_message,
+    a_terminal_that_is_paused_or_typed_at_has_not_gone,
 )
