@@ -26,8 +26,9 @@
    the newest message of each topic, I never miss the newest. Of two that were both queued under
    `latest`, I'm never handed the older once the newer has come. What one queue drops costs no other
    listener anything.
-7. **When my script has gone, its name is free within a second,** so that it can resume. No limit
-   bounds the number of subscriptions, so a great many patterns can still delay that second.
+7. **When my script, or my listener's pipe or terminal, has gone, its name is free within a second,**
+   so that it can resume. No limit bounds the number of subscriptions, so a great many patterns can
+   still delay that second.
 8. **Leaving that way, or by SIGINT, SIGTERM or SIGHUP, loses nothing that wasn't acknowledged, and
    repeats nothing that was confirmed.** The exception is a message that I held, if my `latest` queue
    has since been given a newer one of its topic.
@@ -94,6 +95,8 @@
   reports that in place of 141.
 - At a signal, a pipe is left with whole lines, unless one of over 4 KiB has been begun and its reader
   doesn't take it within 2 s. That one is left without its LF, and comes again.
+- A listener that starts after its terminal has gone still subscribes, and then leaves with 141. On a
+  terminal with a driver of its own, such as a USB serial port, it only finds out at a failed print.
 - A socket whose reader has stopped sending looks closed. So if `listen` prints to TCP, or to a Unix
   socket that looks closed when it starts (as under systemd or ksh), only a failed print shows that
   the reader has gone. On any other Unix socket, a reader that shuts down its sending side has gone.

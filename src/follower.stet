@@ -73,7 +73,7 @@ fn take_messages(edit link: Link, output: Output, pace: Pace) {
     }
 
     batch = take_batch(edit link, if pace.confirms { 1 } else { pace.prefetch })
-    io.write_stdout(batch.output)
+    output.print(batch.output)
     if pace.confirms and not wait_for_confirmation(output) { return }
     acknowledgments = batch.ids.map(id => "ACK {id}\n").join("")
     done += batch.ids.size
