@@ -28,8 +28,8 @@ def run(*arguments, input=b"", code=0):
     return result.stdout
 
 
-def serve(*options):
-    daemon = start("serve", *options, stdout=PIPE)
+def serve(*options, env=None):
+    daemon = start("serve", *options, stdout=PIPE, env=env)
     assert daemon.stdout.readline() == b"ready\n"
     return daemon
 
