@@ -1,13 +1,16 @@
 #!/usr/bin/env python3
-"""Clears backlogs that are larger than the daemon's memory."""
+"""Clears large backlogs, which mustn't take memory in proportion."""
+import contextlib
 import os
+import random
+import socket
+import time
+from pathlib import Path
 from subprocess import PIPE
 
-from harness import queues, run, run_checks, serve, start, used_bytes
+from harness import MAX_BODY, queues, run, run_checks, serve, start, used_bytes, within_a_second
 
-
-def serve_in(memory):
-    return serve(env=os.environ | {"STET_MEMORY": memory})
+MOST_HELD = 256
 
 
 def publish(sizes):
@@ -19,7 +22,7 @@ def publish(sizes):
 
 
 def check_forget(memory, sizes):
-    serve_in(memory)
+    serve(env=os.environ | {"STET_MEMORY": memory})
     run("listen", "j", "--name", "w", "-n", "0")
     publish(sizes)
     run("forget", "w")
@@ -34,7 +37,134 @@ def forget_a_gigabyte_in_one():
     check_forget("1G", [1_000_000] * 1000)
 
 
+# The rest try each way to delete many messages at once. Each deletes at least as many of the largest
+# as a listener can hold, and has to do that in less memory than those take.
+
+
+def check_peak(daemon):
+    status = Path(f"/proc/{daemon.pid}/status").read_text()
+    peak = int(status.partition("VmHWM:")[2].split()[0]) << 10
+    assert peak < MOST_HELD * MAX_BODY, f"{peak >> 20} MB"
+
+
+def wait_until_idle(daemon):
+    """Lets it finish merging the store's files, which takes memory too."""
+    before = None
+    while before != (before := Path(f"/proc/{daemon.pid}/stat").read_text().split()[13:15]):
+        time.sleep(0.5)
+
+
+@contextlib.contextmanager
+def in_little_memory(daemon):
+    wait_until_idle(daemon)
+    Path(f"/proc/{daemon.pid}/clear_refs").write_text("5")  # This resets the peak.
+    yield
+    check_peak(daemon)
+
+
+class Connection:
+    def __init__(self):
+        self.socket = socket.socket(socket.AF_UNIX)
+        self.socket.settimeout(120)
+        self.socket.connect(os.environ["BUS_DIR"] + "/socket")
+        self.lines = self.socket.makefile("rb")
+
+    def ask(self, requests, count):
+        """Returns the first word of each of the next `count` lines."""
+        self.socket.sendall(requests)
+        return [self.lines.readline()[:9].split()[0] for _ in range(count)]
+
+    def close(self):
+        self.lines.close()
+        self.socket.close()
+
+
+def subscribe(options):
+    listener = Connection()
+    assert listener.ask(b"SUB match=* %s\nMORE %d\n" % (options, MOST_HELD), 1) == [b"OK"]
+    return listener
+
+
+def eventually(condition):
+    return any(within_a_second(condition) for _ in range(30))
+
+
+def a_name_is_forgotten_whatever_the_sizes():
+    rng = random.Random(1)
+    runs = [[rng.randrange(1 << rng.randrange(1, 17))] * rng.randrange(3000) for _ in range(8)]
+    runs.insert(rng.randrange(8), [MAX_BODY] * 2 * MOST_HELD)
+    daemon = serve()
+    run("listen", "j", "--name", "w", "-n", "0")
+    publish(sum(runs, []))
+    with in_little_memory(daemon):
+        run("forget", "w")
+    assert used_bytes() == 0 and queues() == []
+
+
+def an_unnamed_listener_leaves():
+    daemon = serve()
+    guest = subscribe(b"slow=keep")
+    publish([MAX_BODY] * MOST_HELD)
+    with in_little_memory(daemon):
+        guest.close()
+        assert eventually(lambda: queues() == [])
+    assert used_bytes() == 0
+
+
+def a_listener_settles_all_that_it_holds():
+    daemon = serve()
+    for first, verb in [(1, b"ACK"), (1 + MOST_HELD, b"PARK")]:  # With no name, parking discards.
+        guest = subscribe(b"slow=keep")
+        publish([MAX_BODY] * MOST_HELD)
+        assert guest.ask(b"", MOST_HELD) == [b"MSG"] * MOST_HELD
+        settled = b"".join(b"%s %d\n" % (verb, first + count) for count in range(MOST_HELD))
+        with in_little_memory(daemon):
+            assert guest.ask(settled + b"BYE\n", 1) == [b"OK"]
+        assert used_bytes() == 0
+
+
+def a_listener_leaves_with_outdated_messages():
+    daemon = serve()
+    listener = subscribe(b"name=w slow=latest")
+    run("publish", "newest", "x")
+    publish([MAX_BODY] * (MOST_HELD - 1) + [0])
+    with in_little_memory(daemon):
+        listener.close()
+        assert eventually(lambda: "connected=0" in queues()[0])
+    assert used_bytes() == 208
+    assert run("listen", "j", "--name", "w", "-n", "2") == b"1 newest x\n257 j \n"
+
+
+def the_daemon_restarts_with_outdated_messages():
+    daemon = serve()
+    _members = [subscribe(b"group=g slow=latest") for _ in range(2)]
+    publish([MAX_BODY] * 2 * MOST_HELD + [0])
+    wait_until_idle(daemon)
+    daemon.kill()
+    daemon.wait()
+    check_peak(serve())
+    assert used_bytes() == 101
+
+
+def short_messages_replace_long_ones():
+    daemon = serve()
+    run("listen", "*", "--name", "w", "--slow", "latest", "-n", "0")
+    publisher = Connection()
+    topics = [b"%03d" % number for number in range(MOST_HELD)]
+    for topic in topics:
+        assert publisher.ask(b"PUB %s %s\n" % (topic, b"x" * MAX_BODY), 1) == [b"OK"]
+    with in_little_memory(daemon):
+        replies = publisher.ask(b"".join(b"PUB %s\n" % topic for topic in topics), len(topics))
+    assert replies == [b"OK"] * len(topics) and used_bytes() == 103 * len(topics)
+
+
 run_checks(
     forget_300_mb_in_256,
     forget_a_gigabyte_in_one,
+    a_name_is_forgotten_whatever_the_sizes,
+    an_unnamed_listener_leaves,
+    a_listener_settles_all_that_it_holds,
+    a_listener_leaves_with_outdated_messages,
+    the_daemon_restarts_with_outdated_messages,
+    short_messages_replace_long_ones,
 )
