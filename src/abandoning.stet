@@ -35,7 +35,8 @@ pub fn State.forget(edit self, name: Name) -> QueueId {
   queue_id
 }
 
-// Removes up to `count` entries of an abandoned queue, and the queue itself once it's empty.
+// Removes a portion of an abandoned queue, of up to `count` entries, and the queue itself once it's
+// empty.
 pub fn State.sweep(edit self, queue_id: QueueId, count: Size) {
   claim if (old self).is_valid() { @is_valid() }
   claim outdates_nothing(old self, self)
@@ -54,7 +55,8 @@ pub fn State.sweep(edit self, queue_id: QueueId, count: Size) {
   }
 
   if not @queues.has(queue_id) or not @is_abandoned(queue_id) { return }
-  for (_, id) in @entries.all().under(queue_id).limit(count).keys() {
+  entries = @entries.all().under(queue_id).limit(count).to_list()
+  for ((_, id), _) in entries.first_items(count_portion(entries, ((_, entry)) => entry.cost)) {
     invariant if (old self).is_valid() { @is_valid() }
 
     @dequeue(queue_id, id)

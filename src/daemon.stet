@@ -127,9 +127,17 @@ fn take_batch(edit connection: listener.Connection, first: Message) -> List<Mess
 
 // The replies are only sent once the messages are on the disk.
 fn publish(edit connection: listener.Connection, batch: [Message], capacity: Size) {
-  ids = database.change(rules.no_caller(), (state, _) => state.publish_all(batch, capacity))
-  connection.send_while_reading(ids.map(id => "OK {id}\n").join(""), protocol.max_line_size)
-  if ids.size < batch.size { fail Refusal.full }
+  var rest = batch
+  while not rest.is_empty() {
+    (count, ids) = database.change(rules.no_caller(), (state, _) => {
+      count = state.count_to_publish(rest)
+      (count, state.publish_all(rest[..count], capacity))
+    })
+
+    connection.send_while_reading(ids.map(id => "OK {id}\n").join(""), protocol.max_line_size)
+    if ids.size < count { fail Refusal.full }
+    rest = rest[count..]
+  }
 }
 
 // Returns once the room that the name's backlog took is free.

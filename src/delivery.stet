@@ -5,11 +5,14 @@ import server/rules
 import server/store
 import ./membership { Membership }
 import ./protocol { Refusal }
-import ./state { database, Disconnected, MessageId, Progress, Seat, State }
+import ./state { database, Disconnected, MessageId, portion_size, Progress, Seat, State }
 import ./subscriptions { Subscription }
 
 // Messages are read from the disk and sent in batches of about this many bytes.
 const batch_size = 64 << 10
+
+// The messages that a listener has been sent and hasn't settled, with the cost of each.
+type Sent = Map<MessageId, Size>
 
 // Returns once the listener has said BYE, and all that it acknowledged or parked is saved.
 pub fn serve(edit connection: listener.Connection, subscription: Subscription, adopts: Bool) {
@@ -25,7 +28,7 @@ pub fn serve(edit connection: listener.Connection, subscription: Subscription, a
   connection.write_timeout = forever
   connection.send("OK\n")
 
-  var unacknowledged = Set<MessageId>()
+  var unacknowledged: Sent = Map()
   loop {
     send_messages(edit connection, seat, max_stall, edit unacknowledged)
     news = database.watch(state => has_news(state, seat, unacknowledged))
@@ -36,21 +39,21 @@ pub fn serve(edit connection: listener.Connection, subscription: Subscription, a
   }
 }
 
-fn has_news(state: State, seat: Seat, sent: Set<MessageId>) -> Bool {
+fn has_news(state: State, seat: Seat, sent: Sent) -> Bool {
   held = state.held_by(seat) else return true
   held.any(id => not sent.has(id))
 }
 
-data Batch { ids: List<MessageId> = [], lines: List<u8> = [] }
+data Batch { costs: Sent = Map(), lines: List<u8> = [] }
 
-fn next_batch(state: State, seat: Seat, sent: Set<MessageId>) -> Batch {
+fn next_batch(state: State, seat: Seat, sent: Sent) -> Batch {
   held = state.held_by(seat) else fail Disconnected {}
   var batch = Batch {}
   for id in held {
     if batch.lines.size >= batch_size { break }
     if sent.has(id) { continue }
     message = state.messages.get(id) else panic("a message is stored until it's acknowledged")
-    batch.ids.push(id)
+    batch.costs[id] = message.cost()
     batch.lines.append(protocol.message_line(id, message))
   }
 
@@ -63,10 +66,10 @@ fn send_messages(
   edit connection: listener.Connection,
   seat: Seat,
   max_stall: Duration,
-  edit sent: Set<MessageId>,
+  edit sent: Sent,
 ) {
   batch = store.read_state(database.state(), state => next_batch(state, seat, sent))
-  sent.extend(batch.ids)
+  for id, cost in batch.costs { sent[id] = cost }
 
   tasks.cancel_when(
     // A listener that acknowledges each message as it reads it could otherwise block us both.
@@ -78,44 +81,52 @@ fn send_messages(
   )
 }
 
+// `cost` adds up the messages that it settles.
+data Report { progress: Progress = Progress {}, cost: Int = 0 }
+
 type Intent = staying | leaving | refused(Refusal)
 
-// Saves what `first_line` says, along with the other lines that have arrived, in one change.
+// Saves what `first_line` says, along with the other lines that have arrived, in one change, or
+// in one for each portion of the messages that they settle.
 fn save_progress(
   edit connection: listener.Connection,
   first_line: [u8],
   seat: Seat,
-  edit unacknowledged: Set<MessageId>,
+  edit unacknowledged: Sent,
 ) -> Intent {
-  var progress = Progress {}
-  var intent = note_line(first_line, edit progress, edit unacknowledged)
+  var report = Report {}
+  var intent = note_line(first_line, edit report, edit unacknowledged)
   while intent is :staying and connection.buffered().has('\n') {
+    if report.cost >= portion_size { save(seat, replace(edit report, Report {}).progress) }
     line = connection.read_line(protocol.max_line_size)
-    intent = note_line(line, edit progress, edit unacknowledged)
+    intent = note_line(line, edit report, edit unacknowledged)
   }
 
   // Messages that were handed to a listener on its way out would only have to be taken back.
-  if intent is not :staying { progress.credit = 0 }
-  database.change(rules.no_caller(), (state, tx) => {
-    tx.allow_when_full()
-    state.record(seat, progress)
-  })
-
+  if intent is not :staying { report.progress.credit = 0 }
+  save(seat, report.progress)
   if intent is :refused(refusal) { fail refusal }
   intent
 }
 
-fn note_line(line: [u8], edit progress: Progress, edit unacknowledged: Set<MessageId>) -> Intent {
+fn save(seat: Seat, progress: Progress) {
+  database.change(rules.no_caller(), (state, tx) => {
+    tx.allow_when_full()
+    state.record(seat, progress)
+  })
+}
+
+fn note_line(line: [u8], edit report: Report, edit unacknowledged: Sent) -> Intent {
   feedback = protocol.parse_feedback(line) else return :refused(:bad_request)
   match feedback {
-    :more(count) => progress.credit += count
+    :more(count) => report.progress.credit += count
     :acknowledge(id) => {
-      if not unacknowledged.swap_remove(id) { return :refused(:not_sent) }
-      progress.acknowledged.push(id)
+      report.cost += unacknowledged.swap_remove(id) else return :refused(:not_sent)
+      report.progress.acknowledged.push(id)
     }
     :park(id) => {
-      if not unacknowledged.swap_remove(id) { return :refused(:not_sent) }
-      progress.parked.push(id)
+      report.cost += unacknowledged.swap_remove(id) else return :refused(:not_sent)
+      report.progress.parked.push(id)
     }
     :bye => return :leaving
   }

@@ -17,7 +17,8 @@ import ./subscriptions { Limit, Owner, Policy, Subscription }
 import ./teams
 import ./worker { Job, Tries }
 
-// Only a listener's own report can count as its acknowledgment.
+// Only a listener's own report can count as its acknowledgment. `shed_outdated` makes one for a
+// listener that's leaving, but just of the messages that would be dropped as it left.
 claim never uses teams.Team.release except [state.State.record]
 
 const default_max_storage = 1 << 30

@@ -37,10 +37,16 @@ pub fn end(id: MemberId) {
 }
 
 fn leave(id: MemberId) {
-  database.change(rules.no_caller(), (state, tx) => {
-    tx.allow_when_full()
-    state.leave(id)
-  })
+  loop {
+    has_left = database.change(rules.no_caller(), (state, tx) => {
+      tx.allow_when_full()
+      if state.shed_outdated(id) { return false }
+      state.leave(id)
+      true
+    })
+
+    if has_left { return }
+  }
 }
 
 // Keeps trying until the task is canceled. The store logs what's wrong with it.

@@ -10,6 +10,7 @@ part parking
 part setting_aside
 part retrying
 part abandoning
+part portions
 part validity
 
 import server/saved_state

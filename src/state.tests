@@ -315,3 +315,29 @@ test "a stale message that an older build kept can't be parked by hand, since it
   expect state.set_aside_all("ann", [1, 2]) == [2]
   expect state.waiting(ann) == [1, 2]
 }
+
+test "shedding a leaver's outdated messages first ends just as leaving at once does" (seed: u32) {
+  var dice = random.new(seed), state = State {}
+  names: List<Topic> = ["a", "b", "c"]
+  group = Subscription { owner: :group("g"), patterns: ["*"], policy: :latest }
+  seats = [state.subscribe(1, group), state.subscribe(2, group)]
+  for seat in seats { state.record(seat, Progress { credit: dice.below(20) }) }
+  for _ in 0..dice.below(40) { state.post(names[dice.below(3)]) }
+
+  // An entry's cost stands in for a long message.
+  for key in state.entries.all().keys() {
+    extra = dice.below(portion_size)
+    _ = state.entries.update(key, entry => { entry.cost += extra })
+    _ = state.queues.update(key.0, queue => { queue.bytes += extra })
+    state.set_totals(Totals { ..state.totals(), used_bytes: state.totals().used_bytes + extra })
+  }
+
+  var at_once = copy state
+  at_once.leave(1)
+  while state.shed_outdated(1) {}
+  used = state.totals().used_bytes
+  state.leave(1)
+  expect used - state.totals().used_bytes < 2 * portion_size + 101
+  expect state.entries.all().keys() == at_once.entries.all().keys()
+  expect state.held_by(seats[1]) == at_once.held_by(seats[1])
+}

@@ -41,10 +41,14 @@ fn sweep_next() {
 pub fn drop_stale_messages() {
   for queue_id in database.state().queues.all().keys() {
     stale = store.read_state(database.state(), state => state.find_stale(queue_id))
-    for ids in stale.chunks(entries_per_change) {
-      database.change(rules.no_caller(), (state, tx) => {
+    var done = 0
+    while done < stale.size {
+      ids = stale[done..].first_items(entries_per_change)
+      done += database.change(rules.no_caller(), (state, tx) => {
         tx.allow_when_full()
-        state.drop_stale(queue_id, ids)
+        portion = state.first_portion(queue_id, ids)
+        state.drop_stale(queue_id, portion)
+        portion.size
       })
     }
   }

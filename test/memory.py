@@ -41,17 +41,22 @@ def forget_a_gigabyte_in_one():
 # as a listener can hold, and has to do that in less memory than those take.
 
 
-def check_peak(daemon):
+def memory_of(daemon, figure):
     status = Path(f"/proc/{daemon.pid}/status").read_text()
-    peak = int(status.partition("VmHWM:")[2].split()[0]) << 10
+    return int(status.partition(f"{figure}:")[2].split()[0]) << 10
+
+
+def check_peak(daemon):
+    peak = memory_of(daemon, "VmHWM")
     assert peak < MOST_HELD * MAX_BODY, f"{peak >> 20} MB"
 
 
 def wait_until_idle(daemon):
-    """Lets it finish merging the store's files, which takes memory too."""
+    """Lets it finish merging the store's files, and give back the memory that took."""
     before = None
     while before != (before := Path(f"/proc/{daemon.pid}/stat").read_text().split()[13:15]):
         time.sleep(0.5)
+    assert eventually(lambda: memory_of(daemon, "VmRSS") < 100 << 20)
 
 
 @contextlib.contextmanager

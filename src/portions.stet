@@ -1,0 +1,76 @@
+// The store keeps the messages that a change deletes in memory until it's saved. So whatever may
+// delete many does that a portion at a time, in a change for each.
+part of state
+
+// A portion ends with the message that brings it to this many bytes.
+pub const portion_size = 8 << 20
+
+// Returns how many of the first items make a portion, if each deletes `cost` bytes.
+fn count_portion<T>(items: [T], cost: fn(T) -> Int) -> Size {
+  var bytes = 0
+  for at, item in items {
+    if bytes >= portion_size { return at }
+    bytes += cost(item)
+  }
+
+  items.size
+}
+
+// Returns the first portion of these messages of a queue.
+pub fn State.first_portion(self, queue_id: QueueId, ids: [MessageId]) -> List<MessageId> {
+  claim every id in result { ids.has(id) }
+
+  ids.first_items(count_portion(ids, id => @cost_in(queue_id, id)))
+}
+
+// Returns how many of these new messages make a portion, going by the ones that they may replace.
+pub fn State.count_to_publish(self, messages: [Message]) -> Size {
+  // Leaving out the small queues usually saves reading the disk at all.
+  large =
+    @queues.all().keys().filter(id => @keeps_only_newest(id) and @queue(id).bytes > portion_size)
+  count_portion(messages, message => large.sum(queue_id => {
+    if @newest.get((queue_id, message.topic)) is some(id) { @cost_in(queue_id, id) } else { 0 }
+  }))
+}
+
+fn State.cost_in(self, queue_id: QueueId, id: MessageId) -> Size {
+  @entries.get((queue_id, id))?.cost else panic("the queue has the message")
+}
+
+// Drops a portion of the outdated messages that would go with a listener that's leaving, unless
+// that's all of them. Returns whether it did.
+pub fn State.shed_outdated(edit self, member_id: MemberId) -> Bool {
+  claim if (old self).is_valid() { @is_valid() }
+  claim if (old self).is_valid() and (old self).is_fresh() { @is_fresh() }
+  claim rewrites_nothing(old self, self) and @totals().last_id == (old self).totals().last_id
+
+  // It removes nothing that leaving wouldn't.
+  claim every key: EntryKey {
+    identical(@entries.row(key), (old @entries).row(key))
+      or (@entries.row(key) is none and (old self).goes_with(member_id, key))
+  }
+
+  queue_id = @teams.all().keys().first_where(id => {
+    @keeps_only_newest(id) and @held_by(Seat { queue_id: id, member_id }) is not none
+  }) else return false
+
+  seat = Seat { queue_id, member_id }
+  outdated = @outdated_among(queue_id, @held_by(seat) else return false)
+  portion = @first_portion(queue_id, outdated)
+  if portion.size == outdated.size { return false }
+  @record(seat, Progress { acknowledged: portion })
+  true
+}
+
+fn State.outdated_among(self, queue_id: QueueId, ids: [MessageId]) -> List<MessageId> {
+  claim every id in result { @is_outdated((queue_id, id)) }
+
+  var outdated = List<MessageId>()
+  for id in ids {
+    invariant every each in outdated { @is_outdated((queue_id, each)) }
+
+    if @has_newer((queue_id, id)) { outdated.push(id) }
+  }
+
+  outdated
+}
