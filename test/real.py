@@ -65,6 +65,19 @@ def what_park_has_printed_outlasts_a_kill():
     assert " backlog=0 " in queues()[0] and " backlog=100000 " in queues()[1]
 
 
+def park_fails_if_the_daemon_goes_while_its_reader_pauses():
+    daemon = serve()
+    run("listen", "j", "--name", "w", "-n", "0")
+    run("publish", "j", "--lines", input=numbered(200_000))
+    parker = start("park", "w", stdout=PIPE, stderr=PIPE)
+    assert select.select([parker.stdout], [], [], 60)[0]
+    time.sleep(1)
+    daemon.kill()
+    printed, errors = parker.communicate(timeout=60)
+    assert (parker.returncode, errors) == (1, b"bus: the connection to the daemon was lost\n")
+    assert printed == numbered(printed.count(b"\n")) != numbered(200_000)
+
+
 def the_largest_messages_fill_the_storage():
     serve("--max-storage", "64M")
     topic = "t" * 1024
@@ -492,6 +505,7 @@ def outdated_messages_do_not_delay_leaving():
 run_checks(
     a_long_backlog_outlasts_a_kill,
     what_park_has_printed_outlasts_a_kill,
+    park_fails_if_the_daemon_goes_while_its_reader_pauses,
     the_largest_messages_fill_the_storage,
     many_listeners_share_the_bus,
     stuck_listeners_each_get_what_they_chose,
