@@ -382,3 +382,46 @@ test "a long backlog is parked in order, and what's published or retried meanwhi
     expect send(subscribe("name=w match=j"), "MORE 9\n") == "MSG 3501 j \nMSG 3502 j \n"
   })
 }
+
+// A simulated socket takes this many bytes before its writer has to wait.
+const socket_size = 65_536
+
+test "wherever a reply fills the socket, a pause of any length changes nothing" {
+  set_time_limit(120s)
+  with_daemon(() => {
+    (request, reply) = each(
+      ("SETASIDE w", "PARKED 4\nOK\n"),
+      ("SETASIDE w 4", "PARKED 4\nOK\n"),
+      ("SETASIDE w 2", "{Refusal.already_parked.line()}<closed>"),
+      ("PARKED w", "MSG 2 j a\nMSG 3 j b\nOK\n"),
+      ("RETRY w 2", "RETRIED 2 5\nOK\n"),
+      ("RETRY w", "RETRIED 2 5\n{Refusal.full.line()}<closed>"),
+      ("DROP w 2", "OK\n"),
+      ("FORGET k", "OK\n"),
+      ("PUB nowhere", "OK 5\n"),
+    )
+
+    // An earlier reply leaves this much room, which runs out at the start of a line or inside it.
+    lines = reply.trim_suffix("<closed>").lines()
+    room = lines[..each(0..lines.size)].sum(line => line.size + 1) + each(0, 1)
+    padding = "x".repeat(socket_size - room - "MSG 1 j \nOK\n".size)
+
+    // There's room to retry just one of the messages that k has too.
+    start(["serve", "--max-storage", "{101 + padding.size + 4 * 102}"])
+    pad = subscribe("name=pad match=j")
+    park_all(pad, [padding])
+    _ = send(pad, "BYE\n")
+    _ = ask("SUB name=pad match=other\nBYE\n")
+    queue_three(["w", "k"])
+    _ = ask("SETASIDE w 2\nSETASIDE w 3\n")
+
+    pager = connect()
+    for line in ["PARKED pad\n", "{request}\n"] {
+      _ = Net.write(pager, line)
+      wait(1s)
+    }
+
+    wait(24h)
+    expect receive(pager).replace(padding, "…") == "MSG 1 j …\nOK\n{reply}"
+  })
+}
