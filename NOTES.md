@@ -41,6 +41,7 @@
 12. **A message never becomes part of a command line.**
 13. **Once `park` has printed a number, that message is parked,** even through a crash.
 14. **A message is never acknowledged if its job could read only part of it.**
+15. **`park`, `parked` and `retry` never fail just because I read slowly.**
 
 ## Other rules
 
@@ -54,6 +55,7 @@
 - `--max-storage` counts a message once, however many queues have it, so it doesn't bound the files.
 - A full bus refuses even a message that would replace another.
 - After a lost connection or `ERR unavailable`, a message may or may not have been published.
+- The daemon waits as long as it takes for a client to read a reply.
 - `publish --lines` stops at the first refusal, and says how many lines were published.
 - Named listeners and groups share one set of names. A named listener has one connection at a time,
   and a name can't be forgotten while anyone is connected under it.

@@ -20,7 +20,8 @@ import ./sweeper
 const max_batch_entries = 10_000
 
 const options: listener.Options = listener.Options {
-  idle_timeout: forever,  // A script may keep its connection for hours between messages.
+  idle_timeout: forever,   // A script may keep its connection for hours between messages.
+  write_timeout: forever,  // The reader may be a person with a pager.
   shutdown_timeout: 4s,
   files_per_connection: 0,
   http: true,  // A PUB line can look like an HTTP request, and no browser can reach a Unix socket.

@@ -25,7 +25,6 @@ pub fn serve(edit connection: listener.Connection, subscription: Subscription, a
 
   // Any other listener may stop reading for as long as it likes.
   max_stall = if subscription.policy is :disconnect { 60s } else { forever }
-  connection.write_timeout = forever
   connection.send("OK\n")
 
   var unacknowledged: Sent = Map()

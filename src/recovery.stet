@@ -37,7 +37,7 @@ pub fn park_backlog(edit connection: listener.Connection, name: Name) {
       state.set_aside_all(name, ids)
     })
 
-    send_patiently(edit connection, parked.map(id => "PARKED {id}\n").join(""))
+    send_batch(edit connection, parked.map(id => "PARKED {id}\n").join(""))
   }
 
   connection.send("OK\n")
@@ -46,7 +46,7 @@ pub fn park_backlog(edit connection: listener.Connection, name: Name) {
 pub fn list(edit connection: listener.Connection, name: Name) {
   for ids in find_parked(name) {
     found = store.read_state(database.state(), state => state.read_parked(name, ids))
-    send_patiently(
+    send_batch(
       edit connection,
       found.flat_map(((id, message)) => protocol.message_line(id, message)),
     )
@@ -60,7 +60,7 @@ pub fn retry(edit connection: listener.Connection, name: Name, only: MessageId?,
   batches: List<List<MessageId>> = if only is some(id) { [[id]] } else { find_parked(name) }
   for ids in batches {
     retried = database.change(rules.no_caller(), (state, _) => state.retry(name, ids, capacity))
-    send_patiently(
+    send_batch(
       edit connection,
       retried.moves.map(move => "RETRIED {move.was} {move.now}\n").join(""),
     )
@@ -84,9 +84,6 @@ fn find_parked(name: Name) -> List<List<MessageId>> {
   store.read_state(database.state(), state => state.find_parked(name, batch_size))
 }
 
-// The reader may be a person with a pager.
-fn send_patiently(edit connection: listener.Connection, lines: [u8]) {
-  usual_timeout = replace(edit connection.write_timeout, forever)
+fn send_batch(edit connection: listener.Connection, lines: [u8]) {
   connection.send_while_reading(lines, protocol.max_line_size)
-  connection.write_timeout = usual_timeout
 }
