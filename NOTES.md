@@ -2,11 +2,7 @@
 
 ## Open questions
 
-- **Should `bus park` take a message back from a listener that holds it?** The ticket says that it
-  parks the backlog, and `status` counts held messages in that. But a retry could then give one to a
-  second member while the first still works on it (rule 4), or repeat one that was confirmed (rule
-  8). So `park NAME NUMBER` refuses a held message, and `park NAME` passes over it and exits with 0.
-  To park one, stop its listener first.
+None.
 
 ## Rules that must always hold
 
@@ -42,6 +38,9 @@
 13. **Once `park` has printed a number, that message is parked,** even through a crash.
 14. **A message is never acknowledged if its job could read only part of it.**
 15. **`park`, `parked` and `retry` never fail just because I read slowly.**
+16. **`park` never takes back a message that a listener holds.** A retry could then give it to a
+    second member while the first still works on it, or repeat one that was confirmed.
+17. **The memory that it takes to clear a backlog doesn't grow with that backlog's size.**
 
 ## Other rules
 
