@@ -145,6 +145,10 @@ pub fn State.record(edit self, seat: Seat, progress: Progress) {
     identical(@queues.row(id)?.subscription, (old @queues).row(id)?.subscription)
   }
 
+  claim every each: Seat {
+    (@member_at(each) is none) == ((old self).member_at(each) is none)
+  }
+
   // **Acknowledgment.** A report removes from the listener's own queue each message that it both
   // holds and acknowledges, and parks each that it holds and parks. Nothing else changes in any
   // queue.
@@ -182,6 +186,7 @@ pub fn State.record(edit self, seat: Seat, progress: Progress) {
       }
     }
 
+    invariant team.has_same_members(was)
     invariant @totals().last_id == (old self).totals().last_id
     invariant keeps_listeners(old self, self)
     invariant if (old self).is_valid() { @suits(seat.queue_id, team) }

@@ -44,7 +44,11 @@ pub fn State.shed_outdated(edit self, member_id: MemberId) -> Bool {
   claim if (old self).is_valid() and (old self).is_fresh() { @is_fresh() }
   claim rewrites_nothing(old self, self) and @totals().last_id == (old self).totals().last_id
 
-  // It removes nothing that leaving wouldn't.
+  // It disconnects nobody, and removes nothing that leaving wouldn't.
+  claim every seat: Seat {
+    (@member_at(seat) is none) == ((old self).member_at(seat) is none)
+  }
+
   claim every key: EntryKey {
     identical(@entries.row(key), (old @entries).row(key))
       or (@entries.row(key) is none and (old self).goes_with(member_id, key))

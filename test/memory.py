@@ -163,6 +163,20 @@ def short_messages_replace_long_ones():
     assert replies == [b"OK"] * len(topics) and used_bytes() == 103 * len(topics)
 
 
+def a_batch_that_replaces_long_messages_still_stops_where_storage_is_full():
+    serve("--max-storage", "21M")
+    run("listen", "*", "--name", "w", "--slow", "latest", "-n", "0")
+    run("listen", "*", "--name", "k", "-n", "0")  # This keeps the replaced ones stored.
+    publisher = Connection()
+    topics = [b"%02d" % number for number in range(20)]
+    for topic in topics:
+        assert publisher.ask(b"PUB %s %s\n" % (topic, b"x" * MAX_BODY), 1) == [b"OK"]
+    room = (21 << 20) - used_bytes()
+    run("publish", "j", "--lines", input=b"x" * (room - 101 - 12 * 102))
+    replies = publisher.ask(b"".join(b"PUB %s\n" % topic for topic in topics), 13)
+    assert replies == [b"OK"] * 12 + [b"ERR"] and b" last_id=33\n" in run("status")
+
+
 run_checks(
     forget_300_mb_in_256,
     forget_a_gigabyte_in_one,
@@ -172,4 +186,5 @@ run_checks(
     a_listener_leaves_with_outdated_messages,
     the_daemon_restarts_with_outdated_messages,
     short_messages_replace_long_ones,
+    a_batch_that_replaces_long_messages_still_stops_where_storage_is_full,
 )
