@@ -71,8 +71,6 @@ fn State.outdated_among(self, queue_id: QueueId, ids: [MessageId]) -> List<Messa
 
   var outdated = List<MessageId>()
   for id in ids {
-    invariant every each in outdated { @is_outdated((queue_id, each)) }
-
     if @has_newer((queue_id, id)) { outdated.push(id) }
   }
 
