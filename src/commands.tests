@@ -226,3 +226,42 @@ test "a longer pattern that an older build stored still matches, until it's repl
     expect run_command("status").stdout.ends_with(" name=n slow=keep match=**\n")
   })
 }
+
+test "a message that begins with a dash is only published after --" {
+  with_daemon(() => {
+    expect run_command("listen j --name w -n 0") == CommandResult {}
+    expect run_command("publish j -x").exit_code == 2
+    expect run_command("status").stdout.contains(" last_id=0\n")
+    expect run_command("publish j -- -x") == CommandResult {}
+    expect run_command("listen j --name w -n 1") == CommandResult { stdout: "1 j -x\n" }
+  })
+}
+
+test "a name can become a group, and keeps its messages" {
+  with_daemon(() => {
+    expect run_command("listen j --name w -n 0") == CommandResult {}
+    _ = ask("PUB j a\nPUB j b\n")
+    expect run_command("park w 1") == CommandResult { stdout: "1\n" }
+
+    as_group = "listen k --group w --slow disconnect"
+    expect run_command("{as_group} -n 0") == CommandResult {}
+    _ = ask("PUB j c\nPUB k d\n")
+    expect run_command("status").stdout.lines() == [
+      "STORAGE used=306 max=1073741824 last_id=4",
+      "QUEUE connected=0 backlog=2 bytes=306 parked=1 group=w slow=disconnect limit=1000 match=k",
+    ]
+
+    expect run_command("{as_group} -n 2") == CommandResult { stdout: "2 j b\n4 k d\n" }
+    expect run_command("parked w") == CommandResult { stdout: "1 j a\n" }
+  })
+}
+
+test "a subscription can have 256 patterns, and one more is refused and changes nothing" {
+  with_daemon(() => {
+    patterns = List.filled_by(256, i => "{i + 1}")
+    expect run_command("listen {patterns.join(" ")} --name p -n 0") == CommandResult {}
+    expect run_command("listen {patterns.join(" ")} 257 --name p -n 0").exit_code == 2
+    expect run_command("status").stdout
+      .ends_with(" name=p slow=keep match={patterns.join(" match=")}\n")
+  })
+}

@@ -487,3 +487,26 @@ test "a latest listener can acknowledge an outdated message, and the newest stil
     expect send(subscribe("match=s name=n slow=latest"), "MORE 9\n") == "MSG 2 s green\n"
   })
 }
+
+test "a subscription that's malformed, or an ACK without one, is refused and leaves no queue" {
+  with_daemon(() => {
+    (request, refusal) = each(
+      ("SUB match=a name=x group=y", Refusal.bad_request),
+      ("SUB match=a slow=fast", :bad_request),
+      ("SUB match=a slow=disconnect limit=0", :bad_request),
+      ("ACK 1", :bad_request),
+      ("SUB name=x", :bad_pattern),
+    )
+
+    expect ask("{request}\n") == "{refusal.line()}<closed>"
+    expect ask("STATUS\n") == "STORAGE used=0 max=1073741824 last_id=0\nOK\n"
+  })
+}
+
+test "a listener can ask for 1 to a billion more messages, and can't make other requests" {
+  with_daemon(() => {
+    expect send(subscribe("match=a"), "MORE 1000000000\n") == ""
+    expect send(subscribe("match=a"), each("MORE 0\n", "MORE 1000000001\n", "STATUS\n"))
+      == "{Refusal.bad_request.line()}<closed>"
+  })
+}

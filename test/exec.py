@@ -83,6 +83,13 @@ def a_command_gets_what_any_child_would():
     assert work("echo $BUS_NUMBER $BUS_TRY", "-n", "1", env=outer).stdout == b"2 1\n"
 
 
+def a_command_does_not_get_the_runtimes_variables():
+    serve()
+    enqueue(b"")
+    outer = os.environ | {"STET_X": "1", "OTHER": "2"}
+    assert work('echo "[$STET_X][$OTHER]"', "-n", "1", env=outer).stdout == b"[][2]\n"
+
+
 def a_failing_message_is_parked_and_can_be_retried():
     daemon = serve()
     enqueue(b"a", b"bad", b"c")
@@ -328,6 +335,7 @@ run_checks(
     the_largest_message_may_be_read_or_not,
     a_topic_and_a_command_reach_the_shell_byte_for_byte,
     a_command_gets_what_any_child_would,
+    a_command_does_not_get_the_runtimes_variables,
     a_failing_message_is_parked_and_can_be_retried,
     only_the_shell_is_waited_for,
     a_detached_job_gets_its_whole_message,
