@@ -263,7 +263,7 @@ pub fn State.leave(edit self, member_id: MemberId) {
 
 // Whether a message is only in its queue because this member holds it.
 spec fn State.goes_with(self, member_id: MemberId, key: EntryKey) -> Bool {
-  @chose(key.0, :latest)
+  @has_policy_spec(key.0, :latest)
     and @is_outdated(key)
     and @teams.row(key.0) is some(team)
     and team.is_held_by(member_id, key.1)
@@ -299,7 +299,7 @@ fn State.remove_member(edit self, seat: Seat) {
   }
 
   claim every id: MessageId {
-    @is_out((seat.queue_id, id))
+    @is_held_spec((seat.queue_id, id))
       == ((old @teams).row(seat.queue_id) is some(was)
         and was.holds(id)
         and not was.is_held_by(seat.member_id, id))
@@ -334,7 +334,7 @@ fn State.hand_out(edit self, queue_id: QueueId) {
     invariant @teams.row(queue_id) is some(was) and team.has_same_members(was)
     invariant if @is_consistent() and @is_sound(queue_id) { @suits(queue_id, team) }
     invariant every id: MessageId {
-      if @is_out((queue_id, id)) { team.holds(id) }
+      if @is_held_spec((queue_id, id)) { team.holds(id) }
     }
 
     invariant if @is_consistent() and @is_sound(queue_id) {

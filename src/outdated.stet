@@ -4,20 +4,16 @@ part of state
 // Whether a `latest` queue has been given a newer message of this one's topic. That one took its
 // place in `newest`, and it never gets it back, even once the newer one has been acknowledged.
 fn State.has_newer(self, key: EntryKey) -> Bool {
-  claim result == (@chose(key.0, :latest) and @is_outdated(key))
+  claim result == (@has_policy_spec(key.0, :latest) and @is_outdated(key))
 
-  @keeps_only_newest(key.0)
+  @has_policy(key.0, :latest)
     and @entries.get(key)?.topic is some(topic)
     and @newest.get((key.0, topic)) != key.1
 }
 
-fn State.keeps_only_newest(self, queue_id: QueueId) -> Bool {
-  @queues.get(queue_id)?.subscription.policy == :latest
-}
-
 // Whether an outdated message is waiting in a `latest` queue, where it could be handed out.
 spec fn State.is_stale(self, key: EntryKey) -> Bool {
-  @chose(key.0, :latest) and @is_outdated(key) and not @is_out(key)
+  @has_policy_spec(key.0, :latest) and @is_outdated(key) and not @is_held_spec(key)
 }
 
 // Removes just those of these messages that are stale.
@@ -56,13 +52,13 @@ pub fn State.drop_stale(edit self, queue_id: QueueId, ids: [MessageId]) {
       }
     }
 
-    if @has_newer((queue_id, id)) and not @is_held(queue_id, id) { @dequeue(queue_id, id) }
+    if @has_newer((queue_id, id)) and not @is_held((queue_id, id)) { @dequeue(queue_id, id) }
   }
 }
 
 // There can only be any after a restart, which ends connections without their leaving.
 pub fn State.find_stale(self, queue_id: QueueId) -> List<MessageId> {
-  if not @keeps_only_newest(queue_id) { return [] }
+  if not @has_policy(queue_id, :latest) { return [] }
 
   // An entry is listed in `newest` unless it's outdated or was queued under another policy. What
   // was held is near the front, so counting saves reading the rest of a long backlog.

@@ -5,7 +5,13 @@ part of state
 // That number isn't parked under that name.
 pub data NotParked {}
 
-spec fn State.is_parked(self, key: EntryKey) -> Bool { @entries.row(key)?.is_parked == true }
+fn State.is_parked(self, key: EntryKey) -> Bool {
+  claim result == @is_parked_spec(key)
+
+  @entries.get(key)?.is_parked == true
+}
+
+spec fn State.is_parked_spec(self, key: EntryKey) -> Bool { @entries.row(key)?.is_parked == true }
 
 // Whether a message is waiting or held.
 spec fn State.is_in_backlog(self, key: EntryKey) -> Bool { @entries.row(key)?.is_parked == false }
@@ -15,7 +21,7 @@ spec fn State.is_in_backlog(self, key: EntryKey) -> Bool { @entries.row(key)?.is
 spec fn State.once_parked(self, key: EntryKey) -> Entry? {
   entry = @entries.row(key) else return none
   is_unnamed = @queues.row(key.0)?.subscription.owner == :unnamed
-  if is_unnamed or (@chose(key.0, :latest) and @is_outdated(key)) { return none }
+  if is_unnamed or (@has_policy_spec(key.0, :latest) and @is_outdated(key)) { return none }
   Entry { ..entry, is_parked: true }
 }
 
@@ -71,16 +77,10 @@ pub fn State.find_parked(self, name: Name, batch_size: Size) -> List<List<Messag
   batches
 }
 
-fn State.has_parked(self, queue_id: QueueId, id: MessageId) -> Bool {
-  claim result == @is_parked((queue_id, id))
-
-  @entries.get((queue_id, id))?.is_parked == true
-}
-
 // Returns those of these messages that are still parked under a name.
 pub fn State.read_parked(self, name: Name, ids: [MessageId]) -> List<(MessageId, Message)> {
   queue_id = @queue_named(name) else fail NameError.unknown
-  @messages.get_all(ids.filter(id => @has_parked(queue_id, id)))
+  @messages.get_all(ids.filter(id => @is_parked((queue_id, id))))
 }
 
 pub fn State.drop_parked(edit self, name: Name, id: MessageId) {
@@ -93,13 +93,13 @@ pub fn State.drop_parked(edit self, name: Name, id: MessageId) {
   claim if fails { identical(self, old self) }
   claim if (old self).is_valid() {
     succeeds == any queue_id: QueueId {
-      (old self).is_named(queue_id, name) and (old self).is_parked((queue_id, id))
+      (old self).is_named(queue_id, name) and (old self).is_parked_spec((queue_id, id))
     }
   }
 
   claim if (old self).is_valid() {
     every key: EntryKey {
-      if (old self).is_named(key.0, name) and key.1 == id and (old self).is_parked(key) {
+      if (old self).is_named(key.0, name) and key.1 == id and (old self).is_parked_spec(key) {
         @entries.row(key) is none
       } else {
         identical(@entries.row(key), (old @entries).row(key))
@@ -108,6 +108,6 @@ pub fn State.drop_parked(edit self, name: Name, id: MessageId) {
   }
 
   queue_id = @queue_named(name) else fail NameError.unknown
-  if not @has_parked(queue_id, id) { fail NotParked {} }
+  if not @is_parked((queue_id, id)) { fail NotParked {} }
   @dequeue(queue_id, id)
 }

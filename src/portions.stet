@@ -27,7 +27,7 @@ pub fn State.first_portion(self, queue_id: QueueId, ids: [MessageId]) -> List<Me
 pub fn State.count_to_publish(self, messages: [Message]) -> Size {
   // Leaving out the small queues usually saves reading the disk at all.
   large =
-    @queues.all().keys().filter(id => @keeps_only_newest(id) and @queue(id).bytes > portion_size)
+    @queues.all().keys().filter(id => @has_policy(id, :latest) and @queue(id).bytes > portion_size)
   count_portion(messages, message => large.sum(queue_id => {
     if @newest.get((queue_id, message.topic)) is some(id) { @cost_in(queue_id, id) } else { 0 }
   }))
@@ -55,7 +55,7 @@ pub fn State.shed_outdated(edit self, member_id: MemberId) -> Bool {
   }
 
   queue_id = @teams.all().keys().first_where(id => {
-    @keeps_only_newest(id) and @held_by(Seat { queue_id: id, member_id }) is not none
+    @has_policy(id, :latest) and @held_by(Seat { queue_id: id, member_id }) is not none
   }) else return false
 
   seat = Seat { queue_id, member_id }

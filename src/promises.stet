@@ -1,4 +1,4 @@
-// The terms in which publishing.stet claims what a publisher and the listeners can rely on.
+// The terms in which all the parts claim what a publisher and the listeners can rely on.
 part of state
 
 // Whether a queue has a listener or a name, and a pattern that matches the topic.
@@ -12,25 +12,16 @@ spec fn State.is_wanted(self, topic: Topic) -> Bool {
   any queue_id: QueueId { @takes(queue_id, topic) }
 }
 
-spec fn State.chose(self, queue_id: QueueId, policy: Policy) -> Bool {
-  @queues.row(queue_id)?.subscription.policy == policy
-}
-
-// Whether a listener holds this entry's message.
-spec fn State.is_out(self, key: EntryKey) -> Bool {
-  @teams.row(key.0) is some(team) and team.holds(key.1)
-}
-
 // Whether an entry is waiting or parked in a queue that keeps only the newest, and its message has
 // this topic.
 spec fn State.may_replace(self, key: EntryKey, topic: Topic) -> Bool {
-  @chose(key.0, :latest) and @queued(key)?.topic == topic and not @is_out(key)
+  @has_policy_spec(key.0, :latest) and @queued(key)?.topic == topic and not @is_held_spec(key)
 }
 
 // Whether a new message of this topic would outdate an entry. It has to have been queued under
 // `latest` too.
 spec fn State.would_outdate(self, key: EntryKey, topic: Topic) -> Bool {
-  @chose(key.0, :latest) and @entries.row(key)?.topic == topic
+  @has_policy_spec(key.0, :latest) and @entries.row(key)?.topic == topic
 }
 
 // The number that a message will get, if `ahead` others are accepted first.
@@ -43,7 +34,7 @@ spec fn adds_all_wanted(before: State, after: State, accepted: [Message]) -> Boo
     at = key.1 - before.id_for(0)
     if 0 <= at < accepted.size and after.takes(key.0, accepted[at].topic) {
       after.queued(key) == accepted[at]
-        or (before.chose(key.0, :latest)
+        or (before.has_policy_spec(key.0, :latest)
           and any later in at + 1..accepted.size { accepted[later].topic == accepted[at].topic })
     }
   }
@@ -78,11 +69,13 @@ spec fn keeps_listeners(before: State, after: State) -> Bool {
       and if before.teams.row(id) is none {
         after.teams.row(id) is none
       } else {
-        before.chose(id, :disconnect) or after.teams.row(id) is not none
+        before.has_policy_spec(id, :disconnect) or after.teams.row(id) is not none
       }
   }
     and every key: EntryKey {
-      if before.is_out(key) { after.is_out(key) or before.chose(key.0, :disconnect) }
+      if before.is_held_spec(key) {
+        after.is_held_spec(key) or before.has_policy_spec(key.0, :disconnect)
+      }
     }
 }
 

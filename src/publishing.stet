@@ -110,7 +110,7 @@ pub fn State.publish(edit self, message: Message, capacity: Size) -> MessageId? 
   claim if (old self).is_valid() and result is some(id) {
     every queue_id: QueueId {
       if @entries.row((queue_id, id)) is some(entry) {
-        (entry.topic is not none) == (old self).chose(queue_id, :latest)
+        (entry.topic is not none) == (old self).has_policy_spec(queue_id, :latest)
       }
     }
   }
@@ -180,7 +180,7 @@ pub fn State.publish(edit self, message: Message, capacity: Size) -> MessageId? 
       every key: EntryKey {
         if @entries.row(key) is some(entry) {
           if key.1 == id {
-            (entry.topic is not none) == (old self).chose(key.0, :latest)
+            (entry.topic is not none) == (old self).has_policy_spec(key.0, :latest)
           } else {
             identical(@entries.row(key), (old @entries).row(key))
           }
@@ -227,7 +227,7 @@ spec fn State.is_last_message(self, id: MessageId, topic: Topic, cost: Size) -> 
 
 fn State.enqueue(edit self, queue_id: QueueId, id: MessageId, topic: Topic, cost: Size) {
   claim @entries.row((queue_id, id)) is some(added)
-    and (added.topic is not none) == (old self).chose(queue_id, :latest)
+    and (added.topic is not none) == (old self).has_policy_spec(queue_id, :latest)
   claim identical(@messages.row(id), (old @messages).row(id))
   claim @totals().last_id == (old self).totals().last_id
   claim identical(@teams, old @teams) and @queues.differs_only_at(old @queues, queue_id)
@@ -306,16 +306,12 @@ fn State.replace_older(edit self, queue_id: QueueId, id: MessageId, topic: Topic
     @is_consistent()
   }
 
-  if @newest.get((queue_id, topic)) is some(older) and not @is_held(queue_id, older) {
+  if @newest.get((queue_id, topic)) is some(older) and not @is_held((queue_id, older)) {
     if older >= id { panic("messages are queued in order") }
     @dequeue(queue_id, older)
   }
 
   @newest.put((queue_id, topic), id)
-}
-
-fn State.is_held(self, queue_id: QueueId, id: MessageId) -> Bool {
-  @teams.get(queue_id) is some(team) and team.holds(id)
 }
 
 fn State.disconnect_laggards(edit self, queue_id: QueueId, capacity: Size) {

@@ -38,9 +38,9 @@ pub fn State.retry(edit self, name: Name, ids: [MessageId], capacity: Size) -> R
     every queue_id: QueueId {
       if (old self).is_named(queue_id, name) {
         if result.refused is some(id) {
-          ids.has(id) and @is_parked((queue_id, id)) and @lacks_room_for(id, capacity)
+          ids.has(id) and @is_parked_spec((queue_id, id)) and @lacks_room_for(id, capacity)
         } else {
-          every id in ids { not @is_parked((queue_id, id)) }
+          every id in ids { not @is_parked_spec((queue_id, id)) }
         }
       }
     }
@@ -67,14 +67,14 @@ pub fn State.retry(edit self, name: Name, ids: [MessageId], capacity: Size) -> R
     invariant if (old self).is_valid() { moves.all_distinct(move => move.was) }
     invariant every move in moves { ids.has(move.was) }
     invariant if (old self).is_valid() {
-      every done in ids[..at] { not @is_parked((queue_id, done)) }
+      every done in ids[..at] { not @is_parked_spec((queue_id, done)) }
     }
 
     invariant if (old self).is_valid() {
       @totals().used_bytes <= max(capacity, (old self).totals().used_bytes)
     }
 
-    if not @has_parked(queue_id, id) { continue }
+    if not @is_parked((queue_id, id)) { continue }
     if not @has_room_to_retry(id, capacity) { return Retried { moves, refused: id } }
     moves.push(@retry_one(queue_id, id, capacity))
   }
@@ -83,7 +83,7 @@ pub fn State.retry(edit self, name: Name, ids: [MessageId], capacity: Size) -> R
 }
 
 fn State.retry_one(edit self, queue_id: QueueId, id: MessageId, capacity: Size) -> Move {
-  proved require @is_parked((queue_id, id))
+  proved require @is_parked_spec((queue_id, id))
 
   claim result.was == id and result.now == (old self).id_for(0) and @totals().last_id == result.now
   claim keeps_listeners(old self, self)
@@ -105,7 +105,7 @@ fn State.retry_one(edit self, queue_id: QueueId, id: MessageId, capacity: Size) 
 // Whether a parked message has gone, and the same one is queued under the new number.
 spec fn is_moved(before: State, after: State, queue_id: QueueId, move: Move) -> Bool {
   (was, now) = ((queue_id, move.was), (queue_id, move.now))
-  before.is_parked(was)
+  before.is_parked_spec(was)
     and after.entries.row(was) is none
     and after.is_in_backlog(now)
     and identical(after.queued(now), before.queued(was))
@@ -154,7 +154,7 @@ fn State.message(self, id: MessageId) -> Message { @messages.get(id) else panic(
 
 // The message is only its topic's newest if it was before, so it can't replace or outdate another.
 fn State.requeue(edit self, queue_id: QueueId, id: MessageId) -> Move {
-  proved require @is_parked((queue_id, id))
+  proved require @is_parked_spec((queue_id, id))
 
   claim result.was == id and result.now == (old self).id_for(0) and @totals().last_id == result.now
   claim identical(@teams, old @teams) and keeps_listeners(old self, self)

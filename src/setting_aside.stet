@@ -6,7 +6,7 @@ pub type ParkError = not_queued | already_parked | held | outdated
 
 // Whether a message is in the backlog, and is neither held nor outdated.
 spec fn State.is_waiting(self, key: EntryKey) -> Bool {
-  @is_in_backlog(key) and not @is_out(key) and not @is_stale(key)
+  @is_in_backlog(key) and not @is_held_spec(key) and not @is_stale(key)
 }
 
 // Whether these messages of one queue are now parked, and every entry is otherwise as it was.
@@ -40,7 +40,7 @@ fn State.obstacle_to_parking(self, queue_id: QueueId, id: MessageId) -> ParkErro
 
   entry = @entries.get((queue_id, id)) else return :not_queued
   if entry.is_parked { return :already_parked }
-  if @is_held(queue_id, id) { return :held }
+  if @is_held((queue_id, id)) { return :held }
 
   // Only an older build left such a message waiting. It wouldn't stay parked through a restart.
   if @has_newer((queue_id, id)) { return :outdated }
@@ -154,7 +154,7 @@ pub fn State.find_queued(
 fn State.note_backlog(edit self, queue_id: QueueId) {
   claim identical(self, State { ..old self, teams: @teams })
   claim if (old self).is_valid() { @is_valid() }
-  claim every key: EntryKey { @is_out(key) == (old self).is_out(key) }
+  claim every key: EntryKey { @is_held_spec(key) == (old self).is_held_spec(key) }
   claim disturbs_nobody(old self, self, queue_id)
 
   var team = @teams.get(queue_id) else return

@@ -2,6 +2,9 @@
 //
 // A message is stored once. Each subscription has a queue, with an entry for every message that it
 // has yet to acknowledge, and a message is deleted along with its last entry.
+//
+// Where the code and the claims ask the same question, as `is_held` and `is_held_spec` do, the
+// claims have a twin that ends in `_spec`. Don't merge the two, or one slip would change both.
 part publishing
 part promises
 part listening
@@ -130,15 +133,15 @@ fn is_let_go(before: State, after: State, key: EntryKey) -> Bool {
 
 // Whether a message could have been parked by hand: its queue has a name, and nobody holds it.
 fn is_set_aside(before: State, after: State, key: EntryKey) -> Bool {
-  not before.is_held(key.0, key.1)
-    and not after.is_held(key.0, key.1)
+  not before.is_held(key)
+    and not after.is_held(key)
     and after.queue(key.0).subscription.owner is not :unnamed
 }
 
 // Whether a message that nobody held has given way to a newer one of its topic, under `latest`.
 fn is_replaced(before: State, after: State, key: EntryKey, entry: Entry) -> Bool {
   before.queue(key.0).subscription.policy is :latest
-    and not before.is_held(key.0, key.1)
+    and not before.is_held(key)
     and entry.topic is some(topic)
     and after.newest.get((key.0, topic)) is some(newer)
     and newer > key.1
@@ -147,7 +150,7 @@ fn is_replaced(before: State, after: State, key: EntryKey, entry: Entry) -> Bool
 
 // Whether a message already had a newer one in a queue that chose that, and nobody holds it now.
 fn is_left_outdated(before: State, after: State, key: EntryKey) -> Bool {
-  before.has_newer(key) and not after.is_held(key.0, key.1)
+  before.has_newer(key) and not after.is_held(key)
 }
 
 pub fn State.new() -> State { State {} }
@@ -157,6 +160,27 @@ pub fn State.totals(self) -> Totals { @totals_row.get(0) else Totals {} }
 fn State.set_totals(edit self, totals: Totals) { @totals_row.put(0, totals) }
 
 fn State.queue(self, id: QueueId) -> Queue { @queues.get(id) else panic("the queue exists") }
+
+fn State.has_policy(self, queue_id: QueueId, policy: Policy) -> Bool {
+  claim result == @has_policy_spec(queue_id, policy)
+
+  @queues.get(queue_id)?.subscription.policy == policy
+}
+
+spec fn State.has_policy_spec(self, queue_id: QueueId, policy: Policy) -> Bool {
+  @queues.row(queue_id)?.subscription.policy == policy
+}
+
+// Whether a listener holds this entry's message.
+fn State.is_held(self, key: EntryKey) -> Bool {
+  claim result == @is_held_spec(key)
+
+  @teams.get(key.0) is some(team) and team.holds(key.1)
+}
+
+spec fn State.is_held_spec(self, key: EntryKey) -> Bool {
+  @teams.row(key.0) is some(team) and team.holds(key.1)
+}
 
 // The message that a queue has under this number, if any.
 spec fn State.queued(self, key: EntryKey) -> Message? {

@@ -35,7 +35,7 @@ pub proof fn nobody_waits_in_vain(state: State, seat: Seat, id: MessageId) {
       and me.credit > 0
       and me.held.size < 256
       and state.queued((seat.queue_id, id)) is not none
-      and not state.is_parked((seat.queue_id, id))
+      and not state.is_parked_spec((seat.queue_id, id))
       and not me.held.has(id) {
     state.queues.row(seat.queue_id)?.subscription.owner is some(:group(_))
       and state.teams.row(seat.queue_id) is some(team)
@@ -49,7 +49,7 @@ pub proof fn nobody_waits_in_vain(state: State, seat: Seat, id: MessageId) {
 // **Nothing stale waits.** An outdated message only stays for as long as it's held.
 spec fn State.is_fresh(self) -> Bool {
   every key: EntryKey {
-    if @is_outdated(key) { @is_out(key) and @chose(key.0, :latest) }
+    if @is_outdated(key) { @is_held_spec(key) and @has_policy_spec(key.0, :latest) }
   }
 }
 
