@@ -33,7 +33,7 @@ pub fn run(folder: Path, socket: Path, capacity: Size) {
   // The store is opened first, since its lock keeps a second daemon away from the socket.
   with saved_state.Store = saved_state_disk.open_in(database, "{folder}/data") {
     database.upkeep().run(() => {
-      sweeper.drop_stale_messages()
+      sweeper.drop_outdated()
       has_listened = listener.serve(
         net.socket_at(socket),
         0,

@@ -219,7 +219,7 @@ pub fn State.leave(edit self, member_id: MemberId) {
 
   // It removes the outdated messages that it held in a `latest` queue, and nothing else from any.
   claim every key: EntryKey {
-    if (old self).goes_with(member_id, key) {
+    if (old self).must_drop_without(member_id, key) {
       @entries.row(key) is none
     } else {
       identical(@entries.row(key), (old @entries).row(key))
@@ -250,7 +250,7 @@ pub fn State.leave(edit self, member_id: MemberId) {
     }
 
     invariant every key: EntryKey {
-      if queue_ids[..at].has(key.0) and (old self).goes_with(member_id, key) {
+      if queue_ids[..at].has(key.0) and (old self).must_drop_without(member_id, key) {
         @entries.row(key) is none
       } else {
         identical(@entries.row(key), (old @entries).row(key))
@@ -259,14 +259,6 @@ pub fn State.leave(edit self, member_id: MemberId) {
 
     @vacate(Seat { queue_id, member_id })
   }
-}
-
-// Whether a message is only in its queue because this member holds it.
-spec fn State.goes_with(self, member_id: MemberId, key: EntryKey) -> Bool {
-  @has_policy_spec(key.0, :latest)
-    and @is_outdated(key)
-    and @teams.row(key.0) is some(team)
-    and team.is_held_by(member_id, key.1)
 }
 
 fn State.vacate(edit self, seat: Seat) {
@@ -279,7 +271,7 @@ fn State.vacate(edit self, seat: Seat) {
   }
 
   claim every key: EntryKey {
-    if key.0 == seat.queue_id and (old self).goes_with(seat.member_id, key) {
+    if key.0 == seat.queue_id and (old self).must_drop_without(seat.member_id, key) {
       @entries.row(key) is none
     } else {
       identical(@entries.row(key), (old @entries).row(key))
@@ -288,7 +280,7 @@ fn State.vacate(edit self, seat: Seat) {
 
   held = @held_by(seat) else return
   @remove_member(seat)
-  @drop_stale(seat.queue_id, held)
+  @drop_outdated(seat.queue_id, held)
   @hand_out(seat.queue_id)
 }
 

@@ -1,23 +1,85 @@
-// Drops the messages that a `latest` queue only kept because a connection held them.
+// The rule of `latest`: an outdated message only stays in such a queue while a listener holds it.
+//
+// So one that nobody holds is replaced as the newer one comes. One that's held is dropped when its
+// holder parks it or leaves, or when the daemon next starts.
 part of state
 
-// Whether a `latest` queue has been given a newer message of this one's topic. That one took its
-// place in `newest`, and it never gets it back, even once the newer one has been acknowledged.
-fn State.has_newer(self, key: EntryKey) -> Bool {
-  claim result == (@has_policy_spec(key.0, :latest) and @is_outdated(key))
+// Whether a message was queued under `latest`, and has lost its place as its topic's newest. It
+// never gets that back, even once the newer one has been acknowledged.
+spec fn State.is_outdated(self, key: EntryKey) -> Bool {
+  @entries.row(key) is some(entry)
+    and entry.topic is some(topic)
+    and @newest.row((key.0, topic)) != key.1
+}
+
+// Whether a message is outdated, and its queue still has `latest`. An older build could leave one
+// in a queue that has since changed its policy, and there it stays.
+fn State.is_outdated_in_latest(self, key: EntryKey) -> Bool {
+  claim result == @is_outdated_in_latest_spec(key)
 
   @has_policy(key.0, :latest)
     and @entries.get(key)?.topic is some(topic)
     and @newest.get((key.0, topic)) != key.1
 }
 
-// Whether an outdated message is waiting in a `latest` queue, where it could be handed out.
-spec fn State.is_stale(self, key: EntryKey) -> Bool {
-  @has_policy_spec(key.0, :latest) and @is_outdated(key) and not @is_held_spec(key)
+spec fn State.is_outdated_in_latest_spec(self, key: EntryKey) -> Bool {
+  @has_policy_spec(key.0, :latest) and @is_outdated(key)
 }
 
-// Removes just those of these messages that are stale.
-pub fn State.drop_stale(edit self, queue_id: QueueId, ids: [MessageId]) {
+// Whether the rule says that a message has to go now.
+spec fn State.must_drop(self, key: EntryKey) -> Bool {
+  @is_outdated_in_latest_spec(key) and not @is_held_spec(key)
+}
+
+// Whether it will say so once this member has left.
+spec fn State.must_drop_without(self, member_id: MemberId, key: EntryKey) -> Bool {
+  @is_outdated_in_latest_spec(key)
+    and @teams.row(key.0) is some(team)
+    and team.is_held_by(member_id, key.1)
+}
+
+// **Nothing outdated waits.** `State.rules` has every change prove that it keeps this so.
+spec fn State.is_fresh(self) -> Bool {
+  every key: EntryKey {
+    if @is_outdated(key) { @is_held_spec(key) and @has_policy_spec(key.0, :latest) }
+  }
+}
+
+// Of the messages that remain, the same ones are outdated.
+spec fn outdates_nothing(before: State, after: State) -> Bool {
+  every key: EntryKey {
+    after.entries.row(key) is none or after.is_outdated(key) == before.is_outdated(key)
+  }
+}
+
+// Whether an entry is waiting or parked in a queue that keeps only the newest, and its message has
+// this topic.
+spec fn State.may_replace(self, key: EntryKey, topic: Topic) -> Bool {
+  @has_policy_spec(key.0, :latest) and @queued(key)?.topic == topic and not @is_held_spec(key)
+}
+
+// Whether a new message of this topic would outdate an entry. It has to have been queued under
+// `latest` too.
+spec fn State.would_outdate(self, key: EntryKey, topic: Topic) -> Bool {
+  @has_policy_spec(key.0, :latest) and @entries.row(key)?.topic == topic
+}
+
+// A message stays for as long as a listener holds it, so one that keeps up gets them all.
+fn State.replace_older(edit self, queue_id: QueueId, id: MessageId, topic: Topic) {
+  claim if (old self).is_consistent() and (old @entries).row((queue_id, id))?.topic == topic {
+    @is_consistent()
+  }
+
+  if @newest.get((queue_id, topic)) is some(older) and not @is_held((queue_id, older)) {
+    if older >= id { panic("messages are queued in order") }
+    @dequeue(queue_id, older)
+  }
+
+  @newest.put((queue_id, topic), id)
+}
+
+// Removes just those of these messages that the rule says have to go.
+pub fn State.drop_outdated(edit self, queue_id: QueueId, ids: [MessageId]) {
   claim if (old self).is_valid() { @is_valid() }
   claim if (old self).is_consistent() { @is_consistent() }
   claim every id: MessageId {
@@ -28,7 +90,7 @@ pub fn State.drop_stale(edit self, queue_id: QueueId, ids: [MessageId]) {
   claim @totals().last_id == (old self).totals().last_id
   claim rewrites_nothing(old self, self) and outdates_nothing(old self, self)
   claim every key: EntryKey {
-    if key.0 == queue_id and ids.has(key.1) and (old self).is_stale(key) {
+    if key.0 == queue_id and ids.has(key.1) and (old self).must_drop(key) {
       @entries.row(key) is none
     } else {
       identical(@entries.row(key), (old @entries).row(key))
@@ -45,19 +107,62 @@ pub fn State.drop_stale(edit self, queue_id: QueueId, ids: [MessageId]) {
     invariant @totals().last_id == (old self).totals().last_id
     invariant rewrites_nothing(old self, self) and outdates_nothing(old self, self)
     invariant every each: EntryKey {
-      if each.0 == queue_id and ids[..at].has(each.1) and (old self).is_stale(each) {
+      if each.0 == queue_id and ids[..at].has(each.1) and (old self).must_drop(each) {
         @entries.row(each) is none
       } else {
         identical(@entries.row(each), (old @entries).row(each))
       }
     }
 
-    if @has_newer((queue_id, id)) and not @is_held((queue_id, id)) { @dequeue(queue_id, id) }
+    if @is_outdated_in_latest((queue_id, id)) and not @is_held((queue_id, id)) {
+      @dequeue(queue_id, id)
+    }
   }
 }
 
-// There can only be any after a restart, which ends connections without their leaving.
-pub fn State.find_stale(self, queue_id: QueueId) -> List<MessageId> {
+// Drops a portion of the outdated messages that would go with a listener that's leaving, unless
+// that's all of them. Returns whether it did.
+pub fn State.shed_outdated(edit self, member_id: MemberId) -> Bool {
+  claim if (old self).is_valid() { @is_valid() }
+  claim if (old self).is_valid() and (old self).is_fresh() { @is_fresh() }
+  claim rewrites_nothing(old self, self) and @totals().last_id == (old self).totals().last_id
+
+  // It disconnects nobody, and removes nothing that leaving wouldn't.
+  claim every seat: Seat {
+    (@member_at(seat) is none) == ((old self).member_at(seat) is none)
+  }
+
+  claim every key: EntryKey {
+    identical(@entries.row(key), (old @entries).row(key))
+      or (@entries.row(key) is none and (old self).must_drop_without(member_id, key))
+  }
+
+  queue_id = @teams.all().keys().first_where(id => {
+    @has_policy(id, :latest) and @held_by(Seat { queue_id: id, member_id }) is not none
+  }) else return false
+
+  seat = Seat { queue_id, member_id }
+  outdated = @outdated_among(queue_id, @held_by(seat) else return false)
+  portion = @first_portion(queue_id, outdated)
+  if portion.size == outdated.size { return false }
+  @record(seat, Progress { acknowledged: portion })
+  true
+}
+
+fn State.outdated_among(self, queue_id: QueueId, ids: [MessageId]) -> List<MessageId> {
+  claim every id in result { @is_outdated((queue_id, id)) }
+
+  var outdated = List<MessageId>()
+  for id in ids {
+    if @is_outdated_in_latest((queue_id, id)) { outdated.push(id) }
+  }
+
+  outdated
+}
+
+// Returns a `latest` queue's outdated messages. A restart has to look for them, since it ends
+// connections without their leaving.
+pub fn State.find_outdated(self, queue_id: QueueId) -> List<MessageId> {
   if not @has_policy(queue_id, :latest) { return [] }
 
   // An entry is listed in `newest` unless it's outdated or was queued under another policy. What
@@ -69,11 +174,21 @@ pub fn State.find_stale(self, queue_id: QueueId) -> List<MessageId> {
     if unlisted == 0 { break }
     if row.value().topic is none {
       unlisted -= 1
-    } else if @has_newer(row.key()) {
+    } else if @is_outdated_in_latest(row.key()) {
       unlisted -= 1
       found.push(row.key().1)
     }
   }
 
   found
+}
+
+// A restart lets go of every message, and dropping the outdated ones makes the state fresh again.
+pub proof fn restart_ends_fresh(stopped: State, started: State) {
+  spec opened = State { ..stopped, teams: store.Table() }
+  claim if stopped.is_fresh() and outdates_nothing(opened, started) and every key: EntryKey {
+    if opened.must_drop(key) { started.entries.row(key) is none }
+  } {
+    started.is_fresh()
+  }
 }

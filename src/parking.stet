@@ -21,7 +21,7 @@ spec fn State.is_in_backlog(self, key: EntryKey) -> Bool { @entries.row(key)?.is
 spec fn State.once_parked(self, key: EntryKey) -> Entry? {
   entry = @entries.row(key) else return none
   is_unnamed = @queues.row(key.0)?.subscription.owner == :unnamed
-  if is_unnamed or (@has_policy_spec(key.0, :latest) and @is_outdated(key)) { return none }
+  if is_unnamed or @is_outdated_in_latest_spec(key) { return none }
   Entry { ..entry, is_parked: true }
 }
 
@@ -40,7 +40,7 @@ fn State.park(edit self, queue_id: QueueId, id: MessageId) {
     identical(@messages, old @messages) and @totals() == (old self).totals()
   }
 
-  if @queue(queue_id).subscription.owner is :unnamed or @has_newer((queue_id, id)) {
+  if @queue(queue_id).subscription.owner is :unnamed or @is_outdated_in_latest((queue_id, id)) {
     return @dequeue(queue_id, id)
   }
 

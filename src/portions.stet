@@ -36,43 +36,3 @@ pub fn State.count_to_publish(self, messages: [Message]) -> Size {
 fn State.cost_in(self, queue_id: QueueId, id: MessageId) -> Size {
   @entries.get((queue_id, id))?.cost else panic("the queue has the message")
 }
-
-// Drops a portion of the outdated messages that would go with a listener that's leaving, unless
-// that's all of them. Returns whether it did.
-pub fn State.shed_outdated(edit self, member_id: MemberId) -> Bool {
-  claim if (old self).is_valid() { @is_valid() }
-  claim if (old self).is_valid() and (old self).is_fresh() { @is_fresh() }
-  claim rewrites_nothing(old self, self) and @totals().last_id == (old self).totals().last_id
-
-  // It disconnects nobody, and removes nothing that leaving wouldn't.
-  claim every seat: Seat {
-    (@member_at(seat) is none) == ((old self).member_at(seat) is none)
-  }
-
-  claim every key: EntryKey {
-    identical(@entries.row(key), (old @entries).row(key))
-      or (@entries.row(key) is none and (old self).goes_with(member_id, key))
-  }
-
-  queue_id = @teams.all().keys().first_where(id => {
-    @has_policy(id, :latest) and @held_by(Seat { queue_id: id, member_id }) is not none
-  }) else return false
-
-  seat = Seat { queue_id, member_id }
-  outdated = @outdated_among(queue_id, @held_by(seat) else return false)
-  portion = @first_portion(queue_id, outdated)
-  if portion.size == outdated.size { return false }
-  @record(seat, Progress { acknowledged: portion })
-  true
-}
-
-fn State.outdated_among(self, queue_id: QueueId, ids: [MessageId]) -> List<MessageId> {
-  claim every id in result { @is_outdated((queue_id, id)) }
-
-  var outdated = List<MessageId>()
-  for id in ids {
-    if @has_newer((queue_id, id)) { outdated.push(id) }
-  }
-
-  outdated
-}

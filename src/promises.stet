@@ -12,18 +12,6 @@ spec fn State.is_wanted(self, topic: Topic) -> Bool {
   any queue_id: QueueId { @takes(queue_id, topic) }
 }
 
-// Whether an entry is waiting or parked in a queue that keeps only the newest, and its message has
-// this topic.
-spec fn State.may_replace(self, key: EntryKey, topic: Topic) -> Bool {
-  @has_policy_spec(key.0, :latest) and @queued(key)?.topic == topic and not @is_held_spec(key)
-}
-
-// Whether a new message of this topic would outdate an entry. It has to have been queued under
-// `latest` too.
-spec fn State.would_outdate(self, key: EntryKey, topic: Topic) -> Bool {
-  @has_policy_spec(key.0, :latest) and @entries.row(key)?.topic == topic
-}
-
 // The number that a message will get, if `ahead` others are accepted first.
 spec fn State.id_for(self, ahead: Int) -> Int { @totals().last_id + 1 + ahead }
 

@@ -300,20 +300,6 @@ fn State.add_entry(edit self, queue_id: QueueId, entry: Entry) {
   })
 }
 
-// A message stays for as long as a listener holds it, so one that keeps up gets them all.
-fn State.replace_older(edit self, queue_id: QueueId, id: MessageId, topic: Topic) {
-  claim if (old self).is_consistent() and (old @entries).row((queue_id, id))?.topic == topic {
-    @is_consistent()
-  }
-
-  if @newest.get((queue_id, topic)) is some(older) and not @is_held((queue_id, older)) {
-    if older >= id { panic("messages are queued in order") }
-    @dequeue(queue_id, older)
-  }
-
-  @newest.put((queue_id, topic), id)
-}
-
 fn State.disconnect_laggards(edit self, queue_id: QueueId, capacity: Size) {
   claim identical(self, State { ..old self, teams: @teams })
   claim @teams.differs_only_at(old @teams, queue_id)

@@ -6,7 +6,7 @@ pub type ParkError = not_queued | already_parked | held | outdated
 
 // Whether a message is in the backlog, and is neither held nor outdated.
 spec fn State.is_waiting(self, key: EntryKey) -> Bool {
-  @is_in_backlog(key) and not @is_held_spec(key) and not @is_stale(key)
+  @is_in_backlog(key) and not @is_held_spec(key) and not @must_drop(key)
 }
 
 // Whether these messages of one queue are now parked, and every entry is otherwise as it was.
@@ -43,7 +43,7 @@ fn State.obstacle_to_parking(self, queue_id: QueueId, id: MessageId) -> ParkErro
   if @is_held((queue_id, id)) { return :held }
 
   // Only an older build left such a message waiting. It wouldn't stay parked through a restart.
-  if @has_newer((queue_id, id)) { return :outdated }
+  if @is_outdated_in_latest((queue_id, id)) { return :outdated }
   none
 }
 

@@ -150,7 +150,7 @@ fn is_replaced(before: State, after: State, key: EntryKey, entry: Entry) -> Bool
 
 // Whether a message already had a newer one in a queue that chose that, and nobody holds it now.
 fn is_left_outdated(before: State, after: State, key: EntryKey) -> Bool {
-  before.has_newer(key) and not after.is_held(key)
+  before.is_outdated_in_latest(key) and not after.is_held(key)
 }
 
 pub fn State.new() -> State { State {} }

@@ -238,7 +238,7 @@ test "the store's rules only let a leaver's message go if its latest queue has h
 
 fn State.restart(edit self) {
   @teams = store.Table()
-  for queue_id in @queues.all().keys() { @drop_stale(queue_id, @find_stale(queue_id)) }
+  for queue_id in @queues.all().keys() { @drop_outdated(queue_id, @find_outdated(queue_id)) }
 }
 
 test "a restart drops just what everyone's leaving would, whatever policies came before" (
@@ -272,7 +272,7 @@ test "a restart drops just what everyone's leaving would, whatever policies came
   }
 }
 
-test "a stale message that an older build kept is dropped, unless its queue has another policy by now" {
+test "an outdated message that an older build kept is dropped, unless its queue has another policy by now" {
   policy = each(Policy.all)
   var state = State {}
   light = Subscription { owner: :listener("ann"), patterns: ["a"], policy: :latest }
@@ -286,7 +286,7 @@ test "a stale message that an older build kept is dropped, unless its queue has 
   expect state.waiting(ann) == if policy is :latest { [2] } else { [1, 2] }
 }
 
-test "retrying a stale message that an older build kept doesn't make it its topic's newest" {
+test "retrying an outdated message that an older build kept doesn't make it its topic's newest" {
   var state = State {}
   light = Subscription { owner: :listener("ann"), patterns: ["a"], policy: :latest }
   first = state.subscribe(1, light)
@@ -304,7 +304,7 @@ test "retrying a stale message that an older build kept doesn't make it its topi
   expect state.waiting(ann) == [2]
 }
 
-test "a stale message that an older build kept can't be parked by hand, since it wouldn't stay" {
+test "an outdated message that an older build kept can't be parked by hand, since it wouldn't stay" {
   var state = State {}
   ann = state.subscribe(1, Subscription { ..named("ann", ["a"]), policy: :latest })
   state.record(ann, Progress { credit: 1 })

@@ -1,4 +1,4 @@
-// Frees the storage that abandoned queues and stale messages hold.
+// Frees the storage that abandoned queues and outdated messages hold.
 import tasks
 import server/rules
 import server/store
@@ -38,16 +38,16 @@ fn sweep_next() {
 
 // Does for the last daemon's connections what their leaving would have. This has to finish before
 // anyone connects, or they could be handed one of these messages.
-pub fn drop_stale_messages() {
+pub fn drop_outdated() {
   for queue_id in database.state().queues.all().keys() {
-    stale = store.read_state(database.state(), state => state.find_stale(queue_id))
+    outdated = store.read_state(database.state(), state => state.find_outdated(queue_id))
     var done = 0
-    while done < stale.size {
-      ids = stale[done..].first_items(entries_per_change)
+    while done < outdated.size {
+      ids = outdated[done..].first_items(entries_per_change)
       done += database.change(rules.no_caller(), (state, tx) => {
         tx.allow_when_full()
         portion = state.first_portion(queue_id, ids)
-        state.drop_stale(queue_id, portion)
+        state.drop_outdated(queue_id, portion)
         portion.size
       })
     }

@@ -16,16 +16,6 @@ pub proof fn restart_keeps_it_valid(state: State) {
   claim State { ..state, teams: store.Table() }.is_valid()
 }
 
-// A restart lets go of every message, and dropping the stale ones makes the state fresh again.
-pub proof fn restart_ends_fresh(stopped: State, started: State) {
-  spec opened = State { ..stopped, teams: store.Table() }
-  claim if stopped.is_fresh() and outdates_nothing(opened, started) and every key: EntryKey {
-    if opened.is_stale(key) { started.entries.row(key) is none }
-  } {
-    started.is_fresh()
-  }
-}
-
 // The harm, from a listener's side: I've asked for more, and yet a message of mine sits there
 // unparked. That can only be one that another member of my group left behind, and only if I don't
 // adopt.
@@ -43,27 +33,6 @@ pub proof fn nobody_waits_in_vain(state: State, seat: Seat, id: MessageId) {
         or (not me.adopts
           and team.left_behind.has(id)
           and any received in me.history { received >= id }))
-  }
-}
-
-// **Nothing stale waits.** An outdated message only stays for as long as it's held.
-spec fn State.is_fresh(self) -> Bool {
-  every key: EntryKey {
-    if @is_outdated(key) { @is_held_spec(key) and @has_policy_spec(key.0, :latest) }
-  }
-}
-
-// Whether a message was queued under `latest`, and has lost its place as its topic's newest.
-spec fn State.is_outdated(self, key: EntryKey) -> Bool {
-  @entries.row(key) is some(entry)
-    and entry.topic is some(topic)
-    and @newest.row((key.0, topic)) != key.1
-}
-
-// Of the messages that remain, the same ones are outdated.
-spec fn outdates_nothing(before: State, after: State) -> Bool {
-  every key: EntryKey {
-    after.entries.row(key) is none or after.is_outdated(key) == before.is_outdated(key)
   }
 }
 
