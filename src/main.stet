@@ -7,6 +7,7 @@ import system
 import ./arguments { NameArgument, PatternArguments, TopicArgument }
 import ./client
 import ./daemon
+import ./delivery
 import ./follower { Pace }
 import ./link { Link, Lost, NotRunning }
 import ./output { Output, ReaderGone }
@@ -17,9 +18,11 @@ import ./subscriptions { Limit, Owner, Policy, Subscription }
 import ./teams
 import ./worker { Job, Tries }
 
-// Only a listener's own report can count as its acknowledgment. `shed_outdated` makes one for a
-// listener that's leaving, but just of the messages that would be dropped as it left.
-claim never uses teams.Team.release except [state.State.record]
+// Only a listener's own report can count as its acknowledgment.
+claim never uses state.State.record except [delivery.save]
+
+// A connected listener only lets go of a message by such a report, or as it begins to leave.
+claim never uses teams.Team.release except [state.State.record, state.State.shed_outdated]
 
 const default_max_storage = 1 << 30
 const default_tries = 3

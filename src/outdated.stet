@@ -137,15 +137,41 @@ pub fn State.shed_outdated(edit self, member_id: MemberId) -> Bool {
       or (@entries.row(key) is none and (old self).must_drop_without(member_id, key))
   }
 
+  // What it doesn't remove is still held.
+  claim every key: EntryKey {
+    if (old self).is_held_spec(key) { @is_held_spec(key) or @entries.row(key) is none }
+  }
+
   queue_id = @teams.all().keys().first_where(id => {
     @has_policy(id, :latest) and @held_by(Seat { queue_id: id, member_id }) is not none
   }) else return false
 
-  seat = Seat { queue_id, member_id }
-  outdated = @outdated_among(queue_id, @held_by(seat) else return false)
+  var team = @teams.get(queue_id) else return false
+  outdated = @outdated_among(queue_id, team.member(member_id)?.held else return false)
   portion = @first_portion(queue_id, outdated)
   if portion.size == outdated.size { return false }
-  @record(seat, Progress { acknowledged: portion })
+
+  spec was = team
+  for id in portion {
+    invariant team.has_same_members(was)
+    invariant @totals().last_id == (old self).totals().last_id
+    invariant keeps_listeners(old self, self) and outdates_nothing(old self, self)
+    invariant if (old self).is_valid() { @suits(queue_id, team) }
+    invariant every each: MessageId {
+      (not team.is_held_by(member_id, each) or was.is_held_by(member_id, each))
+        and (not was.holds(each) or team.holds(each) or @entries.row((queue_id, each)) is none)
+    }
+
+    invariant every key: EntryKey {
+      identical(@entries.row(key), (old @entries).row(key))
+        or (@entries.row(key) is none and (old self).must_drop_without(member_id, key))
+    }
+
+    if team.release(member_id, id) { @dequeue(queue_id, id) }
+  }
+
+  @teams.put(queue_id, team)
+  @hand_out(queue_id)
   true
 }
 
