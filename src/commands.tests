@@ -6,7 +6,7 @@ import server/scenarios {
 import server/rules
 import server/saved_state
 import server/saved_state_disk
-import ./scenes { ask, receive, send, subscribe, with_daemon }
+import ./scenes { ask, receive, send, start_listener, subscribe, subscribe_and_leave, with_daemon }
 import ./state { database }
 import ./subscriptions { Subscription }
 import ./topics { Pattern }
@@ -39,7 +39,7 @@ test "a line is published without waiting for the next" {
 test "a publisher is told that storage is full, and how far it got" {
   with_daemon(() => {
     start(["serve", "--max-storage", "250"])
-    _ = send(subscribe("name=ann match=a"), "BYE\n")
+    subscribe_and_leave("name=ann match=a")
     full = "bus: storage is full, so the request was refused\n"
     expect run_command("publish a --lines", input: "1\n2\n3\n4\n") == CommandResult {
       exit_code: 5,
@@ -91,12 +91,6 @@ test "a command says when the daemon isn't running" {
     result = run_command("publish a")
     expect result.exit_code == 1 and result.stderr.contains("bus serve")
   })
-}
-
-fn start_listener(arguments: Str) -> HostProcess {
-  listener = start_command("listen -v {arguments}")
-  expect becomes_true(1s, () => listener.stderr() == "bus: listening\n")
-  listener
 }
 
 test "listen takes as many as it's told to, and the next run goes on from there" {

@@ -1,6 +1,6 @@
 // These tests speak the protocol to the real daemon, on a simulated machine.
 import server/scenarios { kill, power_loss, run_command, send_sigterm, set_disk_fault, start, wait }
-import ./scenes { ask, receive, send, subscribe, with_daemon }
+import ./scenes { ask, receive, send, status, subscribe, subscribe_and_leave, with_daemon }
 import ./subscriptions { Owner }
 
 with scenarios
@@ -183,7 +183,7 @@ test "a listener that keeps only the newest skips messages only while it's behin
 test "a named listener that keeps only the newest takes little room while it's away" {
   with_daemon(() => {
     start(["serve", "--max-storage", "250"])
-    _ = send(subscribe("name=ann match=* slow=latest"), "BYE\n")
+    subscribe_and_leave("name=ann match=* slow=latest")
     expect ask("PUB a old\n".repeat(20)).ends_with("OK 20\n")
     start([])
     expect ask("PUB a new\n") == "OK 21\n"
@@ -260,7 +260,7 @@ test "a listener that stalls gets whole messages, and then either the rest or th
 
     // It loses its place without having to read anything.
     is_cut = policy == "disconnect" and (limit < 6 or stall > 1m)
-    expect ask("STATUS\n").contains("connected=1") != is_cut
+    expect status().contains("connected=1") != is_cut
 
     received = receive(stuck)
     count = if is_cut { received.count("MSG") } else { 6 }
@@ -314,11 +314,11 @@ test "a newcomer can't change what a connected group wants" {
 
 test "the status shows who is holding the storage" {
   with_daemon(() => {
-    _ = send(subscribe("name=ann match=a match=b.*"), "BYE\n")
+    subscribe_and_leave("name=ann match=a match=b.*")
     _bo = subscribe("group=bo match=a slow=disconnect limit=5")
     _guest = subscribe("match=c slow=latest")
     _ = ask("PUB a hello\nPUB b.c\n")
-    expect ask("STATUS\n").lines() == [
+    expect status().lines() == [
       "STORAGE used=209 max=1073741824 last_id=2",
       "QUEUE connected=0 backlog=2 bytes=209 name=ann slow=keep match=a match=b.*",
       "QUEUE connected=1 backlog=1 bytes=106 group=bo slow=disconnect limit=5 match=a",
@@ -337,8 +337,8 @@ test "the status only shows a departed listener's queue while it holds storage" 
     // This asks as soon as the listener is told that it has left, before the sweeper has run.
     _ = Net.write(guest, "BYE\n")
     _ = Net.wait_for_close(guest)
-    expect ask("STATUS\n").contains("QUEUE") == has_backlog
-    expect not ask("STATUS\n").contains("QUEUE")  // This is a second later.
+    expect status().contains("QUEUE") == has_backlog
+    expect not status().contains("QUEUE")  // This is a second later.
   })
 }
 
@@ -353,7 +353,7 @@ fn owners_left_on_disk() -> List<Owner> {
 
 test "the running daemon sweeps each departed listener's empty queue, and no other" {
   with_daemon(() => {
-    _ = send(subscribe("name=ann match=a"), "BYE\n")
+    subscribe_and_leave("name=ann match=a")
     _staying = subscribe("match=a")
     says_bye = each(true, false)
     for _ in 0..2 {
@@ -422,7 +422,7 @@ test "a latest group doesn't go back to the value that a departed member held" {
     _ = send(bo, "MORE 1\n")
     Net.close(ann)
     wait(1s)
-    expect ask("STATUS\n").lines() == [
+    expect status().lines() == [
       "STORAGE used=0 max=1073741824 last_id=2",
       "QUEUE connected=1 backlog=0 bytes=0 group=g slow=latest match=s",
       "OK",
@@ -445,7 +445,7 @@ test "a named latest listener resumes with just the newest of each topic" {
     }
 
     expect send(first, "BYE\n") == "OK\n<closed>"
-    expect ask("STATUS\n").contains(" backlog=2 ")
+    expect status().contains(" backlog=2 ")
     _ = run_command("publish a z")
     expect send(subscribe("match=** name=n slow=latest"), "MORE 9\n") == "MSG 2 b x\nMSG 4 a z\n"
   })
@@ -453,7 +453,7 @@ test "a named latest listener resumes with just the newest of each topic" {
 
 test "an outdated message doesn't outlast the daemon, except in a queue that keeps everything" {
   with_daemon(() => {
-    _ = ask("SUB match=s name=k\nBYE\n")
+    subscribe_and_leave("match=s name=k")
     (_ann, bo) = red_and_green()
     expect send(bo, "BYE\n") == "OK\n<closed>"
     match each("kill", "power cut", "stop") {
@@ -463,7 +463,7 @@ test "an outdated message doesn't outlast the daemon, except in a queue that kee
     }
 
     start([])
-    expect ask("STATUS\n").lines() == [
+    expect status().lines() == [
       "STORAGE used=210 max=1073741824 last_id=2",
       "QUEUE connected=0 backlog=2 bytes=210 name=k slow=keep match=s",
       "QUEUE connected=0 backlog=0 bytes=0 group=g slow=latest match=s",
@@ -499,7 +499,7 @@ test "a subscription that's malformed, or an ACK without one, is refused and lea
     )
 
     expect ask("{request}\n") == "{refusal.line()}<closed>"
-    expect ask("STATUS\n") == "STORAGE used=0 max=1073741824 last_id=0\nOK\n"
+    expect status() == "STORAGE used=0 max=1073741824 last_id=0\nOK\n"
   })
 }
 

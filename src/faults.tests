@@ -5,7 +5,7 @@ import random
 import sim
 import tasks
 import server/scenarios { DiskFault, kill, power_loss, set_disk_fault, start, wait }
-import ./scenes { ask, connect, receive, send, subscribe, with_daemon }
+import ./scenes { ask, connect, receive, send, status, subscribe, subscribe_and_leave, with_daemon }
 
 with scenarios
 
@@ -23,7 +23,7 @@ fn backlog_of(name: Str) -> Text { send(subscribe("name={name} match=a"), "MORE 
 test "whatever fails, an accepted message reaches every durable listener, and a refused one none" {
   set_time_limit(120s)
   with_daemon(() => {
-    for name in ["ann", "bo"] { _ = ask("SUB name={name} match=a\nBYE\n") }
+    for name in ["ann", "bo"] { subscribe_and_leave("name={name} match=a") }
     replies = simulate(() => [try_to_ask("PUB a one\n"), try_to_ask("PUB a two\n")])
 
     wait(1m)
@@ -43,7 +43,7 @@ test "whatever fails, an accepted message reaches every durable listener, and a 
 test "whatever fails, one listener's acknowledgment takes nothing from another" {
   set_time_limit(120s)
   with_daemon(() => {
-    _ = ask("SUB name=bo match=a\nBYE\n")
+    subscribe_and_leave("name=bo match=a")
     ann = subscribe("name=ann match=a")
     _ = ask("PUB a one\nPUB a two\n")
     (one, two) = ("MSG 1 a one\n", "MSG 2 a two\n")
@@ -62,14 +62,14 @@ test "whatever fails, one listener's acknowledgment takes nothing from another" 
 test "whatever fails, a forgotten name's backlog is kept whole or freed whole" {
   set_time_limit(120s)
   with_daemon(() => {
-    _ = ask("SUB name=ann match=a\nBYE\n")
+    subscribe_and_leave("name=ann match=a")
     _ = ask("PUB a\nPUB a\n")
     reply = simulate(() => try_to_ask("FORGET ann\n"))
     wait(1m)
 
-    status = ask("STATUS\n")
-    is_freed = status == "STORAGE used=0 max=1073741824 last_id=2\nOK\n"
-    expect is_freed or (status.contains("backlog=2 bytes=202 name=ann") and reply != "OK\n")
+    shown = status()
+    is_freed = shown == "STORAGE used=0 max=1073741824 last_id=2\nOK\n"
+    expect is_freed or (shown.contains("backlog=2 bytes=202 name=ann") and reply != "OK\n")
   })
 }
 
@@ -162,7 +162,7 @@ test "of those who race for a name or for the last room, one wins" {
 test "a name that's forgotten as it reconnects has its whole backlog or none" {
   set_time_limit(120s)
   with_daemon(() => {
-    _ = ask("SUB name=ann match=a\nBYE\n")
+    subscribe_and_leave("name=ann match=a")
     _ = ask("PUB a\nPUB a\n")
     ann = connect()
     (forgotten, subscribed) = in_many_orders(
@@ -246,7 +246,7 @@ test "however connections end, a latest group is handed only the newest, and end
   var dice = random.new(each(0..20))
   with_daemon(() => {
     member = "group=g match=* slow=latest"
-    _ = ask("SUB name=archive match=*\nBYE\n")
+    subscribe_and_leave("name=archive match=*")
     var members = [subscribe(member), subscribe(member), subscribe(member)]
     var published = "", newest = Map<Text, Text>(), acknowledged = List<Text>()
     for _ in 0..40 {
@@ -293,7 +293,7 @@ test "whatever fails as a latest listener leaves or the daemon starts, it resume
   set_time_limit(120s)
   with_daemon(() => {
     light = "name=ann match=a slow=latest"
-    _ = ask("SUB name=bo match=a\nBYE\n")
+    subscribe_and_leave("name=bo match=a")
     ann = subscribe(light)
     _ = send(ann, "MORE 1\n")
     _ = ask("PUB a old\nPUB a new\n")
@@ -329,7 +329,7 @@ test "a member that adopts ends on the newest, when that's published as another 
 
 // Returns a listener that holds `1 a one` and `2 a two`, which Bo has yet to read.
 fn holding_two() -> net.Conn {
-  _ = ask("SUB name=bo match=a\nBYE\n")
+  subscribe_and_leave("name=bo match=a")
   ann = subscribe("name=ann match=a")
   _ = ask("PUB a one\nPUB a two\n")
   expect send(ann, "MORE 2\n") == "MSG 1 a one\nMSG 2 a two\n"
@@ -402,7 +402,7 @@ test "a message that's parked again during a retry isn't retried twice" {
 test "whatever fails, what park has printed is parked, the rest is kept, and nobody else notices" {
   set_time_limit(120s)
   with_daemon(() => {
-    for name in ["ann", "bo"] { _ = ask("SUB name={name} match=a\nBYE\n") }
+    for name in ["ann", "bo"] { subscribe_and_leave("name={name} match=a") }
     _ = ask("PUB a one\nPUB a two\n")
     request = each("SETASIDE ann\n", "SETASIDE ann 2\n")
     reply = simulate(() => try_to_ask(request))

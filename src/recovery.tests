@@ -4,11 +4,9 @@ import server/scenarios {
   CommandResult, kill, power_loss, run_command, set_disk_fault, start, wait,
 }
 import ./protocol { Refusal }
-import ./scenes { ask, connect, receive, send, subscribe, with_daemon }
+import ./scenes { ask, connect, receive, send, status, subscribe, subscribe_and_leave, with_daemon }
 
 with scenarios
-
-fn status() -> Text { ask("STATUS\n") }
 
 // Has a listener take the next message, which has to be this one, and park it.
 fn park_next(connection: net.Conn, id: Int) {
@@ -19,7 +17,7 @@ fn park_next(connection: net.Conn, id: Int) {
 test "a parked message outlasts a crash, goes to nobody under its name, and costs others nothing" {
   with_daemon(() => {
     owner = each("name=w", "group=w")
-    _ = ask("SUB name=k match=j\nBYE\n")
+    subscribe_and_leave("name=k match=j")
     w = subscribe("{owner} match=j")
     _ = ask("PUB j bad\nPUB j c\n")
     park_next(w, 1)
@@ -221,7 +219,7 @@ test "a retried message keeps the policy that it was queued under" {
     first = subscribe("name=w match=j slow={policy}")
     park_all(first, ["red"])
     _ = send(first, "BYE\n")
-    _ = ask("SUB name=w match=j slow={if policy == "keep" { "latest" } else { "keep" }}\nBYE\n")
+    subscribe_and_leave("name=w match=j slow={if policy == "keep" { "latest" } else { "keep" }}")
     _ = ask("PUB j green\n")
 
     w = subscribe("name=w match=j slow=latest")
@@ -233,11 +231,7 @@ test "a retried message keeps the policy that it was queued under" {
   })
 }
 
-// Subscribes each of these to `j`, and publishes `a`, `b` and `c` while they're away.
-fn queue_three(names: [Str]) {
-  for name in names { _ = ask("SUB name={name} match=j\nBYE\n") }
-  _ = ask("PUB j a\nPUB j b\nPUB j c\n")
-}
+fn publish_three() { _ = ask("PUB j a\nPUB j b\nPUB j c\n") }
 
 fn refused(refusal: Refusal) -> CommandResult {
   CommandResult { exit_code: 1, stderr: "bus: {refusal.explanation}\n" }
@@ -245,7 +239,8 @@ fn refused(refusal: Refusal) -> CommandResult {
 
 test "park sets one message aside, and says why when it can't" {
   with_daemon(() => {
-    queue_three(["w"])
+    subscribe_and_leave("name=w match=j")
+    publish_three()
     expect run_command("park w 2") == CommandResult { stdout: "2\n" }
     expect run_command("status").stdout.lines() == [
       "STORAGE used=306 max=1073741824 last_id=3",
@@ -287,7 +282,7 @@ test "a connected member isn't handed a message that's parked by hand, until it'
 test "a held message can't be parked by hand until its member has left it behind" {
   with_daemon(() => {
     (ann, bo) = (subscribe("match=j group=g"), subscribe("match=j group=g"))
-    queue_three([])
+    publish_three()
     expect send(ann, "MORE 1\n") == "MSG 1 j a\n" and send(bo, "MORE 1\n") == "MSG 2 j b\n"
     before = status()
     for id in [1, 2] { expect run_command("park g {id}") == refused(:held) }
@@ -301,7 +296,8 @@ test "a held message can't be parked by hand until its member has left it behind
 
 test "a disconnect listener's lag is measured from the backlog that parking by hand leaves" {
   with_daemon(() => {
-    queue_three(["w"])
+    subscribe_and_leave("name=w match=j")
+    publish_three()
     w = subscribe("name=w match=j slow=disconnect limit=1")
     _ = ask(each("SETASIDE w 1\n", "SETASIDE w\n"))
     _ = ask("PUB j\n")
@@ -313,7 +309,8 @@ test "a disconnect listener's lag is measured from the backlog that parking by h
 
 test "park sets a whole backlog aside, through a crash, and for that name alone" {
   with_daemon(() => {
-    queue_three(["w", "k"])
+    for name in ["w", "k"] { subscribe_and_leave("name={name} match=j") }
+    publish_three()
     expect run_command("park w") == CommandResult { stdout: "1\n2\n3\n" }
     if each(true, false) { kill() } else { power_loss() }
 
@@ -333,7 +330,7 @@ test "park sets a whole backlog aside, through a crash, and for that name alone"
 test "park passes over what's held or parked already, and the listener carries on" {
   with_daemon(() => {
     w = subscribe("{each("name", "group")}=w match=j")
-    queue_three([])
+    publish_three()
     _ = ask("PUB j d\nSETASIDE w 3\n")
     expect send(w, "MORE 1\n") == "MSG 1 j a\n"
     expect run_command("park w") == CommandResult { stdout: "2\n4\n" }
@@ -347,7 +344,7 @@ test "park passes over what's held or parked already, and the listener carries o
 test "park works on a full bus, and frees no room" {
   with_daemon(() => {
     start(["serve", "--max-storage", "150"])
-    _ = ask("SUB name=w match=j\nBYE\n")
+    subscribe_and_leave("name=w match=j")
     _ = ask("PUB j a\n")
     expect run_command("publish j b").exit_code == 5
     expect run_command(each("park w", "park w 1")) == CommandResult { stdout: "1\n" }
@@ -359,7 +356,7 @@ test "park works on a full bus, and frees no room" {
 
 test "under latest, a newer message drops one that was parked by hand" {
   with_daemon(() => {
-    _ = ask("SUB name=n match=s slow=latest\nBYE\n")
+    subscribe_and_leave("name=n match=s slow=latest")
     _ = ask("PUB s red\n")
     expect run_command("park n") == CommandResult { stdout: "1\n" }
     _ = ask("PUB s green\n")
@@ -371,7 +368,7 @@ test "under latest, a newer message drops one that was parked by hand" {
 
 test "a long backlog is parked in order, and what's published or retried meanwhile stays queued" {
   with_daemon(() => {
-    _ = ask("SUB name=w match=j\nBYE\n")
+    subscribe_and_leave("name=w match=j")
     _ = ask("PUB j\n".repeat(3500))
     set_disk_fault(:slow(100ms))
     parker = connect()
@@ -411,8 +408,9 @@ test "wherever a reply fills the socket, a pause of any length changes nothing" 
     pad = subscribe("name=pad match=j")
     park_all(pad, [padding])
     _ = send(pad, "BYE\n")
-    _ = ask("SUB name=pad match=other\nBYE\n")
-    queue_three(["w", "k"])
+    subscribe_and_leave("name=pad match=other")
+    for name in ["w", "k"] { subscribe_and_leave("name={name} match=j") }
+    publish_three()
     _ = ask("SETASIDE w 2\nSETASIDE w 3\n")
 
     pager = connect()

@@ -1,7 +1,7 @@
 // Helpers for tests that run the real program on a simulated machine.
 import net
 import tasks
-import server/scenarios { start }
+import server/scenarios { becomes_true, HostProcess, start, start_command }
 import ./main
 
 pub fn with_daemon(scene: fn()) {
@@ -33,9 +33,23 @@ pub fn send(connection: net.Conn, text: Str) -> Text {
 // Sends text on a connection of its own.
 pub fn ask(text: Str) -> Text { send(connect(), text) }
 
+pub fn status() -> Text { ask("STATUS\n") }
+
 // Connects a listener, which hasn't asked for any messages yet.
 pub fn subscribe(arguments: Str) -> net.Conn {
   connection = connect()
   expect send(connection, "SUB {arguments}\n") == "OK\n"
   connection
+}
+
+// Gives a name or a group its subscription, and leaves nobody connected to it.
+pub fn subscribe_and_leave(arguments: Str) {
+  expect ask("SUB {arguments}\nBYE\n") == "OK\nOK\n<closed>"
+}
+
+// Starts `bus listen`, and returns once it has subscribed.
+pub fn start_listener(arguments: Str) -> HostProcess {
+  listener = start_command("listen -v {arguments}")
+  expect becomes_true(1s, () => listener.stderr() == "bus: listening\n")
+  listener
 }

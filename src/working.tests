@@ -4,19 +4,13 @@ import exec { Script }
 import server/scenarios {
   CommandResult, HostProcess, becomes_true, run_command, start_command, wait,
 }
-import ./scenes { ask, with_daemon }
+import ./scenes { ask, start_listener, status, subscribe_and_leave, with_daemon }
 
 with scenarios
 
-fn start_worker(options: Str) -> HostProcess {
-  worker = start_command("listen j -v --exec work {options}")
-  expect becomes_true(1s, () => worker.stderr() == "bus: listening\n")
-  worker
-}
+fn start_worker(options: Str) -> HostProcess { start_listener("j --exec work {options}") }
 
 fn runs() -> Int { Exec.calls.count(words => words == ["sh", "-c", "work"]) }
-
-fn status() -> Text { ask("STATUS\n") }
 
 test "a message gets three tries a second apart, and later ones wait until it's parked" {
   with_daemon(() => {
@@ -119,7 +113,7 @@ test "a worker that's disconnected stops its command, even with large messages u
 test "an empty command is refused, and costs no message and changes no subscription" {
   with_daemon(() => {
     Exec.register("sh", Script {})
-    _ = ask("SUB name=w match=j\nBYE\n")
+    subscribe_and_leave("name=w match=j")
     _ = ask("PUB j a\nPUB j b\nPUB j c\n")
     for arguments in [
       "j --name w --exec ''",
