@@ -1,7 +1,7 @@
 // Compares the state with a plain model of README.md's rules, in which every subscriber keeps its
 // own list and nothing is shared. The model calls none of the real code.
 import random
-import server/saved_state
+import ./judging { rules_allow }
 import ./state { Message, Move, Progress, Retried, Seat, State }
 import ./subscriptions { Owner, Policy, Subscription }
 import ./topics { Pattern, Topic }
@@ -267,12 +267,6 @@ fn Trial.retry(edit self, who: Who, ids: [Int]) {
   expect retried == Retried { moves, refused }
 }
 
-fn expect_rules_kept(before: State, after: State) {
-  var tx = saved_state.fake_tx("", Moment.epoch())
-  saved_state.run_rules(before, after, edit tx)
-  expect tx.broken_rule is none
-}
-
 fn Trial.step(edit self, edit dice: random.Rng) {
   before = copy @state
   seats = @inboxes.flat_map(inbox => inbox.connections.map(it => it.seat))
@@ -296,11 +290,11 @@ fn Trial.step(edit self, edit dice: random.Rng) {
     else => @connect(who, Interest.all[dice.below(3)], Policy.all[dice.below(3)], false)
   }
 
-  expect_rules_kept(before, @state)
+  expect rules_allow(before, @state)
   while @state.first_abandoned() is some(queue_id) {
     unswept = copy @state
     @state.sweep(queue_id, 2)
-    expect_rules_kept(unswept, @state)
+    expect rules_allow(unswept, @state)
   }
 
   @inboxes.retain(it => it.who is not :guest or not it.connections.is_empty())

@@ -1,4 +1,5 @@
 import random
+import ./judging { rules_allow_edit }
 import ./subscriptions { Owner }
 import ./topics { Pattern }
 
@@ -10,7 +11,8 @@ fn State.post(edit self, topic: Topic) {
   expect @publish(Message { topic, body: [] }, 1 << 30) is not none
 }
 
-fn State.waiting(self, seat: Seat) -> List<MessageId> {
+// The numbers of all the messages in a listener's queue, whether waiting, held or parked.
+fn State.in_queue(self, seat: Seat) -> List<MessageId> {
   @entries.all().under(seat.queue_id).map(row => row.key().1)
 }
 
@@ -24,7 +26,7 @@ test "a message is stored once, and queued once for each listener that wants it"
   state.post("edit.saved")
   state.post("build.started")
 
-  expect state.waiting(ann) == [1, 3] and state.waiting(bo) == [1]
+  expect state.in_queue(ann) == [1, 3] and state.in_queue(bo) == [1]
   expect state.stored() == [1, 3]
 }
 
@@ -36,7 +38,7 @@ test "new patterns leave a listener's backlog alone" {
   ann = state.subscribe(2, named("ann", ["b"]))
   state.post("a")
   state.post("b")
-  expect state.waiting(ann) == [1, 3]
+  expect state.in_queue(ann) == [1, 3]
 }
 
 test "a message is deleted at its last acknowledgment" {
@@ -84,7 +86,7 @@ test "a message that fits exactly is accepted, and takes its room only once" {
   _ = state.subscribe(2, named("bo", ["a"]))
   message = Message { topic: "a", body: "hello".bytes }
   expect state.publish(message, 105) is none
-  expect state.totals().last_id == 0 and state.stored() == [] and state.waiting(ann) == []
+  expect state.totals().last_id == 0 and state.stored() == [] and state.in_queue(ann) == []
   expect state.publish(message, 106) == 1
   expect state.totals().used_bytes == 106
 }
@@ -126,7 +128,7 @@ test "members that are disconnected together leave their messages to the others 
   expect state.record(bo, Progress { acknowledged: [1] }) fails Disconnected {}
 }
 
-// Makes an edit that the real code may never make, while Ann holds message 1, and 2 and 3 wait.
+// Whether the rules allow an edit while Ann holds message 1, and 2 and 3 wait.
 fn is_allowed(policy: Policy = :keep, make_edit: fn(edit State, Seat) fails Disconnected) -> Bool {
   var before = State {}
   group = Subscription { owner: :group("g"), patterns: ["*"], policy }
@@ -135,10 +137,7 @@ fn is_allowed(policy: Policy = :keep, make_edit: fn(edit State, Seat) fails Disc
   before.record(ann, Progress { credit: 1 })
   for topic in ["a", "b", "c"] { before.post(topic) }
 
-  var after = copy before, tx = saved_state.fake_tx("", Moment.epoch())
-  make_edit(edit after, ann)
-  saved_state.run_rules(before, after, edit tx)
-  tx.broken_rule is none
+  rules_allow_edit(before, state => make_edit(edit state, ann))
 }
 
 test "the store's rules refuse a change that would lose a message" {
@@ -155,10 +154,7 @@ test "the store's rules keep an absent listener's messages" {
   before.post("a")
   before.leave(1)
 
-  var after = copy before, tx = saved_state.fake_tx("", Moment.epoch())
-  after.dequeue(ann.queue_id, 1)
-  saved_state.run_rules(before, after, edit tx)
-  expect tx.broken_rule is not none
+  expect not rules_allow_edit(before, state => state.dequeue(ann.queue_id, 1))
 }
 
 test "the store's rules only let a held message go once it's acknowledged" {
@@ -192,10 +188,9 @@ test "the store's rules let nothing be parked in a queue that has no name" {
   guest = before.subscribe(1, Subscription { owner: :unnamed, patterns: ["a"] })
   before.post("a")
 
-  var after = copy before, tx = saved_state.fake_tx("", Moment.epoch())
-  _ = after.entries.update((guest.queue_id, 1), entry => { entry.is_parked = true })
-  saved_state.run_rules(before, after, edit tx)
-  expect tx.broken_rule is not none
+  expect not rules_allow_edit(before, state => {
+    _ = state.entries.update((guest.queue_id, 1), entry => { entry.is_parked = true })
+  })
 }
 
 test "the store's rules only let a waiting message be replaced, by a newer one of its topic" {
@@ -217,7 +212,7 @@ test "the store's rules accept a batch in which messages replace each other" {
   batch = names.map(topic => Message { topic, body: [] })
   expect is_allowed(:latest, (state, ann) => {
     expect state.publish_all(batch, 1 << 30) == [4, 5, 6, 7, 8, 9]
-    expect state.waiting(ann) == [1, 7, 8, 9]
+    expect state.in_queue(ann) == [1, 7, 8, 9]
   })
 }
 
@@ -229,11 +224,12 @@ test "the store's rules only let a leaver's message go if its latest queue has h
   before.post("a")
   before.post(topic)
 
-  var after = copy before, tx = saved_state.fake_tx("", Moment.epoch())
-  after.remove_member(ann)
-  after.dequeue(ann.queue_id, 1)
-  saved_state.run_rules(before, after, edit tx)
-  expect (tx.broken_rule is none) == (policy is :latest and topic == "a")
+  may_go = rules_allow_edit(before, state => {
+    state.remove_member(ann)
+    state.dequeue(ann.queue_id, 1)
+  })
+
+  expect may_go == (policy is :latest and topic == "a")
 }
 
 fn State.restart(edit self) {
@@ -283,7 +279,7 @@ test "an outdated message that an older build kept is dropped, unless its queue 
   _ = state.subscribe(2, Subscription { ..light, policy })
 
   state.restart()
-  expect state.waiting(ann) == if policy is :latest { [2] } else { [1, 2] }
+  expect state.in_queue(ann) == if policy is :latest { [2] } else { [1, 2] }
 }
 
 test "retrying an outdated message that an older build kept doesn't make it its topic's newest" {
@@ -301,7 +297,7 @@ test "retrying an outdated message that an older build kept doesn't make it its 
   state.leave(2)
   _ = state.subscribe(3, light)
   state.restart()
-  expect state.waiting(ann) == [2]
+  expect state.in_queue(ann) == [2]
 }
 
 test "an outdated message that an older build kept can't be parked by hand, since it wouldn't stay" {
@@ -313,7 +309,7 @@ test "an outdated message that an older build kept can't be parked by hand, sinc
 
   expect state.set_aside("ann", 1) fails :outdated
   expect state.set_aside_all("ann", [1, 2]) == [2]
-  expect state.waiting(ann) == [1, 2]
+  expect state.in_queue(ann) == [1, 2]
 }
 
 test "shedding a leaver's outdated messages first ends just as leaving at once does" (seed: u32) {
