@@ -1,14 +1,13 @@
 #!/usr/bin/env python3
 """Parks the most and the largest messages. Run it with the built program's path in PROGRAM."""
 import contextlib
-import os
-import socket
 import sys
 import time
 from pathlib import Path
 
 sys.path.insert(0, str(Path(__file__).parent.parent / "test"))
-from harness import MAX_BODY, bodies, numbered, queues, run, run_checks, serve, used_bytes
+from harness import MAX_BODY, Connection, bodies, numbered, queues, run, run_checks, serve
+from harness import subscribe_and_leave, used_bytes
 
 
 @contextlib.contextmanager
@@ -20,26 +19,22 @@ def timed(what, limit):
     assert seconds < limit
 
 
-def park(count):
-    with socket.socket(socket.AF_UNIX) as connection:
-        connection.connect(os.environ["BUS_DIR"] + "/socket")
-        lines = connection.makefile("rb")
-        connection.sendall(b"SUB name=w match=j\nMORE %d\n" % count)
-        assert lines.readline() == b"OK\n"
-        for done in range(0, count, 256):
-            ids = [lines.readline().split(b" ", 2)[1] for _ in range(min(256, count - done))]
-            connection.sendall(b"".join(b"PARK %s\n" % id for id in ids))
-        connection.sendall(b"BYE\n")
-        assert lines.readline() == b"OK\n"
+def park_as_a_listener(count):
+    listener = Connection()
+    assert listener.ask(b"SUB name=w match=j\nMORE %d\n" % count, 1) == [b"OK"]
+    for done in range(0, count, 256):
+        ids = [listener.lines.readline().split(b" ", 2)[1] for _ in range(min(256, count - done))]
+        listener.send(b"".join(b"PARK %s\n" % id for id in ids))
+    assert listener.ask_last(b"BYE\n") == b"OK\n"
 
 
-def check_recovery(text):
+def check_parking(text):
     count = text.count(b"\n")
     serve()
-    run("listen", "j", "--name", "w", "-n", "0")
+    subscribe_and_leave("j", "--name", "w")
     run("publish", "j", "--lines", input=text)
     with timed("park", 120):
-        park(count)
+        park_as_a_listener(count)
 
     run("publish", "j", "next")
     with timed("resume behind them", 1):
@@ -66,11 +61,11 @@ def check_recovery(text):
 
 
 def a_million_short_messages():
-    check_recovery(numbered(1_000_000))
+    check_parking(numbered(1_000_000))
 
 
 def a_bus_that_is_full_of_the_largest():
-    check_recovery((b"x" * MAX_BODY + b"\n") * 1023)
+    check_parking((b"x" * MAX_BODY + b"\n") * 1023)
 
 
 run_checks(a_million_short_messages, a_bus_that_is_full_of_the_largest)

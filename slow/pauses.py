@@ -7,7 +7,7 @@ from pathlib import Path
 from subprocess import PIPE
 
 sys.path.insert(0, str(Path(__file__).parent.parent / "test"))
-from harness import numbered, run, run_checks, serve, start
+from harness import numbered, run, run_checks, serve, start, subscribe_and_leave
 
 # One of each has a reply that just fills the pipe and the socket, though which varies by machine.
 SIZES = {
@@ -24,7 +24,7 @@ def a_long_pause_changes_nothing():
         # Each has its own bus, since a reply's size depends on the messages' numbers.
         os.environ["BUS_DIR"] = f"{top}/{command}{count}"
         serve()
-        run("listen", "j", "--name", "w", "-n", "0")
+        subscribe_and_leave("j", "--name", "w")
         text = (b"x" * 1000 + b"\n") * count if command == "parked" else numbered(count)
         run("publish", "j", "--lines", input=text)
         if command != "park":

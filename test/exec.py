@@ -10,8 +10,8 @@ import subprocess
 from pathlib import Path
 from subprocess import PIPE
 
-from harness import MAX_BODY, PROGRAM, listen, queues, run, run_checks, serve, used_bytes
-from harness import start, within_a_second
+from harness import MAX_BODY, PROGRAM, listen, queues, run, run_checks, serve, start
+from harness import subscribe_and_leave, used_bytes, within_a_second
 
 
 def work(command, *options, **settings):
@@ -21,7 +21,7 @@ def work(command, *options, **settings):
 
 def enqueue(*messages):
     """Subscribes w, and publishes these for it."""
-    run("listen", "**", "--name", "w", "-n", "0")
+    subscribe_and_leave("**", "--name", "w")
     run("publish", "j", "--lines", input=b"".join(message + b"\n" for message in messages))
 
 
@@ -38,7 +38,7 @@ def is_running(pid):
 
 def a_message_is_input_and_never_code():
     serve()
-    run("listen", "job.*", "--name", "w", "-n", "0")
+    subscribe_and_leave("job.*", "--name", "w")
     run("publish", "job.a", "one")
     run("publish", "job.b", "$(touch x); two")
     result = work('echo "$BUS_NUMBER $BUS_TOPIC $BUS_TRY $(cat)"', "-n", "2")

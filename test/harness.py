@@ -40,13 +40,37 @@ def listen(*arguments, stdin=None, stdout=PIPE):
     return listener
 
 
-def ask(requests):
-    """Returns all that the daemon says until it closes the connection."""
-    with socket.socket(socket.AF_UNIX) as connection:
-        connection.settimeout(120)
-        connection.connect(os.environ["BUS_DIR"] + "/socket")
-        connection.sendall(requests)
-        return connection.makefile("rb").read()
+def subscribe_and_leave(*arguments):
+    run("listen", *arguments, "-n", "0")
+
+
+class Connection:
+    """A client that speaks the protocol itself."""
+
+    def __init__(self):
+        self.socket = socket.socket(socket.AF_UNIX)
+        self.socket.settimeout(120)
+        self.socket.connect(os.environ["BUS_DIR"] + "/socket")
+        self.lines = self.socket.makefile("rb")
+
+    def send(self, requests):
+        self.socket.sendall(requests)
+
+    def ask(self, requests, count):
+        """Returns the first word of each of the next `count` lines."""
+        self.send(requests)
+        return [self.lines.readline()[:9].split()[0] for _ in range(count)]
+
+    def ask_last(self, requests):
+        """Returns all that the daemon says until it closes the connection."""
+        self.send(requests)
+        replies = self.lines.read()
+        self.close()
+        return replies
+
+    def close(self):
+        self.lines.close()
+        self.socket.close()
 
 
 def numbered(count):

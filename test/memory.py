@@ -3,12 +3,12 @@
 import contextlib
 import os
 import random
-import socket
 import time
 from pathlib import Path
 from subprocess import PIPE
 
-from harness import MAX_BODY, queues, run, run_checks, serve, start, used_bytes, within_a_second
+from harness import MAX_BODY, Connection, queues, run, run_checks, serve, start
+from harness import subscribe_and_leave, used_bytes, within_a_second
 
 MOST_HELD = 256
 
@@ -23,7 +23,7 @@ def publish(sizes):
 
 def check_forget(memory, sizes):
     serve(env=os.environ | {"STET_MEMORY": memory})
-    run("listen", "j", "--name", "w", "-n", "0")
+    subscribe_and_leave("j", "--name", "w")
     publish(sizes)
     run("forget", "w")
     assert used_bytes() == 0 and queues() == []
@@ -67,23 +67,6 @@ def in_little_memory(daemon):
     check_peak(daemon)
 
 
-class Connection:
-    def __init__(self):
-        self.socket = socket.socket(socket.AF_UNIX)
-        self.socket.settimeout(120)
-        self.socket.connect(os.environ["BUS_DIR"] + "/socket")
-        self.lines = self.socket.makefile("rb")
-
-    def ask(self, requests, count):
-        """Returns the first word of each of the next `count` lines."""
-        self.socket.sendall(requests)
-        return [self.lines.readline()[:9].split()[0] for _ in range(count)]
-
-    def close(self):
-        self.lines.close()
-        self.socket.close()
-
-
 def subscribe(options):
     listener = Connection()
     assert listener.ask(b"SUB match=* %s\nMORE %d\n" % (options, MOST_HELD), 1) == [b"OK"]
@@ -99,7 +82,7 @@ def a_name_is_forgotten_whatever_the_sizes():
     runs = [[rng.randrange(1 << rng.randrange(1, 17))] * rng.randrange(3000) for _ in range(8)]
     runs.insert(rng.randrange(8), [MAX_BODY] * 2 * MOST_HELD)
     daemon = serve()
-    run("listen", "j", "--name", "w", "-n", "0")
+    subscribe_and_leave("j", "--name", "w")
     publish(sum(runs, []))
     with in_little_memory(daemon):
         run("forget", "w")
@@ -153,7 +136,7 @@ def the_daemon_restarts_with_outdated_messages():
 
 def short_messages_replace_long_ones():
     daemon = serve()
-    run("listen", "*", "--name", "w", "--slow", "latest", "-n", "0")
+    subscribe_and_leave("*", "--name", "w", "--slow", "latest")
     publisher = Connection()
     topics = [b"%03d" % number for number in range(MOST_HELD)]
     for topic in topics:
@@ -165,8 +148,8 @@ def short_messages_replace_long_ones():
 
 def a_batch_that_replaces_long_messages_still_stops_where_storage_is_full():
     serve("--max-storage", "21M")
-    run("listen", "*", "--name", "w", "--slow", "latest", "-n", "0")
-    run("listen", "*", "--name", "k", "-n", "0")  # This keeps the replaced ones stored.
+    subscribe_and_leave("*", "--name", "w", "--slow", "latest")
+    subscribe_and_leave("*", "--name", "k")  # This keeps the replaced ones stored.
     publisher = Connection()
     topics = [b"%02d" % number for number in range(20)]
     for topic in topics:

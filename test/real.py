@@ -12,8 +12,9 @@ import time
 from dataclasses import dataclass, replace
 from subprocess import DEVNULL, PIPE
 
-from harness import MAX_BODY, PROGRAM, ask, bodies, listen, numbered, queues, run, run_checks, serve
-from harness import start, started, used_bytes, within_a_second
+from harness import MAX_BODY, PROGRAM, Connection, bodies, listen, numbered, queues, run
+from harness import run_checks, serve, start, started, subscribe_and_leave, used_bytes
+from harness import within_a_second
 
 
 def quiet_exit_code(listener):
@@ -30,7 +31,7 @@ def pipe_into_head(listener):
 
 def a_long_backlog_outlasts_a_kill():
     daemon = serve()
-    run("listen", "log.*", "**", "--name", "archive", "-n", "0")
+    subscribe_and_leave("log.*", "**", "--name", "archive")
     run("publish", "log.line", "--lines", input=numbered(50_000))
     first = run("listen", "**", "--name", "archive", "-n", "12345")
     daemon.kill()
@@ -47,7 +48,7 @@ def a_long_backlog_outlasts_a_kill():
 def what_park_has_printed_outlasts_a_kill():
     daemon = serve()
     for name in ["w", "k"]:
-        run("listen", "j", "--name", name, "-n", "0")
+        subscribe_and_leave("j", "--name", name)
     run("publish", "j", "--lines", input=numbered(100_000))
 
     # Its output doesn't fit in the pipe and the socket, so it's still at work when the daemon dies.
@@ -67,7 +68,7 @@ def what_park_has_printed_outlasts_a_kill():
 
 def park_fails_if_the_daemon_goes_while_its_reader_pauses():
     daemon = serve()
-    run("listen", "j", "--name", "w", "-n", "0")
+    subscribe_and_leave("j", "--name", "w")
     run("publish", "j", "--lines", input=numbered(200_000))
     parker = start("park", "w", stdout=PIPE, stderr=PIPE)
     assert select.select([parker.stdout], [], [], 60)[0]
@@ -82,7 +83,7 @@ def the_largest_messages_fill_the_storage():
     serve("--max-storage", "64M")
     topic = "t" * 1024
     body = (bytes(byte for byte in range(256) if byte != 10) * 5000)[:MAX_BODY]
-    run("listen", topic, "--name", "archive", "-n", "0")
+    subscribe_and_leave(topic, "--name", "archive")
     run("publish", topic, "--lines", input=body + b"x", code=1)
     run("publish", topic, "--lines", input=body * 3, code=1)
     run("publish", topic, "--lines", input=(body + b"\n") * 64, code=5)
@@ -165,7 +166,7 @@ def a_killed_script_gives_up_its_name():
 
 def a_last_confirmation_counts():
     serve()
-    run("listen", "w", "--name", "ann", "-n", "0")
+    subscribe_and_leave("w", "--name", "ann")
     for first in range(1, 60, 2):
         run("publish", "w", "--lines", input=b"one\ntwo\n")
         listener = listen("w", "--name", "ann", "--confirm", stdin=PIPE)
@@ -308,7 +309,7 @@ def a_script_may_go_before_it_has_subscribed():
 def a_backlog_does_not_delay_leaving():
     serve()
     count = 300  # This is more than a listener holds at once.
-    run("listen", "w", "--name", "ann", "-n", "0")
+    subscribe_and_leave("w", "--name", "ann")
     run("publish", "w", "--lines", input=(b"x" * MAX_BODY + b"\n") * count)
     listener = listen("w", "--name", "ann")
     assert select.select([listener.stdout], [], [], 60)[0]
@@ -351,7 +352,7 @@ def a_confirmation_counts_before_a_signal():
 
 
 def check_stop_behind_a_full_pipe(messages, *options):
-    run("listen", "w", *options, "-n", "0")
+    subscribe_and_leave("w", *options)
     run("publish", "w", "--lines", input=b"\n".join(messages) + b"\n")
     listener = listen("w", *options)
     assert select.select([listener.stdout], [], [], 60)[0]
@@ -402,7 +403,7 @@ def a_private_use_character_is_left_alone():
     run("publish", b"a\xf4\x8f\xbb\xbf", "x")
     assert listener.stdout.read() == b"1 a\xf4\x8f\xbb\xbf x\n"
 
-    assert ask(b"SUB match=x name=n\xf4\x8f\xbb\xbf\nBYE\n") == b"OK\nOK\n"
+    assert Connection().ask_last(b"SUB match=x name=n\xf4\x8f\xbb\xbf\nBYE\n") == b"OK\nOK\n"
     assert b" name=n\xf4\x8f\xbb\xbf " in run("status")
     run("forget", b"n\xf4\x8f\xbb\xbf")
     assert queues() == []
@@ -456,7 +457,7 @@ def a_topic_or_a_name_comes_back_as_given_or_is_refused():
             name = b"ann"
 
         body = draw_word(rng, 0)
-        run("listen", topic, owner, name, "-n", "0")
+        subscribe_and_leave(topic, owner, name)
         [_, queue] = run("status").splitlines()
         assert queue.endswith(b" %s=%s slow=keep match=%s" % (owner[2:], name, topic)), queue
         run("publish", topic, body)
@@ -468,7 +469,7 @@ def the_longest_patterns_do_not_delay_leaving():
     serve()
     patterns = [("*." * 31 + str(number)).ljust(1024, "w") for number in range(256)]
     for name in ["ann", "bo"]:
-        run("listen", *patterns, "--name", name, "-n", "0")
+        subscribe_and_leave(*patterns, "--name", name)
     listener = listen("w", "--name", "cy")
     first = listen("build.**", "-n", "1")
     publisher = start("publish", "build.app.log", "--lines", stdin=PIPE)

@@ -8,7 +8,8 @@ import time
 from pathlib import Path
 from subprocess import PIPE
 
-from harness import MAX_BODY, listen, queues, run, run_checks, serve, started, within_a_second
+from harness import MAX_BODY, listen, queues, run, run_checks, serve, started, subscribe_and_leave
+from harness import within_a_second
 
 
 def connections():
@@ -36,7 +37,7 @@ def background_listeners_leave_with_their_terminal():
     serve()
     type_and_close("listen j --name w &", "listen e --group g --exec cat &")
     assert within_a_second(lambda: connections() == ["connected=0"] * 2), queues()
-    run("listen", "j", "--name", "w", "-n", "0")
+    subscribe_and_leave("j", "--name", "w")
     run("publish", "e", "--lines", input=b"a\nb\nc\n")
     assert queues()[1] == "QUEUE connected=0 backlog=3 bytes=306 group=g slow=keep match=e"
 
@@ -72,7 +73,7 @@ ACTIVITIES = {
 
 
 def check_leaving(make_output, size, options, is_gone_at_start):
-    run("listen", "j", "--name", "w", "-n", "0")
+    subscribe_and_leave("j", "--name", "w")
     if size is not None:
         run("publish", "j", "--lines", input=b"x" * size)
     untouched = queues()
