@@ -11,7 +11,7 @@ from harness import subscribe_and_leave, used_bytes
 
 
 @contextlib.contextmanager
-def timed(what, limit):
+def _timed(what, limit):
     began = time.monotonic()
     yield
     seconds = time.monotonic() - began
@@ -19,7 +19,7 @@ def timed(what, limit):
     assert seconds < limit
 
 
-def park_as_a_listener(count):
+def _park_as_a_listener(count):
     listener = Connection()
     assert listener.ask(b"SUB name=w match=j\nMORE %d\n" % count, 1) == [b"OK"]
     for done in range(0, count, 256):
@@ -28,44 +28,44 @@ def park_as_a_listener(count):
     assert listener.ask_last(b"BYE\n") == b"OK\n"
 
 
-def check_parking(text):
+def _check_parking(text):
     count = text.count(b"\n")
     serve()
     subscribe_and_leave("j", "--name", "w")
     run("publish", "j", "--lines", input=text)
-    with timed("park", 120):
-        park_as_a_listener(count)
+    with _timed("park", 120):
+        _park_as_a_listener(count)
 
     run("publish", "j", "next")
-    with timed("resume behind them", 1):
+    with _timed("resume behind them", 1):
         assert bodies(run("listen", "j", "--name", "w", "-n", "1")) == [b"next"]
-    with timed("list", 120):
+    with _timed("list", 120):
         assert bodies(run("parked", "w")) == text.split(b"\n")[:-1]
 
     before = used_bytes()
-    with timed("retry", 120):
+    with _timed("retry", 120):
         moves = run("retry", "w")
     assert moves == b"".join(b"%d %d\n" % (id, id + count + 1) for id in range(1, count + 1))
     assert used_bytes() == before and f" backlog={count} " in queues()[0]
 
-    with timed("park by hand", 120):
+    with _timed("park by hand", 120):
         numbers = run("park", "w")
     assert numbers.split() == moves.split()[1::2]
     assert used_bytes() == before and " backlog=0 " in queues()[0]
-    with timed("pass over them", 120):
+    with _timed("pass over them", 120):
         assert run("park", "w") == b""
 
-    with timed("forget", 120):
+    with _timed("forget", 120):
         run("forget", "w")
     assert used_bytes() == 0
 
 
 def a_million_short_messages():
-    check_parking(numbered(1_000_000))
+    _check_parking(numbered(1_000_000))
 
 
 def a_bus_that_is_full_of_the_largest():
-    check_parking((b"x" * MAX_BODY + b"\n") * 1023)
+    _check_parking((b"x" * MAX_BODY + b"\n") * 1023)
 
 
-run_checks(a_million_short_messages, a_bus_that_is_full_of_the_largest)
+run_checks()

@@ -40,4 +40,4 @@ def a_long_pause_changes_nothing():
     assert failures == [], failures
 
 
-run_checks(a_long_pause_changes_nothing)
+run_checks()

@@ -14,22 +14,22 @@ from harness import MAX_BODY, PROGRAM, listen, queues, run, run_checks, serve, s
 from harness import subscribe_and_leave, used_bytes, within_a_second
 
 
-def work(command, *options, **settings):
+def _work(command, *options, **settings):
     arguments = [PROGRAM, "listen", "**", "--name", "w", "--exec", command, *options]
     return subprocess.run(arguments, capture_output=True, timeout=60, **settings)
 
 
-def enqueue(*messages):
+def _enqueue(*messages):
     """Subscribes w, and publishes these for it."""
     subscribe_and_leave("**", "--name", "w")
     run("publish", "j", "--lines", input=b"".join(message + b"\n" for message in messages))
 
 
-def limit(what, most):
+def _limit(what, most):
     return lambda: resource.setrlimit(what, (most, most))
 
 
-def is_running(pid):
+def _is_running(pid):
     try:
         return Path(f"/proc/{pid}/stat").read_text().rpartition(") ")[2][0] not in "ZX"
     except (FileNotFoundError, ProcessLookupError):
@@ -41,7 +41,7 @@ def a_message_is_input_and_never_code():
     subscribe_and_leave("job.*", "--name", "w")
     run("publish", "job.a", "one")
     run("publish", "job.b", "$(touch x); two")
-    result = work('echo "$BUS_NUMBER $BUS_TOPIC $BUS_TRY $(cat)"', "-n", "2")
+    result = _work('echo "$BUS_NUMBER $BUS_TOPIC $BUS_TRY $(cat)"', "-n", "2")
     assert result.stdout == b"1 job.a 1 one\n2 job.b 1 $(touch x); two\n", result
     assert result.returncode == 0 and result.stderr == b"" and not os.path.exists("x")
 
@@ -50,24 +50,24 @@ def the_largest_message_may_be_read_or_not():
     serve()
     body = (bytes(byte for byte in range(256) if byte != 10) * 5000)[:MAX_BODY]
     for command, output in [("true", b""), ("head -c 3", body[:3]), ("cat", body + b"\n")]:
-        enqueue(body)
-        result = work(command, "-n", "1")
+        _enqueue(body)
+        result = _work(command, "-n", "1")
         assert (result.returncode, result.stdout, result.stderr) == (0, output, b""), command
         assert used_bytes() == 0
 
 
 def a_topic_and_a_command_reach_the_shell_byte_for_byte():
     serve()
-    enqueue()
+    _enqueue()
     topic = b"$(touch${IFS}x).caf\xc3\xa9.\xf4\x8f\xbb\xbf".ljust(1024, b"w")
     run("publish", topic)
-    result = work(b'printf %s "$BUS_TOPIC \xe9 \xf4\x8f\xbb\xbf"', "-n", "1")
+    result = _work(b'printf %s "$BUS_TOPIC \xe9 \xf4\x8f\xbb\xbf"', "-n", "1")
     assert result.stdout == topic + b" \xe9 \xf4\x8f\xbb\xbf", result
 
 
 def a_command_gets_what_any_child_would():
     serve()
-    enqueue(b"")
+    _enqueue(b"")
     os.makedirs("folder", exist_ok=True)
     probe = """
         pwd; umask; printf '%s\n' "$COLOR"; echo error >&2
@@ -75,26 +75,26 @@ def a_command_gets_what_any_child_would():
     """
     settings = {"cwd": "folder", "umask": 0o002, "env": os.environb | {b"COLOR": b"r\xe9d"}}
     plain = subprocess.run(["sh", "-c", probe], input=b"", capture_output=True, **settings)
-    result = work(probe, "-n", "1", **settings)
+    result = _work(probe, "-n", "1", **settings)
     assert (result.stdout, result.stderr) == (plain.stdout, plain.stderr), (result, plain)
 
-    enqueue(b"")
+    _enqueue(b"")
     outer = os.environ | {"BUS_NUMBER": "9", "BUS_TRY": "9"}
-    assert work("echo $BUS_NUMBER $BUS_TRY", "-n", "1", env=outer).stdout == b"2 1\n"
+    assert _work("echo $BUS_NUMBER $BUS_TRY", "-n", "1", env=outer).stdout == b"2 1\n"
 
 
 def a_command_does_not_get_the_runtimes_variables():
     serve()
-    enqueue(b"")
+    _enqueue(b"")
     outer = os.environ | {"STET_X": "1", "OTHER": "2"}
-    assert work('echo "[$STET_X][$OTHER]"', "-n", "1", env=outer).stdout == b"[][2]\n"
+    assert _work('echo "[$STET_X][$OTHER]"', "-n", "1", env=outer).stdout == b"[][2]\n"
 
 
 def a_failing_message_is_parked_and_can_be_retried():
     daemon = serve()
-    enqueue(b"a", b"bad", b"c")
+    _enqueue(b"a", b"bad", b"c")
     command = "read m; echo $m $BUS_TRY; [ $m != bad ]"
-    result = work(command, "--tries", "2", "--retry-delay", "0", "-n", "3")
+    result = _work(command, "--tries", "2", "--retry-delay", "0", "-n", "3")
     assert (result.returncode, result.stdout) == (0, b"a 1\nbad 1\nbad 2\nc 1\n"), result
     daemon.kill()
     daemon.wait()
@@ -103,7 +103,7 @@ def a_failing_message_is_parked_and_can_be_retried():
     assert used_bytes() == 104 and run("parked", "w") == b"2 j bad\n"
     assert queues() == ["QUEUE connected=0 backlog=0 bytes=104 parked=1 name=w slow=keep match=**"]
     assert run("retry", "w") == b"2 4\n"
-    result = work("echo $BUS_NUMBER $BUS_TRY; kill -9 $$", "--tries", "1", "-n", "1")
+    result = _work("echo $BUS_NUMBER $BUS_TRY; kill -9 $$", "--tries", "1", "-n", "1")
     assert result.stdout == b"4 1\n"
     assert b"4 failed on try 1 of 1, killed by signal 9" in result.stderr
     assert run("parked", "w") == b"4 j bad\n"
@@ -111,27 +111,27 @@ def a_failing_message_is_parked_and_can_be_retried():
 
 def only_the_shell_is_waited_for():
     serve()
-    enqueue(b"x" * MAX_BODY)
+    _enqueue(b"x" * MAX_BODY)
     worker = listen("**", "--name", "w", "-n", "1", "--exec", "exec 3<&0; sleep 30 <&3 & echo $!")
     pid = int(worker.stdout.readline())
     assert worker.wait(5) == 0 and used_bytes() == 0
-    assert is_running(pid)
+    assert _is_running(pid)
     os.kill(pid, 9)
 
 
 def a_detached_job_gets_its_whole_message():
     serve()
     sizes = [65_535, 65_536, 100_000, MAX_BODY]
-    enqueue(*[b"x" * size for size in sizes])
+    _enqueue(*[b"x" * size for size in sizes])
     for size in sizes:
-        result = work("setsid -f wc -c", "-n", "1")
+        result = _work("setsid -f wc -c", "-n", "1")
         assert (result.returncode, result.stdout) == (0, b"%d\n" % (size + 1)), (size, result)
     assert " backlog=0 " in queues()[0]
 
 
 def a_job_may_read_its_message_after_the_listener_has_left():
     serve()
-    enqueue(b"x" * MAX_BODY)
+    _enqueue(b"x" * MAX_BODY)
     command = "exec 3<&0; (sleep 3; wc -c <&3 >count) &"
     worker = listen("**", "--name", "w", "-n", "1", "--exec", command)
     assert worker.wait(2.5) == 0 and used_bytes() == 0 and not os.path.exists("count")
@@ -149,8 +149,8 @@ ENDINGS = [
 ]
 
 
-def check_input(body, shell_reads, is_late, ending, kill):
-    enqueue(body)
+def _check_input(body, shell_reads, is_late, ending, kill):
+    _enqueue(body)
     gate = "read -r go <&4; " if is_late else ""
     command = f"""
         exec 3<&0 4<>gate
@@ -182,26 +182,26 @@ def whoever_reads_the_input_and_whenever_it_is_the_whole_message():
             body = rng.randbytes(size).replace(b"\n", b" ")
             shell_reads = rng.choice([0, 1, 5000])
             try:
-                check_input(body, shell_reads, is_late, ending, kill)
+                _check_input(body, shell_reads, is_late, ending, kill)
             except Exception as failure:
                 raise AssertionError(size, shell_reads, is_late, ending, kill) from failure
 
 
 def an_input_is_private_and_leaves_nothing_behind():
     serve()
-    enqueue(*[b"x", b"x" * MAX_BODY] * 40)
+    _enqueue(*[b"x", b"x" * MAX_BODY] * 40)
     folder = os.environ["BUS_DIR"]
     before = os.listdir(folder)
     command = "stat -L -c '%F %a %h' /dev/stdin; ls /proc/$$/fd"
-    result = work(command, "-n", "80", preexec_fn=limit(resource.RLIMIT_NOFILE, 32))
+    result = _work(command, "-n", "80", preexec_fn=_limit(resource.RLIMIT_NOFILE, 32))
     assert result.stdout == b"fifo 600 1\n0\n1\n2\nregular file 600 0\n0\n1\n2\n" * 40, result
     assert os.listdir(folder) == before
 
 
 def a_message_stays_if_only_part_of_it_can_be_kept():
     serve()
-    enqueue(b"short", b"x" * MAX_BODY)
-    result = work("wc -c", "-n", "2", preexec_fn=limit(resource.RLIMIT_FSIZE, MAX_BODY))
+    _enqueue(b"short", b"x" * MAX_BODY)
+    result = _work("wc -c", "-n", "2", preexec_fn=_limit(resource.RLIMIT_FSIZE, MAX_BODY))
     assert (result.returncode, result.stdout) == (1, b"6\n"), result
     assert b"can't start sh: there's nowhere to keep its input" in result.stderr, result
     assert " backlog=1 " in queues()[0] and "parked" not in queues()[0]
@@ -209,8 +209,8 @@ def a_message_stays_if_only_part_of_it_can_be_kept():
 
 def without_a_shell_the_message_stays():
     serve()
-    enqueue(b"one")
-    result = work("true", "-n", "1", env=os.environ | {"PATH": "/nowhere"})
+    _enqueue(b"one")
+    result = _work("true", "-n", "1", env=os.environ | {"PATH": "/nowhere"})
     assert result.returncode == 1 and b"can't start sh" in result.stderr, result
     assert queues()[0].startswith("QUEUE connected=0 backlog=1 bytes=104 name=w ")
 
@@ -231,14 +231,14 @@ def a_member_hands_its_message_on_only_once_its_command_has_gone():
         probe = f"echo $BUS_NUMBER $BUS_TRY; [ ! -e /proc/{pid} ]"
         second = listen("j", "--group", "g", "--adopt", "-n", "1", "--exec", probe)
         first.terminate()
-        assert first.wait(1) == -signal.SIGTERM and not is_running(pid)
+        assert first.wait(1) == -signal.SIGTERM and not _is_running(pid)
         assert second.communicate(timeout=5) == (b"%d 1\n" % number, b"")
         assert first.stderr.read() == b"" and used_bytes() == 0
 
 
 def however_a_worker_is_stopped_its_command_goes_and_its_message_stays():
     daemon = serve()
-    enqueue(b"x" * MAX_BODY)
+    _enqueue(b"x" * MAX_BODY)
     for how, code in [("INT", -2), ("HUP", -1), ("reader", 141), ("daemon", 1)]:
         worker = listen("**", "--name", "w", "--tries", "1", "--exec", STUBBORN[0])
         pid = int(worker.stdout.readline())
@@ -248,7 +248,7 @@ def however_a_worker_is_stopped_its_command_goes_and_its_message_stays():
             daemon.kill()
         else:
             worker.send_signal(signal.Signals["SIG" + how])
-        assert worker.wait(1) == code and within_a_second(lambda: not is_running(pid)), how
+        assert worker.wait(1) == code and within_a_second(lambda: not _is_running(pid)), how
         assert b"failed" not in worker.stderr.read(), how
 
     daemon.wait()
@@ -258,7 +258,7 @@ def however_a_worker_is_stopped_its_command_goes_and_its_message_stays():
 
 def a_command_may_finish_while_it_is_being_stopped():
     serve()
-    enqueue(b"x" * MAX_BODY, b"next")
+    _enqueue(b"x" * MAX_BODY, b"next")
     command = "trap 'wc -c; exit 0' TERM; sleep 30 & echo ready; wait"
     worker = listen("**", "--name", "w", "--prefetch", "2", "--exec", command)
     assert worker.stdout.readline() == b"ready\n"
@@ -269,7 +269,7 @@ def a_command_may_finish_while_it_is_being_stopped():
 
 def what_the_shell_runs_has_time_to_clean_up():
     serve()
-    enqueue(b"")
+    _enqueue(b"")
     command = """(trap 'sleep 0.05; echo clean; exit' TERM; sleep 30 & echo ready; wait); :"""
     worker = listen("**", "--name", "w", "--exec", command)
     assert worker.stdout.readline() == b"ready\n"
@@ -279,23 +279,23 @@ def what_the_shell_runs_has_time_to_clean_up():
 
 def what_has_left_the_group_is_spared_and_does_not_hold_the_name():
     serve()
-    enqueue(b"")
+    _enqueue(b"")
     worker = listen("**", "--name", "w", "--exec", "setsid sh -c 'echo $$; exec sleep 30' & wait")
     pid = int(worker.stdout.readline())
     worker.stdout.close()
-    assert worker.wait(1) == 141 and is_running(pid)
+    assert worker.wait(1) == 141 and _is_running(pid)
     os.kill(pid, 9)
 
 
 def a_command_that_dies_with_its_reader_has_not_failed():
     serve()
-    enqueue(b"")
+    _enqueue(b"")
     for _ in range(30):
         worker = listen("**", "--name", "w", "--tries", "1", "--exec", "echo $$; exec yes")
         pid = int(worker.stdout.readline())
         worker.send_signal(signal.SIGSTOP)  # It finds out about both at once.
         worker.stdout.close()
-        assert within_a_second(lambda: not is_running(pid))
+        assert within_a_second(lambda: not _is_running(pid))
         worker.send_signal(signal.SIGCONT)
         assert worker.wait(1) == 141 and worker.stderr.read() == b""
     assert "parked" not in queues()[0]
@@ -303,11 +303,11 @@ def a_command_that_dies_with_its_reader_has_not_failed():
 
 def a_killed_worker_takes_its_shell_along():
     serve()
-    enqueue(b"")
+    _enqueue(b"")
     worker = listen("**", "--name", "w", "--exec", 'trap "" TERM HUP; echo $$; exec sleep 30')
     pid = int(worker.stdout.readline())
     worker.kill()
-    assert within_a_second(lambda: not is_running(pid))
+    assert within_a_second(lambda: not _is_running(pid))
     assert within_a_second(lambda: queues()[0].startswith("QUEUE connected=0 backlog=1 "))
 
 
@@ -330,26 +330,4 @@ def a_worker_asks_for_one_and_starts_nothing_once_it_is_cut_off():
             os.remove(daemon.getsockname())
 
 
-run_checks(
-    a_message_is_input_and_never_code,
-    the_largest_message_may_be_read_or_not,
-    a_topic_and_a_command_reach_the_shell_byte_for_byte,
-    a_command_gets_what_any_child_would,
-    a_command_does_not_get_the_runtimes_variables,
-    a_failing_message_is_parked_and_can_be_retried,
-    only_the_shell_is_waited_for,
-    a_detached_job_gets_its_whole_message,
-    a_job_may_read_its_message_after_the_listener_has_left,
-    whoever_reads_the_input_and_whenever_it_is_the_whole_message,
-    an_input_is_private_and_leaves_nothing_behind,
-    a_message_stays_if_only_part_of_it_can_be_kept,
-    without_a_shell_the_message_stays,
-    a_member_hands_its_message_on_only_once_its_command_has_gone,
-    however_a_worker_is_stopped_its_command_goes_and_its_message_stays,
-    a_command_may_finish_while_it_is_being_stopped,
-    what_the_shell_runs_has_time_to_clean_up,
-    what_has_left_the_group_is_spared_and_does_not_hold_the_name,
-    a_command_that_dies_with_its_reader_has_not_failed,
-    a_killed_worker_takes_its_shell_along,
-    a_worker_asks_for_one_and_starts_nothing_once_it_is_cut_off,
-)
+run_checks()

@@ -26,7 +26,4 @@ def with_none_of_them_a_command_asks_for_bus_dir():
     assert result.returncode == 2 and b"BUS_DIR" in result.stderr, result
 
 
-run_checks(
-    the_first_variable_that_is_set_places_the_socket,
-    with_none_of_them_a_command_asks_for_bus_dir,
-)
+run_checks()

@@ -1,11 +1,14 @@
 """Helpers for the scripts that run the built program."""
+import ast
 import contextlib
 import os
 import signal
 import socket
 import subprocess
+import sys
 import tempfile
 import time
+from pathlib import Path
 from subprocess import PIPE
 
 PROGRAM = os.environ["PROGRAM"]
@@ -111,8 +114,17 @@ def new_bus():
                 process.wait()
 
 
-def run_checks(*checks):
-    for check in checks:
-        with new_bus():
-            check()
-        print("ok:", check.__name__, flush=True)
+def run_checks():
+    """Runs each of the script's functions on a new bus, but for the helpers, which begin with _.
+
+    The names come from its source, so that one that's defined too late, or twice, is an error.
+    """
+    script = sys.modules["__main__"]
+    source = ast.parse(Path(script.__file__).read_bytes())
+    names = [node.name for node in source.body if isinstance(node, ast.FunctionDef)]
+    assert len(set(names)) == len(names), "two functions have the same name"
+    for name in names:
+        if not name.startswith("_"):
+            with new_bus():
+                getattr(script, name)()
+            print("ok:", name, flush=True)

@@ -13,7 +13,7 @@ from harness import subscribe_and_leave, used_bytes, within_a_second
 MOST_HELD = 256
 
 
-def publish(sizes):
+def _publish(sizes):
     publisher = start("publish", "j", "--lines", stdin=PIPE)
     for size in sizes:
         publisher.stdin.write(b"x" * size + b"\n")
@@ -21,59 +21,59 @@ def publish(sizes):
     assert publisher.wait(120) == 0
 
 
-def check_forget(memory, sizes):
+def _check_forget(memory, sizes):
     serve(env=os.environ | {"STET_MEMORY": memory})
     subscribe_and_leave("j", "--name", "w")
-    publish(sizes)
+    _publish(sizes)
     run("forget", "w")
     assert used_bytes() == 0 and queues() == []
 
 
 def forget_300_mb_in_256():
-    check_forget("256M", [300_000] * 1000)
+    _check_forget("256M", [300_000] * 1000)
 
 
 def forget_a_gigabyte_in_one():
-    check_forget("1G", [1_000_000] * 1000)
+    _check_forget("1G", [1_000_000] * 1000)
 
 
-# The rest try each way to delete many messages at once. Each deletes at least as many of the largest
-# as a listener can hold, and has to do that in less memory than those take.
+# The rest try each way to delete many messages at once. Each deletes at least as many of the
+# largest as a listener can hold, and has to do that in less memory than those take.
 
 
-def memory_of(daemon, figure):
+def _memory_of(daemon, figure):
     status = Path(f"/proc/{daemon.pid}/status").read_text()
     return int(status.partition(f"{figure}:")[2].split()[0]) << 10
 
 
-def check_peak(daemon):
-    peak = memory_of(daemon, "VmHWM")
+def _check_peak(daemon):
+    peak = _memory_of(daemon, "VmHWM")
     assert peak < MOST_HELD * MAX_BODY, f"{peak >> 20} MB"
 
 
-def wait_until_idle(daemon):
+def _wait_until_idle(daemon):
     """Lets it finish merging the store's files, and give back the memory that took."""
     before = None
     while before != (before := Path(f"/proc/{daemon.pid}/stat").read_text().split()[13:15]):
         time.sleep(0.5)
-    assert eventually(lambda: memory_of(daemon, "VmRSS") < 100 << 20)
+    assert _eventually(lambda: _memory_of(daemon, "VmRSS") < 100 << 20)
 
 
 @contextlib.contextmanager
-def in_little_memory(daemon):
-    wait_until_idle(daemon)
+def _in_little_memory(daemon):
+    _wait_until_idle(daemon)
     Path(f"/proc/{daemon.pid}/clear_refs").write_text("5")  # This resets the peak.
     yield
-    check_peak(daemon)
+    _check_peak(daemon)
 
 
-def subscribe(options):
+def _subscribe(options):
     listener = Connection()
     assert listener.ask(b"SUB match=* %s\nMORE %d\n" % (options, MOST_HELD), 1) == [b"OK"]
     return listener
 
 
-def eventually(condition):
+def _eventually(condition):
     return any(within_a_second(condition) for _ in range(30))
 
 
@@ -83,54 +83,54 @@ def a_name_is_forgotten_whatever_the_sizes():
     runs.insert(rng.randrange(8), [MAX_BODY] * 2 * MOST_HELD)
     daemon = serve()
     subscribe_and_leave("j", "--name", "w")
-    publish(sum(runs, []))
-    with in_little_memory(daemon):
+    _publish(sum(runs, []))
+    with _in_little_memory(daemon):
         run("forget", "w")
     assert used_bytes() == 0 and queues() == []
 
 
 def an_unnamed_listener_leaves():
     daemon = serve()
-    guest = subscribe(b"slow=keep")
-    publish([MAX_BODY] * MOST_HELD)
-    with in_little_memory(daemon):
+    guest = _subscribe(b"slow=keep")
+    _publish([MAX_BODY] * MOST_HELD)
+    with _in_little_memory(daemon):
         guest.close()
-        assert eventually(lambda: queues() == [])
+        assert _eventually(lambda: queues() == [])
     assert used_bytes() == 0
 
 
 def a_listener_settles_all_that_it_holds():
     daemon = serve()
     for first, verb in [(1, b"ACK"), (1 + MOST_HELD, b"PARK")]:  # With no name, parking discards.
-        guest = subscribe(b"slow=keep")
-        publish([MAX_BODY] * MOST_HELD)
+        guest = _subscribe(b"slow=keep")
+        _publish([MAX_BODY] * MOST_HELD)
         assert guest.ask(b"", MOST_HELD) == [b"MSG"] * MOST_HELD
         settled = b"".join(b"%s %d\n" % (verb, first + count) for count in range(MOST_HELD))
-        with in_little_memory(daemon):
+        with _in_little_memory(daemon):
             assert guest.ask(settled + b"BYE\n", 1) == [b"OK"]
         assert used_bytes() == 0
 
 
 def a_listener_leaves_with_outdated_messages():
     daemon = serve()
-    listener = subscribe(b"name=w slow=latest")
+    listener = _subscribe(b"name=w slow=latest")
     run("publish", "newest", "x")
-    publish([MAX_BODY] * (MOST_HELD - 1) + [0])
-    with in_little_memory(daemon):
+    _publish([MAX_BODY] * (MOST_HELD - 1) + [0])
+    with _in_little_memory(daemon):
         listener.close()
-        assert eventually(lambda: "connected=0" in queues()[0])
+        assert _eventually(lambda: "connected=0" in queues()[0])
     assert used_bytes() == 208
     assert run("listen", "j", "--name", "w", "-n", "2") == b"1 newest x\n257 j \n"
 
 
 def the_daemon_restarts_with_outdated_messages():
     daemon = serve()
-    _members = [subscribe(b"group=g slow=latest") for _ in range(2)]
-    publish([MAX_BODY] * 2 * MOST_HELD + [0])
-    wait_until_idle(daemon)
+    _members = [_subscribe(b"group=g slow=latest") for _ in range(2)]
+    _publish([MAX_BODY] * 2 * MOST_HELD + [0])
+    _wait_until_idle(daemon)
     daemon.kill()
     daemon.wait()
-    check_peak(serve())
+    _check_peak(serve())
     assert used_bytes() == 101
 
 
@@ -141,7 +141,7 @@ def short_messages_replace_long_ones():
     topics = [b"%03d" % number for number in range(MOST_HELD)]
     for topic in topics:
         assert publisher.ask(b"PUB %s %s\n" % (topic, b"x" * MAX_BODY), 1) == [b"OK"]
-    with in_little_memory(daemon):
+    with _in_little_memory(daemon):
         replies = publisher.ask(b"".join(b"PUB %s\n" % topic for topic in topics), len(topics))
     assert replies == [b"OK"] * len(topics) and used_bytes() == 103 * len(topics)
 
@@ -160,14 +160,4 @@ def a_batch_that_replaces_long_messages_still_stops_where_storage_is_full():
     assert replies == [b"OK"] * 12 + [b"ERR"] and b" last_id=33\n" in run("status")
 
 
-run_checks(
-    forget_300_mb_in_256,
-    forget_a_gigabyte_in_one,
-    a_name_is_forgotten_whatever_the_sizes,
-    an_unnamed_listener_leaves,
-    a_listener_settles_all_that_it_holds,
-    a_listener_leaves_with_outdated_messages,
-    the_daemon_restarts_with_outdated_messages,
-    short_messages_replace_long_ones,
-    a_batch_that_replaces_long_messages_still_stops_where_storage_is_full,
-)
+run_checks()

@@ -17,13 +17,13 @@ from harness import run_checks, serve, start, started, subscribe_and_leave, used
 from harness import within_a_second
 
 
-def quiet_exit_code(listener):
+def _quiet_exit_code(listener):
     code = listener.wait(1)
     assert listener.stderr.read() == b""
     return code
 
 
-def pipe_into_head(listener):
+def _pipe_into_head(listener):
     started.append(subprocess.Popen(["head", "-n", "1"], stdin=listener.stdout, stdout=PIPE))
     listener.stdout.close()
     return started[-1]
@@ -132,10 +132,10 @@ def stuck_listeners_each_get_what_they_chose():
 def a_pipeline_ends_with_its_reader():
     serve()
     listener = listen("w")
-    head = pipe_into_head(listener)
+    head = _pipe_into_head(listener)
     run("publish", "w", "done")
     assert head.stdout.read() == b"1 w done\n"
-    assert quiet_exit_code(listener) == 141
+    assert _quiet_exit_code(listener) == 141
     assert queues() == []
 
 
@@ -143,7 +143,7 @@ def a_name_comes_free_on_a_quiet_topic():
     serve()
     listener = listen("w", "--name", "ann")
     listener.stdout.close()
-    assert quiet_exit_code(listener) == 141
+    assert _quiet_exit_code(listener) == 141
     run("publish", "w", "one")
     assert run("listen", "w", "--name", "ann", "-n", "1") == b"1 w one\n"
 
@@ -170,10 +170,11 @@ def a_last_confirmation_counts():
     for first in range(1, 60, 2):
         run("publish", "w", "--lines", input=b"one\ntwo\n")
         listener = listen("w", "--name", "ann", "--confirm", stdin=PIPE)
-        subprocess.run(["bash", "-c", "read -r; echo"], stdin=listener.stdout, stdout=listener.stdin)
+        confirm_one = ["bash", "-c", "read -r; echo"]
+        subprocess.run(confirm_one, stdin=listener.stdout, stdout=listener.stdin)
         listener.stdout.close()
         listener.stdin.close()
-        assert quiet_exit_code(listener) in (0, 141)  # It's 0 if the second was printed in time.
+        assert _quiet_exit_code(listener) in (0, 141)  # It's 0 if the second was printed in time.
         assert run("listen", "w", "--name", "ann", "-n", "1") == b"%d w two\n" % (first + 1)
 
 
@@ -191,9 +192,9 @@ def taking_every_message_is_a_success():
     serve()
     for _ in range(30):
         listener = listen("w", "-n", "1")
-        pipe_into_head(listener)
+        _pipe_into_head(listener)
         run("publish", "w", "done")
-        assert quiet_exit_code(listener) == 0
+        assert _quiet_exit_code(listener) == 0
 
 
 def a_slow_reader_has_not_gone():
@@ -228,7 +229,7 @@ class Script:
         return 0 if took_all or (self.holds_one and "input" in self.closes) else 141
 
 
-def draw_script(rng):
+def _draw_script(rng):
     confirms = rng.random() < 0.7
     finished = rng.randrange(3)
     holds_one = confirms and rng.random() < 0.4
@@ -245,12 +246,12 @@ def draw_script(rng):
     )
 
 
-def draw_script_that_kills(rng):
+def _draw_script_that_kills(rng):
     kill = rng.choice([signal.SIGINT, signal.SIGTERM, signal.SIGHUP])
-    return replace(draw_script(rng), count=None, closes=[], kill=kill)
+    return replace(_draw_script(rng), count=None, closes=[], kill=kill)
 
 
-def check_departure(script):
+def _check_departure(script):
     subscription = ["w.*", "--slow", script.policy, *script.owner]
     options = ["--confirm"] * script.confirms
     options += [] if script.count is None else ["-n", str(script.count)]
@@ -273,7 +274,7 @@ def check_departure(script):
     if script.kill:
         listener.send_signal(script.kill)
     listener.send_signal(signal.SIGCONT)
-    assert quiet_exit_code(listener) == script.expected_code()
+    assert _quiet_exit_code(listener) == script.expected_code()
 
     if script.owner:
         owed = messages[script.finished :] + [b"next"]
@@ -286,10 +287,10 @@ def check_departure(script):
 def however_a_script_ends_it_can_resume():
     serve()
     rng = random.Random(1)
-    for draw in [draw_script] * 200 + [draw_script_that_kills] * 50:
+    for draw in [_draw_script] * 200 + [_draw_script_that_kills] * 50:
         script = draw(rng)
         try:
-            check_departure(script)
+            _check_departure(script)
         except Exception as failure:
             raise AssertionError(script) from failure
 
@@ -302,7 +303,7 @@ def a_script_may_go_before_it_has_subscribed():
     time.sleep(1)  # It's now waiting for the daemon's answer.
     reading.close()
     daemon.send_signal(signal.SIGCONT)
-    assert quiet_exit_code(listener) == 141
+    assert _quiet_exit_code(listener) == 141
     run("forget", "ann")
 
 
@@ -315,7 +316,7 @@ def a_backlog_does_not_delay_leaving():
     assert select.select([listener.stdout], [], [], 60)[0]
     time.sleep(0.5)  # It's now stuck in its first print, which is more than a pipe holds.
     listener.stdout.close()
-    assert quiet_exit_code(listener) == 141
+    assert _quiet_exit_code(listener) == 141
     assert queues()[0].startswith(f"QUEUE connected=0 backlog={count} ")
 
 
@@ -334,7 +335,7 @@ def other_outputs_are_not_taken_for_closed():
     time.sleep(1)
 
     run("publish", "w", "one")
-    assert [quiet_exit_code(listener) for listener in listeners] == [0] * 4
+    assert [_quiet_exit_code(listener) for listener in listeners] == [0] * 4
     assert os.pread(file.fileno(), 99, 0) == journal.recv(99) == netcat.recv(99) == b"1 w one\n"
     assert os.read(screen, 99).rstrip() == b"1 w one"
 
@@ -347,11 +348,11 @@ def a_confirmation_counts_before_a_signal():
         listener.stdout.readline()
         os.write(listener.stdin.fileno(), b"done\n")
         listener.terminate()
-        assert quiet_exit_code(listener) == -signal.SIGTERM
+        assert _quiet_exit_code(listener) == -signal.SIGTERM
         assert used_bytes() == 0
 
 
-def check_stop_behind_a_full_pipe(messages, *options):
+def _check_stop_behind_a_full_pipe(messages, *options):
     subscribe_and_leave("w", *options)
     run("publish", "w", "--lines", input=b"\n".join(messages) + b"\n")
     listener = listen("w", *options)
@@ -369,7 +370,7 @@ def check_stop_behind_a_full_pipe(messages, *options):
 
 def a_signal_leaves_a_slow_reader_whole_lines():
     serve()
-    check_stop_behind_a_full_pipe([b"%100d" % number for number in range(3000)], "--name", "ann")
+    _check_stop_behind_a_full_pipe([b"%100d" % number for number in range(3000)], "--name", "ann")
 
 
 def whatever_fills_the_pipe_the_next_run_carries_on():
@@ -380,7 +381,7 @@ def whatever_fills_the_pipe_the_next_run_carries_on():
         sizes = [rng.randrange(longest) for _ in range(400_000 // longest)]
         messages = [(b"%d" % number).ljust(size, b"x") for number, size in enumerate(sizes)]
         owner, prefetch = rng.choice(["--name", "--group"]), rng.choice(["1", "30", "256"])
-        check_stop_behind_a_full_pipe(messages, owner, "ann", "--prefetch", prefetch)
+        _check_stop_behind_a_full_pipe(messages, owner, "ann", "--prefetch", prefetch)
 
 
 def an_argument_that_is_not_utf8_is_refused():
@@ -409,7 +410,7 @@ def a_private_use_character_is_left_alone():
     assert queues() == []
 
 
-def draw_word(rng, max_size):
+def _draw_word(rng, max_size):
     """Returns bytes that may not be UTF-8, and may be just within a limit or just over it."""
 
     def piece():
@@ -417,13 +418,14 @@ def draw_word(rng, max_size):
             stray = bytes([rng.randrange(0x80, 0x100)])
             return rng.choice([stray, b"\xc0\xaf", b"\xed\xa0\x80", b"\xf4\x8f\xbb"])
         anything, last = rng.randrange(0xE000, 0x110000), rng.randrange(0x10FE00, 0x10FF01)
-        return rng.choice([chr(anything), chr(last), rng.choice("a=é\x85\xa0\u2028\ufffd")]).encode()
+        odd = rng.choice("a=é\x85\xa0\u2028\ufffd")
+        return rng.choice([chr(anything), chr(last), odd]).encode()
 
     word = b"".join(piece() for _ in range(rng.randrange(1, 4)))
     return word.rjust(rng.choice([0, 0, max_size, max_size, max_size + 1]), b"w")
 
 
-def is_refused(word, max_size, *commands):
+def _is_refused(word, max_size, *commands):
     """Checks that each command refuses a bad word, and names the argument."""
     is_utf8 = word.decode(errors="ignore").encode() == word
     if is_utf8 and len(word) <= max_size:
@@ -439,16 +441,16 @@ def a_topic_or_a_name_comes_back_as_given_or_is_refused():
     serve()
     rng = random.Random(1)
     for _ in range(200):
-        topic, name = draw_word(rng, 1024), draw_word(rng, 255)
+        topic, name = _draw_word(rng, 1024), _draw_word(rng, 255)
         owner = rng.choice([b"--name", b"--group"])
-        if is_refused(
+        if _is_refused(
             topic,
             1024,
             [b"TOPIC", "publish", topic],
             [b"PATTERNS", "listen", "w", topic, "-n", "0"],
         ):
             topic = b"w"
-        if is_refused(
+        if _is_refused(
             name,
             255,
             [b"NAME", "forget", name],
@@ -456,7 +458,7 @@ def a_topic_or_a_name_comes_back_as_given_or_is_refused():
         ):
             name = b"ann"
 
-        body = draw_word(rng, 0)
+        body = _draw_word(rng, 0)
         subscribe_and_leave(topic, owner, name)
         [_, queue] = run("status").splitlines()
         assert queue.endswith(b" %s=%s slow=keep match=%s" % (owner[2:], name, topic)), queue
@@ -478,7 +480,7 @@ def the_longest_patterns_do_not_delay_leaving():
     assert first.stdout.readline() == b"1 build.app.log 1\n"
 
     listener.stdout.close()
-    assert quiet_exit_code(listener) == 141
+    assert _quiet_exit_code(listener) == 141
     run("forget", "cy")
 
     assert publisher.wait(120) == 0
@@ -503,30 +505,4 @@ def outdated_messages_do_not_delay_leaving():
         assert bodies(run("listen", "w", "--name", "ann", "-n", "1")) == [b"last"]
 
 
-run_checks(
-    a_long_backlog_outlasts_a_kill,
-    what_park_has_printed_outlasts_a_kill,
-    park_fails_if_the_daemon_goes_while_its_reader_pauses,
-    the_largest_messages_fill_the_storage,
-    many_listeners_share_the_bus,
-    stuck_listeners_each_get_what_they_chose,
-    a_pipeline_ends_with_its_reader,
-    a_name_comes_free_on_a_quiet_topic,
-    a_killed_script_gives_up_its_name,
-    a_last_confirmation_counts,
-    a_group_carries_on_without_a_member,
-    taking_every_message_is_a_success,
-    a_slow_reader_has_not_gone,
-    however_a_script_ends_it_can_resume,
-    a_script_may_go_before_it_has_subscribed,
-    a_backlog_does_not_delay_leaving,
-    other_outputs_are_not_taken_for_closed,
-    a_confirmation_counts_before_a_signal,
-    a_signal_leaves_a_slow_reader_whole_lines,
-    whatever_fills_the_pipe_the_next_run_carries_on,
-    an_argument_that_is_not_utf8_is_refused,
-    a_private_use_character_is_left_alone,
-    a_topic_or_a_name_comes_back_as_given_or_is_refused,
-    the_longest_patterns_do_not_delay_leaving,
-    outdated_messages_do_not_delay_leaving,
-)
+run_checks()

@@ -12,11 +12,11 @@ from harness import MAX_BODY, listen, queues, run, run_checks, serve, started, s
 from harness import within_a_second
 
 
-def connections():
+def _connections():
     return [queue.split()[1] for queue in queues()]
 
 
-def type_and_close(*lines):
+def _type_and_close(*lines):
     """Types these into bash, each of which starts a listener, and then exits and hangs up."""
     screen, terminal = pty.openpty()
     streams = {"stdin": terminal, "stdout": terminal, "stderr": terminal}
@@ -26,7 +26,7 @@ def type_and_close(*lines):
     for count, line in enumerate(lines, 1):
         os.write(screen, f"\"$PROGRAM\" {line}\n".encode())
         assert any(
-            within_a_second(lambda: connections() == ["connected=1"] * count) for _ in range(10)
+            within_a_second(lambda: _connections() == ["connected=1"] * count) for _ in range(10)
         )
     os.write(screen, b"exit\n")
     shell.wait(10)
@@ -35,8 +35,8 @@ def type_and_close(*lines):
 
 def background_listeners_leave_with_their_terminal():
     serve()
-    type_and_close("listen j --name w &", "listen e --group g --exec cat &")
-    assert within_a_second(lambda: connections() == ["connected=0"] * 2), queues()
+    _type_and_close("listen j --name w &", "listen e --group g --exec cat &")
+    assert within_a_second(lambda: _connections() == ["connected=0"] * 2), queues()
     subscribe_and_leave("j", "--name", "w")
     run("publish", "e", "--lines", input=b"a\nb\nc\n")
     assert queues()[1] == "QUEUE connected=0 backlog=3 bytes=306 group=g slow=keep match=e"
@@ -44,21 +44,21 @@ def background_listeners_leave_with_their_terminal():
 
 def a_listener_that_prints_to_a_file_stays():
     serve()
-    type_and_close("listen j --name w >out &")
+    _type_and_close("listen j --name w >out &")
     time.sleep(2)
     run("publish", "j", "a")
     assert within_a_second(lambda: Path("out").read_text() == "1 j a\n")
-    assert connections() == ["connected=1"]
+    assert _connections() == ["connected=1"]
 
 
-def paused_terminal():
+def _paused_terminal():
     screen, terminal = pty.openpty()
     os.write(screen, b"\x13")  # Ctrl-S
     return screen, terminal
 
 
 # Each returns a reader's end and a writer's.
-OUTPUTS = [os.pipe, pty.openpty, paused_terminal]
+OUTPUTS = [os.pipe, pty.openpty, _paused_terminal]
 
 # What a listener can be busy with: the size of the message that it has, if any, and its options.
 ACTIVITIES = {
@@ -72,7 +72,7 @@ ACTIVITIES = {
 }
 
 
-def check_leaving(make_output, size, options, is_gone_at_start):
+def _check_leaving(make_output, size, options, is_gone_at_start):
     subscribe_and_leave("j", "--name", "w")
     if size is not None:
         run("publish", "j", "--lines", input=b"x" * size)
@@ -85,7 +85,7 @@ def check_leaving(make_output, size, options, is_gone_at_start):
     os.close(writing)
     if not is_gone_at_start:
         time.sleep(0.3)
-        assert connections() == ["connected=1"]
+        assert _connections() == ["connected=1"]
         os.close(reading)
 
     assert listener.wait(1) == 141
@@ -97,28 +97,23 @@ def whatever_a_listener_is_doing_it_leaves_with_its_output_and_costs_no_message(
     serve()
     for output, activity, is_gone in itertools.product(OUTPUTS, ACTIVITIES, [False, True]):
         try:
-            check_leaving(output, *ACTIVITIES[activity], is_gone)
+            _check_leaving(output, *ACTIVITIES[activity], is_gone)
         except Exception as failure:
             raise AssertionError(output.__name__, activity, is_gone) from failure
 
 
 def a_terminal_that_is_paused_or_typed_at_has_not_gone():
     serve()
-    screen, terminal = paused_terminal()
+    screen, terminal = _paused_terminal()
     listener = listen("j", "-n", "2", stdout=terminal)
     os.write(screen, b"\x04")  # Ctrl-D
     time.sleep(1.2)
     run("publish", "j", "--lines", input=b"a\nb\n")
     time.sleep(1.2)
-    assert connections() == ["connected=1"]
+    assert _connections() == ["connected=1"]
     os.write(screen, b"\x11")  # Ctrl-Q
     assert listener.wait(1) == 0
     assert within_a_second(lambda: os.read(screen, 99).endswith(b"2 j b\r\n"))
 
 
-run_checks(
-    background_listeners_leave_with_their_terminal,
-    a_listener_that_prints_to_a_file_stays,
-    whatever_a_listener_is_doing_it_leaves_with_its_output_and_costs_no_message,
-    a_terminal_that_is_paused_or_typed_at_has_not_gone,
-)
+run_checks()
