@@ -1,5 +1,5 @@
 // Notices when nothing can read standard output any more, without having to print to find out.
-// A simulated process has no stream to watch, so this is tested in test/real.py and
+// A simulated process has no stream to watch, so this is tested in test/leaving.py and
 // test/terminal.py.
 import exec
 import file_details

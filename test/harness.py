@@ -92,6 +92,12 @@ def queues():
     return run("status").decode().splitlines()[1:]
 
 
+def quiet_exit_code(listener):
+    code = listener.wait(1)
+    assert listener.stderr.read() == b""
+    return code
+
+
 def within_a_second(condition):
     deadline = time.monotonic() + 1
     while not condition():
