@@ -11,7 +11,7 @@ import ./delivery
 import ./membership
 import ./peers
 import ./protocol { Refusal }
-import ./recovery
+import ./parking_requests
 import ./state { database, Disconnected, Message, NameError, NotParked, ParkError }
 import ./subscriptions { Name }
 import ./sweeper
@@ -100,11 +100,11 @@ fn answer_requests(edit connection: listener.Connection, capacity: Size) {
         forget(name)
         connection.send("OK\n")
       }
-      :set_aside(name, some(id)) => recovery.park(edit connection, name, id)
-      :set_aside(name, none) => recovery.park_backlog(edit connection, name)
-      :parked(name) => recovery.list(edit connection, name)
-      :retry(name, only) => recovery.retry(edit connection, name, only, capacity)
-      :drop(name, id) => recovery.drop(edit connection, name, id)
+      :park(name, some(id)) => parking_requests.park(edit connection, name, id)
+      :park(name, none) => parking_requests.park_backlog(edit connection, name)
+      :parked(name) => parking_requests.list(edit connection, name)
+      :retry(name, only) => parking_requests.retry(edit connection, name, only, capacity)
+      :drop(name, id) => parking_requests.drop(edit connection, name, id)
     }
   }
 }

@@ -189,7 +189,7 @@ fn Trial.parked_ids(self, who: Who) -> List<Int> {
 }
 
 // Moves a message that no connection has to the parked ones. Returns whether there was one.
-fn Inbox.set_aside(edit self, id: Int) -> Bool {
+fn Inbox.park_by_hand(edit self, id: Int) -> Bool {
   place = @copies.find_where(it => it.id == id) else return false
   if @is_out(id) { return false }
   @parked.push(@copies.remove(place))
@@ -199,8 +199,8 @@ fn Inbox.set_aside(edit self, id: Int) -> Bool {
 
 fn Trial.park(edit self, who: Who, id: Int) {
   place = if who is :guest { none } else { @inboxes.find_where(it => it.who == who) }
-  is_allowed = place is some(at) and @inboxes[at].set_aside(id)
-  @state.set_aside(who.name, id) catch _ {
+  is_allowed = place is some(at) and @inboxes[at].park_by_hand(id)
+  @state.park_by_hand(who.name, id) catch _ {
     expect not is_allowed
     return
   }
@@ -218,10 +218,10 @@ fn Trial.park_backlog(edit self, who: Who) {
   edit inbox = @inboxes[place else panic("an unknown name is refused")]
   var parked = List<Int>()
   for id in inbox.copies.map(it => it.id) {
-    if inbox.set_aside(id) { parked.push(id) }
+    if inbox.park_by_hand(id) { parked.push(id) }
   }
 
-  expect @state.set_aside_all(who.name, queued) == parked
+  expect @state.park_all_by_hand(who.name, queued) == parked
 }
 
 fn Trial.drop(edit self, who: Who, id: Int) {

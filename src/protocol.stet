@@ -13,7 +13,7 @@ pub type Request =
   | subscribe(Subscription, adopts: Bool)
   | forget(Name)
   | status
-  | set_aside(Name, only: MessageId?)
+  | park(Name, only: MessageId?)
   | parked(Name)
   | retry(Name, only: MessageId?)
   | drop(Name, MessageId)
@@ -69,10 +69,11 @@ pub fn parse_request(line: [u8]) -> Request fails Refusal {
     ("SUB", some(arguments)) => parse_subscribe(arguments)
     ("FORGET", some(name)) => :forget(parse_name(name.utf8() else fail Refusal.bad_request))
     ("STATUS", none) => :status
-    // This isn't PARK, or a listener's line that came without its SUB could be taken for a name.
+    // This parks by hand. It isn't PARK, or a listener's line that came without its SUB could be
+    // taken for a name.
     ("SETASIDE", some(arguments)) => {
       (name, only) = parse_selection(arguments)
-      :set_aside(name, only)
+      :park(name, only)
     }
     ("PARKED", some(arguments)) => {
       (name, none) = parse_selection(arguments) else fail Refusal.bad_request

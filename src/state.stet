@@ -10,7 +10,6 @@ part promises
 part listening
 part outdated
 part parking
-part setting_aside
 part retrying
 part abandoning
 part portions
@@ -81,7 +80,7 @@ pub State is saved_state.Stored {
       entry = was else return true
       if now is some(changed) {
         return changed == Entry { ..entry, is_parked: true }
-          and (is_set_aside(before, after, key) or is_let_go(before, after, key))
+          and (could_park_by_hand(before, after, key) or is_let_go(before, after, key))
       }
 
       is_let_go(before, after, key)
@@ -132,7 +131,7 @@ fn is_let_go(before: State, after: State, key: EntryKey) -> Bool {
 }
 
 // Whether a message could have been parked by hand: its queue has a name, and nobody holds it.
-fn is_set_aside(before: State, after: State, key: EntryKey) -> Bool {
+fn could_park_by_hand(before: State, after: State, key: EntryKey) -> Bool {
   not before.is_held(key)
     and not after.is_held(key)
     and after.queue(key.0).subscription.owner is not :unnamed

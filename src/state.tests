@@ -307,8 +307,8 @@ test "an outdated message that an older build kept can't be parked by hand, sinc
   for _ in 0..2 { state.post("a") }
   state.remove_member(ann)
 
-  expect state.set_aside("ann", 1) fails :outdated
-  expect state.set_aside_all("ann", [1, 2]) == [2]
+  expect state.park_by_hand("ann", 1) fails :outdated
+  expect state.park_all_by_hand("ann", [1, 2]) == [2]
   expect state.in_queue(ann) == [1, 2]
 }
 

@@ -16,7 +16,7 @@ const entries_per_change = 1000
 pub fn park(edit connection: listener.Connection, name: Name, id: MessageId) {
   database.change(rules.no_caller(), (state, tx) => {
     tx.allow_when_full()
-    state.set_aside(name, id)
+    state.park_by_hand(name, id)
   })
 
   connection.send("PARKED {id}\nOK\n")
@@ -34,7 +34,7 @@ pub fn park_backlog(edit connection: listener.Connection, name: Name) {
     position = ids.last() else break
     parked = database.change(rules.no_caller(), (state, tx) => {
       tx.allow_when_full()
-      state.set_aside_all(name, ids)
+      state.park_all_by_hand(name, ids)
     })
 
     send_batch(edit connection, parked.map(id => "PARKED {id}\n").join(""))

@@ -1,4 +1,4 @@
-// These tests park messages and recover them, with the real daemon on a simulated machine.
+// These tests park, list, retry and drop messages, with the real daemon on a simulated machine.
 import net
 import server/scenarios {
   CommandResult, kill, power_loss, run_command, set_disk_fault, start, wait,
@@ -237,7 +237,7 @@ fn refused(refusal: Refusal) -> CommandResult {
   CommandResult { exit_code: 1, stderr: "bus: {refusal.explanation}\n" }
 }
 
-test "park sets one message aside, and says why when it can't" {
+test "park parks one message, and says why when it can't" {
   with_daemon(() => {
     subscribe_and_leave("name=w match=j")
     publish_three()
@@ -307,7 +307,7 @@ test "a disconnect listener's lag is measured from the backlog that parking by h
   })
 }
 
-test "park sets a whole backlog aside, through a crash, and for that name alone" {
+test "park parks a whole backlog, through a crash, and for that name alone" {
   with_daemon(() => {
     for name in ["w", "k"] { subscribe_and_leave("name={name} match=j") }
     publish_three()
