@@ -9,9 +9,9 @@ import server/saved_state
 import server/saved_state_disk
 import ./delivery
 import ./membership
+import ./parking_requests
 import ./peers
 import ./protocol { Refusal }
-import ./parking_requests
 import ./state { database, Disconnected, Message, NameError, NotParked, ParkError }
 import ./subscriptions { Name }
 import ./sweeper
@@ -100,10 +100,11 @@ fn answer_requests(edit connection: listener.Connection, capacity: Size) {
         forget(name)
         connection.send("OK\n")
       }
-      :park(name, some(id)) => parking_requests.park(edit connection, name, id)
-      :park(name, none) => parking_requests.park_backlog(edit connection, name)
+      :park(name, some(id)) => parking_requests.park_one(edit connection, name, id)
+      :park(name, none) => parking_requests.park_all(edit connection, name)
       :parked(name) => parking_requests.list(edit connection, name)
-      :retry(name, only) => parking_requests.retry(edit connection, name, only, capacity)
+      :retry(name, some(id)) => parking_requests.retry_one(edit connection, name, id, capacity)
+      :retry(name, none) => parking_requests.retry_all(edit connection, name, capacity)
       :drop(name, id) => parking_requests.drop(edit connection, name, id)
     }
   }

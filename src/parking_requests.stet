@@ -13,7 +13,7 @@ const batch_size = 128 << 10
 // Parking doesn't read the messages, so its batches go by their count.
 const entries_per_change = 1000
 
-pub fn park(edit connection: listener.Connection, name: Name, id: MessageId) {
+pub fn park_one(edit connection: listener.Connection, name: Name, id: MessageId) {
   database.change(rules.no_caller(), (state, tx) => {
     tx.allow_when_full()
     state.park_by_hand(name, id)
@@ -23,7 +23,7 @@ pub fn park(edit connection: listener.Connection, name: Name, id: MessageId) {
 }
 
 // Stops at the last number that had been given out when it began, so later messages stay queued.
-pub fn park_backlog(edit connection: listener.Connection, name: Name) {
+pub fn park_all(edit connection: listener.Connection, name: Name) {
   last_id = database.state().totals().last_id
   var position = 0
   loop {
@@ -55,20 +55,28 @@ pub fn list(edit connection: listener.Connection, name: Name) {
   connection.send("OK\n")
 }
 
-// Takes all the numbers first, so a message that's parked again under its new one is left alone.
-pub fn retry(edit connection: listener.Connection, name: Name, only: MessageId?, capacity: Size) {
-  batches: List<List<MessageId>> = if only is some(id) { [[id]] } else { find_parked(name) }
-  for ids in batches {
-    retried = database.change(rules.no_caller(), (state, _) => state.retry(name, ids, capacity))
-    send_batch(
-      edit connection,
-      retried.moves.map(move => "RETRIED {move.was} {move.now}\n").join(""),
-    )
-    if retried.refused is not none { fail Refusal.full }
-    if only is not none and retried.moves.is_empty() { fail NotParked {} }
-  }
-
+pub fn retry_one(edit connection: listener.Connection, name: Name, id: MessageId, capacity: Size) {
+  if retry(edit connection, name, [id], capacity) == 0 { fail NotParked {} }
   connection.send("OK\n")
+}
+
+// Takes all the numbers first, so a message that's parked again under its new one is left alone.
+pub fn retry_all(edit connection: listener.Connection, name: Name, capacity: Size) {
+  for ids in find_parked(name) { _ = retry(edit connection, name, ids, capacity) }
+  connection.send("OK\n")
+}
+
+// Retries and reports those of these messages that are still parked, and returns how many that was.
+fn retry(
+  edit connection: listener.Connection,
+  name: Name,
+  ids: [MessageId],
+  capacity: Size,
+) -> Size {
+  retried = database.change(rules.no_caller(), (state, _) => state.retry(name, ids, capacity))
+  send_batch(edit connection, retried.moves.map(move => "RETRIED {move.was} {move.now}\n").join(""))
+  if retried.refused is not none { fail Refusal.full }
+  retried.moves.size
 }
 
 pub fn drop(edit connection: listener.Connection, name: Name, id: MessageId) {

@@ -91,7 +91,7 @@ test "parked messages fill the storage but disconnect nobody, and are forgotten 
 }
 
 // Publishes these to `j`, and has a listener that's alone under its name park them all.
-fn park_all(connection: net.Conn, bodies: [Text]) {
+fn publish_and_park(connection: net.Conn, bodies: [Text]) {
   _ = ask(bodies.map(body => "PUB j {body}\n").join(""))
   ids = send(connection, "MORE {bodies.size}\n").lines().map(line => copy line.words().list()[1])
   expect ids.size == bodies.size
@@ -101,7 +101,7 @@ fn park_all(connection: net.Conn, bodies: [Text]) {
 test "parked prints a name's parked messages, oldest first, and drop deletes one for it alone" {
   with_daemon(() => {
     (w, k) = (subscribe("{each("name", "group")}=w match=j"), subscribe("name=k match=j"))
-    park_all(w, ["one", "", "three \r"])
+    publish_and_park(w, ["one", "", "three \r"])
     park_next(k, 1)
     _ = ask("PUB j waiting\n")
     if each(true, false) { _ = send(w, "BYE\n") }
@@ -116,7 +116,7 @@ test "parked prints a name's parked messages, oldest first, and drop deletes one
 test "an unknown name, or a number that isn't parked there, exits with 1 and changes nothing" {
   with_daemon(() => {
     (w, _k) = (subscribe("name=w match=j"), subscribe("name=k match=j"))
-    park_all(w, ["parked"])
+    publish_and_park(w, ["parked"])
     _ = ask("PUB j held\nPUB j waiting\n")
     _ = send(w, "MORE 1\n")
     before = status()
@@ -151,7 +151,7 @@ test "an unknown name, or a number that isn't parked there, exits with 1 and cha
 test "a long list waits for its reader, and leaves out what's dropped meanwhile" {
   with_daemon(() => {
     body = "x".repeat(200_000)
-    park_all(subscribe("name=w match=j"), List.filled(4, copy body))
+    publish_and_park(subscribe("name=w match=j"), List.filled(4, copy body))
     pager = connect()
     _ = Net.write(pager, "PARKED w\n")
     wait(5m)
@@ -163,7 +163,7 @@ test "a long list waits for its reader, and leaves out what's dropped meanwhile"
 test "a retried message joins the end of its own queue alone, whatever the patterns are by now" {
   with_daemon(() => {
     first = subscribe("name=w match=j")
-    park_all(first, ["a", "b", "c"])
+    publish_and_park(first, ["a", "b", "c"])
     _ = ask("PUB j waiting\n")
     _ = send(first, "BYE\n")
     (w, other) = (subscribe("name=w match=elsewhere"), subscribe("match=**"))
@@ -182,7 +182,7 @@ test "a retry only needs room while another queue has the original" {
   with_daemon(() => {
     start(["serve", "--max-storage", "150"])
     (w, k) = (subscribe("name=w match=j"), subscribe("name=k match=j"))
-    park_all(w, ["bad"])
+    publish_and_park(w, ["bad"])
     expect run_command("retry w").exit_code == 5
     expect status().contains(" parked=1 ") and status().contains(" last_id=1\n")
 
@@ -202,7 +202,7 @@ test "a retry stops at the first message that doesn't fit, and prints those befo
   with_daemon(() => {
     start(["serve", "--max-storage", "650"])
     (w, _k) = (subscribe("name=w match=j"), subscribe("name=k match=j"))
-    park_all(w, ["a", "b".repeat(99), "c"])
+    publish_and_park(w, ["a", "b".repeat(99), "c"])
     expect run_command("retry w") == CommandResult {
       exit_code: 5,
       stdout: "1 4\n",
@@ -217,7 +217,7 @@ test "a retried message keeps the policy that it was queued under" {
   with_daemon(() => {
     policy = each("keep", "latest")
     first = subscribe("name=w match=j slow={policy}")
-    park_all(first, ["red"])
+    publish_and_park(first, ["red"])
     _ = send(first, "BYE\n")
     subscribe_and_leave("name=w match=j slow={if policy == "keep" { "latest" } else { "keep" }}")
     _ = ask("PUB j green\n")
@@ -406,7 +406,7 @@ test "wherever a reply fills the socket, a pause of any length changes nothing" 
     // There's room to retry just one of the messages that k has too.
     start(["serve", "--max-storage", "{101 + padding.size + 4 * 102}"])
     pad = subscribe("name=pad match=j")
-    park_all(pad, [padding])
+    publish_and_park(pad, [padding])
     _ = send(pad, "BYE\n")
     subscribe_and_leave("name=pad match=other")
     for name in ["w", "k"] { subscribe_and_leave("name={name} match=j") }
