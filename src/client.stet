@@ -1,7 +1,7 @@
 // The commands that send a request and wait for the answer.
 import io
 import ./link { Link, Lost }
-import ./protocol
+import ./protocol { Notice, Request }
 import ./state { MessageId }
 import ./subscriptions { Name }
 import ./topics { Topic }
@@ -39,38 +39,38 @@ fn publish_batches(edit link: Link, topic: Topic, edit input: io.Reader, edit ac
 }
 
 pub fn forget(edit link: Link, name: Name) {
-  link.send("FORGET {name}\n")
+  link.send(Request.forget(name).line())
   _ = link.until_ok()
 }
 
 pub fn print_status(edit link: Link) {
-  link.send("STATUS\n")
+  link.send(Request.status.line())
   for line in link.until_ok() { io.write_stdout(concat([line, "\n"])) }
 }
 
 pub fn park(edit link: Link, name: Name, only: MessageId?) {
-  link.send(if only is some(id) { "SETASIDE {name} {id}\n" } else { "SETASIDE {name}\n" })
-  print_reply(edit link, "PARKED ")
+  link.send(Request.park(name, only).line())
+  print_reply(edit link, :parked)
 }
 
 pub fn print_parked(edit link: Link, name: Name) {
-  link.send("PARKED {name}\n")
-  print_reply(edit link, "MSG ")
+  link.send(Request.parked(name).line())
+  print_reply(edit link, :message)
 }
 
 pub fn retry(edit link: Link, name: Name, only: MessageId?) {
-  link.send(if only is some(id) { "RETRY {name} {id}\n" } else { "RETRY {name}\n" })
-  print_reply(edit link, "RETRIED ")
+  link.send(Request.retry(name, only).line())
+  print_reply(edit link, :retried)
 }
 
 pub fn drop(edit link: Link, name: Name, id: MessageId) {
-  link.send("DROP {name} {id}\n")
+  link.send(Request.drop(name, id).line())
   _ = link.until_ok()
 }
 
 // Prints each line as it arrives, without its prefix. The reply may be long, or end in a refusal.
-fn print_reply(edit link: Link, prefix: Str) {
+fn print_reply(edit link: Link, notice: Notice) {
   while link.next_before_ok() is some(line) {
-    io.write_stdout(concat([line.strip_prefix(prefix) else fail Lost {}, "\n"]))
+    io.write_stdout(concat([notice.printout(line) else fail Lost {}, "\n"]))
   }
 }

@@ -93,12 +93,13 @@ fn answer_requests(edit connection: listener.Connection, capacity: Size) {
       }
       :subscribe(subscription, adopts) => {
         delivery.serve(edit connection, subscription, adopts)
-        return connection.send("OK\n")
+        return connection.send(protocol.ok_line)
       }
-      :status => connection.send("{protocol.status_lines(database.state(), capacity)}OK\n")
+      :status =>
+        connection.send(protocol.status_lines(database.state(), capacity) + protocol.ok_line)
       :forget(name) => {
         forget(name)
-        connection.send("OK\n")
+        connection.send(protocol.ok_line)
       }
       :park(name, some(id)) => parking_requests.park_one(edit connection, name, id)
       :park(name, none) => parking_requests.park_all(edit connection, name)
@@ -136,7 +137,8 @@ fn publish(edit connection: listener.Connection, batch: [Message], capacity: Siz
       (count, state.publish_all(rest[..count], capacity))
     })
 
-    connection.send_while_reading(ids.map(id => "OK {id}\n").join(""), protocol.max_line_size)
+    replies = ids.map(protocol.accepted_line).join("")
+    connection.send_while_reading(replies, protocol.max_line_size)
     if ids.size < count { fail Refusal.full }
     rest = rest[count..]
   }

@@ -25,7 +25,7 @@ pub fn serve(edit connection: listener.Connection, subscription: Subscription, a
 
   // Any other listener may stop reading for as long as it likes.
   max_stall = if subscription.policy is :disconnect { 60s } else { forever }
-  connection.send("OK\n")
+  connection.send(protocol.ok_line)
 
   var unacknowledged: Sent = Map()
   loop {

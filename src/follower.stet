@@ -5,7 +5,7 @@ import sockets
 import tasks
 import ./link { Link, Lost }
 import ./output { Output, ReaderGone }
-import ./protocol
+import ./protocol { Feedback, Request }
 import ./shell { NoShell }
 import ./state { MessageId }
 import ./subscriptions { Subscription }
@@ -26,7 +26,7 @@ const max_print_size = 4096
 pub data Pace { count: Size?, prefetch: Size, confirms: Bool, job: Job? }
 
 pub fn subscribe(edit link: Link, subscription: Subscription, adopts: Bool) {
-  link.send("SUB {protocol.subscription_words(subscription)}{if adopts { " adopt" } else { "" }}\n")
+  link.send(Request.subscribe(subscription, adopts).line())
   _ = link.until_ok()
 }
 
@@ -49,7 +49,7 @@ pub fn follow(edit link: Link, output: Output, pace: Pace) {
 
 fn say_bye(edit link: Link) {
   tasks.uncanceled(forever, () => {
-    link.send("BYE\n")
+    link.send(Feedback.bye.line())
     _ = link.until_ok()
   })
 }
@@ -60,7 +60,7 @@ fn take_messages(edit link: Link, output: Output, pace: Pace) {
     // A group member that asked for more than it will take would be keeping them from the others.
     total = if tasks.is_canceled() { done } else { pace.count else Int.max_value() }
     wanted = min(done + pace.prefetch, total)
-    more = if wanted > requested { "MORE {wanted - requested}\n" } else { "" }
+    more = if wanted > requested { Feedback.more(wanted - requested).line() } else { "" }
     tasks.uncanceled(forever, () => link.send(acknowledgments + more))
     requested = wanted
     if done == wanted { return }
@@ -75,7 +75,7 @@ fn take_messages(edit link: Link, output: Output, pace: Pace) {
     batch = take_batch(edit link, if pace.confirms { 1 } else { pace.prefetch })
     output.print(batch.output)
     if pace.confirms and not wait_for_confirmation(output) { return }
-    acknowledgments = batch.ids.map(id => "ACK {id}\n").join("")
+    acknowledgments = batch.ids.map(id => Feedback.acknowledge(id).line()).join("")
     done += batch.ids.size
   }
 }
@@ -97,7 +97,7 @@ fn take_batch(edit link: Link, max_size: Size) -> Batch {
   var batch = Batch {}
   loop {
     line = link.next_line()
-    (id, shown) = protocol.parse_message_line(line) else fail Lost {}
+    (id, shown) = protocol.parse_id_and_printout(line) else fail Lost {}
     batch.ids.push(id)
     batch.output.extend(shown)
     batch.output.push('\n')

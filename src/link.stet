@@ -2,7 +2,7 @@
 import error
 import net
 import ./peers
-import ./protocol { Refusal }
+import ./protocol { Notice, Refusal }
 
 // The daemon has stopped, or has closed the connection without saying why.
 pub data Lost {}
@@ -55,7 +55,7 @@ pub fn Link.wait_for_end(edit self) -> Refusal? {
 // The size of the next line, if it has arrived and is a message.
 pub fn Link.next_message_size(self) -> Size? {
   line = try @lines.first()
-  if line.starts_with("MSG ") { line.size } else { none }
+  if Notice.message.printout(line) is not none { line.size } else { none }
 }
 
 fn Link.receive(edit self) {
@@ -69,7 +69,7 @@ fn Link.receive(edit self) {
 // Waits for the next line of a reply, and returns none at the OK that ends it.
 pub fn Link.next_before_ok(edit self) -> List<u8>? {
   line = @next_line()
-  if line.starts_with("OK") { none } else { line }
+  if protocol.is_ok(line) { none } else { line }
 }
 
 // Returns the lines that come before the next OK.

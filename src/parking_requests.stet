@@ -19,7 +19,7 @@ pub fn park_one(edit connection: listener.Connection, name: Name, id: MessageId)
     state.park_by_hand(name, id)
   })
 
-  connection.send("PARKED {id}\nOK\n")
+  connection.send(protocol.parked_line(id) + protocol.ok_line)
 }
 
 // Stops at the last number that had been given out when it began, so later messages stay queued.
@@ -37,10 +37,10 @@ pub fn park_all(edit connection: listener.Connection, name: Name) {
       state.park_all_by_hand(name, ids)
     })
 
-    send_batch(edit connection, parked.map(id => "PARKED {id}\n").join(""))
+    send_batch(edit connection, parked.map(protocol.parked_line).join(""))
   }
 
-  connection.send("OK\n")
+  connection.send(protocol.ok_line)
 }
 
 pub fn list(edit connection: listener.Connection, name: Name) {
@@ -52,18 +52,18 @@ pub fn list(edit connection: listener.Connection, name: Name) {
     )
   }
 
-  connection.send("OK\n")
+  connection.send(protocol.ok_line)
 }
 
 pub fn retry_one(edit connection: listener.Connection, name: Name, id: MessageId, capacity: Size) {
   if retry(edit connection, name, [id], capacity) == 0 { fail NotParked {} }
-  connection.send("OK\n")
+  connection.send(protocol.ok_line)
 }
 
 // Takes all the numbers first, so a message that's parked again under its new one is left alone.
 pub fn retry_all(edit connection: listener.Connection, name: Name, capacity: Size) {
   for ids in find_parked(name) { _ = retry(edit connection, name, ids, capacity) }
-  connection.send("OK\n")
+  connection.send(protocol.ok_line)
 }
 
 // Retries and reports those of these messages that are still parked, and returns how many that was.
@@ -74,7 +74,7 @@ fn retry(
   capacity: Size,
 ) -> Size {
   retried = database.change(rules.no_caller(), (state, _) => state.retry(name, ids, capacity))
-  send_batch(edit connection, retried.moves.map(move => "RETRIED {move.was} {move.now}\n").join(""))
+  send_batch(edit connection, retried.moves.map(protocol.retried_line).join(""))
   if retried.refused is not none { fail Refusal.full }
   retried.moves.size
 }
@@ -85,7 +85,7 @@ pub fn drop(edit connection: listener.Connection, name: Name, id: MessageId) {
     state.drop_parked(name, id)
   })
 
-  connection.send("OK\n")
+  connection.send(protocol.ok_line)
 }
 
 fn find_parked(name: Name) -> List<List<MessageId>> {

@@ -1,7 +1,7 @@
-// The lines that clients and the daemon exchange. README.md describes them.
+// Writes and reads every line that clients and the daemon exchange. README.md describes them.
 must only panic explicitly
 
-import ./state { Message, MessageId, State }
+import ./state { Message, MessageId, Move, State }
 import ./subscriptions { Limit, Name, Owner, Patterns, Policy, Subscription }
 import ./topics { Pattern, Topic }
 
@@ -57,6 +57,26 @@ pub fn publish_line(topic: Topic, body: [u8]) -> List<u8> {
   concat(["PUB {topic} ", body, "\n"])
 }
 
+pub fn Request.line(self) -> List<u8> {
+  require self is not :publish(message) or not message.body.has('\n')
+
+  text = match self {
+    :publish(message) => return publish_line(message.topic, message.body)
+    :subscribe(subscription, false) => "SUB {subscription_words(subscription)}\n"
+    :subscribe(subscription, true) => "SUB {subscription_words(subscription)} adopt\n"
+    :forget(name) => "FORGET {name}\n"
+    :status => "STATUS\n"
+    :park(name, none) => "SETASIDE {name}\n"
+    :park(name, some(id)) => "SETASIDE {name} {id}\n"
+    :parked(name) => "PARKED {name}\n"
+    :retry(name, none) => "RETRY {name}\n"
+    :retry(name, some(id)) => "RETRY {name} {id}\n"
+    :drop(name, id) => "DROP {name} {id}\n"
+  }
+
+  text.into_bytes()
+}
+
 pub fn parse_request(line: [u8]) -> Request fails Refusal {
   // Every message is matched against each word of each pattern, while other clients wait.
   claim if succeeds and result is :subscribe(subscription, _) {
@@ -65,7 +85,7 @@ pub fn parse_request(line: [u8]) -> Request fails Refusal {
 
   (verb, rest) = line.cut(' ')
   match (verb.utf8_lossy(), rest) {
-    ("PUB", some(arguments)) => :publish(parse_message(arguments))
+    ("PUB", some(arguments)) => :publish(parse_topic_and_body(arguments))
     ("SUB", some(arguments)) => parse_subscribe(arguments)
     ("FORGET", some(name)) => :forget(parse_name(name.utf8() else fail Refusal.bad_request))
     ("STATUS", none) => :status
@@ -91,7 +111,7 @@ pub fn parse_request(line: [u8]) -> Request fails Refusal {
   }
 }
 
-fn parse_message(arguments: [u8]) -> Message fails Refusal {
+fn parse_topic_and_body(arguments: [u8]) -> Message fails Refusal {
   (name, rest) = arguments.cut(' ')
   topic = Topic.of(name.utf8() else fail Refusal.bad_topic) else fail Refusal.bad_topic
   body = rest else []
@@ -136,6 +156,15 @@ fn parse_limit(text: Str) -> Limit? { Limit.of(try text.parse_digits(10)) }
 
 fn parse_name(text: Str) -> Name fails Refusal { Name.of(text) else fail Refusal.bad_request }
 
+pub fn Feedback.line(self) -> Text {
+  match self {
+    :more(count) => "MORE {count}\n"
+    :acknowledge(id) => "ACK {id}\n"
+    :park(id) => "PARK {id}\n"
+    :bye => "BYE\n"
+  }
+}
+
 pub fn parse_feedback(line: [u8]) -> Feedback? {
   match (try line.utf8()).cut(' ') {
     ("MORE", some(count)) => :more(try Credit.of(try count.parse_digits(10)))
@@ -146,24 +175,45 @@ pub fn parse_feedback(line: [u8]) -> Feedback? {
   }
 }
 
+// This ends a reply. For a PUB, `accepted_line` takes its place.
+pub const ok_line = "OK\n"
+
+pub fn accepted_line(id: MessageId) -> Text { "OK {id}\n" }
+
+pub fn is_ok(line: [u8]) -> Bool { line.starts_with("OK") }
+
+// The lines that tell of one message each. The commands print them without their prefix.
+pub table Notice | prefix: Str {
+  message        | "MSG "
+  parked         | "PARKED "
+  retried        | "RETRIED "
+}
+
+// Returns what a command prints for a line, or none if it isn't of this kind.
+pub fn Notice.printout(self, line: [u8]) -> [u8]? { line.strip_prefix(@prefix) }
+
+pub fn parked_line(id: MessageId) -> Text { "{Notice.parked.prefix}{id}\n" }
+
+pub fn retried_line(move: Move) -> Text { "{Notice.retried.prefix}{move.was} {move.now}\n" }
+
 pub fn message_line(id: MessageId, message: Message) -> List<u8> {
-  concat(["MSG {id} {message.topic} ", message.body, "\n"])
+  concat(["{Notice.message.prefix}{id} {message.topic} ", message.body, "\n"])
 }
 
-// Returns the message's number, and all that follows the MSG.
-pub fn parse_message_line(line: [u8]) -> (MessageId, [u8])? {
-  rest = try line.strip_prefix("MSG ")
-  (try rest.cut(' ').0.parse_digits(10), rest)
+// Reads a MSG line for a listener that prints it, and so needn't take the rest apart.
+pub fn parse_id_and_printout(line: [u8]) -> (MessageId, [u8])? {
+  printout = try Notice.message.printout(line)
+  (try printout.cut(' ').0.parse_digits(10), printout)
 }
 
-// The same, for a listener that needs the topic and the text apart.
-pub fn parse_delivery(line: [u8]) -> (MessageId, Message)? {
-  (id, rest) = try parse_message_line(line)
-  (id, parse_message(try rest.cut(' ').1) catch _ { return none })
+// Reads a MSG line for a listener that needs the topic and the text apart.
+pub fn parse_id_and_message(line: [u8]) -> (MessageId, Message)? {
+  (id, printout) = try parse_id_and_printout(line)
+  (id, parse_topic_and_body(try printout.cut(' ').1) catch _ { return none })
 }
 
 // The subscription as SUB takes it.
-pub fn subscription_words(subscription: Subscription) -> Text {
+fn subscription_words(subscription: Subscription) -> Text {
   var words = List<Text>()
   match subscription.owner {
     :unnamed => {}

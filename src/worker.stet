@@ -4,7 +4,7 @@ import system
 import tasks
 import ./link { Link, Lost }
 import ./output { Output }
-import ./protocol
+import ./protocol { Feedback }
 import ./shell { CommandLine, NoShell }
 import ./state { Message, MessageId }
 
@@ -30,7 +30,7 @@ type Outcome = succeeded | failed | interrupted | not_started(NoShell)
 // reader's going or the connection's end stops the command. This then fails, unless the command
 // succeeded.
 pub fn work_on_next(edit link: Link, output: Output, job: Job) {
-  (id, message) = protocol.parse_delivery(link.next_line()) else fail Lost {}
+  (id, message) = protocol.parse_id_and_message(link.next_line()) else fail Lost {}
   has_succeeded = output.while_open(() => {
     (refusal, outcome) = tasks.race(() => link.wait_for_end(), () => run_tries(job, id, message))
     match outcome {
@@ -41,10 +41,8 @@ pub fn work_on_next(edit link: Link, output: Output, job: Job) {
     }
   })
 
-  tasks.uncanceled(
-    forever,
-    () => link.send(if has_succeeded { "ACK {id}\n" } else { "PARK {id}\n" }),
-  )
+  feedback: Feedback = if has_succeeded { :acknowledge(id) } else { :park(id) }
+  tasks.uncanceled(forever, () => link.send(feedback.line()))
   if has_succeeded { return }
   if job.can_park {
     Log.line("bus: message {id} was parked")
