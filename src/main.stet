@@ -8,7 +8,7 @@ import ./arguments { NameArgument, PatternArguments, TopicArgument }
 import ./client
 import ./daemon
 import ./delivery
-import ./follower { Pace }
+import ./follower { Handling, Pace }
 import ./link { Link, Lost, NotRunning }
 import ./output { Output, ReaderGone }
 import ./protocol { Refusal }
@@ -173,7 +173,7 @@ fn run(command: Command, folder: Path, socket: Path) {
       var link = Link.open(socket)
       follower.subscribe(edit link, listen.subscription(patterns), listen.adopt)
       if listen.verbose { Log.line("bus: listening") }
-      follower.follow(edit link, output, listen.pace(folder))
+      follower.follow(edit link, output, listen.pace(), listen.handling(folder))
     }
     :status => {
       var link = Link.open(socket)
@@ -217,19 +217,20 @@ fn Listen.subscription(self, patterns: PatternArguments) -> Subscription {
   }
 }
 
-fn Listen.pace(self, folder: Path) -> Pace {
+fn Listen.pace(self) -> Pace {
   // A message that's fetched early can't go to another member, or be replaced by a newer one.
   takes_one_by_one = @group is not none or @slow is :latest or @confirm or @exec is not none
   prefetch = @prefetch else if takes_one_by_one { 1 } else { teams.max_held }
-  Pace { count: @count, prefetch, confirms: @confirm, job: @job(folder) }
+  Pace { count: @count, prefetch }
 }
 
-fn Listen.job(self, folder: Path) -> Job? {
-  Job {
-    command: try @exec,
+fn Listen.handling(self, folder: Path) -> Handling {
+  command = @exec else return if @confirm { :print_and_confirm } else { :print }
+  :run(Job {
+    command,
     tries: @tries else default_tries,
     retry_delay: Duration.from_ms(@retry_delay else default_retry_delay_ms),
     can_park: @name is not none or @group is not none,
     folder,
-  }
+  })
 }

@@ -26,10 +26,11 @@ pub data Job {
 
 type Outcome = succeeded | failed | interrupted | not_started(NoShell)
 
-// Runs the command for the next message, and then acknowledges or parks that. A cancel, the
-// reader's going or the connection's end stops the command. This then fails, unless the command
-// succeeded.
-pub fn work_on_next(edit link: Link, output: Output, job: Job) {
+pub type Verdict = succeeded(MessageId) | parked
+
+// Runs the command for the next message, and parks that if every try fails. A cancel, the reader's
+// going or the connection's end stops the command. This then fails, unless the command succeeded.
+pub fn work_on_next(edit link: Link, output: Output, job: Job) -> Verdict {
   (id, message) = protocol.parse_id_and_message(link.next_line()) else fail Lost {}
   has_succeeded = output.while_open(() => {
     (refusal, outcome) = tasks.race(() => link.wait_for_end(), () => run_tries(job, id, message))
@@ -41,9 +42,13 @@ pub fn work_on_next(edit link: Link, output: Output, job: Job) {
     }
   })
 
-  feedback: Feedback = if has_succeeded { :acknowledge(id) } else { :park(id) }
-  tasks.uncanceled(forever, () => link.send(feedback.line()))
-  if has_succeeded { return }
+  if has_succeeded { return :succeeded(id) }
+  park(link, job, id)
+  :parked
+}
+
+fn park(link: Link, job: Job, id: MessageId) {
+  tasks.uncanceled(forever, () => link.send(Feedback.park(id).line()))
   if job.can_park {
     Log.line("bus: message {id} was parked")
   } else {
