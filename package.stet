@@ -8,4 +8,5 @@ limits src/main.stet
   nobody may use saved_state.Tx.skip_proof
   may connect to $BUS_DIR/socket, $HOME/.local/state/bus/socket, $XDG_STATE_HOME/bus/socket
   may run sh -c *
+  only src/saving may use saved_state.Database.change
   only src/shell may use exec.any_program

@@ -4,7 +4,6 @@ import io
 import net
 import tasks
 import server/listener
-import server/rules
 import server/saved_state
 import server/saved_state_disk
 import ./delivery
@@ -12,6 +11,7 @@ import ./membership
 import ./parking_requests
 import ./peers
 import ./protocol { Refusal }
+import ./saving
 import ./state { database, Disconnected, Message, NameError, NotParked, ParkError }
 import ./subscriptions { Name }
 import ./sweeper
@@ -132,7 +132,7 @@ fn take_batch(edit connection: listener.Connection, first: Message) -> List<Mess
 fn publish(edit connection: listener.Connection, batch: [Message], capacity: Size) {
   var rest = batch
   while not rest.is_empty() {
-    (count, ids) = database.change(rules.no_caller(), (state, _) => {
+    (count, ids) = saving.save(:publish, state => {
       count = state.count_to_publish(rest)
       (count, state.publish_all(rest[..count], capacity))
     })
@@ -146,10 +146,6 @@ fn publish(edit connection: listener.Connection, batch: [Message], capacity: Siz
 
 // Returns once the room that the name's backlog took is free.
 fn forget(name: Name) {
-  queue_id = database.change(rules.no_caller(), (state, tx) => {
-    tx.allow_when_full()
-    state.forget(name)
-  })
-
+  queue_id = saving.save(:forget, state => state.forget(name))
   sweeper.sweep(queue_id)
 }

@@ -1,10 +1,10 @@
 // Serves one listener: sends what it's handed, and saves its acknowledgments.
 import tasks
 import server/listener
-import server/rules
 import server/store
 import ./membership { Membership }
 import ./protocol { Refusal }
+import ./saving
 import ./state { database, Disconnected, MessageId, portion_size, Progress, Seat, State }
 import ./subscriptions { Subscription }
 
@@ -18,10 +18,7 @@ type Sent = Map<MessageId, Size>
 pub fn serve(edit connection: listener.Connection, subscription: Subscription, adopts: Bool) {
   member = Membership()
   member_id = member.id
-  seat = database.change(rules.no_caller(), (state, tx) => {
-    tx.allow_when_full()  // A listener has to be able to connect, in order to make room.
-    state.subscribe(member_id, subscription, adopts)
-  })
+  seat = saving.save(:subscribe, state => state.subscribe(member_id, subscription, adopts))
 
   // Any other listener may stop reading for as long as it likes.
   max_stall = if subscription.policy is :disconnect { 60s } else { forever }
@@ -109,10 +106,7 @@ fn save_progress(
 }
 
 fn save(seat: Seat, progress: Progress) {
-  database.change(rules.no_caller(), (state, tx) => {
-    tx.allow_when_full()
-    state.record(seat, progress)
-  })
+  saving.save(:report, state => state.record(seat, progress))
 }
 
 fn note_line(line: [u8], edit report: Report, edit unacknowledged: Sent) -> Intent {

@@ -1,8 +1,7 @@
 // Makes sure that a listener leaves its team however its connection ends, or its name and the
 // messages that it holds would stay taken until the next restart.
 import tasks
-import server/rules
-import ./state { database }
+import ./saving
 import ./teams { MemberId }
 
 const straggler_added = tasks.Notify.new()
@@ -38,8 +37,7 @@ pub fn end(id: MemberId) {
 
 fn leave(id: MemberId) {
   loop {
-    has_left = database.change(rules.no_caller(), (state, tx) => {
-      tx.allow_when_full()
+    has_left = saving.save(:leave, state => {
       if state.shed_outdated(id) { return false }
       state.leave(id)
       true

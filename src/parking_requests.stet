@@ -1,9 +1,9 @@
 // Answers the requests about parked messages. A name may have any number of those, so they're
 // handled in batches, and other clients get their turn in between.
 import server/listener
-import server/rules
 import server/store
 import ./protocol { Refusal }
+import ./saving
 import ./state { database, MessageId, NotParked }
 import ./subscriptions { Name }
 
@@ -14,11 +14,7 @@ const batch_size = 128 << 10
 const entries_per_change = 1000
 
 pub fn park_one(edit connection: listener.Connection, name: Name, id: MessageId) {
-  database.change(rules.no_caller(), (state, tx) => {
-    tx.allow_when_full()
-    state.park_by_hand(name, id)
-  })
-
+  saving.save(:park_by_hand, state => state.park_by_hand(name, id))
   connection.send(protocol.parked_line(id) + protocol.ok_line)
 }
 
@@ -32,11 +28,7 @@ pub fn park_all(edit connection: listener.Connection, name: Name) {
       state => state.find_queued(name, position, last_id, entries_per_change),
     )
     position = ids.last() else break
-    parked = database.change(rules.no_caller(), (state, tx) => {
-      tx.allow_when_full()
-      state.park_all_by_hand(name, ids)
-    })
-
+    parked = saving.save(:park_by_hand, state => state.park_all_by_hand(name, ids))
     send_batch(edit connection, parked.map(protocol.parked_line).join(""))
   }
 
@@ -73,18 +65,14 @@ fn retry(
   ids: [MessageId],
   capacity: Size,
 ) -> Size {
-  retried = database.change(rules.no_caller(), (state, _) => state.retry(name, ids, capacity))
+  retried = saving.save(:retry, state => state.retry(name, ids, capacity))
   send_batch(edit connection, retried.moves.map(protocol.retried_line).join(""))
   if retried.refused is not none { fail Refusal.full }
   retried.moves.size
 }
 
 pub fn drop(edit connection: listener.Connection, name: Name, id: MessageId) {
-  database.change(rules.no_caller(), (state, tx) => {
-    tx.allow_when_full()
-    state.drop_parked(name, id)
-  })
-
+  saving.save(:drop_parked, state => state.drop_parked(name, id))
   connection.send(protocol.ok_line)
 }
 

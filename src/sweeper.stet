@@ -1,7 +1,7 @@
 // Frees the storage that abandoned queues and outdated messages hold.
 import tasks
-import server/rules
 import server/store
+import ./saving
 import ./state { database, QueueId }
 
 const entries_per_change = 1000
@@ -9,10 +9,7 @@ const entries_per_change = 1000
 // Returns once the queue is gone.
 pub fn sweep(queue_id: QueueId) {
   while database.state().queues.has(queue_id) {
-    database.change(rules.no_caller(), (state, tx) => {
-      tx.allow_when_full()
-      state.sweep(queue_id, entries_per_change)
-    })
+    saving.save(:sweep, state => state.sweep(queue_id, entries_per_change))
   }
 }
 
@@ -44,8 +41,7 @@ pub fn drop_outdated() {
     var done = 0
     while done < outdated.size {
       ids = outdated[done..].first_items(entries_per_change)
-      done += database.change(rules.no_caller(), (state, tx) => {
-        tx.allow_when_full()
+      done += saving.save(:drop_outdated, state => {
         portion = state.first_portion(queue_id, ids)
         state.drop_outdated(queue_id, portion)
         portion.size
