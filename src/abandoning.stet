@@ -1,5 +1,5 @@
 // Clears away the queues that nobody will come back for. A queue can be too long to delete in one
-// change, so it's first abandoned, and then swept in batches.
+// change, so it's first abandoned, and then swept in portions.
 part of state
 
 // That's true of an unnamed listener's queue once it has left, and so after any restart.
@@ -56,7 +56,8 @@ pub fn State.sweep(edit self, queue_id: QueueId, count: Size) {
 
   if not @queues.has(queue_id) or not @is_abandoned(queue_id) { return }
   entries = @entries.all().under(queue_id).limit(count).to_list()
-  for ((_, id), _) in entries.first_items(count_portion(entries, ((_, entry)) => entry.cost)) {
+  portion = entries.first_items(portions.count_to_delete(entries, ((_, entry)) => entry.cost))
+  for ((_, id), _) in portion {
     invariant if (old self).is_valid() { @is_valid() }
 
     @dequeue(queue_id, id)

@@ -10,14 +10,12 @@ import ./delivery
 import ./membership
 import ./parking_requests
 import ./peers
+import ./portions
 import ./protocol { Refusal }
 import ./saving
 import ./state { database, Disconnected, Message, NameError, NotParked, ParkError }
 import ./subscriptions { Name }
 import ./sweeper
-
-// Other clients wait while a batch is saved, so it's kept to about this many entries.
-const max_batch_entries = 10_000
 
 const options: listener.Options = listener.Options {
   idle_timeout: forever,   // A script may keep its connection for hours between messages.
@@ -113,7 +111,7 @@ fn answer_requests(edit connection: listener.Connection, capacity: Size) {
 
 // Returns `first` with the messages that have already arrived behind it, so they can share a sync.
 fn take_batch(edit connection: listener.Connection, first: Message) -> List<Message> {
-  max_size = max_batch_entries / (database.state().queues.size() + 1)
+  max_size = portions.entries_to_publish / (database.state().queues.size() + 1)
   var batch: List<Message> = [first]
   while batch.size < max_size {
     (line, some(_)) = connection.buffered().cut('\n') else break

@@ -3,13 +3,11 @@ import tasks
 import server/listener
 import server/store
 import ./membership { Membership }
+import ./portions
 import ./protocol { Refusal }
 import ./saving
-import ./state { database, Disconnected, MessageId, portion_size, Progress, Seat, State }
+import ./state { database, Disconnected, MessageId, Progress, Seat, State }
 import ./subscriptions { Subscription }
-
-// Messages are read from the disk and sent in batches of about this many bytes.
-const batch_size = 64 << 10
 
 // The messages that a listener has been sent and hasn't settled, with the cost of each.
 type Sent = Map<MessageId, Size>
@@ -40,23 +38,23 @@ fn has_news(state: State, seat: Seat, sent: Sent) -> Bool {
   held.any(id => not sent.has(id))
 }
 
-data Batch { costs: Sent = Map(), lines: List<u8> = [] }
+data Portion { costs: Sent = Map(), lines: List<u8> = [] }
 
-fn next_batch(state: State, seat: Seat, sent: Sent) -> Batch {
+fn next_portion(state: State, seat: Seat, sent: Sent) -> Portion {
   held = state.held_by(seat) else fail Disconnected {}
-  var batch = Batch {}
+  var portion = Portion {}
   for id in held {
-    if batch.lines.size >= batch_size { break }
+    if portion.lines.size >= portions.bytes_to_send { break }
     if sent.has(id) { continue }
     message = state.messages.get(id) else panic("a message is stored until it's acknowledged")
-    batch.costs[id] = message.cost()
-    batch.lines.append(protocol.message_line(id, message))
+    portion.costs[id] = message.cost()
+    portion.lines.append(protocol.message_line(id, message))
   }
 
-  batch
+  portion
 }
 
-// A listener that doesn't take a batch within `max_stall` loses its seat. Its connection stays
+// A listener that doesn't take a portion within `max_stall` loses its seat. Its connection stays
 // open, so that it's told why when it reads again.
 fn send_messages(
   edit connection: listener.Connection,
@@ -64,12 +62,12 @@ fn send_messages(
   max_stall: Duration,
   edit sent: Sent,
 ) {
-  batch = store.read_state(database.state(), state => next_batch(state, seat, sent))
-  for id, cost in batch.costs { sent[id] = cost }
+  portion = store.read_state(database.state(), state => next_portion(state, seat, sent))
+  for id, cost in portion.costs { sent[id] = cost }
 
   tasks.cancel_when(
     // A listener that acknowledges each message as it reads it could otherwise block us both.
-    () => connection.send_while_reading(batch.lines, protocol.max_line_size),
+    () => connection.send_while_reading(portion.lines, protocol.max_line_size),
     () => if tasks.sleep(max_stall) is :woke {
       membership.end(seat.member_id)
       _ = tasks.sleep(forever)  // Returning would cancel the send.
@@ -93,7 +91,10 @@ fn save_progress(
   var report = Report {}
   var intent = note_line(first_line, edit report, edit unacknowledged)
   while intent is :staying and connection.buffered().has('\n') {
-    if report.cost >= portion_size { save(seat, replace(edit report, Report {}).progress) }
+    if report.cost >= portions.bytes_to_delete {
+      save(seat, replace(edit report, Report {}).progress)
+    }
+
     line = connection.read_line(protocol.max_line_size)
     intent = note_line(line, edit report, edit unacknowledged)
   }

@@ -380,7 +380,7 @@ test "a message that's parked again during a retry isn't retried twice" {
   set_time_limit(120s)
   with_daemon(() => {
     ann = subscribe("name=ann match=a")
-    _ = ask("PUB a {"x".repeat(140_000)}\nPUB a\n")  // The first is a batch by itself.
+    _ = ask("PUB a {"x".repeat(140_000)}\nPUB a\n")  // The first is a portion by itself.
     _ = send(ann, "MORE 2\n")
     _ = send(ann, "PARK 1\nPARK 2\nMORE 1\n")
     set_disk_fault(:slow(100ms))

@@ -186,6 +186,13 @@ fn State.outdated_among(self, queue_id: QueueId, ids: [MessageId]) -> List<Messa
   outdated
 }
 
+// Returns the first portion of these messages of a queue.
+pub fn State.first_portion(self, queue_id: QueueId, ids: [MessageId]) -> List<MessageId> {
+  claim every id in result { ids.has(id) }
+
+  ids.first_items(portions.count_to_delete(ids, id => @cost_in(queue_id, id)))
+}
+
 // Returns a `latest` queue's outdated messages. A restart has to look for them, since it ends
 // connections without their leaving.
 pub fn State.find_outdated(self, queue_id: QueueId) -> List<MessageId> {

@@ -183,7 +183,7 @@ pub fn State.find_queued(
     result.is_sorted() and every id in result { after < id <= through }
   }
 
-  // It skips none. Any that it leaves out come after a full batch.
+  // It skips none. Any that it leaves out come after a full portion.
   claim if succeeds and @is_valid() {
     every key: EntryKey {
       if @is_named(key.0, name) and after < key.1 <= through and @entries.row(key) is not none {
@@ -217,28 +217,28 @@ fn State.note_backlog(edit self, queue_id: QueueId) {
   @teams.put(queue_id, team)
 }
 
-// Returns the numbers of a name's parked messages, oldest first, in batches that each end once
-// their messages take `batch_size` bytes.
-pub fn State.find_parked(self, name: Name, batch_size: Size) -> List<List<MessageId>> {
+// Returns the numbers of a name's parked messages, oldest first, in portions that each end once
+// their messages take `portion_size` bytes.
+pub fn State.find_parked(self, name: Name, portion_size: Size) -> List<List<MessageId>> {
   queue_id = @queue_named(name) else fail NameError.unknown
 
   // Parked messages are usually near the front, so counting saves reading a long backlog.
-  var left = @queue(queue_id).parked, batches = List<List<MessageId>>(), room = 0
+  var left = @queue(queue_id).parked, found = List<List<MessageId>>(), room = 0
   for row in @entries.all().under(queue_id) {
     if left == 0 { break }
     entry = row.value()
     if not entry.is_parked { continue }
     if room <= 0 {
-      batches.push([])
-      room = batch_size
+      found.push([])
+      room = portion_size
     }
 
-    batches[batches.size - 1].push(entry.message_id)
+    found[found.size - 1].push(entry.message_id)
     room -= entry.cost
     left -= 1
   }
 
-  batches
+  found
 }
 
 // Returns those of these messages that are still parked under a name.

@@ -1,17 +1,12 @@
 // Answers the requests about parked messages. A name may have any number of those, so they're
-// handled in batches, and other clients get their turn in between.
+// handled in portions, and other clients get their turn in between.
 import server/listener
 import server/store
+import ./portions
 import ./protocol { Refusal }
 import ./saving
 import ./state { database, MessageId, NotParked }
 import ./subscriptions { Name }
-
-// A batch's messages take about this many bytes of the storage.
-const batch_size = 128 << 10
-
-// Parking doesn't read the messages, so its batches go by their count.
-const entries_per_change = 1000
 
 pub fn park_one(edit connection: listener.Connection, name: Name, id: MessageId) {
   saving.save(:park_by_hand, state => state.park_by_hand(name, id))
@@ -25,11 +20,11 @@ pub fn park_all(edit connection: listener.Connection, name: Name) {
   loop {
     ids = store.read_state(
       database.state(),
-      state => state.find_queued(name, position, last_id, entries_per_change),
+      state => state.find_queued(name, position, last_id, portions.entries_to_change),
     )
     position = ids.last() else break
     parked = saving.save(:park_by_hand, state => state.park_all_by_hand(name, ids))
-    send_batch(edit connection, parked.map(protocol.parked_line).join(""))
+    send_portion(edit connection, parked.map(protocol.parked_line).join(""))
   }
 
   connection.send(protocol.ok_line)
@@ -38,7 +33,7 @@ pub fn park_all(edit connection: listener.Connection, name: Name) {
 pub fn list(edit connection: listener.Connection, name: Name) {
   for ids in find_parked(name) {
     found = store.read_state(database.state(), state => state.read_parked(name, ids))
-    send_batch(
+    send_portion(
       edit connection,
       found.flat_map(((id, message)) => protocol.message_line(id, message)),
     )
@@ -66,7 +61,7 @@ fn retry(
   capacity: Size,
 ) -> Size {
   retried = saving.save(:retry, state => state.retry(name, ids, capacity))
-  send_batch(edit connection, retried.moves.map(protocol.retried_line).join(""))
+  send_portion(edit connection, retried.moves.map(protocol.retried_line).join(""))
   if retried.refused is not none { fail Refusal.full }
   retried.moves.size
 }
@@ -77,9 +72,12 @@ pub fn drop(edit connection: listener.Connection, name: Name, id: MessageId) {
 }
 
 fn find_parked(name: Name) -> List<List<MessageId>> {
-  store.read_state(database.state(), state => state.find_parked(name, batch_size))
+  store.read_state(
+    database.state(),
+    state => state.find_parked(name, portions.bytes_to_list_or_retry),
+  )
 }
 
-fn send_batch(edit connection: listener.Connection, lines: [u8]) {
+fn send_portion(edit connection: listener.Connection, lines: [u8]) {
   connection.send_while_reading(lines, protocol.max_line_size)
 }

@@ -1,38 +1,30 @@
-// The store keeps the messages that a change deletes in memory until it's saved. So whatever may
-// delete many does that a portion at a time, in a change for each.
-part of state
+// The daemon does a long job a portion at a time, with a change, a read or a write for each. That
+// bounds its memory, and gives other clients their turn in between. These are the portions' sizes.
+// One that goes by bytes ends with the message that brings it to that many.
 
-// A portion ends with the message that brings it to this many bytes.
-pub const portion_size = 8 << 20
+// The store keeps the messages that a change deletes in memory until it's saved. This applies to
+// whatever may delete many: sweeping, a listener's report, leaving, starting and publishing.
+pub const bytes_to_delete = 8 << 20
+
+// Sweeping, dropping at a start and parking by hand don't read the messages, and go by their count.
+pub const entries_to_change = 1000
+
+// Each new message may make an entry in every queue.
+pub const entries_to_publish = 10_000
+
+// Listing and retrying read each parked message, and go by the storage that those take.
+pub const bytes_to_list_or_retry = 128 << 10
+
+// A listener's messages are read from the disk and sent to it.
+pub const bytes_to_send = 64 << 10
 
 // Returns how many of the first items make a portion, if each deletes `cost` bytes.
-fn count_portion<T>(items: [T], cost: fn(T) -> Int) -> Size {
+pub fn count_to_delete<T>(items: [T], cost: fn(T) -> Int) -> Size {
   var bytes = 0
   for at, item in items {
-    if bytes >= portion_size { return at }
+    if bytes >= bytes_to_delete { return at }
     bytes += cost(item)
   }
 
   items.size
-}
-
-// Returns the first portion of these messages of a queue.
-pub fn State.first_portion(self, queue_id: QueueId, ids: [MessageId]) -> List<MessageId> {
-  claim every id in result { ids.has(id) }
-
-  ids.first_items(count_portion(ids, id => @cost_in(queue_id, id)))
-}
-
-// Returns how many of these new messages make a portion, going by the ones that they may replace.
-pub fn State.count_to_publish(self, messages: [Message]) -> Size {
-  // Leaving out the small queues usually saves reading the disk at all.
-  large =
-    @queues.all().keys().filter(id => @has_policy(id, :latest) and @queue(id).bytes > portion_size)
-  count_portion(messages, message => large.sum(queue_id => {
-    if @newest.get((queue_id, message.topic)) is some(id) { @cost_in(queue_id, id) } else { 0 }
-  }))
-}
-
-fn State.cost_in(self, queue_id: QueueId, id: MessageId) -> Size {
-  @entries.get((queue_id, id))?.cost else panic("the queue has the message")
 }

@@ -1,6 +1,17 @@
 // Puts a new message in the queues that want it.
 part of state
 
+// Returns how many of these new messages make a portion, going by the ones that they may replace.
+pub fn State.count_to_publish(self, messages: [Message]) -> Size {
+  // Leaving out the small queues usually saves reading the disk at all.
+  large = @queues.all()
+    .keys()
+    .filter(id => @has_policy(id, :latest) and @queue(id).bytes > portions.bytes_to_delete)
+  portions.count_to_delete(messages, message => large.sum(queue_id => {
+    if @newest.get((queue_id, message.topic)) is some(id) { @cost_in(queue_id, id) } else { 0 }
+  }))
+}
+
 // Stops at the first message that there's no room for, so that a publisher's messages have no gap.
 pub fn State.publish_all(edit self, messages: [Message], capacity: Size) -> List<MessageId> {
   claim if (old self).is_valid() { @is_valid() }

@@ -12,11 +12,11 @@ part outdated
 part parking
 part retrying
 part abandoning
-part portions
 part validity
 
 import server/saved_state
 import server/store
+import ./portions
 import ./subscriptions { Name, Policy, Subscription }
 import ./teams { Member, MemberId, Team }
 import ./topics { Topic }
@@ -159,6 +159,10 @@ pub fn State.totals(self) -> Totals { @totals_row.get(0) else Totals {} }
 fn State.set_totals(edit self, totals: Totals) { @totals_row.put(0, totals) }
 
 fn State.queue(self, id: QueueId) -> Queue { @queues.get(id) else panic("the queue exists") }
+
+fn State.cost_in(self, queue_id: QueueId, id: MessageId) -> Size {
+  @entries.get((queue_id, id))?.cost else panic("the queue has the message")
+}
 
 fn State.has_policy(self, queue_id: QueueId, policy: Policy) -> Bool {
   claim result == @has_policy_spec(queue_id, policy)

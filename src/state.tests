@@ -322,7 +322,7 @@ test "shedding a leaver's outdated messages first ends just as leaving at once d
 
   // An entry's cost stands in for a long message.
   for key in state.entries.all().keys() {
-    extra = dice.below(portion_size)
+    extra = dice.below(portions.bytes_to_delete)
     _ = state.entries.update(key, entry => { entry.cost += extra })
     _ = state.queues.update(key.0, queue => { queue.bytes += extra })
     state.set_totals(Totals { ..state.totals(), used_bytes: state.totals().used_bytes + extra })
@@ -333,7 +333,7 @@ test "shedding a leaver's outdated messages first ends just as leaving at once d
   while state.shed_outdated(1) {}
   used = state.totals().used_bytes
   state.leave(1)
-  expect used - state.totals().used_bytes < 2 * portion_size + 101
+  expect used - state.totals().used_bytes < 2 * portions.bytes_to_delete + 101
   expect state.entries.all().keys() == at_once.entries.all().keys()
   expect state.held_by(seats[1]) == at_once.held_by(seats[1])
 }

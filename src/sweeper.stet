@@ -1,15 +1,14 @@
 // Frees the storage that abandoned queues and outdated messages hold.
 import tasks
 import server/store
+import ./portions
 import ./saving
 import ./state { database, QueueId }
-
-const entries_per_change = 1000
 
 // Returns once the queue is gone.
 pub fn sweep(queue_id: QueueId) {
   while database.state().queues.has(queue_id) {
-    saving.save(:sweep, state => state.sweep(queue_id, entries_per_change))
+    saving.save(:sweep, state => state.sweep(queue_id, portions.entries_to_change))
   }
 }
 
@@ -40,7 +39,7 @@ pub fn drop_outdated() {
     outdated = store.read_state(database.state(), state => state.find_outdated(queue_id))
     var done = 0
     while done < outdated.size {
-      ids = outdated[done..].first_items(entries_per_change)
+      ids = outdated[done..].first_items(portions.entries_to_change)
       done += saving.save(:drop_outdated, state => {
         portion = state.first_portion(queue_id, ids)
         state.drop_outdated(queue_id, portion)
