@@ -134,63 +134,30 @@ spec fn State.member_at(self, seat: Seat) -> Member? {
 }
 
 pub fn State.record(edit self, seat: Seat, progress: Progress) {
-  spec reporter = (old self).member_at(seat)
-
-  claim if (old self).is_valid() { @is_valid() }
-  claim outdates_nothing(old self, self)
-  claim if (old self).is_valid() and (old self).is_fresh() { @is_fresh() }
-  claim fails == (reporter is none)
-  claim if fails { identical(self, old self) }
-  claim every id: QueueId {
-    identical(@queues.row(id)?.subscription, (old @queues).row(id)?.subscription)
-  }
-
-  claim every each: Seat {
-    (@member_at(each) is none) == ((old self).member_at(each) is none)
-  }
-
   // **Acknowledgment.** A report removes from the listener's own queue each message that it both
   // holds and acknowledges, and parks each that it holds and parks. Nothing else changes in any
   // queue.
-  claim every key: EntryKey {
-    is_held = key.0 == seat.queue_id and reporter is some(member) and member.held.has(key.1)
-    if is_held and progress.parked.has(key.1) {
-      identical(@entries.row(key), (old self).once_parked(key))
-    } else if is_held and progress.acknowledged.has(key.1) {
-      @entries.row(key) is none
-    } else {
-      identical(@entries.row(key), (old @entries).row(key))
-    }
-  }
+  claim settles_just(old self, self, seat, progress.acknowledged + progress.parked, progress.parked)
+  claim keeps_subscriptions(old self, self) and keeps_connections(old self, self)
+  claim fails == ((old self).member_at(seat) is none)
+  claim if fails { identical(self, old self) }
+
+  // Bookkeeping.
+  claim stays_valid_and_fresh(old self, self) and outdates_nothing(old self, self)
 
   var team = @teams.get(seat.queue_id) else fail Disconnected {}
   if team.member(seat.member_id) is none { fail Disconnected {} }
   spec was = team
   settled = progress.acknowledged + progress.parked
   for at, id in settled {
+    invariant settles_just(old self, self, seat, settled[..at], progress.parked)
+    invariant keeps_books(old self, self) and team.has_same_members(was)
+    invariant if (old self).is_valid() { @suits(seat.queue_id, team) }
     invariant every each: MessageId {
       team.is_held_by(seat.member_id, each)
         == (was.is_held_by(seat.member_id, each) and not settled[..at].has(each))
     }
 
-    invariant every key: EntryKey {
-      if key.0 == seat.queue_id
-          and was.is_held_by(seat.member_id, key.1)
-          and settled[..at].has(key.1) {
-        identical(
-          @entries.row(key),
-          if progress.parked.has(key.1) { (old self).once_parked(key) } else { none },
-        )
-      } else {
-        identical(@entries.row(key), (old @entries).row(key))
-      }
-    }
-
-    invariant team.has_same_members(was)
-    invariant @totals().last_id == (old self).totals().last_id
-    invariant keeps_listeners(old self, self)
-    invariant if (old self).is_valid() { @suits(seat.queue_id, team) }
-    invariant outdates_nothing(old self, self)
     invariant every each: MessageId {
       if was.holds(each) {
         team.holds(each) or not @is_in_backlog((seat.queue_id, each))
@@ -209,52 +176,31 @@ pub fn State.record(edit self, seat: Seat, progress: Progress) {
 
 // What the listener hasn't acknowledged stays in its queue, unless it's outdated.
 pub fn State.leave(edit self, member_id: MemberId) {
-  claim if (old self).is_valid() { @is_valid() }
-  claim if (old self).is_fresh() { @is_fresh() }
-  claim rewrites_nothing(old self, self) and outdates_nothing(old self, self)
-  claim @totals().last_id == (old self).totals().last_id
-  claim every id: QueueId {
-    identical(@queues.row(id)?.subscription, (old @queues).row(id)?.subscription)
-  }
-
   // It removes the outdated messages that it held in a `latest` queue, and nothing else from any.
-  claim every key: EntryKey {
-    if (old self).must_drop_without(member_id, key) {
-      @entries.row(key) is none
-    } else {
-      identical(@entries.row(key), (old @entries).row(key))
-    }
-  }
+  claim removes_just(old self, self, key => (old self).must_drop_without(member_id, key))
 
   // It's no longer connected, and everyone else still is.
-  claim every seat: Seat {
-    (@member_at(seat) is none)
-      == (seat.member_id == member_id or (old self).member_at(seat) is none)
-  }
+  claim disconnects_just(old self, self, seat => seat.member_id == member_id)
+  claim keeps_subscriptions(old self, self)
+
+  // Bookkeeping.
+  claim stays_valid(old self, self) and stays_fresh(old self, self)
+  claim publishes_nothing(old self, self)
 
   queue_ids = @teams.all().keys()
   for at, queue_id in queue_ids {
-    invariant if (old self).is_valid() { @is_valid() }
-    invariant every seat: Seat {
-      (@member_at(seat) is none)
-        == ((seat.member_id == member_id and queue_ids[..at].has(seat.queue_id))
-          or (old self).member_at(seat) is none)
-    }
+    invariant removes_just(old self, self, key => {
+      queue_ids[..at].has(key.0) and (old self).must_drop_without(member_id, key)
+    })
 
-    invariant if (old self).is_fresh() { @is_fresh() }
-    invariant rewrites_nothing(old self, self) and outdates_nothing(old self, self)
-    invariant @totals().last_id == (old self).totals().last_id
+    invariant disconnects_just(old self, self, seat => {
+      queue_ids[..at].has(seat.queue_id) and seat.member_id == member_id
+    })
+
+    invariant keeps_subscriptions(old self, self) and publishes_nothing(old self, self)
+    invariant stays_valid(old self, self) and stays_fresh(old self, self)
     invariant every id: QueueId {
-      identical(@queues.row(id)?.subscription, (old @queues).row(id)?.subscription)
-        and (queue_ids[..at].has(id) or identical(@teams.row(id), (old @teams).row(id)))
-    }
-
-    invariant every key: EntryKey {
-      if queue_ids[..at].has(key.0) and (old self).must_drop_without(member_id, key) {
-        @entries.row(key) is none
-      } else {
-        identical(@entries.row(key), (old @entries).row(key))
-      }
+      queue_ids[..at].has(id) or identical(@teams.row(id), (old @teams).row(id))
     }
 
     @vacate(Seat { queue_id, member_id })
@@ -262,21 +208,14 @@ pub fn State.leave(edit self, member_id: MemberId) {
 }
 
 fn State.vacate(edit self, seat: Seat) {
-  claim if (old self).is_valid() { @is_valid() }
-  claim if (old self).is_fresh() { @is_fresh() }
-  claim rewrites_nothing(old self, self) and outdates_nothing(old self, self)
-  claim @teams.differs_only_at(old @teams, seat.queue_id)
-  claim every each: Seat {
-    (@member_at(each) is none) == (each == seat or (old self).member_at(each) is none)
-  }
+  claim disconnects_just(old self, self, each => each == seat)
+  claim removes_just(old self, self, key => {
+    key.0 == seat.queue_id and (old self).must_drop_without(seat.member_id, key)
+  })
 
-  claim every key: EntryKey {
-    if key.0 == seat.queue_id and (old self).must_drop_without(seat.member_id, key) {
-      @entries.row(key) is none
-    } else {
-      identical(@entries.row(key), (old @entries).row(key))
-    }
-  }
+  // Bookkeeping.
+  claim stays_valid(old self, self) and stays_fresh(old self, self)
+  claim publishes_nothing(old self, self) and @teams.differs_only_at(old @teams, seat.queue_id)
 
   held = @held_by(seat) else return
   @remove_member(seat)
@@ -285,17 +224,16 @@ fn State.vacate(edit self, seat: Seat) {
 }
 
 fn State.remove_member(edit self, seat: Seat) {
-  claim if (old self).is_sound(seat.queue_id) { @is_sound(seat.queue_id) }
-  claim every each: Seat {
-    (@member_at(each) is none) == (each == seat or (old self).member_at(each) is none)
-  }
-
+  claim disconnects_just(old self, self, each => each == seat)
   claim every id: MessageId {
     @is_held_spec((seat.queue_id, id))
       == ((old @teams).row(seat.queue_id) is some(was)
         and was.holds(id)
         and not was.is_held_by(seat.member_id, id))
   }
+
+  // Bookkeeping.
+  claim if (old self).is_sound(seat.queue_id) { @is_sound(seat.queue_id) }
 
   var team = @teams.get(seat.queue_id) else return
   team.leave(seat.member_id)

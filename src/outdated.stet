@@ -80,39 +80,19 @@ fn State.replace_older(edit self, queue_id: QueueId, id: MessageId, topic: Topic
 
 // Removes just those of these messages that the rule says have to go.
 pub fn State.drop_outdated(edit self, queue_id: QueueId, ids: [MessageId]) {
-  claim if (old self).is_valid() { @is_valid() }
-  claim if (old self).is_consistent() { @is_consistent() }
-  claim every id: MessageId {
-    if @is_stray(id) { (old self).is_stray(id) }
-  }
+  claim removes_just(old self, self, key => {
+    key.0 == queue_id and ids.has(key.1) and (old self).must_drop(key)
+  })
 
-  claim identical(@teams, old @teams) and keeps_listeners(old self, self)
-  claim @totals().last_id == (old self).totals().last_id
-  claim rewrites_nothing(old self, self) and outdates_nothing(old self, self)
-  claim every key: EntryKey {
-    if key.0 == queue_id and ids.has(key.1) and (old self).must_drop(key) {
-      @entries.row(key) is none
-    } else {
-      identical(@entries.row(key), (old @entries).row(key))
-    }
-  }
+  // Bookkeeping.
+  claim stays_valid(old self, self) and keeps_books(old self, self)
+  claim identical(@teams, old @teams)
 
   for at, id in ids {
-    invariant if (old self).is_consistent() { @is_consistent() }
-    invariant every id: MessageId {
-      if @is_stray(id) { (old self).is_stray(id) }
-    }
-
-    invariant identical(@teams, old @teams) and keeps_listeners(old self, self)
-    invariant @totals().last_id == (old self).totals().last_id
-    invariant rewrites_nothing(old self, self) and outdates_nothing(old self, self)
-    invariant every each: EntryKey {
-      if each.0 == queue_id and ids[..at].has(each.1) and (old self).must_drop(each) {
-        @entries.row(each) is none
-      } else {
-        identical(@entries.row(each), (old @entries).row(each))
-      }
-    }
+    invariant keeps_books(old self, self) and identical(@teams, old @teams)
+    invariant removes_just(old self, self, key => {
+      key.0 == queue_id and ids[..at].has(key.1) and (old self).must_drop(key)
+    })
 
     if @is_outdated_in_latest((queue_id, id)) and not @is_held((queue_id, id)) {
       @dequeue(queue_id, id)
@@ -123,24 +103,17 @@ pub fn State.drop_outdated(edit self, queue_id: QueueId, ids: [MessageId]) {
 // Drops a portion of the outdated messages that would go with a listener that's leaving, unless
 // that's all of them. Returns whether it did.
 pub fn State.shed_outdated(edit self, member_id: MemberId) -> Bool {
-  claim if (old self).is_valid() { @is_valid() }
-  claim if (old self).is_valid() and (old self).is_fresh() { @is_fresh() }
-  claim rewrites_nothing(old self, self) and @totals().last_id == (old self).totals().last_id
-
   // It disconnects nobody, and removes nothing that leaving wouldn't.
-  claim every seat: Seat {
-    (@member_at(seat) is none) == ((old self).member_at(seat) is none)
-  }
-
-  claim every key: EntryKey {
-    identical(@entries.row(key), (old @entries).row(key))
-      or (@entries.row(key) is none and (old self).must_drop_without(member_id, key))
-  }
+  claim keeps_connections(old self, self)
+  claim removes_at_most(old self, self, key => (old self).must_drop_without(member_id, key))
 
   // What it doesn't remove is still held.
   claim every key: EntryKey {
     if (old self).is_held_spec(key) { @is_held_spec(key) or @entries.row(key) is none }
   }
+
+  // Bookkeeping.
+  claim stays_valid_and_fresh(old self, self) and publishes_nothing(old self, self)
 
   queue_id = @teams.all().keys().first_where(id => {
     @has_policy(id, :latest) and @held_by(Seat { queue_id: id, member_id }) is not none
@@ -153,18 +126,15 @@ pub fn State.shed_outdated(edit self, member_id: MemberId) -> Bool {
 
   spec was = team
   for id in portion {
-    invariant team.has_same_members(was)
-    invariant @totals().last_id == (old self).totals().last_id
-    invariant keeps_listeners(old self, self) and outdates_nothing(old self, self)
+    invariant removes_at_most(old self, self, key => {
+      key.0 == queue_id and (old self).must_drop_without(member_id, key)
+    })
+
+    invariant keeps_books(old self, self) and team.has_same_members(was)
     invariant if (old self).is_valid() { @suits(queue_id, team) }
     invariant every each: MessageId {
       (not team.is_held_by(member_id, each) or was.is_held_by(member_id, each))
         and (not was.holds(each) or team.holds(each) or @entries.row((queue_id, each)) is none)
-    }
-
-    invariant every key: EntryKey {
-      identical(@entries.row(key), (old @entries).row(key))
-        or (@entries.row(key) is none and (old self).must_drop_without(member_id, key))
     }
 
     if team.release(member_id, id) { @dequeue(queue_id, id) }

@@ -49,17 +49,78 @@ spec fn keeps_earlier(before: State, after: State, accepted: [Message]) -> Bool 
   }
 }
 
+// These entries go, and the rest stay as they were.
+spec fn removes_just(before: State, after: State, goes: fn(EntryKey) -> Bool) -> Bool {
+  every key: EntryKey {
+    if goes(key) {
+      after.entries.row(key) is none
+    } else {
+      identical(after.entries.row(key), before.entries.row(key))
+    }
+  }
+}
+
+// Some of these entries may go, and the rest stay as they were.
+spec fn removes_at_most(before: State, after: State, may_go: fn(EntryKey) -> Bool) -> Bool {
+  every key: EntryKey {
+    identical(after.entries.row(key), before.entries.row(key))
+      or (after.entries.row(key) is none and may_go(key))
+  }
+}
+
+// Each of the settled messages that the listener held is parked if it's in `parked`, and otherwise
+// goes from the listener's queue. Every other entry stays as it was.
+spec fn settles_just(
+  before: State,
+  after: State,
+  seat: Seat,
+  settled: [MessageId],
+  parked: [MessageId],
+) -> Bool {
+  every key: EntryKey {
+    is_held =
+      key.0 == seat.queue_id and before.member_at(seat) is some(member) and member.held.has(key.1)
+    if is_held and settled.has(key.1) {
+      identical(
+        after.entries.row(key),
+        if parked.has(key.1) { before.once_parked(key) } else { none },
+      )
+    } else {
+      identical(after.entries.row(key), before.entries.row(key))
+    }
+  }
+}
+
+spec fn keeps_subscriptions(before: State, after: State) -> Bool {
+  every id: QueueId {
+    identical(after.queues.row(id)?.subscription, before.queues.row(id)?.subscription)
+  }
+}
+
+// These listeners are no longer connected, and nobody else comes or goes.
+spec fn disconnects_just(before: State, after: State, leaves: fn(Seat) -> Bool) -> Bool {
+  every seat: Seat {
+    (after.member_at(seat) is none) == (leaves(seat) or before.member_at(seat) is none)
+  }
+}
+
+spec fn keeps_connections(before: State, after: State) -> Bool {
+  every seat: Seat {
+    (after.member_at(seat) is none) == (before.member_at(seat) is none)
+  }
+}
+
 // No subscription changes. Only a listener that chose it can be disconnected, and nothing is taken
 // back from any other.
 spec fn keeps_listeners(before: State, after: State) -> Bool {
-  every id: QueueId {
-    identical(after.queues.row(id)?.subscription, before.queues.row(id)?.subscription)
-      and if before.teams.row(id) is none {
+  keeps_subscriptions(before, after)
+    and every id: QueueId {
+      if before.teams.row(id) is none {
         after.teams.row(id) is none
       } else {
         before.has_policy_spec(id, :disconnect) or after.teams.row(id) is not none
       }
-  }
+    }
     and every key: EntryKey {
       if before.is_held_spec(key) {
         after.is_held_spec(key) or before.has_policy_spec(key.0, :disconnect)

@@ -6,12 +6,13 @@
 // Where the code and the claims ask the same question, as `is_held` and `is_held_spec` do, the
 // claims have a twin that ends in `_spec`. Don't merge the two, or one slip would change both.
 part publishing
-part promises
 part listening
 part outdated
 part parking
 part retrying
 part abandoning
+part promises
+part bookkeeping
 part validity
 
 import server/saved_state
@@ -194,13 +195,6 @@ spec fn State.queued(self, key: EntryKey) -> Message? {
 fn State.dequeue(edit self, queue_id: QueueId, id: MessageId) {
   claim @entries.row((queue_id, id)) is none
     and @entries.differs_only_at(old @entries, (queue_id, id))
-  claim if (old self).is_consistent() { @is_consistent() }
-  claim @totals().last_id == (old self).totals().last_id
-  claim keeps_listeners(old self, self) and @queues.differs_only_at(old @queues, queue_id)
-  claim rewrites_nothing(old self, self) and outdates_nothing(old self, self)
-  claim every each: MessageId {
-    if @is_stray(each) { (old self).is_stray(each) }
-  }
 
   // Any other queue that has the message can still read it.
   claim if (old self).counts_entries() {
@@ -208,6 +202,9 @@ fn State.dequeue(edit self, queue_id: QueueId, id: MessageId) {
       key == (queue_id, id) or identical(@queued(key), (old self).queued(key))
     }
   }
+
+  // Bookkeeping.
+  claim keeps_books(old self, self) and @queues.differs_only_at(old @queues, queue_id)
 
   entry = @entries.get((queue_id, id)) else panic("the queue has the message")
   if entry.message_id != id { panic("an entry is filed under its message") }
