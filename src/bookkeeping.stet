@@ -43,3 +43,40 @@ spec fn keeps_books(before: State, after: State) -> Bool {
     and publishes_nothing(before, after)
     and keeps_listeners(before, after)
 }
+
+// What's left of validity partway through publishing message `id`, once the first `done` of its
+// takers have it. Until one does, it's a stray.
+spec fn is_partly_published(
+  before: State,
+  after: State,
+  id: MessageId,
+  takers: [QueueId],
+  done: Size,
+) -> Bool {
+  every each: QueueId {
+    takers.first_items(done).has(each)
+      or (identical(after.teams.row(each), before.teams.row(each))
+        and identical(after.queues.row(each), before.queues.row(each)))
+  }
+    and (not before.is_valid()
+      or (after.is_consistent()
+        and stays_fresh(before, after)
+        and every each: MessageId {
+          not after.is_stray(each) or (each == id and done == 0 and takers.size > 0)
+        }
+        and every each: QueueId { after.is_sound(each) }
+        and every each: QueueId { after.is_served(each) }
+        and every key: EntryKey {
+          key.1 == id
+            or after.entries.row(key) is none
+            or identical(after.entries.row(key), before.entries.row(key))
+        }))
+}
+
+spec fn State.is_last_message(self, id: MessageId, topic: Topic, cost: Size) -> Bool {
+  1 <= id
+    and id == @totals().last_id
+    and @messages.row(id) is some(message)
+    and message.topic == topic
+    and room_for(message) == cost
+}

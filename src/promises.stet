@@ -15,6 +15,81 @@ spec fn State.is_wanted(self, topic: Topic) -> Bool {
 // The number that a message will get, if `ahead` others are accepted first.
 spec fn State.id_for(self, ahead: Int) -> Int { @totals().last_id + 1 + ahead }
 
+// All that a new message does to the queues, where `gets` says which of them it's for.
+spec fn delivers(
+  before: State,
+  after: State,
+  id: MessageId,
+  message: Message,
+  gets: fn(QueueId) -> Bool,
+) -> Bool {
+  adds_to_just(before, after, id, message, gets)
+    and (not before.is_valid()
+      or (replaces_at_most(before, after, id, message.topic, gets)
+        and outdates_just(before, after, id, message.topic, gets)
+        and is_replaceable_under_latest(before, after, id)))
+}
+
+// It's in just the queues that get it.
+spec fn adds_to_just(
+  before: State,
+  after: State,
+  id: MessageId,
+  message: Message,
+  gets: fn(QueueId) -> Bool,
+) -> Bool {
+  every queue_id: QueueId {
+    if gets(queue_id) {
+      after.entries.row((queue_id, id)) is not none and after.messages.row(id) == message
+    } else {
+      identical(after.entries.row((queue_id, id)), before.entries.row((queue_id, id)))
+    }
+  }
+}
+
+// Earlier messages stay in their queues, unless it takes their place.
+spec fn replaces_at_most(
+  before: State,
+  after: State,
+  id: MessageId,
+  topic: Topic,
+  gets: fn(QueueId) -> Bool,
+) -> Bool {
+  every key: EntryKey {
+    key.1 == id
+      or identical(after.queued(key), before.queued(key))
+      or (after.queued(key) is none and gets(key.0) and before.may_replace(key, topic))
+  }
+}
+
+// Of those that stay, it outdates just the ones of its topic, in the `latest` queues that get it.
+spec fn outdates_just(
+  before: State,
+  after: State,
+  id: MessageId,
+  topic: Topic,
+  gets: fn(QueueId) -> Bool,
+) -> Bool {
+  every key: EntryKey {
+    after.entries.row(key) is none
+      or after.is_outdated(key)
+        == if gets(key.0) {
+          key.1 != id and (before.is_outdated(key) or before.would_outdate(key, topic))
+        } else {
+          before.is_outdated(key)
+        }
+  }
+}
+
+// A later message can outdate it in just those queues that have `latest` now.
+spec fn is_replaceable_under_latest(before: State, after: State, id: MessageId) -> Bool {
+  every queue_id: QueueId {
+    if after.entries.row((queue_id, id)) is some(entry) {
+      (entry.topic is not none) == before.has_policy_spec(queue_id, :latest)
+    }
+  }
+}
+
 // Each queue has all the accepted messages that it wants. A `latest` queue may lack one that's
 // followed by another of its topic, so it still has the newest.
 spec fn adds_all_wanted(before: State, after: State, accepted: [Message]) -> Bool {

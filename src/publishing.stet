@@ -14,9 +14,6 @@ pub fn State.count_to_publish(self, messages: [Message]) -> Size {
 
 // Stops at the first message that there's no room for, so that a publisher's messages have no gap.
 pub fn State.publish_all(edit self, messages: [Message], capacity: Size) -> List<MessageId> {
-  claim if (old self).is_valid() { @is_valid() }
-  claim if (old self).is_valid() and (old self).is_fresh() { @is_fresh() }
-
   // The first messages are accepted, and get the next numbers.
   claim result.size <= messages.size
   claim every at, id in result { id == (old self).id_for(at) }
@@ -31,23 +28,23 @@ pub fn State.publish_all(edit self, messages: [Message], capacity: Size) -> List
   claim if (old self).is_valid() { @stored_bytes() <= max(capacity, (old self).stored_bytes()) }
 
   // **Delivery.**
-  claim rewrites_nothing(old self, self)
-  claim keeps_listeners(old self, self)
+  claim rewrites_nothing(old self, self) and keeps_listeners(old self, self)
   claim if (old self).is_valid() {
     adds_all_wanted(old self, self, messages[..result.size])
       and adds_only_wanted(old self, self, messages[..result.size])
       and keeps_earlier(old self, self, messages[..result.size])
   }
 
+  // Bookkeeping.
+  claim stays_valid_and_fresh(old self, self)
+
   var ids = List<MessageId>()
   for done, message in messages {
-    invariant if (old self).is_valid() { @is_valid() }
-    invariant rewrites_nothing(old self, self)
-    invariant if (old self).is_valid() and (old self).is_fresh() { @is_fresh() }
+    invariant stays_valid_and_fresh(old self, self)
+    invariant rewrites_nothing(old self, self) and keeps_listeners(old self, self)
     invariant ids.size == done and @id_for(0) == (old self).id_for(done)
     invariant every at, id in ids { id == (old self).id_for(at) }
     invariant @totals().used_bytes <= max(capacity, (old self).totals().used_bytes)
-    invariant keeps_listeners(old self, self)
     invariant if (old self).is_valid() { adds_all_wanted(old self, self, messages[..done]) }
     invariant if (old self).is_valid() { adds_only_wanted(old self, self, messages[..done]) }
     invariant if (old self).is_valid() { keeps_earlier(old self, self, messages[..done]) }
@@ -64,9 +61,6 @@ pub fn State.publish(edit self, message: Message, capacity: Size) -> MessageId? 
   spec is_wanted = (old self).is_wanted(message.topic)
   spec fits = (old self).totals().used_bytes + message.cost() <= capacity
 
-  claim if (old self).is_valid() { @is_valid() }
-  claim if (old self).is_valid() and (old self).is_fresh() { @is_fresh() }
-
   // **Full storage.** A message is refused just when it has to be stored and doesn't fit, and then
   // nothing changes.
   claim (result is none) == (is_wanted and not fits)
@@ -75,56 +69,18 @@ pub fn State.publish(edit self, message: Message, capacity: Size) -> MessageId? 
   }
 
   claim if result is none { identical(self, old self) }
-  claim rewrites_nothing(old self, self)
   claim @totals().used_bytes <= max(capacity, (old self).totals().used_bytes)
-  claim keeps_listeners(old self, self)
 
-  // **Delivery.** An accepted message has the next number, and is in just the queues that want it.
+  // **Delivery.** An accepted message has the next number, and goes to the queues that want it.
+  claim rewrites_nothing(old self, self) and keeps_listeners(old self, self)
   claim if result is some(id) {
-    id == (old self).totals().last_id + 1 and @totals().last_id == id
+    id == (old self).id_for(0)
+      and @totals().last_id == id
+      and delivers(old self, self, id, message, each => (old self).takes(each, message.topic))
   }
 
-  claim if result is some(id) {
-    every queue_id: QueueId {
-      if (old self).takes(queue_id, message.topic) {
-        @entries.row((queue_id, id)) is not none and @messages.row(id) == message
-      } else {
-        identical(@entries.row((queue_id, id)), (old @entries).row((queue_id, id)))
-      }
-    }
-  }
-
-  // **Earlier messages** stay in their queues, unless this one takes their place.
-  claim if (old self).is_valid() and result is some(id) {
-    every key: EntryKey {
-      key.1 == id
-        or identical(@queued(key), (old self).queued(key))
-        or (@queued(key) is none
-          and (old self).takes(key.0, message.topic)
-          and (old self).may_replace(key, message.topic))
-    }
-  }
-
-  // Of those that stay, it outdates just the ones of its topic, in the `latest` queues that get it.
-  claim if (old self).is_valid() and result is some(id) {
-    every key: EntryKey {
-      @entries.row(key) is none
-        or @is_outdated(key)
-          == (key.1 != id
-            and ((old self).is_outdated(key)
-              or ((old self).takes(key.0, message.topic)
-                and (old self).would_outdate(key, message.topic))))
-    }
-  }
-
-  // A later message can outdate this one in just those queues that have `latest` now.
-  claim if (old self).is_valid() and result is some(id) {
-    every queue_id: QueueId {
-      if @entries.row((queue_id, id)) is some(entry) {
-        (entry.topic is not none) == (old self).has_policy_spec(queue_id, :latest)
-      }
-    }
-  }
+  // Bookkeeping.
+  claim stays_valid_and_fresh(old self, self)
 
   takers = @queues_that_want(message.topic)
   cost = message.cost()
@@ -139,67 +95,11 @@ pub fn State.publish(edit self, message: Message, capacity: Size) -> MessageId? 
   totals.last_id = id
   @set_totals(totals)
   for at, queue_id in takers {
-    invariant @totals().last_id == id and (takers.is_empty() or @messages.row(id) == message)
-    invariant rewrites_nothing(old self, self)
-    invariant @totals().used_bytes <= totals.used_bytes
-    invariant keeps_listeners(old self, self)
-    invariant every each: QueueId {
-      if takers[..at].has(each) {
-        @entries.row((each, id)) is not none
-      } else {
-        identical(@entries.row((each, id)), (old @entries).row((each, id)))
-      }
-    }
-
-    invariant if (old self).is_valid() {
-      @is_consistent() and every each: MessageId {
-        not @is_stray(each) or (each == id and at == 0 and takers.size > 0)
-      }
-    }
-
-    invariant every each: QueueId {
-      takers[..at].has(each)
-        or (identical(@teams.row(each), (old @teams).row(each))
-          and identical(@queues.row(each), (old @queues).row(each)))
-    }
-
-    invariant if (old self).is_valid() {
-      every key: EntryKey {
-        key.1 == id
-          or identical(@queued(key), (old self).queued(key))
-          or (@queued(key) is none
-            and takers[..at].has(key.0)
-            and (old self).may_replace(key, message.topic))
-      }
-    }
-
-    invariant if (old self).is_valid() {
-      every each: QueueId { @is_sound(each) } and every each: QueueId { @is_served(each) }
-    }
-
-    invariant if (old self).is_valid() {
-      every key: EntryKey {
-        @entries.row(key) is none
-          or @is_outdated(key)
-            == (key.1 != id
-              and ((old self).is_outdated(key)
-                or (takers[..at].has(key.0) and (old self).would_outdate(key, message.topic))))
-      }
-    }
-
-    invariant if (old self).is_valid() {
-      every key: EntryKey {
-        if @entries.row(key) is some(entry) {
-          if key.1 == id {
-            (entry.topic is not none) == (old self).has_policy_spec(key.0, :latest)
-          } else {
-            identical(@entries.row(key), (old @entries).row(key))
-          }
-        }
-      }
-    }
-
-    invariant if (old self).is_valid() and (old self).is_fresh() { @is_fresh() }
+    invariant delivers(old self, self, id, message, each => takers[..at].has(each))
+    invariant rewrites_nothing(old self, self) and keeps_listeners(old self, self)
+    invariant is_partly_published(old self, self, id, takers, at)
+    invariant @totals().last_id == id and @totals().used_bytes <= totals.used_bytes
+    invariant takers.is_empty() or @messages.row(id) == message
 
     @enqueue(queue_id, id, message.topic, cost)
     @disconnect_laggards(queue_id, capacity)
@@ -228,35 +128,9 @@ fn State.queues_that_want(self, topic: Topic) -> List<QueueId> {
   takers
 }
 
-spec fn State.is_last_message(self, id: MessageId, topic: Topic, cost: Size) -> Bool {
-  1 <= id
-    and id == @totals().last_id
-    and @messages.row(id) is some(message)
-    and message.topic == topic
-    and room_for(message) == cost
-}
-
 fn State.enqueue(edit self, queue_id: QueueId, id: MessageId, topic: Topic, cost: Size) {
   claim @entries.row((queue_id, id)) is some(added)
     and (added.topic is not none) == (old self).has_policy_spec(queue_id, :latest)
-  claim identical(@messages.row(id), (old @messages).row(id))
-  claim @totals().last_id == (old self).totals().last_id
-  claim identical(@teams, old @teams) and @queues.differs_only_at(old @queues, queue_id)
-  claim keeps_listeners(old self, self)
-  claim rewrites_nothing(old self, self)
-  claim @totals().used_bytes <= (old self).totals().used_bytes
-  claim if (old self).is_consistent() and (old self).is_last_message(id, topic, cost) {
-    @is_consistent()
-  }
-
-  claim every each: MessageId {
-    if @is_stray(each) { (old self).is_stray(each) and each != id }
-  }
-
-  claim if (old self).is_sound(queue_id)
-      and not (@teams.row(queue_id) is some(team) and team.has_reached(id)) {
-    @is_sound(queue_id)
-  }
 
   // The only entry that can be lost is an older one in this queue, if it keeps just the newest.
   claim every key: EntryKey {
@@ -270,24 +144,22 @@ fn State.enqueue(edit self, queue_id: QueueId, id: MessageId, topic: Topic, cost
 
   // That one has the same topic, and nobody holds it.
   claim if (old self).is_consistent() {
-    every key: EntryKey {
-      key.1 == id
-        or identical(@queued(key), (old self).queued(key))
-        or (@queued(key) is none and key.0 == queue_id and (old self).may_replace(key, topic))
-    }
+    replaces_at_most(old self, self, id, topic, each => each == queue_id)
+      and outdates_just(old self, self, id, topic, each => each == queue_id)
   }
 
-  claim if (old self).is_consistent() {
-    every key: EntryKey {
-      @entries.row(key) is none
-        or @is_outdated(key)
-          == (key != (queue_id, id)
-            and ((old self).is_outdated(key)
-              or (key.0 == queue_id and (old self).would_outdate(key, topic))))
-    }
+  // Bookkeeping.
+  claim rewrites_nothing(old self, self) and keeps_listeners(old self, self)
+  claim uses_no_number(old self, self) and @totals().used_bytes <= (old self).totals().used_bytes
+  claim identical(@messages.row(id), (old @messages).row(id))
+  claim identical(@teams, old @teams) and @queues.differs_only_at(old @queues, queue_id)
+  claim adds_no_strays(old self, self) and not @is_stray(id)
+  claim if (old self).is_consistent() { stays_fresh(old self, self) }
+  claim if (old self).is_last_message(id, topic, cost) { stays_consistent(old self, self) }
+  claim if (old self).is_sound(queue_id)
+      and not (@teams.row(queue_id) is some(team) and team.has_reached(id)) {
+    @is_sound(queue_id)
   }
-
-  claim if (old self).is_consistent() and (old self).is_fresh() { @is_fresh() }
 
   replaces_older = @queue(queue_id).subscription.policy is :latest
   entry = Entry { message_id: id, cost, topic: if replaces_older { topic } else { none } }
