@@ -13,8 +13,6 @@ pub fn State.first_abandoned(self) -> QueueId? {
 
 // Ends a durable subscription by taking its name away.
 pub fn State.forget(edit self, name: Name) -> QueueId {
-  claim if (old self).is_valid() { @is_valid() }
-
   // It takes the name from a queue that nobody is connected to, and changes nothing else.
   claim if succeeds {
     (old self).is_named(result, name)
@@ -29,6 +27,9 @@ pub fn State.forget(edit self, name: Name) -> QueueId {
     identical(self, old self) and (not @knows(name) or @is_in_use(name))
   }
 
+  // Bookkeeping.
+  claim stays_valid(old self, self)
+
   queue_id = @queue_named(name) else fail NameError.unknown
   if @teams.has(queue_id) { fail NameError.in_use }
   _ = @queues.update(queue_id, queue => { queue.subscription.owner = :unnamed })
@@ -38,9 +39,6 @@ pub fn State.forget(edit self, name: Name) -> QueueId {
 // Removes a portion of an abandoned queue, of up to `count` entries, and the queue itself once it's
 // empty.
 pub fn State.sweep(edit self, queue_id: QueueId, count: Size) {
-  claim if (old self).is_valid() { @is_valid() }
-  claim outdates_nothing(old self, self)
-
   // A sweep takes nothing from a queue that has a name or a listener.
   claim every key: EntryKey {
     identical(@entries.row(key), (old @entries).row(key))
@@ -54,11 +52,14 @@ pub fn State.sweep(edit self, queue_id: QueueId, count: Size) {
       or ((old @queues).row(id)?.subscription.owner == :unnamed and (old @teams).row(id) is none)
   }
 
+  // Bookkeeping.
+  claim stays_valid(old self, self) and outdates_nothing(old self, self)
+
   if not @queues.has(queue_id) or not @is_abandoned(queue_id) { return }
   entries = @entries.all().under(queue_id).limit(count).to_list()
   portion = entries.first_items(portions.count_to_delete(entries, ((_, entry)) => entry.cost))
   for ((_, id), _) in portion {
-    invariant if (old self).is_valid() { @is_valid() }
+    invariant stays_valid(old self, self)
 
     @dequeue(queue_id, id)
   }

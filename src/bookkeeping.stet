@@ -1,6 +1,6 @@
 // The conditions that a function only claims because its callers' proofs, or `State.rules`, need
-// them. What a user relies on is in promises.stet. A function claims its promises first, and then
-// these, under "Bookkeeping".
+// them. What a user relies on is in promises.stet, or beside the one job that it's about. A
+// function claims its promises first, and then these, under "Bookkeeping".
 part of state
 
 spec fn stays_valid(before: State, after: State) -> Bool {

@@ -24,8 +24,6 @@ pub fn State.subscribe(
   subscription: Subscription,
   adopts: Bool = false,
 ) -> Seat {
-  claim if (old self).is_valid() { @is_valid() }
-
   // It's refused just when others are connected under its name, and it can't join them.
   claim if fails and (old self).is_valid() { identical(self, old self) }
   claim if (old self).is_valid() {
@@ -44,7 +42,6 @@ pub fn State.subscribe(
 
   // No backlog changes, and nor does anybody else's subscription.
   claim identical(@entries, old @entries) and identical(@messages, old @messages)
-  claim outdates_nothing(old self, self)
   claim if succeeds {
     @queues.differs_only_at(old @queues, result.queue_id)
       and @teams.differs_only_at(old @teams, result.queue_id)
@@ -63,6 +60,9 @@ pub fn State.subscribe(
   claim every seat: Seat {
     (old self).member_at(seat) is none or identical(@member_at(seat), (old self).member_at(seat))
   }
+
+  // Bookkeeping.
+  claim stays_valid(old self, self) and outdates_nothing(old self, self)
 
   queue_id = @queue_for(subscription)
   queue = @queue(queue_id)

@@ -66,9 +66,8 @@ spec fn State.would_outdate(self, key: EntryKey, topic: Topic) -> Bool {
 
 // A message stays for as long as a listener holds it, so one that keeps up gets them all.
 fn State.replace_older(edit self, queue_id: QueueId, id: MessageId, topic: Topic) {
-  claim if (old self).is_consistent() and (old @entries).row((queue_id, id))?.topic == topic {
-    @is_consistent()
-  }
+  // Bookkeeping.
+  claim if (old @entries).row((queue_id, id))?.topic == topic { stays_consistent(old self, self) }
 
   if @newest.get((queue_id, topic)) is some(older) and not @is_held((queue_id, older)) {
     if older >= id { panic("messages are queued in order") }

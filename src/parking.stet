@@ -34,17 +34,12 @@ spec fn State.once_parked(self, key: EntryKey) -> Entry? {
 fn State.park(edit self, queue_id: QueueId, id: MessageId) {
   claim identical(@entries.row((queue_id, id)), (old self).once_parked((queue_id, id)))
     and @entries.differs_only_at(old @entries, (queue_id, id))
-  claim if (old self).is_consistent() { @is_consistent() }
-  claim @totals().last_id == (old self).totals().last_id
-  claim keeps_listeners(old self, self) and @queues.differs_only_at(old @queues, queue_id)
-  claim rewrites_nothing(old self, self) and outdates_nothing(old self, self)
-  claim every each: MessageId {
-    if @is_stray(each) { (old self).is_stray(each) }
-  }
-
   claim if @entries.row((queue_id, id)) is not none {
     identical(@messages, old @messages) and @totals() == (old self).totals()
   }
+
+  // Bookkeeping.
+  claim keeps_books(old self, self) and @queues.differs_only_at(old @queues, queue_id)
 
   if @queue(queue_id).subscription.owner is :unnamed or @is_outdated_in_latest((queue_id, id)) {
     return @dequeue(queue_id, id)
@@ -103,10 +98,6 @@ fn State.obstacle_to_parking(self, queue_id: QueueId, id: MessageId) -> ParkErro
 }
 
 pub fn State.park_by_hand(edit self, name: Name, id: MessageId) {
-  claim if (old self).is_valid() { @is_valid() }
-  claim if (old self).is_fresh() { @is_fresh() }
-  claim rewrites_nothing(old self, self) and @totals() == (old self).totals()
-
   // It parks that message exactly when it's waiting under that name, and nothing else.
   claim if fails { identical(self, old self) }
   claim if (old self).is_valid() {
@@ -123,6 +114,10 @@ pub fn State.park_by_hand(edit self, name: Name, id: MessageId) {
     }
   }
 
+  // Bookkeeping.
+  claim stays_valid(old self, self) and stays_fresh(old self, self)
+  claim rewrites_nothing(old self, self) and @totals() == (old self).totals()
+
   queue_id = @queue_named(name) else fail NameError.unknown
   if @obstacle_to_parking(queue_id, id) is some(obstacle) { fail obstacle }
   @park(queue_id, id)
@@ -131,9 +126,6 @@ pub fn State.park_by_hand(edit self, name: Name, id: MessageId) {
 
 // Parks those of these messages that `park_by_hand` would, and returns their numbers.
 pub fn State.park_all_by_hand(edit self, name: Name, ids: [MessageId]) -> List<MessageId> {
-  claim if (old self).is_valid() { @is_valid() }
-  claim if (old self).is_fresh() { @is_fresh() }
-  claim rewrites_nothing(old self, self) and @totals() == (old self).totals()
   claim fails == not (old self).knows(name)
   claim if fails { identical(self, old self) }
 
@@ -151,10 +143,14 @@ pub fn State.park_all_by_hand(edit self, name: Name, ids: [MessageId]) -> List<M
     }
   }
 
+  // Bookkeeping.
+  claim stays_valid(old self, self) and stays_fresh(old self, self)
+  claim rewrites_nothing(old self, self) and @totals() == (old self).totals()
+
   queue_id = @queue_named(name) else fail NameError.unknown
   var parked = List<MessageId>()
   for at, id in ids {
-    invariant if (old self).is_valid() { @is_valid() }
+    invariant stays_valid(old self, self)
     invariant identical(@teams, old @teams) and disturbs_nobody(old self, self, queue_id)
     invariant outdates_nothing(old self, self) and parks_only(old self, self, queue_id, parked)
     invariant parked.all_distinct(each => each)
@@ -208,9 +204,11 @@ pub fn State.find_queued(
 // A `disconnect` listener's lag is measured from the shortest that its backlog has been.
 fn State.note_backlog(edit self, queue_id: QueueId) {
   claim identical(self, State { ..old self, teams: @teams })
-  claim if (old self).is_valid() { @is_valid() }
   claim every key: EntryKey { @is_held_spec(key) == (old self).is_held_spec(key) }
   claim disturbs_nobody(old self, self, queue_id)
+
+  // Bookkeeping.
+  claim if (old self).is_valid() { @is_valid() }
 
   var team = @teams.get(queue_id) else return
   team.note_backlog(@queue(queue_id).backlog)
@@ -248,12 +246,8 @@ pub fn State.read_parked(self, name: Name, ids: [MessageId]) -> List<(MessageId,
 }
 
 pub fn State.drop_parked(edit self, name: Name, id: MessageId) {
-  claim if (old self).is_valid() { @is_valid() }
-  claim identical(@teams, old @teams) and keeps_listeners(old self, self)
-  claim @totals().last_id == (old self).totals().last_id
-  claim rewrites_nothing(old self, self) and outdates_nothing(old self, self)
-
   // It deletes that message from that name's queue if it's parked there, and nothing else from any.
+  claim identical(@teams, old @teams) and keeps_listeners(old self, self)
   claim if fails { identical(self, old self) }
   claim if (old self).is_valid() {
     succeeds == any queue_id: QueueId {
@@ -262,14 +256,13 @@ pub fn State.drop_parked(edit self, name: Name, id: MessageId) {
   }
 
   claim if (old self).is_valid() {
-    every key: EntryKey {
-      if (old self).is_named(key.0, name) and key.1 == id and (old self).is_parked_spec(key) {
-        @entries.row(key) is none
-      } else {
-        identical(@entries.row(key), (old @entries).row(key))
-      }
-    }
+    removes_just(old self, self, key => {
+      (old self).is_named(key.0, name) and key.1 == id and (old self).is_parked_spec(key)
+    })
   }
+
+  // Bookkeeping.
+  claim stays_valid(old self, self) and publishes_nothing(old self, self)
 
   queue_id = @queue_named(name) else fail NameError.unknown
   if not @is_parked((queue_id, id)) { fail NotParked {} }

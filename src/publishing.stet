@@ -170,6 +170,7 @@ fn State.enqueue(edit self, queue_id: QueueId, id: MessageId, topic: Topic, cost
 fn State.add_entry(edit self, queue_id: QueueId, entry: Entry) {
   proved require not entry.is_parked
 
+  // Bookkeeping.
   claim if (old self).is_consistent() and (old self).is_whole((queue_id, entry.message_id), entry) {
     @is_consistent()
   }
@@ -187,6 +188,8 @@ fn State.disconnect_laggards(edit self, queue_id: QueueId, capacity: Size) {
   claim identical(self, State { ..old self, teams: @teams })
   claim @teams.differs_only_at(old @teams, queue_id)
   claim keeps_listeners(old self, self)
+
+  // Bookkeeping.
   claim if (old self).is_sound(queue_id) { @is_sound(queue_id) }
 
   queue = @queue(queue_id)

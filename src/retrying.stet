@@ -9,11 +9,7 @@ pub data Retried { moves: List<Move>, refused: MessageId? = none }
 
 // Retries those of these messages that are parked under the name, up to the first that doesn't fit.
 pub fn State.retry(edit self, name: Name, ids: [MessageId], capacity: Size) -> Retried {
-  claim if (old self).is_valid() { @is_valid() }
-  claim if (old self).is_valid() and (old self).is_fresh() { @is_fresh() }
-  claim if (old self).is_valid() { rewrites_nothing(old self, self) }
   claim keeps_listeners(old self, self)
-  claim @totals().last_id >= (old self).totals().last_id
   claim fails == not (old self).knows(name)
   claim if fails { identical(self, old self) }
 
@@ -48,6 +44,11 @@ pub fn State.retry(edit self, name: Name, ids: [MessageId], capacity: Size) -> R
 
   claim if (old self).is_valid() { @stored_bytes() <= max(capacity, (old self).stored_bytes()) }
 
+  // Bookkeeping.
+  claim stays_valid_and_fresh(old self, self)
+  claim if (old self).is_valid() { rewrites_nothing(old self, self) }
+  claim @totals().last_id >= (old self).totals().last_id
+
   queue_id = @queue_named(name) else fail NameError.unknown
   prove if @is_valid() {
     every each: QueueId {
@@ -57,8 +58,7 @@ pub fn State.retry(edit self, name: Name, ids: [MessageId], capacity: Size) -> R
 
   var moves = List<Move>()
   for at, id in ids {
-    invariant if (old self).is_valid() { @is_valid() }
-    invariant if (old self).is_valid() and (old self).is_fresh() { @is_fresh() }
+    invariant stays_valid_and_fresh(old self, self)
     invariant if (old self).is_valid() { rewrites_nothing(old self, self) }
     invariant keeps_listeners(old self, self)
     invariant @id_for(0) == (old self).id_for(moves.size)
@@ -87,14 +87,15 @@ fn State.retry_one(edit self, queue_id: QueueId, id: MessageId, capacity: Size) 
 
   claim result.was == id and result.now == (old self).id_for(0) and @totals().last_id == result.now
   claim keeps_listeners(old self, self)
-  claim if (old self).is_valid() { @is_valid() }
-  claim if (old self).is_valid() and (old self).is_fresh() { @is_fresh() }
-  claim if (old self).is_valid() { rewrites_nothing(old self, self) }
   claim if (old self).is_valid() { is_moved(old self, self, queue_id, result) }
   claim if (old self).is_valid() { is_only_move(old self, self, queue_id, result) }
   claim if (old self).is_valid() and not (old self).lacks_room_for(id, capacity) {
     @totals().used_bytes <= max(capacity, (old self).totals().used_bytes)
   }
+
+  // Bookkeeping.
+  claim stays_valid_and_fresh(old self, self)
+  claim if (old self).is_valid() { rewrites_nothing(old self, self) }
 
   move = @requeue(queue_id, id)
   @disconnect_laggards(queue_id, capacity)
@@ -158,9 +159,6 @@ fn State.requeue(edit self, queue_id: QueueId, id: MessageId) -> Move {
 
   claim result.was == id and result.now == (old self).id_for(0) and @totals().last_id == result.now
   claim identical(@teams, old @teams) and keeps_listeners(old self, self)
-  claim @queues.differs_only_at(old @queues, queue_id)
-  claim if (old self).is_consistent() { @is_consistent() }
-  claim if (old self).is_consistent() { rewrites_nothing(old self, self) }
   claim if (old self).is_consistent() { is_moved(old self, self, queue_id, result) }
   claim if (old self).is_consistent() { is_only_move(old self, self, queue_id, result) }
   claim if (old self).is_consistent() {
@@ -172,15 +170,16 @@ fn State.requeue(edit self, queue_id: QueueId, id: MessageId) -> Move {
     }
   }
 
-  claim every each: MessageId {
-    if @is_stray(each) { (old self).is_stray(each) }
-  }
-
   claim if (old self).is_consistent() and (old @messages).row(id) is some(original) {
     @totals().used_bytes
       == (old self).totals().used_bytes
         + if (old @entry_counts).row(id) == 1 { 0 } else { room_for(original) }
   }
+
+  // Bookkeeping.
+  claim stays_consistent(old self, self) and adds_no_strays(old self, self)
+  claim if (old self).is_consistent() { rewrites_nothing(old self, self) }
+  claim @queues.differs_only_at(old @queues, queue_id)
 
   entry = @entries.get((queue_id, id)) else panic("the queue has the message")
   message = @message(id)
