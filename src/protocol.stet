@@ -1,4 +1,4 @@
-// Writes and reads every line that clients and the daemon exchange. README.md describes them.
+// Writes and reads every line that clients and the daemon exchange. PROTOCOL.md describes them.
 must only panic explicitly
 
 import ./state { Message, MessageId, Move, State }
